@@ -85,7 +85,7 @@ pub fn Move.castling_rook(self) -> Move {
 }
 
 pub fn Board.after(self, move: Move) -> Board {
-  var next = Board { ..self, turn: @turn.other(), skipped: none }
+  var next = Board { ..copy self, turn: @turn.other(), skipped: none }
   next.slide(move)
   if @is_castling(move) { next.slide(move.castling_rook()) }
   if @is_promotion(move) {

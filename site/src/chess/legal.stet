@@ -23,15 +23,20 @@ pub fn is_legal(position: Board, move: Move) -> Bool {
 }
 
 pub fn legal_moves(position: Board) -> List<Move> {
+  claim every move in result { is_legal(position, move) }
+
+  candidates(position).filter(move => is_legal(position, move))
+}
+
+// Every way to put one of the mover's pieces on some square.
+fn candidates(position: Board) -> List<Move> {
   var moves = List<Move>()
   for from in squares.filter(square => position.at(square)?.side == position.turn) {
     for to in squares {
-      move = Move { from, to }
-      if not is_legal(position, move) { continue }
-      if position.is_promotion(move) {
+      if position.is_promotion(Move { from, to }) {
         for promotion in Promotion.all { moves.push(Move { from, to, promotion }) }
       } else {
-        moves.push(move)
+        moves.push(Move { from, to })
       }
     }
   }
