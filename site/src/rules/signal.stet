@@ -1,0 +1,88 @@
+// One message on its way through the pipes. Each knock moves on by one joint at each tick.
+import ./code { Beats }
+import ./plumbing { Route }
+
+// `ringing` says which of the beats is at each joint, and `heard` has the ticks at which the
+// listener's joint has rung.
+pub type Signal {
+  pub readonly route: Route,
+  pub readonly beats: Beats,
+  pub readonly listener: Int,
+  pub readonly clock: Int,
+  pub readonly ringing: List<Int?>,
+  pub readonly heard: List<Int>,
+}
+  claim @ringing.size == @route.approaches.size and 0 <= @listener < @ringing.size
+  // A joint only rings with a knock that was really struck, and has had just the time to get there
+  // through connected pipe.
+  claim every joint in 0..@ringing.size {
+    if @ringing[joint] is some(knock) {
+      0 <= knock < @beats.size and @route.approaches[joint]?.distance == @clock - @beats[knock]
+    }
+  }
+  // The listener has heard the message's true rhythm so far, or else has missed a knock for good.
+  claim is_faithful(@heard, @beats, delay(@route, @listener), @clock)
+    or (@heard.size < @beats.size and @beats[@heard.size] + delay(@route, @listener) <= @clock)
+
+pub spec fn delay(route: Route, joint: Int) -> Int {
+  if route.approaches.get(joint) is some(some(approach)) { approach.distance } else { 0 }
+}
+
+spec fn is_faithful(heard: [Int], beats: [Int], lag: Int, clock: Int) -> Bool {
+  heard.size <= beats.size
+    and every k in 0..heard.size { heard[k] == beats[k] + lag and heard[k] <= clock }
+}
+
+// The clock starts below zero, to give the knocker `wait` ticks before the first beat.
+pub fn Signal.new(route: Route, beats: Beats, listener: Int, wait: Size) -> Signal {
+  require 0 <= listener < route.approaches.size
+
+  ringing: List<Int?> = List.filled(route.approaches.size, none)
+  Signal { route, beats, listener, clock: -1 - wait, ringing, heard: [] }
+}
+
+// Moves on by one tick, while a hand is closed around the joint `held`.
+pub fn Signal.advance(edit self, held: Int?) {
+  claim @route == old @route and @beats == old @beats and @listener == old @listener
+
+  // A knock never jumps. It comes from a joint next door, and it stops at the hand.
+  claim every joint in 0..@ringing.size {
+    if @ringing[joint] is some(knock) {
+      held != joint
+        and (joint == @route.source or any other in 0..@ringing.size {
+          @route.plumbing.are_linked(other, joint) and (old @ringing)[other] == knock
+        })
+    }
+  }
+
+  // Nothing but the hand stops it.
+  claim held == @route.source or @is_ringing(@route.source) == @beats.has(@clock)
+  claim every joint in 0..@ringing.size {
+    if held != joint and joint != @route.source and @route.approaches[joint] is some(approach) {
+      @ringing[joint] == (old @ringing)[approach.from]
+    }
+  }
+
+  claim @heard == old @heard + (if @is_ringing(@listener) { [@clock] } else { [] })
+
+  ringing =
+    List.filled_by(@ringing.size, joint => if held == joint { none } else { @next_at(joint) })
+  @clock += 1
+  if ringing[@listener] is not none { @heard.push(@clock) }
+  @ringing = ringing
+}
+
+fn Signal.next_at(self, joint: Int) -> Int? {
+  if joint == @route.source { return @beats.find(@clock + 1) }
+  approach = try @route.approaches[joint]
+  @ringing[approach.from]
+}
+
+pub fn Signal.is_ringing(self, joint: Int) -> Bool { @ringing.get(joint) is some(some(_)) }
+
+pub fn Signal.is_heard_whole(self) -> Bool { @heard.size == @beats.size }
+
+// Whether the last knock has been struck, and every shiver has died away.
+pub fn Signal.is_over(self) -> Bool {
+  @beats.all(beat => beat <= @clock) and @ringing.all(knock => knock is none)
+}
