@@ -1,0 +1,131 @@
+// The two neighbors' game, and who knocks what next. Each has a board of their own. The mover's
+// follows the move that was meant, and the listener's follows the knocks that were heard.
+import random { Rng }
+import ../chess/amateur { choose_move }
+import ../chess/board { Move }
+import ../chess/game { Ending, Game, Turn }
+import ../chess/legal { is_legal }
+import ./code { ticks_per_second }
+import ./plumbing { Route }
+import ./signal { Signal }
+
+pub table Neighbor | first_name: Str {
+  upstairs         | "Vera"
+  downstairs       | "Osip"
+}
+
+// A move that has to be repeated is knocked twice as hard.
+pub table Purpose | force: Int {
+  move            | 1
+  question        | 1
+  repeat          | 2
+}
+
+pub fn Neighbor.other(self) -> Neighbor {
+  if self == :upstairs { :downstairs } else { :upstairs }
+}
+
+// `routes` and `games` have an item for each Neighbor. `pending` is the mover's move until it
+// arrives.
+pub type Exchange {
+  pub readonly routes: [Route; 2],
+  pub readonly games: [Game; 2],
+  pub readonly white: Neighbor,
+  pub readonly mover: Neighbor,
+  pub readonly pending: Move?,
+  pub readonly purpose: Purpose,
+  pub readonly signal: Signal,
+  pub readonly ending: Ending? = none,
+  rng: Rng,
+}
+  // Both boards show the same game.
+  claim identical(@games[0], @games[1])
+  claim if @pending is some(move) { is_legal(@games[0].board, move) }
+  claim if @pending is some(move) and @purpose != :question { @signal.beats == code.encode(move) }
+
+pub fn Exchange.new(routes: [Route; 2], white: Neighbor, seed: Int) -> Exchange {
+  var rng = random.new(seed)
+  fresh = Game()
+  move = choose_move(fresh.board, edit rng) else panic("White has no opening move")
+  Exchange {
+    routes,
+    games: [fresh, fresh],
+    white,
+    mover: white,
+    pending: move,
+    purpose: :move,
+    signal: signal_from(white, routes, code.encode(move), ticks_per_second),
+    rng,
+  }
+}
+
+fn signal_from(knocker: Neighbor, routes: [Route; 2], beats: code.Beats, wait: Size) -> Signal {
+  Signal(routes[Int(knocker)], beats, routes[Int(knocker.other())].source, wait)
+}
+
+pub fn Exchange.game_of(self, neighbor: Neighbor) -> read Game { @games[Int(neighbor)] }
+
+pub fn Exchange.knocker(self) -> Neighbor {
+  if @purpose == :question { @mover.other() } else { @mover }
+}
+
+// Carries the knocks on by one tick, while a hand is closed around the joint `held`.
+pub fn Exchange.advance(edit self, held: Int?) {
+  // A piece moves when the last knock of its whole message arrives, and at no other time.
+  claim if old @pending is some(move) and @purpose != :question and @signal.is_heard_whole() {
+    @pending is none
+      and @games[0].turns == old @games[0].turns + [Turn { before: old @games[0].board, move }]
+  } else {
+    identical(@games, old @games) and @pending == old @pending
+  }
+
+  @signal.advance(held)
+  meant = @pending else return
+  if @purpose == :question { return }
+  understood = code.decode(@signal.heard) else return
+  proof code.reads_back(meant, @signal.heard, signal.delay(@signal.route, @signal.listener))
+  prove understood == meant
+
+  @games[0].play(if @mover == :upstairs { meant } else { understood })
+  @games[1].play(if @mover == :downstairs { meant } else { understood })
+  @pending = none
+  @ending = @games[0].ending()
+}
+
+// Nobody knocks until the pipes are quiet. Returns whether a new message has begun.
+pub fn Exchange.reply(edit self) -> Bool {
+  claim identical(@games, old @games)
+
+  // A muffled move is never dropped, or swapped for another.
+  claim old @pending is none or @pending == old @pending
+
+  if not @signal.is_over() or @ending is not none { return false }
+  match @pending {
+    none => @send_new_move()
+    some(move) if @purpose == :question and not @signal.heard.is_empty() => @send_again(move)
+    some(_) => @ask()
+  }
+
+  true
+}
+
+fn Exchange.send_new_move(edit self) {
+  mover = @mover.other()
+  move = choose_move(@games[Int(mover)].board, edit @rng)
+    else panic("the game isn't over, but has no move")
+  thinking_time = @rng.between(ticks_per_second / 2, 2 * ticks_per_second)
+  @signal = signal_from(mover, @routes, code.encode(move), thinking_time)
+  (@mover, @pending, @purpose) = (mover, move, :move)
+}
+
+fn Exchange.send_again(edit self, move: Move) {
+  proved require @pending == move
+
+  @signal = signal_from(@mover, @routes, code.encode(move), ticks_per_second)
+  @purpose = :repeat
+}
+
+fn Exchange.ask(edit self) {
+  @signal = signal_from(@mover.other(), @routes, code.question, 2 * ticks_per_second)
+  @purpose = :question
+}
