@@ -1,0 +1,46 @@
+// One game, from its first knock to its last, with the frost that it grows.
+import ./exchange { Exchange }
+import ./frost { Spot }
+
+// `message` counts the messages so far, and `now` the ticks.
+pub type Night {
+  pub readonly exchange: Exchange,
+  pub readonly spots: List<Spot>,
+  pub readonly message: Int = 0,
+  pub readonly now: Int = 0,
+}
+
+// Ferns grow at each of `joints`.
+pub fn Night.new(take exchange: Exchange, joints: [Int]) -> Night {
+  Night { exchange, spots: joints.map(joint => Spot(joint)) }
+}
+
+// Moves on by one tick, while a hand is closed around the joint `held`.
+pub fn Night.tick(edit self, held: Int?) {
+  // A spot gains one rib if a knock is there, and none otherwise.
+  claim @spots.size == old @spots.size
+  claim every k, spot in @spots {
+    spot.joint == (old @spots)[k].joint
+      and spot.knocks
+        == (old @spots)[k].knocks + (if @exchange.signal.is_ringing(spot.joint) { 1 } else { 0 })
+  }
+
+  // No rib grows under the hand, or on a pipe that's cut off from the knocker.
+  claim every k, spot in @spots {
+    if spot.knocks != (old @spots)[k].knocks {
+      held != spot.joint and @exchange.signal.route.approaches.get(spot.joint) is some(some(_))
+    }
+  }
+
+  @now += 1
+  if @exchange.reply() { @message += 1 }
+  @exchange.advance(held)
+  for edit spot in @spots {
+    if @exchange.signal.is_ringing(spot.joint) { spot.hear(@message, @exchange.purpose, @now) }
+  }
+}
+
+// Returns false if the rib had melted already.
+pub fn Night.melt(edit self, spot: Int, fern: Int, rib: Int) -> Bool {
+  @spots[spot].melt(fern, rib, @now)
+}

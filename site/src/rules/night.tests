@@ -1,0 +1,45 @@
+import ./code
+import ./helpers { short_routes }
+
+// The first two spots are on either side of joint 5, and the third is on the stray pipe.
+fn short_night() -> Night { Night(Exchange(short_routes(), :upstairs, 3), [2, 8, 11]) }
+
+fn Night.run_message(edit self, held: Int? = none) {
+  @tick(held)
+  while not @exchange.signal.is_over() { @tick(held) }
+}
+
+fn shapes(spot: Spot) -> List<(exchange.Purpose, Int)> {
+  spot.ferns.map(fern => (fern.purpose, Int(fern.ribs.size)))
+}
+
+test "the whole game can be read back from the spacing of the ribs" {
+  var night = short_night()
+  while night.exchange.ending is none { night.run_message() }
+  record =
+    night.spots[each(0, 1)].ferns.map(fern => code.decode(fern.ribs.map(rib => rib.grown_at)))
+  expect record == night.exchange.games[0].turns.map(turn => some(turn.move))
+  expect night.spots[2].ferns.is_empty()
+}
+
+test "a muffled move grows only on the near side of the hand" {
+  var night = short_night()
+  night.run_message(held: 5)
+  night.run_message()
+  night.run_message()
+  expect shapes(night.spots[0]) == [(:move, 15), (:question, 5), (:repeat, 15)]
+  expect shapes(night.spots[1]) == [(:question, 5), (:repeat, 15)]
+}
+
+test "a hand that never lets go can't pile up ferns without end" {
+  var night = short_night()
+  for _ in 0..201 { night.run_message(held: 5) }
+  expect night.spots[1].ferns.size == frost.most_ferns and night.spots[1].knocks == 1000
+}
+
+test "a rib melts only once" {
+  var night = short_night()
+  night.run_message()
+  expect night.melt(0, 0, 3)
+  expect not night.melt(0, 0, 3)
+}
