@@ -1,0 +1,41 @@
+fn two_ledges() -> Runnel {
+  var runnel = Runnel(5, 60)
+  runnel.add_ledge(20, 8)
+  runnel.add_ledge(40, 8)
+  runnel
+}
+
+fn Runnel.settle(edit self, warmth: [Warmth]) -> (Int, Int, Int) {
+  while not @beads.is_empty() { @flow(0.05, warmth) }
+  (@icicles[0].drops, @icicles[1].drops, @drained)
+}
+
+const on_first_ledge = Warmth { from: vec2(5, 21), to: vec2(5, 21), radius: 4 }
+
+test "water freezes below where it melted, and never above" {
+  var runnel = two_ledges()
+  runnel.pour(25, 1)
+  expect runnel.settle([]) == (0, 1, 0)
+}
+
+test "a bead leaves half of itself on each ledge, if there's room" {
+  var runnel = two_ledges()
+  runnel.pour(3, 12)
+  runnel.pour(4, 8)
+  expect runnel.beads.size == 1
+  expect runnel.settle([]) == (8, 6, 6)
+}
+
+test "nothing freezes in the warm" {
+  var runnel = two_ledges()
+  runnel.pour(3, 1)
+  expect runnel.settle([on_first_ledge]) == (0, 1, 0)
+}
+
+test "a warmed icicle drips onto the ledge below" {
+  var runnel = two_ledges()
+  runnel.pour(3, 4)
+  expect runnel.settle([]) == (2, 1, 1)
+  for _ in 0..5 { runnel.thaw([on_first_ledge]) }
+  expect runnel.settle([]) == (0, 3, 1)
+}
