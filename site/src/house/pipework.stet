@@ -1,0 +1,64 @@
+// The house's heating pipes, and the brackets on them from which the ferns grow.
+import shading { Vec2, vec2 }
+import ../rules/plumbing { Plumbing, Point, Route }
+
+// The copper main wanders from Vera's chair to Osip's.
+const main_pipe: List<(Int, Int)> = [
+  (28, 30), (28, 42), (68, 42), (68, 20), (114, 20), (114, 42),
+  (92, 42), (92, 64), (104, 64), (104, 86), (132, 86), (132, 74),
+]
+
+// Each of these ends at a radiator. The last is in the vacant flat, and has been sawn off from the
+// rest.
+pub const feeds: List<List<(Int, Int)>> = [
+  [(28, 30), (28, 20), (16, 20), (16, 34)],
+  [(68, 20), (56, 20), (56, 34)],
+  [(114, 20), (144, 20), (144, 34)],
+  [(28, 42), (16, 42), (16, 56)],
+  [(46, 42), (46, 56)],
+  [(114, 42), (114, 56)],
+  [(104, 86), (46, 86), (46, 64), (68, 64), (68, 78)],
+  [(46, 64), (16, 64), (16, 78)],
+  [(132, 74), (132, 64), (144, 64), (144, 78)],
+  [(128, 42), (144, 42), (144, 56)],
+]
+
+// Each of these ends at a stopcock.
+pub const dead_ends: List<List<(Int, Int)>> = [
+  [(114, 42), (124, 42)],
+  [(68, 42), (76, 42), (76, 48)],
+  [(92, 64), (76, 64), (76, 70)],
+  [(46, 86), (20, 86), (20, 92)],
+]
+
+pub const pipes: Plumbing = lay_pipes()
+
+// How sound spreads from each Neighbor's chair.
+pub const routes: [Route; 2] = [Route(pipes, joint_at(28, 30)), Route(pipes, joint_at(132, 74))]
+
+// The joints that a message has to pass.
+pub const main_joints: List<Int> = routes[0].path_from(routes[1].source)
+
+pub const brackets: List<Int> = [
+  (22, 20), (68, 26), (80, 20), (96, 20), (114, 26), (126, 20), (144, 24),
+  (16, 46), (34, 42), (46, 48), (62, 42), (76, 44), (92, 50), (108, 42), (136, 42),
+  (16, 68), (34, 64), (46, 72), (62, 64), (80, 64), (98, 64), (138, 64),
+  (28, 86), (52, 86), (88, 86), (124, 86),
+].map(((x, y)) => joint_at(x, y))
+
+fn lay_pipes() -> Plumbing {
+  var laid = Plumbing {}
+  laid.lay(main_pipe)
+  for corners in feeds + dead_ends { laid.lay(corners) }
+  laid
+}
+
+pub fn joint_at(x: Int, y: Int) -> Int { pipes.joint_at(Point { x, y }) }
+
+pub fn place_of(joint: Int) -> Vec2 { vec2(F32(pipes.joints[joint].x), F32(pipes.joints[joint].y)) }
+
+pub fn joint_near(point: Vec2, reach: F32) -> Int? {
+  nearest =
+    try pipes.joints.find_min_by(joint => (vec2(F32(joint.x), F32(joint.y)) - point).length())
+  if (place_of(nearest) - point).length() <= reach { nearest } else { none }
+}
