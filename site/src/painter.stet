@@ -1,0 +1,33 @@
+// Draws the world from back to front. Everything that lives on the GPU is here, so that the game
+// can outlast the loss of one.
+import browser
+import gpu
+import graphics { Frame, RenderPass }
+import shading { Camera2d, transparent }
+import ./draw/film
+import ./draw/lighting
+import ./draw/outdoors
+import ./draw/stage { Stage }
+import ./draw/walls { Wall }
+import ./world { World }
+
+pub type Painter { walls: gpu.Buffer<Wall> }
+
+pub fn Painter.new() -> Painter { Painter { walls: gpu.Buffer.of(walls.all()) } }
+
+pub fn Painter.paint(edit self, canvas: HTMLCanvasElement, camera: Camera2d, house: World) {
+  var frame = Frame(canvas)
+  scene = Stage {
+    pixel: camera.size.y / F32(frame.height),
+    time: house.time(),
+    lighting: lighting.render(edit frame, [], house.time()),
+  }
+
+  exposure = frame.render_to_texture(frame.width, frame.height, transparent, (edit pass) => {
+    pass.camera = camera
+    pass.fill(pixel => outdoors.color_at(pixel.position_2d(), scene))
+    walls.draw(edit pass, @walls, scene)
+  })
+
+  film.develop(frame, exposure)
+}
