@@ -15,4 +15,6 @@ test "the house stands under the moon" {
   expect brightness(tab, moon) > 190 and brightness(tab, sky) < 70
   (pane, wallpaper) = (vec2(134.5, 50.6), vec2(139, 47))
   expect redness(tab, pane) < redness(tab, wallpaper) - 15
+  (snowy_ridge, party_wall) = (vec2(80, 7), vec2(118, 30))
+  expect brightness(tab, snowy_ridge) > 140 and brightness(tab, party_wall) < 30
 }

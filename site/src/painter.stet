@@ -7,13 +7,26 @@ import shading { Camera2d, transparent }
 import ./draw/film
 import ./draw/lighting
 import ./draw/outdoors
+import ./draw/sketch { Shape, Sketch }
 import ./draw/stage { Stage }
 import ./draw/walls { Wall }
+import ./scenery/shell
 import ./world { World }
 
-pub type Painter { walls: gpu.Buffer<Wall> }
+pub type Painter { walls: gpu.Buffer<Wall>, fixtures: gpu.Buffer<Shape> }
 
-pub fn Painter.new() -> Painter { Painter { walls: gpu.Buffer.of(walls.all()) } }
+pub fn Painter.new() -> Painter {
+  Painter { walls: gpu.Buffer.of(walls.all()), fixtures: gpu.Buffer.of(sketch_fixtures().shapes) }
+}
+
+// The things that never move.
+fn sketch_fixtures() -> Sketch {
+  var pen = Sketch()
+  shell.add_stairs(edit pen)
+  shell.add_walls(edit pen)
+  shell.add_roof(edit pen)
+  pen
+}
 
 pub fn Painter.paint(edit self, canvas: HTMLCanvasElement, camera: Camera2d, house: World) {
   var frame = Frame(canvas)
@@ -27,6 +40,7 @@ pub fn Painter.paint(edit self, canvas: HTMLCanvasElement, camera: Camera2d, hou
     pass.camera = camera
     pass.fill(pixel => outdoors.color_at(pixel.position_2d(), scene))
     walls.draw(edit pass, @walls, scene)
+    sketch.draw(edit pass, @fixtures, scene)
   })
 
   film.develop(frame, exposure)
