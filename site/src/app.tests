@@ -1,5 +1,6 @@
 import test_tabs { open_tab }
-import ./helpers { brightness, look, open_house, redness }
+import ./helpers { Visit }
+import ./house/pipework { main_joints, place_of }
 
 with test_tabs
 
@@ -9,12 +10,26 @@ test "a browser with no GPU is told what's missing" {
 
 test "the house stands under the moon" {
   set_time_limit(3m)
-  tab = open_house()
-  look(tab)
+  var visit = Visit()
+  visit.look()
   (moon, sky) = (vec2(152, 5), vec2(6, 6))
-  expect brightness(tab, moon) > 190 and brightness(tab, sky) < 70
+  expect visit.brightness(moon) > 190 and visit.brightness(sky) < 70
   (pane, wallpaper) = (vec2(134.5, 50.6), vec2(139, 47))
-  expect redness(tab, pane) < redness(tab, wallpaper) - 15
+  expect visit.redness(pane) < visit.redness(wallpaper) - 15
   (snowy_ridge, party_wall) = (vec2(80, 7), vec2(118, 30))
-  expect brightness(tab, snowy_ridge) > 140 and brightness(tab, party_wall) < 30
+  expect visit.brightness(snowy_ridge) > 140 and visit.brightness(party_wall) < 30
+}
+
+test "the main pipe shines where there's a knock, and is plain copper ahead of them" {
+  set_time_limit(3m)
+  var visit = Visit()
+  visit.run_until(house => house.night.exchange.signal.clock > 60)
+  visit.look()
+  patches = visit.twin.skin.patches
+  struck = main_joints.filter(joint => patches[joint].quiet_ticks == 1)
+  still = main_joints.filter(
+    joint => patches[joint].quiet_ticks > 20 and not pipework.brackets.has(joint)
+  )
+  expect struck.size > 3 and struck.all(joint => visit.brightness(place_of(joint)) > 200)
+  expect still.size > 40 and still.count(joint => visit.redness(place_of(joint)) < 20) <= 1
 }

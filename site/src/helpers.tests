@@ -2,46 +2,58 @@
 // for the frames that are looked at.
 import shading { Vec2 }
 import test_tabs { BrowserTab, TestColor, css, open_blank_tab, wait }
+import ./world { World }
 
-pub const seed = 1
+const seed = 1
 
 // The window is just the size of the picture, whose top left corner is at (2, -3).
 const pixels_per_unit = 8
 
-fn on_screen(point: Vec2) -> (F64, F64) {
-  (F64(point.x - 2) * pixels_per_unit, F64(point.y + 3) * pixels_per_unit)
-}
+// `twin` is a second world that's kept in step with the page's, and tells a test where to look.
+pub data Visit { tab: BrowserTab, twin: World }
 
-pub fn open_house() -> BrowserTab {
+pub fn Visit.new() -> Visit {
   tab = open_blank_tab()
   tab.add_gpu()
   tab.resize(156 * pixels_per_unit, 112 * pixels_per_unit)
   tab.set_frame_rate(5)
   tab.set_gpu_drawing(false)
   tab.visit("/?night={seed}")
-  wait(1s)
-  tab
+  Visit { tab, twin: World(seed) }
 }
 
-// Draws a frame, whose colors can be read until the next wait.
-pub fn look(tab: BrowserTab) {
-  tab.set_gpu_drawing(true)
-  wait(200ms)
-  tab.set_gpu_drawing(false)
+pub fn Visit.run(edit self, frames: Int) {
+  wait(200ms * frames)
+  for _ in 0..frames { @twin.step(0.2) }
 }
 
-pub fn color(tab: BrowserTab, point: Vec2) -> TestColor {
+pub fn Visit.run_until(edit self, is_done: fn(World) -> Bool) {
+  while not is_done(@twin) { @run(1) }
+}
+
+// Draws the next frame, whose colors can be read until the one after.
+pub fn Visit.look(edit self) {
+  @tab.set_gpu_drawing(true)
+  @run(1)
+  @tab.set_gpu_drawing(false)
+}
+
+fn on_screen(point: Vec2) -> (F64, F64) {
+  (F64(point.x - 2) * pixels_per_unit, F64(point.y + 3) * pixels_per_unit)
+}
+
+pub fn Visit.color(self, point: Vec2) -> TestColor {
   (x, y) = on_screen(point)
-  tab.color_at(css("canvas"), x, y)
+  @tab.color_at(css("canvas"), x, y)
 }
 
-pub fn brightness(tab: BrowserTab, point: Vec2) -> Int {
-  seen = color(tab, point)
+pub fn Visit.brightness(self, point: Vec2) -> Int {
+  seen = @color(point)
   (seen.r + seen.g + seen.b) / 3
 }
 
 // How much redder than blue a point is.
-pub fn redness(tab: BrowserTab, point: Vec2) -> Int {
-  seen = color(tab, point)
+pub fn Visit.redness(self, point: Vec2) -> Int {
+  seen = @color(point)
   seen.r - seen.b
 }

@@ -7,22 +7,35 @@ import shading { Camera2d, transparent }
 import ./draw/film
 import ./draw/lighting
 import ./draw/outdoors
+import ./draw/pipes
 import ./draw/sketch { Shape, Sketch }
 import ./draw/stage { Stage }
 import ./draw/walls { Wall }
+import ./scenery/fittings
 import ./scenery/shell
 import ./world { World }
 
-pub type Painter { walls: gpu.Buffer<Wall>, fixtures: gpu.Buffer<Shape> }
+pub type Painter {
+  walls: gpu.Buffer<Wall>,
+  fixtures: gpu.Buffer<Shape>,
+  couplings: gpu.Buffer<Shape>,
+}
 
 pub fn Painter.new() -> Painter {
-  Painter { walls: gpu.Buffer.of(walls.all()), fixtures: gpu.Buffer.of(sketch_fixtures().shapes) }
+  var couplings = Sketch()
+  fittings.add_couplings(edit couplings)
+  Painter {
+    walls: gpu.Buffer.of(walls.all()),
+    fixtures: gpu.Buffer.of(sketch_fixtures().shapes),
+    couplings: gpu.Buffer.of(couplings.shapes),
+  }
 }
 
 // The things that never move.
 fn sketch_fixtures() -> Sketch {
   var pen = Sketch()
   shell.add_stairs(edit pen)
+  fittings.add_radiators(edit pen)
   shell.add_walls(edit pen)
   shell.add_roof(edit pen)
   pen
@@ -41,6 +54,8 @@ pub fn Painter.paint(edit self, canvas: HTMLCanvasElement, camera: Camera2d, hou
     pass.fill(pixel => outdoors.color_at(pixel.position_2d(), scene))
     walls.draw(edit pass, @walls, scene)
     sketch.draw(edit pass, @fixtures, scene)
+    pipes.draw(edit pass, house.skin, house.night.exchange, house.phase, scene)
+    sketch.draw(edit pass, @couplings, scene)
   })
 
   film.develop(frame, exposure)

@@ -1,14 +1,23 @@
 // Everything that changes in the house. It's all on the CPU, and painter.stet draws it.
 import ./house/pipework
+import ./house/skin { Skin }
 import ./rules/code { ticks_per_second }
 import ./rules/exchange { Exchange }
 import ./rules/night { Night }
 
 // `phase` is how much of the next tick has passed, from 0 to 1.
-pub type World { pub readonly night: Night, pub readonly phase: F32 = 0, seconds: F64 = 0.0 }
+pub type World {
+  pub readonly night: Night,
+  pub readonly skin: Skin,
+  pub readonly phase: F32 = 0,
+  seconds: F64 = 0.0,
+}
 
 pub fn World.new(seed: Int) -> World {
-  World { night: Night(Exchange(pipework.routes, :upstairs, seed), pipework.brackets) }
+  World {
+    night: Night(Exchange(pipework.routes, :upstairs, seed), pipework.brackets),
+    skin: Skin(),
+  }
 }
 
 pub fn World.time(self) -> F32 { F32(@seconds) }
@@ -22,4 +31,7 @@ pub fn World.step(edit self, seconds: F32) {
   }
 }
 
-fn World.tick(edit self) { @night.tick(none) }
+fn World.tick(edit self) {
+  @night.tick(none)
+  @skin.tick(@night.exchange.signal)
+}
