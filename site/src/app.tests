@@ -23,7 +23,7 @@ test "the house stands under the moon" {
 test "the main pipe shines where there's a knock, and is plain copper ahead of them" {
   set_time_limit(3m)
   var visit = Visit()
-  visit.run_until(house => house.night.exchange.signal.clock > 60)
+  visit.run_until(house => 60 < house.night.exchange.signal.clock < 70)
   visit.look()
   patches = visit.twin.skin.patches
   struck = main_joints.filter(joint => patches[joint].quiet_ticks == 1)
@@ -32,4 +32,18 @@ test "the main pipe shines where there's a knock, and is plain copper ahead of t
   )
   expect struck.size > 3 and struck.all(joint => visit.brightness(place_of(joint)) > 200)
   expect still.size > 40 and still.count(joint => visit.redness(place_of(joint)) < 20) <= 1
+}
+
+test "a message's ribs appear where the wall was bare" {
+  set_time_limit(3m)
+  var visit = Visit()
+  message = visit.twin.night.message + 1
+  var foreseen = copy visit
+  while foreseen.twin.night.message <= message { foreseen.twin.step(0.2) }
+  ribs = foreseen.ribs_of(message)
+  visit.look()
+  expect visit.median_brightness(ribs) < 90
+  visit.run_until(house => house.night.message > message)
+  visit.look()
+  expect visit.median_brightness(ribs) > 170
 }

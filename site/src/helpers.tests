@@ -57,3 +57,18 @@ pub fn Visit.redness(self, point: Vec2) -> Int {
   seen = @color(point)
   seen.r - seen.b
 }
+
+// Where the ribs that one message grew are, in every room.
+pub fn Visit.ribs_of(self, message: Int) -> List<Vec2> {
+  var places = List<Vec2>()
+  for k, spot in @twin.night.spots {
+    fern = spot.ferns.first_where(grown => grown.message == message) else continue
+    for rib in 0..fern.ribs.size { places.push(@twin.thicket.bushes[k].place_of(fern, rib)) }
+  }
+
+  places
+}
+
+pub fn Visit.median_brightness(self, points: [Vec2]) -> Int {
+  points.map(point => @brightness(point)).sorted()[points.size / 2]
+}

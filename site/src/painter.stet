@@ -4,6 +4,7 @@ import browser
 import gpu
 import graphics { Frame, RenderPass }
 import shading { Camera2d, transparent }
+import ./draw/ferns { Ferns }
 import ./draw/film
 import ./draw/lighting
 import ./draw/outdoors
@@ -19,6 +20,7 @@ pub type Painter {
   walls: gpu.Buffer<Wall>,
   fixtures: gpu.Buffer<Shape>,
   couplings: gpu.Buffer<Shape>,
+  ferns: Ferns,
 }
 
 pub fn Painter.new() -> Painter {
@@ -28,6 +30,7 @@ pub fn Painter.new() -> Painter {
     walls: gpu.Buffer.of(walls.all()),
     fixtures: gpu.Buffer.of(sketch_fixtures().shapes),
     couplings: gpu.Buffer.of(couplings.shapes),
+    ferns: Ferns(),
   }
 }
 
@@ -42,6 +45,7 @@ fn sketch_fixtures() -> Sketch {
 }
 
 pub fn Painter.paint(edit self, canvas: HTMLCanvasElement, camera: Camera2d, house: World) {
+  @ferns.refresh(house.thicket, house.night)
   var frame = Frame(canvas)
   scene = Stage {
     pixel: camera.size.y / F32(frame.height),
@@ -53,6 +57,7 @@ pub fn Painter.paint(edit self, canvas: HTMLCanvasElement, camera: Camera2d, hou
     pass.camera = camera
     pass.fill(pixel => outdoors.color_at(pixel.position_2d(), scene))
     walls.draw(edit pass, @walls, scene)
+    @ferns.draw(edit pass, F32(house.night.now) + house.phase, scene)
     sketch.draw(edit pass, @fixtures, scene)
     pipes.draw(edit pass, house.skin, house.night.exchange, house.phase, scene)
     sketch.draw(edit pass, @couplings, scene)

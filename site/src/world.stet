@@ -1,23 +1,32 @@
 // Everything that changes in the house. It's all on the CPU, and painter.stet draws it.
 import ./house/pipework
 import ./house/skin { Skin }
+import ./house/thicket { Thicket }
 import ./rules/code { ticks_per_second }
 import ./rules/exchange { Exchange }
 import ./rules/night { Night }
 
+// A visitor comes in this many ticks into the game, so that there's frost to see from the start.
+const head_start = 1250
+
 // `phase` is how much of the next tick has passed, from 0 to 1.
 pub type World {
   pub readonly night: Night,
+  pub readonly thicket: Thicket,
   pub readonly skin: Skin,
   pub readonly phase: F32 = 0,
   seconds: F64 = 0.0,
 }
 
 pub fn World.new(seed: Int) -> World {
-  World {
+  var house = World {
     night: Night(Exchange(pipework.routes, :upstairs, seed), pipework.brackets),
+    thicket: Thicket(seed),
     skin: Skin(),
   }
+
+  for _ in 0..head_start { house.tick() }
+  house
 }
 
 pub fn World.time(self) -> F32 { F32(@seconds) }
@@ -33,5 +42,6 @@ pub fn World.step(edit self, seconds: F32) {
 
 fn World.tick(edit self) {
   @night.tick(none)
+  @thicket.grow(@night)
   @skin.tick(@night.exchange.signal)
 }

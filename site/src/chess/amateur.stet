@@ -11,18 +11,21 @@ pub fn choose_move(position: Board, edit rng: Rng) -> Move? {
   claim if result is some(move) { is_legal(position, move) }
 
   moves = legal_moves(position)
-  scores = moves.map(move => appeal(position, move) + rng.below(whim))
+
+  // Now and then they forget to look for danger, which is how most games get decided.
+  caution = if rng.chance(0.4) { 0 } else { 70 }
+  scores = moves.map(move => appeal(position, move, caution) + rng.below(whim))
   moves.get(try scores.find_max_by(score => score))
 }
 
-fn appeal(position: Board, move: Move) -> Int {
+fn appeal(position: Board, move: Move, caution: Int) -> Int {
   (side, after) = (position.turn, position.after(move))
   gives_check = is_in_check(after, side.other())
   if gives_check and legal_moves(after).is_empty() { return mate_score }
 
   lead = after.material(side) - after.material(side.other())
   100 * lead
-    - 70 * worth_at_risk(after, move.to)
+    - caution * worth_at_risk(after, move.to)
     + style(position, move)
     + (if gives_check { 25 } else { 0 })
 }

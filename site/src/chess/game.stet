@@ -3,10 +3,10 @@ import ./board { Board, Move, Side }
 import ./legal { is_in_check, is_legal, legal_moves }
 
 // The players call it a draw after this many turns, by when the walls are full.
-pub const most_turns = 80
+pub const most_turns = 70
 
 // A player who is this many pawns behind gives up.
-const hopeless_deficit = 16
+const hopeless_deficit = 10
 
 const opening: Board = Board()
 

@@ -47,3 +47,17 @@ test "two amateurs always have a move until the game ends" {
 
   expect 4 <= game.turns.size <= most_turns
 }
+
+test "most games have a winner" {
+  var rng = random.new(1), won = 0
+  for _ in 0..20 {
+    var game = Game()
+    while game.ending() is none {
+      game.play(choose_move(game.board, edit rng) else panic("there's no move"))
+    }
+
+    if game.ending() is some(:checkmate | :resignation) { won += 1 }
+  }
+
+  expect won >= 12
+}

@@ -40,10 +40,10 @@ pub const routes: [Route; 2] = [Route(pipes, joint_at(28, 30)), Route(pipes, joi
 pub const main_joints: List<Int> = routes[0].path_from(routes[1].source)
 
 pub const brackets: List<Int> = [
-  (22, 20), (68, 26), (80, 20), (96, 20), (114, 26), (126, 20), (144, 24),
-  (16, 46), (34, 42), (46, 48), (62, 42), (76, 44), (92, 50), (108, 42), (136, 42),
-  (16, 68), (34, 64), (46, 72), (62, 64), (80, 64), (98, 64), (138, 64),
-  (28, 86), (52, 86), (88, 86), (124, 86),
+  (22, 20), (68, 26), (80, 20), (98, 20), (128, 20),
+  (24, 42), (54, 42), (76, 44), (108, 42), (136, 42),
+  (26, 64), (46, 68), (80, 64), (98, 64), (138, 64),
+  (32, 86), (84, 86), (124, 86),
 ].map(((x, y)) => joint_at(x, y))
 
 fn lay_pipes() -> Plumbing {

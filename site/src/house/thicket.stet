@@ -1,0 +1,120 @@
+// Where each fern lies on the wall. A new one sprouts from its bracket, or from a rib of one of
+// that bracket's older ferns, and heads for the barest wall that it can find.
+import math { tau }
+import random { Rng }
+import shading { Vec2, mix, saturate }
+import ../rules/frost { Spot }
+import ../rules/night { Night }
+import ./pipework { place_of }
+import ./rooms { Room, room_at }
+import ./stem { Stem }
+
+const tries_per_fern = 36
+
+// The stems of one spot's ferns, by their message. `revision` goes up whenever its frost changes.
+pub data Bush { room: Room, stems: Map<Int, Stem> = Map(), revision: Int = 0 }
+
+// There's a bush for each of the night's spots.
+pub type Thicket { pub readonly bushes: List<Bush>, rng: Rng }
+
+pub fn Thicket.new(seed: Int) -> Thicket {
+  bushes = pipework.brackets.map(joint => Bush {
+    room: room_at(place_of(joint)) else panic("a bracket is outdoors"),
+  })
+
+  Thicket { bushes, rng: random.new(seed) }
+}
+
+// Call this after each of the night's ticks, so that every fern has a stem.
+pub fn Thicket.grow(edit self, tonight: Night) {
+  for k, spot in tonight.spots {
+    if not tonight.exchange.signal.is_ringing(spot.joint) { continue }
+    @bushes[k].revision += 1
+    if not @bushes[k].stems.has(tonight.message) { @plant(k, tonight) }
+  }
+}
+
+fn Thicket.plant(edit self, k: Int, tonight: Night) {
+  (spot, room) = (tonight.spots[k], @bushes[k].room)
+  taken = @frosted_points(room, tonight)
+  tries = List.filled_by(tries_per_fern, _ => sprout(@bushes[k], spot, tonight, edit @rng))
+  best = tries.min_by(
+    shoot => (crowding(shoot, room, taken) + straying(shoot, spot)).to_int_clamped()
+  ) else panic("no stem was tried")
+  @bushes[k].stems[tonight.message] = best
+  @bushes[k].stems.retain((message, _) => message >= spot.ferns[0].message)
+}
+
+// A sample of the ribs that are still standing in a room.
+fn Thicket.frosted_points(self, room: Room, tonight: Night) -> List<Vec2> {
+  var points = List<Vec2>()
+  for k, bush in @bushes {
+    if bush.room != room { continue }
+    for fern in tonight.spots[k].ferns {
+      for rib in 2..fern.ribs.size by 4 {
+        if fern.ribs[rib].melted_at is none { points.push(bush.place_of(fern, rib)) }
+      }
+    }
+  }
+
+  points
+}
+
+pub fn Bush.place_of(self, fern: frost.Fern, rib: Int) -> Vec2 {
+  shoot = @stems[fern.message]
+  shoot.point_at(shoot.progress_of(fern, rib))
+}
+
+fn sprout(bush: Bush, spot: Spot, tonight: Night, edit rng: Rng) -> Stem {
+  side: F32 = if rng.chance(0.5) { 1 } else { -1 }
+  (root, angle) = foothold(bush, spot, side, edit rng)
+  duration = tonight.exchange.signal.beats.last() else panic("a message has no knocks")
+  if tonight.exchange.purpose == :question {
+    return Stem { root, angle, bend: side * 2.8, length: 6, duration }
+  }
+
+  // The first ferns are the grandest, and later ones fill the gaps between them.
+  grandeur = mix(14.5, 10, saturate(F32(spot.ferns.size) / 30))
+  length = grandeur * between(0.65, 1.05, edit rng) + F32(tonight.exchange.purpose.force - 1) * 2
+  Stem { root, angle, bend: side * between(0.4, 1.7, edit rng), length, duration }
+}
+
+// Where a new stem might start, and at what angle.
+fn foothold(bush: Bush, spot: Spot, side: F32, edit rng: Rng) -> (Vec2, F32) {
+  elders = spot.ferns[..spot.ferns.size - 1]
+  if elders.get(rng.below(elders.size + 2)) is some(parent) {
+    rib = rng.below(parent.ribs.size)
+    if parent.ribs[rib].melted_at is none {
+      shoot = bush.stems[parent.message]
+      progress = shoot.progress_of(parent, rib)
+      return (
+        shoot.point_at(progress),
+        shoot.angle_at(progress) + side * between(0.3, 1.1, edit rng),
+      )
+    }
+  }
+
+  (place_of(spot.joint), between(0, tau, edit rng))
+}
+
+fn between(low: F32, high: F32, edit rng: Rng) -> F32 { mix(low, high, F32(rng.float())) }
+
+// A stem is marked down for the frost that's near it, and far more for leaving its room or going
+// behind a chessboard.
+fn crowding(shoot: Stem, room: Room, taken: [Vec2]) -> F32 {
+  var total: F32 = 0
+  for quarter in 1..=4 {
+    point = shoot.point_at(F32(quarter) / 4)
+    total += taken.sum(other => 100 / (1 + (other - point).length_squared() / 4).powi(2))
+    if not room.area().contains(point, margin: -1.5) { total += 100_000 }
+    if rooms.boards.any(board => board.contains(point, margin: 1)) { total += 100_000 }
+  }
+
+  total
+}
+
+// A young bush stays close to its bracket, so that the frost creeps outward as the game goes on.
+fn straying(shoot: Stem, spot: Spot) -> F32 {
+  reach = F32(spot.ferns.size) * 0.5 - 1
+  max((shoot.root - place_of(spot.joint)).length() - reach, 0) * 100
+}
