@@ -1,4 +1,5 @@
 import test_tabs { open_tab }
+import ./chess/board { Side, squares }
 import ./helpers { Visit }
 import ./house/pipework { main_joints, place_of }
 
@@ -46,4 +47,35 @@ test "a message's ribs appear where the wall was bare" {
   visit.run_until(house => house.night.message > message)
   visit.look()
   expect visit.median_brightness(ribs) > 170
+}
+
+// Reads the color of the piece on each square of a board, from a point low on its body.
+fn sides_shown(visit: Visit, a1: Vec2) -> List<Side?> {
+  squares.map(square => {
+    level = visit.brightness(a1 + vec2(F32(square.file), 0.24 - F32(square.rank)) * 1.9)
+    if level > 205 { some(Side.white) } else if level < 70 { some(Side.black) } else { none }
+  })
+}
+
+fn expect_boards_to_show_the_game(visit: Visit) {
+  position = visit.twin.night.exchange.game_of(:upstairs).board
+  for a1 in [vec2(34.35, 33.25), vec2(112.35, 77.25)] {
+    expect sides_shown(visit, a1) == squares.map(square => position.at(square)?.side)
+  }
+}
+
+test "both boards show the game, and the piece waits for the last knock" {
+  set_time_limit(3m)
+  var visit = Visit()
+  visit.run_until(house => 8 <= house.night.exchange.signal.heard.size <= 10)
+  visit.look()
+  turns = visit.twin.night.exchange.turns().size
+  expect_boards_to_show_the_game(visit)
+  (first_pip, last_pip) = (vec2(112.35, 79), vec2(125.65, 79))
+  expect visit.brightness(first_pip) > 190 and visit.brightness(last_pip) < 70
+
+  visit.run_until(house => house.night.exchange.turns().size > turns)
+  visit.run(4)
+  visit.look()
+  expect_boards_to_show_the_game(visit)
 }

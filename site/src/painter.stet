@@ -4,6 +4,7 @@ import browser
 import gpu
 import graphics { Frame, RenderPass }
 import shading { Camera2d, transparent }
+import ./draw/chessmen
 import ./draw/ferns { Ferns }
 import ./draw/film
 import ./draw/lighting
@@ -12,6 +13,8 @@ import ./draw/pipes
 import ./draw/sketch { Shape, Sketch }
 import ./draw/stage { Stage }
 import ./draw/walls { Wall }
+import ./rules/exchange { Neighbor }
+import ./scenery/boards
 import ./scenery/fittings
 import ./scenery/shell
 import ./world { World }
@@ -61,7 +64,19 @@ pub fn Painter.paint(edit self, canvas: HTMLCanvasElement, camera: Camera2d, hou
     sketch.draw(edit pass, @fixtures, scene)
     pipes.draw(edit pass, house.skin, house.night.exchange, house.phase, scene)
     sketch.draw(edit pass, @couplings, scene)
+    for owner in Neighbor.all { paint_board(edit pass, house, owner, scene) }
   })
 
   film.develop(frame, exposure)
+}
+
+fn paint_board(edit pass: RenderPass, house: World, owner: Neighbor, scene: Stage) {
+  var pen = Sketch()
+  boards.add_board(edit pen, house.night.exchange, owner)
+  sketch.draw(edit pass, gpu.Buffer.of(pen.shapes), scene)
+  chessmen.draw(
+    edit pass,
+    boards.men_on(house.night.exchange, owner, house.seconds_since_move()),
+    scene,
+  )
 }

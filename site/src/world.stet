@@ -15,6 +15,7 @@ pub type World {
   pub readonly thicket: Thicket,
   pub readonly skin: Skin,
   pub readonly phase: F32 = 0,
+  ticks_since_move: Int = 0,
   seconds: F64 = 0.0,
 }
 
@@ -31,6 +32,10 @@ pub fn World.new(seed: Int) -> World {
 
 pub fn World.time(self) -> F32 { F32(@seconds) }
 
+pub fn World.seconds_since_move(self) -> F32 {
+  (F32(@ticks_since_move) + @phase) / ticks_per_second
+}
+
 pub fn World.step(edit self, seconds: F32) {
   @seconds += seconds
   @phase += seconds * ticks_per_second
@@ -41,7 +46,14 @@ pub fn World.step(edit self, seconds: F32) {
 }
 
 fn World.tick(edit self) {
+  turns_before = @night.exchange.turns().size
   @night.tick(none)
+  @ticks_since_move = if @night.exchange.turns().size > turns_before {
+    0
+  } else {
+    @ticks_since_move + 1
+  }
+
   @thicket.grow(@night)
   @skin.tick(@night.exchange.signal)
 }

@@ -65,6 +65,8 @@ fn signal_from(knocker: Neighbor, routes: [Route; 2], beats: code.Beats, wait: S
 
 pub fn Exchange.game_of(self, neighbor: Neighbor) -> read Game { @games[Int(neighbor)] }
 
+pub fn Exchange.turns(self) -> [Turn] { @games[0].turns }
+
 pub fn Exchange.knocker(self) -> Neighbor {
   if @purpose == :question { @mover.other() } else { @mover }
 }

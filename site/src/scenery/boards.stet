@@ -1,0 +1,84 @@
+// The two chessboards. Each is drawn from its own player's game.
+import shading { Vec2, smoothstep, vec2 }
+import ../chess/board { Move, Square, squares }
+import ../chess/game { Turn }
+import ../draw/chessmen { Chessman }
+import ../draw/sketch { Sketch }
+import ../house/rooms { Area }
+import ../rules/code
+import ../rules/exchange { Exchange, Neighbor }
+
+const sliding_seconds = 0.8
+
+pub fn add_board(edit pen: Sketch, talk: Exchange, owner: Neighbor) {
+  area = rooms.boards[Int(owner)]
+  pen.move_to(area.center + area.size * vec2(-0.5, 0.5), scale: area.size.x / 8)
+  pen.box(-0.3, -0.85, 8.3, 8.3, 0x40281c)
+  pen.shine(1)
+  for square in squares {
+    tint(
+      edit pen,
+      square,
+      if (square.file + square.rank) % 2 == 0 { 0x7c5238 } else { 0xb8966a },
+      1,
+    )
+  }
+
+  if talk.game_of(owner).turns.last() is some(turn) { mark(edit pen, turn.move, 0xf0c030, 0.45) }
+  if owner == talk.mover and talk.pending is some(move) { mark(edit pen, move, 0x58b8ff, 0.75) }
+  if owner != talk.mover and talk.purpose != :question {
+    add_tally(edit pen, talk.signal.heard.size)
+  }
+}
+
+fn mark(edit pen: Sketch, move: Move, color: u32, opacity: F32) {
+  for square in [move.from, move.to] { tint(edit pen, square, color, opacity) }
+}
+
+fn tint(edit pen: Sketch, square: Square, color: u32, opacity: F32) {
+  (x, y) = (F32(square.file), F32(square.rank))
+  pen.box(x, y, x + 1, y + 1, color)
+  pen.shine(1, opacity)
+}
+
+// The listener counts the knocks of a move along the bottom of the frame.
+fn add_tally(edit pen: Sketch, heard: Int) {
+  for k in 0..code.knocks_per_move {
+    pen.dot(vec2(0.5 + F32(k) / 2, -0.43), 0.15, if k < heard { 0xb0e0ff } else { 0x140c08 })
+    pen.shine(2)
+  }
+}
+
+pub fn men_on(talk: Exchange, owner: Neighbor, seconds_since_move: F32) -> List<Chessman> {
+  (area, game) = (rooms.boards[Int(owner)], talk.game_of(owner))
+  (size, slide) = (area.size.x / 8, smoothstep(0, sliding_seconds, seconds_since_move))
+  var men = List<Chessman>()
+
+  // A piece that has just been taken shrinks away.
+  if slide < 1 and game.turns.last() is some(turn) and turn.before.at(turn.move.to) is some(piece) {
+    men.push(Chessman { piece, at: center_of(turn.move.to, area), size: size * (1 - slide) })
+  }
+
+  for square in squares {
+    piece = game.board.at(square) else continue
+    start = if game.turns.last() is some(turn) { came_from(square, turn) } else { square }
+    men.push(Chessman {
+      piece,
+      at: center_of(start, area).mix(center_of(square, area), slide),
+      size,
+    })
+  }
+
+  men
+}
+
+// Where the piece that's now on a square stood before the last turn.
+fn came_from(square: Square, turn: Turn) -> Square {
+  if square == turn.move.to { return turn.move.from }
+  rook = turn.move.castling_rook()
+  if turn.before.is_castling(turn.move) and square == rook.to { rook.from } else { square }
+}
+
+fn center_of(square: Square, area: Area) -> Vec2 {
+  area.center + vec2(F32(square.file) - 3.5, 3.5 - F32(square.rank)) * area.size / 8
+}
