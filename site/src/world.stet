@@ -1,19 +1,28 @@
 // Everything that changes in the house. It's all on the CPU, and painter.stet draws it.
+import ./house/hand { Hand, Touch }
+import ./house/meltwater { Meltwater }
 import ./house/pipework
 import ./house/skin { Skin }
 import ./house/thicket { Thicket }
 import ./rules/code { ticks_per_second }
 import ./rules/exchange { Exchange }
 import ./rules/night { Night }
+import ./rules/warmth { Warmth }
 
-// A visitor comes in this many ticks into the game, so that there's frost to see from the start.
-const head_start = 1250
+// A visitor comes in at the first knock after this many moves, so that there's already frost to
+// see.
+const head_start = 4
+
+// A warm icicle lets a drop fall this often.
+const ticks_per_drip = 3
 
 // `phase` is how much of the next tick has passed, from 0 to 1.
 pub type World {
   pub readonly night: Night,
   pub readonly thicket: Thicket,
   pub readonly skin: Skin,
+  pub readonly water: Meltwater,
+  pub readonly hand: Hand? = none,
   pub readonly phase: F32 = 0,
   ticks_since_move: Int = 0,
   seconds: F64 = 0.0,
@@ -24,9 +33,14 @@ pub fn World.new(seed: Int) -> World {
     night: Night(Exchange(pipework.routes, :upstairs, seed), pipework.brackets),
     thicket: Thicket(seed),
     skin: Skin(),
+    water: Meltwater(),
   }
 
-  for _ in 0..head_start { house.tick() }
+  while house.night.message < head_start or house.night.exchange.signal.clock < 0 {
+    if house.night.exchange.ending is not none { break }
+    house.tick()
+  }
+
   house
 }
 
@@ -36,18 +50,31 @@ pub fn World.seconds_since_move(self) -> F32 {
   (F32(@ticks_since_move) + @phase) / ticks_per_second
 }
 
-pub fn World.step(edit self, seconds: F32) {
+pub fn World.step(edit self, seconds: F32, touch: Touch? = none) {
+  @hand = touch.map(now => Hand(now, @hand))
   @seconds += seconds
   @phase += seconds * ticks_per_second
   while @phase >= 1 {
     @phase -= 1
     @tick()
   }
+
+  patches = @warm_patches()
+  for patch in patches {
+    @thicket.melt(patch, edit @night, edit @water)
+    @skin.melt(patch)
+  }
+
+  @water.flow(seconds, patches)
+}
+
+fn World.warm_patches(self) -> List<Warmth> {
+  if @hand is some(warm_hand) { [warm_hand.warmth] } else { [] }
 }
 
 fn World.tick(edit self) {
   turns_before = @night.exchange.turns().size
-  @night.tick(none)
+  @night.tick(@hand?.grip)
   @ticks_since_move = if @night.exchange.turns().size > turns_before {
     0
   } else {
@@ -56,4 +83,5 @@ fn World.tick(edit self) {
 
   @thicket.grow(@night)
   @skin.tick(@night.exchange.signal)
+  if @night.now % ticks_per_drip == 0 { @water.thaw(@warm_patches()) }
 }

@@ -1,7 +1,8 @@
 // What shows on the outside of the pipes: the shiver of a passing knock, and a fur of rime. Rime
 // needs nothing but the cold, so unlike a fern it grows on any pipe.
 import ../rules/signal { Signal }
-import ./pipework { pipes }
+import ../rules/warmth { Warmth }
+import ./pipework { pipes, place_of }
 
 const rime_per_tick = 0.001
 
@@ -16,6 +17,12 @@ pub fn Skin.tick(edit self, knocks: Signal) {
   for joint, edit patch in @patches {
     patch.quiet_ticks = if knocks.is_ringing(joint) { 0 } else { patch.quiet_ticks + 1 }
     patch.rime = min(patch.rime + rime_per_tick, 1)
+  }
+}
+
+pub fn Skin.melt(edit self, heat: Warmth) {
+  for joint, edit patch in @patches {
+    if heat.covers(place_of(joint)) { patch.rime *= 0.6 }
   }
 }
 

@@ -5,6 +5,8 @@ import random { Rng }
 import shading { Vec2, mix, saturate }
 import ../rules/frost { Spot }
 import ../rules/night { Night }
+import ../rules/warmth { Warmth }
+import ./meltwater { Meltwater }
 import ./pipework { place_of }
 import ./rooms { Room, room_at }
 import ./stem { Stem }
@@ -32,6 +34,32 @@ pub fn Thicket.grow(edit self, tonight: Night) {
     @bushes[k].revision += 1
     if not @bushes[k].stems.has(tonight.message) { @plant(k, tonight) }
   }
+}
+
+// Each warm rib melts into a drop of water, or two if it's a thick one.
+pub fn Thicket.melt(edit self, patch: Warmth, edit tonight: Night, edit water: Meltwater) {
+  for k, edit bush in @bushes {
+    for (index, rib) in bush.warm_ribs(tonight.spots[k], patch) {
+      if not tonight.melt(k, index, rib) { continue }
+      fern = tonight.spots[k].ferns[index]
+      water.pour(bush.place_of(fern, rib), fern.purpose.force)
+      bush.revision += 1
+    }
+  }
+}
+
+// Each is given by the position of its fern, and its own position in that.
+fn Bush.warm_ribs(self, spot: Spot, patch: Warmth) -> List<(Int, Int)> {
+  var found = List<(Int, Int)>()
+  for index, fern in spot.ferns {
+    shoot = @stems[fern.message]
+    if not patch.covers(shoot.root, margin: shoot.length) { continue }
+    for rib in 0..fern.ribs.size {
+      if patch.covers(@place_of(fern, rib)) { found.push((index, rib)) }
+    }
+  }
+
+  found
 }
 
 fn Thicket.plant(edit self, k: Int, tonight: Night) {

@@ -1,0 +1,49 @@
+import shading { vec2 }
+
+fn World.run(edit self, seconds: Int, touch: Touch? = none) {
+  for _ in 0..seconds * 10 { @step(0.1, touch) }
+}
+
+fn World.count_ribs(self, is_melted: Bool) -> Int {
+  @night.spots.sum(
+    spot => spot.ferns.sum(fern => fern.ribs.count(rib => (rib.melted_at is not none) == is_melted))
+  )
+}
+
+fn World.drops_in_icicles(self, above: F32 = 999) -> Int {
+  @water.runnels.sum(
+    strip => strip.icicles.filter(icicle => icicle.y < above).sum(icicle => icicle.drops)
+  )
+}
+
+test "a quick rub melts all that it passes, and the water freezes again below" {
+  var house = World(1)
+  house.step(0.02, Touch { at: vec2(5, 49), is_pressed: true })
+  house.step(0.02, Touch { at: vec2(155, 49), is_pressed: true })
+  melted = house.count_ribs(true)
+  expect 40 < melted < house.count_ribs(false)
+  expect house.water.runnels.sum(strip => strip.poured) == melted
+
+  house.run(30)
+  expect house.water.runnels.all(strip => strip.beads.is_empty())
+  expect house.drops_in_icicles() > melted / 2 and house.drops_in_icicles(above: 44) == 0
+}
+
+test "only a hand that's closed on the main pipe stops the game" {
+  (at, is_pressed, stops) =
+    each((vec2(104, 75), true, true), (vec2(104, 75), false, false), (vec2(144, 28), true, false))
+  var house = World(1)
+  turns = house.night.exchange.turns().size
+  house.run(40, Touch { at, is_pressed })
+  expect (house.night.exchange.turns().size == turns) == stops
+  house.run(45)
+  expect house.night.exchange.turns().size > turns
+}
+
+test "no knock slips past a trembling hand" {
+  var house = World(1)
+  for frame in 0..360 {
+    house.step(1.0 / 30.0, Touch { at: vec2(104, 74.8 + F32(frame % 3) * 0.3), is_pressed: true })
+    expect house.night.exchange.signal.heard.is_empty()
+  }
+}
