@@ -3,6 +3,7 @@ import browser
 import gpu
 import graphics
 import shading { Vec2, vec2 }
+import ./controls
 import ./lens
 import ./painter { Painter }
 import ./world { World }
@@ -57,7 +58,7 @@ fn show(edit house: World, canvas: HTMLCanvasElement) {
 
     graphics.resize_to_display(canvas)
     camera = lens.camera(vec2(F32(canvas.width), F32(canvas.height)))
-    house.step(seconds)
+    house.step(seconds, controls.touch(camera))
     artist.paint(canvas, camera, house)
   }
 }
@@ -68,6 +69,11 @@ view Page() {
       role="img"
       aria-label="A cutaway of a freezing apartment block, where two neighbors knock chess moves along the pipes."
       on.mount={@screen = element}
+      on.pointerdown={controls.press(event)}
+      on.pointermove={controls.move(event)}
+      on.pointerup={controls.lift(event)}
+      on.pointercancel={controls.leave()}
+      on.pointerleave={controls.leave()}
     ></canvas>
     if @has_gpu == false { <p>"This page needs WebGPU."</p> }
   </main>

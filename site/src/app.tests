@@ -79,3 +79,28 @@ test "both boards show the game, and the piece waits for the last knock" {
   visit.look()
   expect_boards_to_show_the_game(visit)
 }
+
+test "a rub clears the frost, which runs down in beads and hangs in icicles" {
+  set_time_limit(3m)
+  var visit = Visit()
+  rubbed = visit.ribs_of(3).filter(rib => (rib.y - 50).abs() < 2 and rib.x < 120)
+  visit.look()
+  expect visit.median_brightness(rubbed) > 160 and visit.redness(vec2(134, 50)) < 0
+
+  visit.point(vec2(8, 50), is_pressed: true)
+  visit.run(1)
+  visit.point(vec2(134, 50), is_pressed: true)
+  visit.run(2)
+  visit.look()
+  expect visit.median_brightness(rubbed) < 90 and visit.redness(vec2(134, 50)) > 70
+  beads = visit.twin.water.runnels.flat_map(strip => strip.beads.map(bead => vec2(strip.x, bead.y)))
+  expect visit.median_brightness(beads) > 140
+
+  visit.run(40)
+  visit.look()
+  icicles = visit.twin.water.runnels.flat_map(strip => {
+    strip.icicles.filter(icicle => icicle.drops > 1).map(icicle => vec2(strip.x, icicle.y + 0.7))
+  })
+
+  expect visit.median_brightness(beads) < 90 and visit.median_brightness(icicles) > 160
+}

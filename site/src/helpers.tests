@@ -2,6 +2,7 @@
 // for the frames that are looked at.
 import shading { Vec2 }
 import test_tabs { BrowserTab, TestColor, css, open_blank_tab, wait }
+import ./house/hand { Touch }
 import ./world { World }
 
 const seed = 1
@@ -10,7 +11,7 @@ const seed = 1
 const pixels_per_unit = 8
 
 // `twin` is a second world that's kept in step with the page's, and tells a test where to look.
-pub data Visit { tab: BrowserTab, twin: World }
+pub data Visit { tab: BrowserTab, twin: World, touch: Touch? = none }
 
 pub fn Visit.new() -> Visit {
   tab = open_blank_tab()
@@ -24,7 +25,7 @@ pub fn Visit.new() -> Visit {
 
 pub fn Visit.run(edit self, frames: Int) {
   wait(200ms * frames)
-  for _ in 0..frames { @twin.step(0.2) }
+  for _ in 0..frames { @twin.step(0.2, @touch) }
 }
 
 pub fn Visit.run_until(edit self, is_done: fn(World) -> Bool) {
@@ -40,6 +41,15 @@ pub fn Visit.look(edit self) {
 
 fn on_screen(point: Vec2) -> (F64, F64) {
   (F64(point.x - 2) * pixels_per_unit, F64(point.y + 3) * pixels_per_unit)
+}
+
+pub fn Visit.point(edit self, at: Vec2, is_pressed: Bool = false) {
+  (x, y) = on_screen(at)
+  was_pressed = @touch?.is_pressed == true
+  @tab.point_at(css("canvas"), x, y)
+  if is_pressed and not was_pressed { @tab.pointer_down() }
+  if was_pressed and not is_pressed { @tab.pointer_up() }
+  @touch = Touch { at, is_pressed }
 }
 
 pub fn Visit.color(self, point: Vec2) -> TestColor {

@@ -7,15 +7,17 @@ import shading { Camera2d, transparent }
 import ./draw/chessmen
 import ./draw/ferns { Ferns }
 import ./draw/film
-import ./draw/lighting
+import ./draw/lighting { Lamp }
 import ./draw/outdoors
 import ./draw/pipes
 import ./draw/sketch { Shape, Sketch }
 import ./draw/stage { Stage }
 import ./draw/walls { Wall }
+import ./draw/water
 import ./rules/exchange { Neighbor }
 import ./scenery/boards
 import ./scenery/fittings
+import ./scenery/pointer
 import ./scenery/shell
 import ./world { World }
 
@@ -53,7 +55,7 @@ pub fn Painter.paint(edit self, canvas: HTMLCanvasElement, camera: Camera2d, hou
   scene = Stage {
     pixel: camera.size.y / F32(frame.height),
     time: house.time(),
-    lighting: lighting.render(edit frame, [], house.time()),
+    lighting: lighting.render(edit frame, lamps(house), house.time()),
   }
 
   exposure = frame.render_to_texture(frame.width, frame.height, transparent, (edit pass) => {
@@ -65,9 +67,23 @@ pub fn Painter.paint(edit self, canvas: HTMLCanvasElement, camera: Camera2d, hou
     pipes.draw(edit pass, house.skin, house.night.exchange, house.phase, scene)
     sketch.draw(edit pass, @couplings, scene)
     for owner in Neighbor.all { paint_board(edit pass, house, owner, scene) }
+    water.draw(edit pass, house.water, scene)
+    sketch.draw(edit pass, gpu.Buffer.of(sketch_foreground(house).shapes), scene)
   })
 
   film.develop(frame, exposure)
+}
+
+fn lamps(house: World) -> List<Lamp> {
+  var lit = List<Lamp>()
+  if house.hand is some(warm_hand) { lit.push(pointer.lamp_of(warm_hand)) }
+  lit
+}
+
+fn sketch_foreground(house: World) -> Sketch {
+  var pen = Sketch()
+  if house.hand is some(warm_hand) { pointer.add_hand(edit pen, warm_hand) }
+  pen
 }
 
 fn paint_board(edit pass: RenderPass, house: World, owner: Neighbor, scene: Stage) {

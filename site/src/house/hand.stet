@@ -24,6 +24,9 @@ pub fn Hand.new(touch: Touch, before: Hand?) -> Hand {
 
 // A grip outlasts a little trembling, since a knock could slip by while it changed joints.
 fn grip_at(point: Vec2, before: Int?) -> Int? {
-  if before is some(joint) and (place_of(joint) - point).length() < grasping_reach + 1 { return joint }
+  if before is some(joint) and (place_of(joint) - point).length() < grasping_reach + 1 {
+    return joint
+  }
+
   joint_near(point, grasping_reach)
 }

@@ -9,13 +9,17 @@ pub type Meltwater { pub readonly runnels: List<Runnel> }
 
 pub fn Meltwater.new() -> Meltwater {
   Meltwater {
-    runnels: List.filled_by(right_wall - left_wall, k => runnel_at(F32(left_wall + k) + 0.3 + random(k) * 0.4)),
+    runnels: List.filled_by(
+      right_wall - left_wall,
+      k => runnel_at(F32(left_wall + k) + 0.3 + random(k) * 0.4),
+    ),
   }
 }
 
 // Icicles can hang from any ceiling or level pipe.
 fn runnel_at(x: F32) -> Runnel {
-  var ledges = Room.all.filter(room => room.left < x < room.right).map(room => room.top + wall_radius)
+  var ledges =
+    Room.all.filter(room => room.left < x < room.right).map(room => room.top + wall_radius)
   for (a, b) in pipes.links {
     if (place_of(a).x < x) != (place_of(b).x < x) { ledges.push(place_of(a).y + 0.3) }
   }
