@@ -66,8 +66,8 @@ pub fn Painter.paint(edit self, canvas: HTMLCanvasElement, camera: Camera2d, hou
     sketch.draw(edit pass, @fixtures, scene)
     pipes.draw(edit pass, house.skin, house.night.exchange, house.phase, scene)
     sketch.draw(edit pass, @couplings, scene)
-    for owner in Neighbor.all { paint_board(edit pass, house, owner, scene) }
     water.draw(edit pass, house.water, scene)
+    for owner in Neighbor.all { paint_board(edit pass, house, owner, scene) }
     sketch.draw(edit pass, gpu.Buffer.of(sketch_foreground(house).shapes), scene)
   })
 

@@ -27,7 +27,7 @@ fn runnel_at(x: F32) -> Runnel {
   var strip = Runnel(x, cellar_floor - wall_radius)
   for y in ledges {
     luck = random((x * 977 + y * 31).to_int_clamped())
-    strip.add_ledge(y, 2 + (luck * luck * 34).to_int_clamped())
+    strip.add_ledge(y, 2 + (luck * luck * 20).to_int_clamped())
   }
 
   strip

@@ -32,7 +32,8 @@ pub fn Runnel.new(x: F32, drain_y: F32) -> Runnel { Runnel { x, icicles: [], dra
 
 pub fn Runnel.add_ledge(edit self, y: F32, capacity: Int) { @icicles.push(Icicle { y, capacity }) }
 
-pub fn Icicle.length(self) -> F32 { F32(@drops).sqrt() * 1.15 }
+// One that can hold more also grows faster, which keeps a row of them ragged.
+pub fn Icicle.length(self) -> F32 { F32(@drops).sqrt() * (0.6 + F32(@capacity) * 0.05) }
 
 pub fn Runnel.pour(edit self, y: F32, drops: Int) {
   require drops > 0
