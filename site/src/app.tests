@@ -104,3 +104,26 @@ test "a rub clears the frost, which runs down in beads and hangs in icicles" {
 
   expect visit.median_brightness(beads) < 90 and visit.median_brightness(icicles) > 160
 }
+
+test "a held pipe brings a puzzled question, and then a thicker fern" {
+  set_time_limit(3m)
+  var visit = Visit()
+  (veras_coat, osips_coat, question_mark) = (vec2(21.4, 32.6), vec2(138.6, 76.6), vec2(134.5, 68.9))
+  visit.point(vec2(56, 42), is_pressed: true)
+  visit.run_until(house => house.night.exchange.purpose == :question)
+  visit.point(vec2(6, 10))
+  visit.look()
+  expect visit.redness(veras_coat) > 40 and visit.redness(osips_coat) < -20
+  expect visit.brightness(question_mark) > 200
+  expect visit.twin.night.exchange.turns().size == 4
+  expect_boards_to_show_the_game(visit)
+
+  // Each fern is measured when it's just as old as the other was.
+  visit.run_until(house => house.night.message == 7)
+  visit.look()
+  repeated = visit.median_brightness(visit.ribs_of(6).map(rib => rib + 0.1))
+  visit.run_until(house => house.night.message == 9)
+  visit.look()
+  expect repeated > visit.median_brightness(visit.ribs_of(8).map(rib => rib + 0.1)) + 20
+  expect visit.brightness(question_mark) < 200
+}

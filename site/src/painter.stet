@@ -16,6 +16,7 @@ import ./draw/walls { Wall }
 import ./draw/water
 import ./rules/exchange { Neighbor }
 import ./scenery/boards
+import ./scenery/cast
 import ./scenery/fittings
 import ./scenery/pointer
 import ./scenery/shell
@@ -51,11 +52,12 @@ fn sketch_fixtures() -> Sketch {
 
 pub fn Painter.paint(edit self, canvas: HTMLCanvasElement, camera: Camera2d, house: World) {
   @ferns.refresh(house.thicket, house.night)
+  people = cast.sketch_everyone(house)
   var frame = Frame(canvas)
   scene = Stage {
     pixel: camera.size.y / F32(frame.height),
     time: house.time(),
-    lighting: lighting.render(edit frame, lamps(house), house.time()),
+    lighting: lighting.render(edit frame, lamps(house, people), house.time()),
   }
 
   exposure = frame.render_to_texture(frame.width, frame.height, transparent, (edit pass) => {
@@ -66,6 +68,7 @@ pub fn Painter.paint(edit self, canvas: HTMLCanvasElement, camera: Camera2d, hou
     sketch.draw(edit pass, @fixtures, scene)
     pipes.draw(edit pass, house.skin, house.night.exchange, house.phase, scene)
     sketch.draw(edit pass, @couplings, scene)
+    sketch.draw(edit pass, gpu.Buffer.of(people.shapes), scene)
     water.draw(edit pass, house.water, scene)
     for owner in Neighbor.all { paint_board(edit pass, house, owner, scene) }
     sketch.draw(edit pass, gpu.Buffer.of(sketch_foreground(house).shapes), scene)
@@ -74,8 +77,8 @@ pub fn Painter.paint(edit self, canvas: HTMLCanvasElement, camera: Camera2d, hou
   film.develop(frame, exposure)
 }
 
-fn lamps(house: World) -> List<Lamp> {
-  var lit = List<Lamp>()
+fn lamps(house: World, people: Sketch) -> List<Lamp> {
+  var lit = people.lamps
   if house.hand is some(warm_hand) { lit.push(pointer.lamp_of(warm_hand)) }
   lit
 }

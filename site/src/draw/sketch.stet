@@ -2,7 +2,9 @@
 import gpu
 import graphics { RenderPass }
 import shading { Quad, Rgb, Rgba, Vec2, mix, smoothstep, srgb, vec2 }
+import ../house/rooms { room_at }
 import ../rules/warmth { distance_to_line, fraction_along }
+import ./lighting { Lamp }
 import ./stage { Stage }
 
 // A limb has round ends and a plank has square ones. A puff is a circle that fades toward its edge.
@@ -24,6 +26,7 @@ pub type Shape {
 // written as in CSS.
 pub type Sketch {
   pub readonly shapes: List<Shape> = [],
+  pub readonly lamps: List<Lamp> = [],
   origin: Vec2 = Vec2.zero(),
   facing: F32 = 1,
   scale: F32 = 1,
@@ -98,6 +101,12 @@ pub fn Sketch.puff(edit self, center: Vec2, radius: F32, color: u32, opacity: F3
 // Makes the last `count` shapes give out their own light.
 pub fn Sketch.shine(edit self, glow: F32, opacity: F32 = 1, count: Size = 1) {
   for edit shape in @shapes.last_items(count) { (shape.glow, shape.opacity) = (glow, opacity) }
+}
+
+// Lights the room that a point is in.
+pub fn Sketch.cast_light(edit self, point: Vec2, color: Rgb, reach: F32) {
+  at = @in_world(point)
+  if room_at(at) is some(room) { @lamps.push(Lamp { at, color, reach, area: room.area() }) }
 }
 
 pub fn draw(edit pass: RenderPass, shapes: gpu.Buffer<Shape>, scene: Stage) {

@@ -1,0 +1,38 @@
+// Everyone in the house, and how each of them feels just now.
+import shading { Vec2, smoothstep, vec2 }
+import ../draw/sketch { Sketch }
+import ../house/pipework { place_of }
+import ../house/rooms { Room }
+import ../rules/exchange { Neighbor }
+import ../world { World }
+import ./figure { Mood }
+import ./players
+
+pub fn sketch_everyone(house: World) -> Sketch {
+  var pen = Sketch()
+  for player in Neighbor.all {
+    mood = mood_at(players.seat_of(player), players.room_of(player), house)
+    players.add_player(edit pen, player, house.night.exchange, house.phase, mood)
+  }
+
+  pen
+}
+
+fn mood_at(floor: Vec2, room: Room, house: World) -> Mood {
+  var alertness: F32 = 0
+  for joint in pipework.brackets {
+    if room.area().contains(place_of(joint)) {
+      alertness =
+        max(alertness, smoothstep(45, 22, house.skin.patches[joint].quiet_ticks + house.phase))
+    }
+  }
+
+  from_hand = house.hand.map(hand => (hand.touch.at - floor + vec2(0, 6)).length()) else 99
+
+  // Each has a clock of their own, so that they don't all blink and shiver together.
+  Mood {
+    time: house.time() + floor.x + floor.y * 3,
+    comfort: smoothstep(10, 6, from_hand),
+    alertness,
+  }
+}
