@@ -127,3 +127,11 @@ test "a held pipe brings a puzzled question, and then a thicker fern" {
   expect repeated > visit.median_brightness(visit.ribs_of(8).map(rib => rib + 0.1)) + 20
   expect visit.brightness(question_mark) < 200
 }
+
+test "the residents are at home, in warmer colors than the walls" {
+  set_time_limit(3m)
+  var visit = Visit()
+  visit.look()
+  (scarf, cat, stargazer, quilt) = (vec2(65.9, 35.3), vec2(80, 31.2), vec2(98, 33), vec2(129, 33.5))
+  for point in [scarf, cat, stargazer, quilt] { expect visit.redness(point) > 15 }
+}

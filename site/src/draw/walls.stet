@@ -10,7 +10,7 @@ type Pattern = stripes | diamonds | dots | tiles | bricks
 
 // The last column is how far the window is from the left wall.
 table decor(room: Room) -> (u32, Pattern, F32?) {
-  :vera                             => (0x6e4448, :diamonds, none)
+  :vera                             => (0x5c383e, :diamonds, none)
   :knitter                          => (0x564a6e, :dots, none)
   :stargazer                        => (0x35486e, :dots, 19)
   :sleeper                          => (0x465468, :stripes, 16)
@@ -21,7 +21,7 @@ table decor(room: Room) -> (u32, Pattern, F32?) {
   :children                         => (0x484f78, :diamonds, 23)
   :dancers                          => (0x5e4658, :diamonds, 15)
   :bathroom                         => (0x3f6272, :tiles, none)
-  :osip                             => (0x4a6046, :stripes, none)
+  :osip                             => (0x3a5040, :stripes, none)
   :top_landing or :landing or :hall => (0x424a58, :bricks, none)
   :cellar                           => (0x4c4044, :bricks, none)
 }

@@ -7,6 +7,15 @@ import ../rules/exchange { Neighbor }
 import ../world { World }
 import ./figure { Mood }
 import ./players
+import ./top_floor
+
+// `x` is how far each one is from the left wall of their room.
+table Resident | room: Room   | x: F32 | scale: F32 {
+  knitter      | :knitter     | 10     | 1
+  cat          | :top_landing | 8      | 1
+  stargazer    | :stargazer   | 10     | 0.85
+  sleeper      | :sleeper     | 10.5   | 1
+}
 
 pub fn sketch_everyone(house: World) -> Sketch {
   var pen = Sketch()
@@ -15,7 +24,22 @@ pub fn sketch_everyone(house: World) -> Sketch {
     players.add_player(edit pen, player, house.night.exchange, house.phase, mood)
   }
 
+  for resident in Resident.all {
+    floor = resident.room.floor_at(resident.x)
+    pen.move_to(floor, scale: resident.scale)
+    add_resident(edit pen, resident, mood_at(floor, resident.room, house))
+  }
+
   pen
+}
+
+fn add_resident(edit pen: Sketch, resident: Resident, mood: Mood) {
+  match resident {
+    :knitter => top_floor.add_knitter(edit pen, mood)
+    :cat => top_floor.add_cat(edit pen, mood)
+    :stargazer => top_floor.add_stargazer(edit pen, mood)
+    :sleeper => top_floor.add_sleeper(edit pen, mood)
+  }
 }
 
 fn mood_at(floor: Vec2, room: Room, house: World) -> Mood {

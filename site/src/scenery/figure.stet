@@ -56,6 +56,8 @@ pub fn add_person(edit pen: Sketch, look: Look, pose: Pose, mood: Mood) {
   neck = pose.neck + vec2(sin(mood.time * 45) * 0.09 * fit_of_shivers, sin(mood.time * 1.6) * 0.06)
   shoulder = neck.mix(pose.hip, 0.2)
 
+  // A shadow on the wall sets the figure off from the frost behind it.
+  pen.puff(neck, 6, 0x080810, 0.6)
   add_arm(edit pen, look, shoulder, pose.far_hand)
   add_leg(edit pen, pose.hip, pose.far_foot, 0x383444)
   add_leg(edit pen, pose.hip, pose.near_foot, 0x4c4858)

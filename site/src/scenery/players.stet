@@ -6,6 +6,8 @@ import ../rules/exchange { Exchange, Neighbor }
 import ./figure { Look, Mood, Pose, add_person, seated }
 import ./props
 
+const bubble = 0x201830
+
 const vera = Look { coat: 0xc84850, wool: 0xf0d8a0, hair: 0xd8d4dc, headwear: :bun }
 
 const osip = Look {
@@ -54,9 +56,10 @@ fn add_knocker(edit pen: Sketch, look: Look, talk: Exchange, clock: F32, mood: M
   pen.dot(bowl, 0.38, 0xf0f0f0)
   add_person(edit pen, look, Pose { ..seated(hand, vec2(2, 4.4), 0.6), gaze: -0.25 * reach }, mood)
 
-  mark = vec2(3.2, 11.3 + sin(mood.time * 3) * 0.2)
-  if talk.purpose == :question { add_question_mark(edit pen, mark) }
-  if talk.purpose == :repeat and talk.pending is not none { add_exclamation_mark(edit pen, mark) }
+  // The marks read the same way round, whichever way the player faces.
+  pen.move_to(pen.in_world(vec2(3.2, 11.3 + sin(mood.time * 3) * 0.1)))
+  if talk.purpose == :question { add_question_mark(edit pen) }
+  if talk.purpose == :repeat and talk.pending is not none { add_exclamation_mark(edit pen) }
 }
 
 // The listener leans in and cups an ear while the knocks are coming.
@@ -66,15 +69,17 @@ fn add_listener(edit pen: Sketch, look: Look, attention: F32, mood: Mood) {
   add_person(edit pen, look, pose, mood)
 }
 
-fn add_question_mark(edit pen: Sketch, at: Vec2) {
-  hook = List.filled_by(8, k => at + vec2(0, 2.2) + direction(3 - F32(k) * 0.65) * 0.8)
-  pen.line(hook + [at + vec2(0, 0.85)], 0.24, 0xe0a8ff)
-  pen.dot(at, 0.3, 0xe0a8ff)
+fn add_question_mark(edit pen: Sketch) {
+  pen.oval(vec2(0, 1.45), 1.9, 2.5, bubble)
+  hook = List.filled_by(8, k => vec2(0, 2.2) + direction(3 - F32(k) * 0.65) * 0.8)
+  pen.line(hook + [vec2(0, 0.85)], 0.24, 0xe0a8ff)
+  pen.dot(vec2(0, 0), 0.3, 0xe0a8ff)
   pen.shine(2.5, count: 9)
 }
 
-fn add_exclamation_mark(edit pen: Sketch, at: Vec2) {
-  pen.limb(at + vec2(0, 0.9), at + vec2(0, 2.7), 0.18, 0.36, 0xffe8a0)
-  pen.dot(at, 0.3, 0xffe8a0)
+fn add_exclamation_mark(edit pen: Sketch) {
+  pen.oval(vec2(0, 1.45), 1.9, 2.5, bubble)
+  pen.limb(vec2(0, 0.9), vec2(0, 2.7), 0.18, 0.36, 0xffe8a0)
+  pen.dot(vec2(0, 0), 0.3, 0xffe8a0)
   pen.shine(2.5, count: 2)
 }

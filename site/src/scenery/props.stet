@@ -39,3 +39,19 @@ pub fn add_flame(edit pen: Sketch, at: Vec2, time: F32, reach: F32) {
   pen.shine(7)
   pen.cast_light(at, candlelight, reach)
 }
+
+pub fn add_lantern(edit pen: Sketch, foot: Vec2, time: F32, reach: F32) {
+  pen.oval(foot + vec2(0, 1.6), 0.95, 1.3, 0xe8c890)
+  pen.plank(foot, foot + vec2(0, 0.6), 1, 0.7, 0x584038)
+  pen.plank(foot + vec2(0, 2.6), foot + vec2(0, 3.3), 0.9, 0.25, 0x584038)
+  add_flame(edit pen, foot + vec2(0, 1.2), time, reach)
+}
+
+const bindings: [u32; 3] = [0xb05048, 0x508878, 0xd0b070]
+
+pub fn add_books(edit pen: Sketch, foot: Vec2, count: Int) {
+  for k in 0..count {
+    corner = foot + vec2(shading.random(k) * 0.7 - 1.6, F32(k) * 0.75)
+    pen.box(corner.x, corner.y, corner.x + 2.6, corner.y + 0.75, bindings[k % 3])
+  }
+}
