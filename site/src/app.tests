@@ -134,4 +134,8 @@ test "the residents are at home, in warmer colors than the walls" {
   visit.look()
   (scarf, cat, stargazer, quilt) = (vec2(65.9, 35.3), vec2(80, 31.2), vec2(98, 33), vec2(129, 33.5))
   for point in [scarf, cat, stargazer, quilt] { expect visit.redness(point) > 15 }
+  (cradle, cello, tea_drinker) = (vec2(34, 57.5), vec2(59.8, 56.4), vec2(96.3, 55))
+  for point in [cradle, cello, tea_drinker] { expect visit.redness(point) > 15 }
+  (tent, gramophone, book) = (vec2(28, 75), vec2(50.5, 72.4), vec2(96.9, 73.9))
+  for point in [tent, gramophone, book] { expect visit.redness(point) > 15 }
 }

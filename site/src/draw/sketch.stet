@@ -7,6 +7,9 @@ import ../rules/warmth { distance_to_line, fraction_along }
 import ./lighting { Lamp }
 import ./stage { Stage }
 
+// For drawing a pair of things, one on each side.
+pub const sides: [F32; 2] = [-1, 1]
+
 // A limb has round ends and a plank has square ones. A puff is a circle that fades toward its edge.
 type Form = limb | plank | oval | puff
 

@@ -6,6 +6,8 @@ import ../house/rooms { Room }
 import ../rules/exchange { Neighbor }
 import ../world { World }
 import ./figure { Mood }
+import ./ground_floor
+import ./middle_floor
 import ./players
 import ./top_floor
 
@@ -15,6 +17,13 @@ table Resident | room: Room   | x: F32 | scale: F32 {
   cat          | :top_landing | 8      | 1
   stargazer    | :stargazer   | 10     | 0.85
   sleeper      | :sleeper     | 10.5   | 1
+  father       | :nursery     | 15     | 1
+  cellist      | :cellist     | 13     | 1
+  tea_drinker  | :kitchen     | 8.5    | 1
+  nobody       | :vacant      | 13     | 1
+  children     | :children    | 16     | 1
+  dancers      | :dancers     | 15.5   | 1
+  reader       | :bathroom    | 8      | 1
 }
 
 pub fn sketch_everyone(house: World) -> Sketch {
@@ -39,6 +48,13 @@ fn add_resident(edit pen: Sketch, resident: Resident, mood: Mood) {
     :cat => top_floor.add_cat(edit pen, mood)
     :stargazer => top_floor.add_stargazer(edit pen, mood)
     :sleeper => top_floor.add_sleeper(edit pen, mood)
+    :father => middle_floor.add_father(edit pen, mood)
+    :cellist => middle_floor.add_cellist(edit pen, mood)
+    :tea_drinker => middle_floor.add_tea_drinker(edit pen, mood)
+    :nobody => middle_floor.add_vacant_flat(edit pen)
+    :children => ground_floor.add_children(edit pen, mood)
+    :dancers => ground_floor.add_dancers(edit pen, mood)
+    :reader => ground_floor.add_reader(edit pen, mood)
   }
 }
 

@@ -1,6 +1,6 @@
 // A person in profile, wrapped up against the cold. Everyone in the house is drawn by this.
 import shading { Vec2, direction, fract, saturate, sin, smoothstep, vec2 }
-import ../draw/sketch { Sketch }
+import ../draw/sketch { Sketch, sides }
 
 pub type Headwear = bare | bun | bobble_hat | fur_hat | nightcap | flat_cap
 
@@ -156,6 +156,9 @@ pub fn add_heart(edit pen: Sketch, from: Vec2, mood: Mood) {
   if mood.comfort == 0 { return }
   age = fract(mood.time * 0.5)
   tip = from + vec2(sin(age * 6) * 0.4, age * 2.5)
-  for side in [F32(-0.4), 0.4] { pen.limb(tip, tip + vec2(side, 0.85), 0.08, 0.5, 0xff5868) }
+  for side in sides {
+    pen.limb(tip, tip + vec2(side * 0.4, 0.85), 0.08, 0.5, 0xff5868)
+  }
+
   pen.shine(2.5, mood.comfort * min(age * (1 - age) * 6, 1), count: 2)
 }

@@ -1,7 +1,7 @@
 // Furniture that several rooms have.
 import shading { Vec2, noise, vec2 }
 import ../draw/lighting { candlelight }
-import ../draw/sketch { Sketch }
+import ../draw/sketch { Sketch, sides }
 
 pub const wood = 0x8a6044
 
@@ -13,7 +13,7 @@ pub fn add_chair(edit pen: Sketch, color: u32) {
 
 // Its top is 5 units high.
 pub fn add_table(edit pen: Sketch, x: F32, half_width: F32) {
-  for side in [F32(-1), 1] {
+  for side in sides {
     pen.limb(
       vec2(x + side * half_width * 0.7, 4.6),
       vec2(x + side * half_width * 0.9, 0.1),
@@ -53,5 +53,16 @@ pub fn add_books(edit pen: Sketch, foot: Vec2, count: Int) {
   for k in 0..count {
     corner = foot + vec2(shading.random(k) * 0.7 - 1.6, F32(k) * 0.75)
     pen.box(corner.x, corner.y, corner.x + 2.6, corner.y + 0.75, bindings[k % 3])
+  }
+}
+
+// Notes that float up and fade.
+pub fn add_music(edit pen: Sketch, from: Vec2, time: F32, opacity: F32) {
+  for k in 0..2 {
+    age = shading.fract(time * 0.3 + F32(k) / 2)
+    note = from + vec2(age * 2.5 + shading.sin(age * 8 + F32(k) * 3) * 0.5, age * 5)
+    pen.dot(note, 0.33, 0xffd890)
+    pen.line([note + vec2(0.26, 0), note + vec2(0.26, 1.3), note + vec2(0.8, 0.9)], 0.08, 0xffd890)
+    pen.shine(1.6, opacity * age * (1 - age) * 4, count: 3)
   }
 }

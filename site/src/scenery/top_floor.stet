@@ -1,6 +1,6 @@
 // Vera's neighbors under the roof. Each is drawn around the origin that cast.stet gives them.
 import shading { direction, fract, rgb, sin, vec2 }
-import ../draw/sketch { Sketch }
+import ../draw/sketch { Sketch, sides }
 import ./figure { Look, Mood, Pose, add_heart, add_person, seated }
 import ./props { add_books, add_candle, add_chair, add_lantern, wood }
 
@@ -43,12 +43,12 @@ pub fn add_cat(edit pen: Sketch, mood: Mood) {
   pen.limb(vec2(0, 5.9), vec2(0.4, 7.3), 1.35, 0.85, fur)
 
   head = vec2(0.5, 8.2 + mood.alertness * 0.4)
-  for side in [F32(-1), 1] {
+  for side in sides {
     pen.plank(head + vec2(side * 0.55, 0.3), head + vec2(side * 0.9, 1.6), 0.55, 0, fur)
   }
 
   pen.oval(head, 1.2, 1, fur)
-  for side in [F32(-1), 1] {
+  for side in sides {
     pen.oval(head + vec2(side * 0.45, 0.1), 0.2, 0.24 - mood.comfort * 0.19, 0x1c3018)
   }
 
