@@ -138,4 +138,20 @@ test "the residents are at home, in warmer colors than the walls" {
   for point in [cradle, cello, tea_drinker] { expect visit.redness(point) > 15 }
   (tent, gramophone, book) = (vec2(28, 75), vec2(50.5, 72.4), vec2(96.9, 73.9))
   for point in [tent, gramophone, book] { expect visit.redness(point) > 15 }
+  (lantern, cold_firebox) = (vec2(51.4, 96), vec2(66.5, 94))
+  expect visit.brightness(lantern) > 180 and visit.brightness(cold_firebox) < 30
+}
+
+// On this night the game is a fool's mate, which is over just as the visitor comes in.
+const fools_night = 1248
+
+test "the boiler burns when a game is over, and clears the walls" {
+  set_time_limit(3m)
+  var visit = Visit(fools_night)
+  (ribs, firebox) = (visit.ribs_of(2), vec2(66.5, 94))
+  visit.look()
+  expect visit.median_brightness(ribs) > 160 and visit.brightness(firebox) < 30
+  visit.run(135)
+  visit.look()
+  expect visit.median_brightness(ribs) < 110 and visit.brightness(firebox) > 180
 }

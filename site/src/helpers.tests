@@ -5,15 +5,13 @@ import test_tabs { BrowserTab, TestColor, css, open_blank_tab, wait }
 import ./house/hand { Touch }
 import ./world { World }
 
-const seed = 1
-
 // The window is just the size of the picture, whose top left corner is at (2, -3).
 const pixels_per_unit = 8
 
 // `twin` is a second world that's kept in step with the page's, and tells a test where to look.
 pub data Visit { tab: BrowserTab, twin: World, touch: Touch? = none }
 
-pub fn Visit.new() -> Visit {
+pub fn Visit.new(seed: Int = 1) -> Visit {
   tab = open_blank_tab()
   tab.add_gpu()
   tab.resize(156 * pixels_per_unit, 112 * pixels_per_unit)

@@ -14,6 +14,7 @@ import ./draw/sketch { Shape, Sketch }
 import ./draw/stage { Stage }
 import ./draw/walls { Wall }
 import ./draw/water
+import ./house/rooms
 import ./rules/exchange { Neighbor }
 import ./scenery/boards
 import ./scenery/cast
@@ -80,6 +81,15 @@ pub fn Painter.paint(edit self, canvas: HTMLCanvasElement, camera: Camera2d, hou
 fn lamps(house: World, people: Sketch) -> List<Lamp> {
   var lit = people.lamps
   if house.hand is some(warm_hand) { lit.push(pointer.lamp_of(warm_hand)) }
+  if house.boiler_warmth() is some(heat) {
+    lit.push(Lamp {
+      at: heat.from,
+      color: lighting.firelight * house.blaze(),
+      reach: heat.radius + 8,
+      area: rooms.indoors,
+    })
+  }
+
   lit
 }
 

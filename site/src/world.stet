@@ -1,4 +1,6 @@
 // Everything that changes in the house. It's all on the CPU, and painter.stet draws it.
+import shading { Vec2, smoothstep }
+import ./house/boiler
 import ./house/hand { Hand, Touch }
 import ./house/meltwater { Meltwater }
 import ./house/pipework
@@ -25,6 +27,7 @@ pub type World {
   pub readonly hand: Hand? = none,
   pub readonly phase: F32 = 0,
   ticks_since_move: Int = 0,
+  seed: Int,
   seconds: F64 = 0.0,
 }
 
@@ -34,6 +37,7 @@ pub fn World.new(seed: Int) -> World {
     thicket: Thicket(seed),
     skin: Skin(),
     water: Meltwater(),
+    seed,
   }
 
   while house.night.message < head_start or house.night.exchange.signal.clock < 0 {
@@ -69,7 +73,21 @@ pub fn World.step(edit self, seconds: F32, touch: Touch? = none) {
 }
 
 fn World.warm_patches(self) -> List<Warmth> {
-  if @hand is some(warm_hand) { [warm_hand.warmth] } else { [] }
+  [@hand?.warmth, @boiler_warmth()].filter_map(patch => patch)
+}
+
+fn World.seconds_since_ending(self) -> F32 {
+  if @night.exchange.ending is none { 0 } else { @seconds_since_move() }
+}
+
+pub fn World.boiler_warmth(self) -> Warmth? { boiler.spread(@seconds_since_ending()) }
+
+pub fn World.blaze(self) -> F32 { boiler.blaze(@seconds_since_ending()) }
+
+// How much of the boiler's heat is felt at a point, from 0 to 1.
+pub fn World.heating_at(self, point: Vec2) -> F32 {
+  heat = @boiler_warmth() else return 0
+  @blaze() * smoothstep(0, 8, heat.radius - (point - heat.from).length())
 }
 
 fn World.tick(edit self) {
@@ -84,4 +102,12 @@ fn World.tick(edit self) {
   @thicket.grow(@night)
   @skin.tick(@night.exchange.signal)
   if @night.now % ticks_per_drip == 0 { @water.thaw(@warm_patches()) }
+  if @seconds_since_ending() >= boiler.dies_at { @start_next_game() }
+}
+
+// The players change colors.
+fn World.start_next_game(edit self) {
+  @seed = @seed +% 1
+  @night = Night(Exchange(pipework.routes, @night.exchange.white.other(), @seed), pipework.brackets)
+  @thicket.clear()
 }

@@ -47,3 +47,17 @@ test "no knock slips past a trembling hand" {
     expect house.night.exchange.signal.heard.is_empty()
   }
 }
+
+test "after a game the boiler melts every rib, and the players change colors" {
+  set_time_limit(2m)
+  var house = World(each(1, 2))
+  while house.night.exchange.ending is none { house.step(1) }
+  expect house.blaze() == 0 and house.count_ribs(true) == 0
+  house.run(30)
+  ribs = house.night.spots.sum(spot => spot.knocks)
+  expect house.count_ribs(false) == 0 and house.water.runnels.sum(strip => strip.poured) == ribs
+
+  house.run(30)
+  expect house.blaze() == 0 and house.night.exchange.white == :downstairs
+  expect house.night.exchange.turns().size > 0 and house.count_ribs(false) > 0
+}

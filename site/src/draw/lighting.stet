@@ -7,6 +7,7 @@ import ./stage { picture, quad_over }
 
 const moonlight: Rgb = rgb(0.24, 0.32, 0.54)
 pub const candlelight: Rgb = rgb(1.7, 0.95, 0.32)
+pub const firelight: Rgb = rgb(2.2, 0.95, 0.2)
 
 // A lamp's light stays inside `area`, and is a quarter as bright at the distance `reach`.
 pub data Lamp { at: Vec2, color: Rgb, reach: F32, area: Area }

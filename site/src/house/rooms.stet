@@ -31,6 +31,11 @@ pub table Room | left: F32 | right: F32 | top: F32 | bottom: F32 {
 
 pub data Area { center: Vec2, size: Vec2 }
 
+pub const indoors = Area {
+  center: vec2(left_wall + right_wall, eaves + cellar_floor) / 2,
+  size: vec2(right_wall - left_wall, cellar_floor - eaves),
+}
+
 pub fn Area.contains(self, point: Vec2, margin: F32 = 0) -> Bool {
   offset = (point - @center).abs()
   offset.x < @size.x / 2 + margin and offset.y < @size.y / 2 + margin

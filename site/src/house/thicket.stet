@@ -62,6 +62,11 @@ fn Bush.warm_ribs(self, spot: Spot, patch: Warmth) -> List<(Int, Int)> {
   found
 }
 
+// Forgets the last game's stems.
+pub fn Thicket.clear(edit self) {
+  for edit bush in @bushes { bush = Bush { room: bush.room, revision: bush.revision + 1 } }
+}
+
 fn Thicket.plant(edit self, k: Int, tonight: Night) {
   (spot, room) = (tonight.spots[k], @bushes[k].room)
   taken = @frosted_points(room, tonight)

@@ -5,6 +5,7 @@ import ../house/pipework { place_of }
 import ../house/rooms { Room }
 import ../rules/exchange { Neighbor }
 import ../world { World }
+import ./cellar
 import ./figure { Mood }
 import ./ground_floor
 import ./middle_floor
@@ -24,10 +25,13 @@ table Resident | room: Room   | x: F32 | scale: F32 {
   children     | :children    | 16     | 1
   dancers      | :dancers     | 15.5   | 1
   reader       | :bathroom    | 8      | 1
+  caretaker    | :cellar      | 42.5   | 0.88
+  mouse        | :cellar      | 98     | 1
 }
 
 pub fn sketch_everyone(house: World) -> Sketch {
   var pen = Sketch()
+  cellar.add_boiler(edit pen, house.blaze(), house.time())
   for player in Neighbor.all {
     mood = mood_at(players.seat_of(player), players.room_of(player), house)
     players.add_player(edit pen, player, house.night.exchange, house.phase, mood)
@@ -36,13 +40,13 @@ pub fn sketch_everyone(house: World) -> Sketch {
   for resident in Resident.all {
     floor = resident.room.floor_at(resident.x)
     pen.move_to(floor, scale: resident.scale)
-    add_resident(edit pen, resident, mood_at(floor, resident.room, house))
+    add_resident(edit pen, resident, mood_at(floor, resident.room, house), house.blaze())
   }
 
   pen
 }
 
-fn add_resident(edit pen: Sketch, resident: Resident, mood: Mood) {
+fn add_resident(edit pen: Sketch, resident: Resident, mood: Mood, blaze: F32) {
   match resident {
     :knitter => top_floor.add_knitter(edit pen, mood)
     :cat => top_floor.add_cat(edit pen, mood)
@@ -55,6 +59,8 @@ fn add_resident(edit pen: Sketch, resident: Resident, mood: Mood) {
     :children => ground_floor.add_children(edit pen, mood)
     :dancers => ground_floor.add_dancers(edit pen, mood)
     :reader => ground_floor.add_reader(edit pen, mood)
+    :caretaker => cellar.add_caretaker(edit pen, mood, blaze)
+    :mouse => cellar.add_mouse(edit pen, mood)
   }
 }
 
@@ -72,7 +78,7 @@ fn mood_at(floor: Vec2, room: Room, house: World) -> Mood {
   // Each has a clock of their own, so that they don't all blink and shiver together.
   Mood {
     time: house.time() + floor.x + floor.y * 3,
-    comfort: smoothstep(10, 6, from_hand),
+    comfort: max(smoothstep(10, 6, from_hand), house.heating_at(floor)),
     alertness,
   }
 }

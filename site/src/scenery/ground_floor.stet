@@ -7,7 +7,7 @@ import ./props { add_books, add_candle, add_music, add_table, wood }
 // They should be asleep, but they're in a tent of blankets with a torch.
 pub fn add_children(edit pen: Sketch, mood: Mood) {
   add_books(edit pen, vec2(10, 0), 3)
-  pen.cast_light(vec2(0, 2), rgb(1.7, 1.1, 0.45), 10)
+  pen.cast_light(vec2(0, 2), rgb(0.8, 0.5, 0.15), 12)
   for side in sides { pen.line([vec2(side * 7, 0), vec2(-side, 12)], 0.18, wood) }
   for band in 0..6 {
     (low, high) = (F32(band) * 1.75, F32(band + 1) * 1.75)
@@ -16,11 +16,11 @@ pub fn add_children(edit pen: Sketch, mood: Mood) {
       vec2(0, high),
       7 - low / 1.5,
       7 - high / 1.5,
-      if band % 2 == 0 { 0xd85848 } else { 0xf0d0a0 },
+      if band % 2 == 0 { 0xd85848 } else { 0xc8a078 },
     )
   }
 
-  pen.plank(vec2(0, 0), vec2(0, 8), 4.4, 0, 0xffc060)
+  pen.plank(vec2(0, 0), vec2(0, 8), 4.4, 0, 0xb86828)
   pen.shine(1.1 + sin(mood.time * 1.3) * 0.2)
 
   middle = pen.in_world(vec2(0, 0))

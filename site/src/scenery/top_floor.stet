@@ -58,7 +58,6 @@ pub fn add_cat(edit pen: Sketch, mood: Mood) {
 
 pub fn add_stargazer(edit pen: Sketch, mood: Mood) {
   add_books(edit pen, vec2(-8, 0), 7)
-  add_books(edit pen, vec2(19, 0), 4)
   add_lantern(edit pen, vec2(-3.8, 0), mood.time, 11)
 
   (mount, aim) = (vec2(5.5, 10.6), direction(0.3 + sin(mood.time * 0.3) * 0.07))
