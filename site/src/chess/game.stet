@@ -5,8 +5,9 @@ import ./legal { is_in_check, is_legal, legal_moves }
 // The players call it a draw after this many turns, by when the walls are full.
 pub const most_turns = 70
 
-// A player who is this many pawns behind gives up.
+// A player who is this many pawns behind gives up, but not in the first turns of a long night.
 const hopeless_deficit = 10
+const hopeful_turns = 40
 
 const opening: Board = Board()
 
@@ -41,10 +42,8 @@ pub fn Game.ending(self) -> Ending? {
     return if is_in_check(@board, side) { :checkmate } else { :stalemate }
   }
 
-  if @board.material(side.other()) - @board.material(side) >= hopeless_deficit {
-    return :resignation
-  }
-
+  deficit = @board.material(side.other()) - @board.material(side)
+  if deficit >= hopeless_deficit and @turns.size >= hopeful_turns { return :resignation }
   if @turns.count(turn => turn.before == @board) >= 2 { return :repetition }
   if Side.all.all(player => lacks_mating_pieces(@board, player)) { return :too_few_pieces }
   if @turns.size >= most_turns { :too_tired } else { none }

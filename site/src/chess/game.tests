@@ -57,6 +57,7 @@ test "most games have a winner" {
     }
 
     if game.ending() is some(:checkmate | :resignation) { won += 1 }
+    expect game.ending() != :resignation or game.turns.size >= 40
   }
 
   expect won >= 12
