@@ -3,9 +3,11 @@ import browser
 import gpu
 import graphics
 import shading { Vec2, vec2 }
+import extra/zoomable/buttons { Buttons }
 import ./controls
 import ./lens
 import ./painter { Painter }
+import ./story
 import ./world { World }
 
 // A hidden tab gets no frames, so the gap between two is limited to this many milliseconds.
@@ -14,6 +16,8 @@ const longest_frame = 250.0
 var screen: HTMLCanvasElement? = none
 var has_gpu: Bool? = none
 var gpus_lost = 0
+var caption = ""
+var score = ""
 
 // A browser may take its GPU away, as after a long sleep, and then have none for a while.
 task find_gpu {
@@ -57,14 +61,15 @@ fn show(edit house: World, canvas: HTMLCanvasElement) {
     last_frame = now
 
     graphics.resize_to_display(canvas)
-    camera = lens.camera(vec2(F32(canvas.width), F32(canvas.height)))
+    camera = lens.camera(controls.framing, vec2(F32(canvas.width), F32(canvas.height)))
     house.step(seconds, controls.touch(camera))
     artist.paint(canvas, camera, house)
+    (@caption, @score) = (story.caption(house), story.score(house.night.exchange))
   }
 }
 
 view Page() {
-  <main>
+  <main class="dark">
     <canvas
       role="img"
       aria-label="A cutaway of a freezing apartment block, where two neighbors knock chess moves along the pipes."
@@ -72,9 +77,28 @@ view Page() {
       on.pointerdown={controls.press(event)}
       on.pointermove={controls.move(event)}
       on.pointerup={controls.lift(event)}
-      on.pointercancel={controls.leave()}
-      on.pointerleave={controls.leave()}
+      on.pointercancel={controls.leave(event)}
+      on.pointerleave={controls.leave(event)}
+      on.wheel={controls.turn_wheel(event)}
+      tabindex="0"
+      on.keydown={controls.press_key(event)}
     ></canvas>
-    if @has_gpu == false { <p>"This page needs WebGPU."</p> }
+    <footer>
+      <hgroup>
+        <h1>"Frost Between Two Players"</h1>
+        <p>"Rub the frost to melt it. Hold the copper pipe to muffle a move."</p>
+      </hgroup>
+      <div class="story">
+        <p class="caption" role="status">
+          if @has_gpu == false { "This page needs WebGPU." } else { "{@caption}" }
+        </p>
+        <p class="score">{@score}</p>
+      </div>
+    </footer>
+    <Buttons
+      can_zoom_in={controls.framing.scale < lens.most_zoom}
+      can_zoom_out={controls.framing.scale > 1.0}
+      on.zoom={controls.zoom_by(value)}
+    />
   </main>
 }

@@ -1,4 +1,4 @@
-import test_tabs { open_tab }
+import test_tabs { css, open_tab }
 import ./chess/board { Side, squares }
 import ./helpers { Visit }
 import ./house/pipework { main_joints, place_of }
@@ -27,10 +27,11 @@ test "the main pipe shines where there's a knock, and is plain copper ahead of t
   visit.run_until(house => 60 < house.night.exchange.signal.clock < 70)
   visit.look()
   patches = visit.twin.skin.patches
-  struck = main_joints.filter(joint => patches[joint].quiet_ticks == 1)
-  still = main_joints.filter(
-    joint => patches[joint].quiet_ticks > 20 and not pipework.brackets.has(joint)
-  )
+
+  // A bracket hides the pipe behind it.
+  bare = main_joints.filter(joint => not pipework.brackets.has(joint))
+  struck = bare.filter(joint => patches[joint].quiet_ticks == 1)
+  still = bare.filter(joint => patches[joint].quiet_ticks > 20)
   expect struck.size > 3 and struck.all(joint => visit.brightness(place_of(joint)) > 200)
   expect still.size > 40 and still.count(joint => visit.redness(place_of(joint)) < 20) <= 1
 }
@@ -111,6 +112,7 @@ test "a held pipe brings a puzzled question, and then a thicker fern" {
   (veras_coat, osips_coat, question_mark) = (vec2(21.4, 32.6), vec2(138.6, 76.6), vec2(134.5, 68.9))
   visit.point(vec2(56, 42), is_pressed: true)
   visit.run_until(house => house.night.exchange.purpose == :question)
+  expect visit.caption() == "Osip waits, and listens. Your hand muffles the pipe."
   visit.point(vec2(6, 10))
   visit.look()
   expect visit.redness(veras_coat) > 40 and visit.redness(osips_coat) < -20
@@ -118,13 +120,20 @@ test "a held pipe brings a puzzled question, and then a thicker fern" {
   expect visit.twin.night.exchange.turns().size == 4
   expect_boards_to_show_the_game(visit)
 
-  // Each fern is measured when it's just as old as the other was.
+  visit.run(15)
+  expect visit.caption() == "Osip knocks a puzzled question."
+  visit.run_until(house => house.night.message == 6)
+  expect visit.caption() == "Vera knocks the move again, twice as hard."
+  visit.run_until(house => house.night.exchange.pending is none)
+  expect visit.caption() == "Osip has heard it all: d4×e5."
+
+  // Each fern is measured at the same age, and beside its stem, where only a thick one is bright.
   visit.run_until(house => house.night.message == 7)
   visit.look()
-  repeated = visit.median_brightness(visit.ribs_of(6).map(rib => rib + 0.1))
+  repeated = visit.median_brightness(visit.ribs_of(6).map(rib => rib + 0.25))
   visit.run_until(house => house.night.message == 9)
   visit.look()
-  expect repeated > visit.median_brightness(visit.ribs_of(8).map(rib => rib + 0.1)) + 20
+  expect repeated > visit.median_brightness(visit.ribs_of(8).map(rib => rib + 0.25)) + 20
   expect visit.brightness(question_mark) < 200
 }
 
@@ -151,7 +160,19 @@ test "the boiler burns when a game is over, and clears the walls" {
   (ribs, firebox) = (visit.ribs_of(2), vec2(66.5, 94))
   visit.look()
   expect visit.median_brightness(ribs) > 160 and visit.brightness(firebox) < 30
+  expect visit.caption() == "Checkmate, and Osip wins."
+  expect visit.tab.texts(css(".score")) == ["1. f2–f3 e7–e5 2. g2–g4 Qd8–h4+"]
   visit.run(135)
   visit.look()
   expect visit.median_brightness(ribs) < 110 and visit.brightness(firebox) > 180
+}
+
+test "zooming in enlarges the middle of the house" {
+  set_time_limit(3m)
+  var visit = Visit()
+  visit.tab.click("Zoom in")
+  visit.look()
+
+  // The middle of the picture is (80, 53), so the cat at (80, 31) moves up to where the roof was.
+  expect visit.redness(vec2(80, 9)) > 15
 }

@@ -50,6 +50,8 @@ pub fn Visit.point(edit self, at: Vec2, is_pressed: Bool = false) {
   @touch = Touch { at, is_pressed }
 }
 
+pub fn Visit.caption(self) -> Text { @tab.texts(css(".caption")).join("") }
+
 pub fn Visit.color(self, point: Vec2) -> TestColor {
   (x, y) = on_screen(point)
   @tab.color_at(css("canvas"), x, y)

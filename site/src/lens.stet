@@ -1,9 +1,23 @@
 // Which part of the world the window shows.
-import shading { Camera2d, Vec2 }
+import shading { Camera2d, Vec2, vec2 }
+import extra/gestures { Motion }
+import extra/zoomable/zoom { Extent, Zoom }
 import ./draw/stage { picture }
 
-// The whole picture is fitted into a window of this size.
-pub fn camera(window: Vec2) -> Camera2d {
-  size = window / min(window.x / picture.size.x, window.y / picture.size.y)
-  Camera2d { top_left: picture.top_left + (picture.size - size) / 2, size }
+pub const most_zoom = 6.0
+
+// At a scale of 1, the whole picture is fitted into the window.
+pub fn camera(framing: Zoom, window: Vec2) -> Camera2d {
+  size = window / (pixels_per_unit(window) * F32(framing.scale))
+  center = picture.top_left + picture.size * vec2(F32(framing.x), F32(framing.y))
+  Camera2d { top_left: center - size / 2, size }
+}
+
+pub fn follow(edit framing: Zoom, motion: Motion, window: Vec2) {
+  fitted = picture.size * pixels_per_unit(window)
+  framing.follow(motion, Extent(window.x, fitted.x), Extent(window.y, fitted.y), most_zoom)
+}
+
+fn pixels_per_unit(window: Vec2) -> F32 {
+  min(window.x / picture.size.x, window.y / picture.size.y)
 }

@@ -1,0 +1,69 @@
+// The words under the picture.
+import ./chess/game { Ending }
+import ./house/pipework { main_joints }
+import ./rules/exchange { Exchange }
+import ./world { World }
+
+const moves_shown = 3
+
+// What's going on, in a sentence or two.
+pub fn caption(house: World) -> Text {
+  talk = house.night.exchange
+  if talk.ending is some(ending) {
+    boiler = if house.boiler_warmth() is none {
+      ""
+    } else {
+      " The boiler catches, but it won't last."
+    }
+
+    return outcome(ending, talk) + boiler
+  }
+
+  grip = match house.hand?.grip {
+    none => ""
+    some(joint) if main_joints.has(joint) => " Your hand muffles the pipe."
+    some(_) => " You're holding a side pipe, and the game goes by the copper one."
+  }
+
+  progress(talk) + grip
+}
+
+fn progress(talk: Exchange) -> Text {
+  (mover, listener) = (talk.mover.first_name, talk.mover.other().first_name)
+  if talk.pending is none and talk.turns().last() is some(turn) {
+    return "{listener} has heard it all: {turn.notation()}."
+  }
+
+  has_begun = talk.signal.clock >= 0
+  match talk.purpose {
+    :move if has_begun => "{mover} knocks a move."
+    :move => "{mover} is thinking."
+    :question if has_begun => "{listener} knocks a puzzled question."
+    :question => "{listener} waits, and listens."
+    :repeat => "{mover} knocks the move again, twice as hard."
+  }
+}
+
+fn outcome(ending: Ending, talk: Exchange) -> Text {
+  match ending {
+    :checkmate => "Checkmate, and {talk.mover.first_name} wins."
+    :resignation => "{talk.mover.other().first_name} resigns."
+    :stalemate => "It's a stalemate."
+    :repetition => "They've been here twice before, so it's a draw."
+    :too_few_pieces => "There's too little left to win with, so it's a draw."
+    :too_tired => "Their fingers are numb, so they call it a draw."
+  }
+}
+
+// The last few moves that have arrived, as on a score sheet.
+pub fn score(talk: Exchange) -> Text {
+  turns = talk.turns()
+  first = max((turns.size + 1) / 2 - moves_shown, 0) * 2
+  var words = List<Text>()
+  for k in first..turns.size {
+    if k % 2 == 0 { words.push("{k / 2 + 1}.") }
+    words.push(turns[k].notation())
+  }
+
+  words.join(" ")
+}
