@@ -25,8 +25,11 @@ footer h1 { margin: 0; font: inherit; font-size: 1.1rem; letter-spacing: 0.04em;
 .story { text-align: center; }
 footer .caption { font-size: 1.1rem; font-style: italic; color: #ffe2b8; }
 .score { word-spacing: 0.25em; }
+.switches { justify-self: end; margin-right: 6.5rem; pointer-events: auto; --gap: 0.25rem; }
+.switches [aria-pressed="true"] { color: #ffe2b8; background: rgb(255 226 184 / 0.14); }
 
 @media (max-width: 700px) {
   footer { grid-template-columns: 1fr; justify-items: center; text-align: center; }
+  .switches { justify-self: start; }
   hgroup { position: fixed; inset: 1.25rem 1rem auto; text-shadow: 0 0 6px #0e111e, 0 0 3px #0e111e; }
 }

@@ -2,17 +2,24 @@
 import browser
 import gpu
 import graphics
+import icons { Icon }
 import shading { Vec2, vec2 }
 import extra/zoomable/buttons { Buttons }
 import ./controls
+import ./house/hand { Touch }
 import ./lens
 import ./painter { Painter }
+import ./sound
 import ./story
 import ./world { World }
 
 // A hidden tab gets no frames, so the gap between two is limited to this many milliseconds.
 const longest_frame = 250.0
 
+// A hurried night takes this many steps for each frame.
+const hurried_steps = 5
+
+var is_hurried = false
 var screen: HTMLCanvasElement? = none
 var has_gpu: Bool? = none
 var gpus_lost = 0
@@ -62,10 +69,28 @@ fn show(edit house: World, canvas: HTMLCanvasElement) {
 
     graphics.resize_to_display(canvas)
     camera = lens.camera(controls.framing, vec2(F32(canvas.width), F32(canvas.height)))
-    house.step(seconds, controls.touch(camera))
+    advance(edit house, seconds, controls.touch(camera))
     artist.paint(canvas, camera, house)
     (@caption, @score) = (story.caption(house), story.score(house.night.exchange))
   }
+}
+
+fn advance(edit house: World, seconds: F32, touch: Touch?) {
+  strikes_before = house.strikes
+  steps = if @is_hurried { hurried_steps } else { 1 }
+  for _ in 0..steps { house.step(seconds, touch) }
+  if house.strikes > strikes_before { sound.knock(house.night.exchange) }
+}
+
+view Switches() {
+  <div class="switches row">
+    <button class="ghost small" aria-pressed={sound.is_on} on.click={sound.toggle()}>
+      <Icon name={if sound.is_on { icons.volume_2 } else { icons.volume_x }}/>"Sound"
+    </button>
+    <button class="ghost small" aria-pressed={@is_hurried} on.click={@is_hurried = not @is_hurried}>
+      <Icon name={icons.fast_forward}/>"Hurry"
+    </button>
+  </div>
 }
 
 view Page() {
@@ -94,6 +119,7 @@ view Page() {
         </p>
         <p class="score">{@score}</p>
       </div>
+      <Switches/>
     </footer>
     <Buttons
       can_zoom_in={controls.framing.scale < lens.most_zoom}

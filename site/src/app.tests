@@ -1,7 +1,8 @@
-import test_tabs { css, open_tab }
+import test_tabs { css, open_tab, wait }
 import ./chess/board { Side, squares }
 import ./helpers { Visit }
 import ./house/pipework { main_joints, place_of }
+import ./scenery/fittings { is_bend }
 
 with test_tabs
 
@@ -28,8 +29,8 @@ test "the main pipe shines where there's a knock, and is plain copper ahead of t
   visit.look()
   patches = visit.twin.skin.patches
 
-  // A bracket hides the pipe behind it.
-  bare = main_joints.filter(joint => not pipework.brackets.has(joint))
+  // A bracket or an elbow hides the pipe behind it.
+  bare = main_joints.filter(joint => not pipework.brackets.has(joint) and not is_bend(joint))
   struck = bare.filter(joint => patches[joint].quiet_ticks == 1)
   still = bare.filter(joint => patches[joint].quiet_ticks > 20)
   expect struck.size > 3 and struck.all(joint => visit.brightness(place_of(joint)) > 200)
@@ -175,4 +176,22 @@ test "zooming in enlarges the middle of the house" {
 
   // The middle of the picture is (80, 53), so the cat at (80, 31) moves up to where the roof was.
   expect visit.redness(vec2(80, 9)) > 15
+}
+
+test "the night can be hurried with the sound on, and outlasts a lost GPU" {
+  set_time_limit(3m)
+  var visit = Visit()
+  visit.tab.click("Sound")
+  visit.tab.click("Hurry")
+  wait(3s)
+  sheet: List<Text> = ["1. d2–d4 d7–d6 2. Bc1–e3 e7–e5 3. d4×e5"]
+  expect visit.tab.texts(css(".score")) == sheet
+  expect visit.tab.attribute("Sound", "aria-pressed") == "true"
+
+  visit.tab.click("Hurry")
+  visit.tab.lose_gpu(missing_for: 1s)
+  wait(3s)
+  visit.look()
+  expect visit.tab.texts(css(".score")) == sheet
+  expect visit.median_brightness(visit.ribs_of(3)) > 160
 }

@@ -18,7 +18,8 @@ const head_start = 4
 // A warm icicle lets a drop fall this often.
 const ticks_per_drip = 3
 
-// `phase` is how much of the next tick has passed, from 0 to 1.
+// `phase` is how much of the next tick has passed, from 0 to 1. `strikes` counts the knocks that
+// have gone into the pipes.
 pub type World {
   pub readonly night: Night,
   pub readonly thicket: Thicket,
@@ -26,6 +27,7 @@ pub type World {
   pub readonly water: Meltwater,
   pub readonly hand: Hand? = none,
   pub readonly phase: F32 = 0,
+  pub readonly strikes: Int = 0,
   ticks_since_move: Int = 0,
   seed: Int,
   seconds: F64 = 0.0,
@@ -100,7 +102,9 @@ fn World.tick(edit self) {
   }
 
   @thicket.grow(@night)
-  @skin.tick(@night.exchange.signal)
+  knocks = @night.exchange.signal
+  if knocks.is_ringing(knocks.route.source) { @strikes += 1 }
+  @skin.tick(knocks)
   if @night.now % ticks_per_drip == 0 { @water.thaw(@warm_patches()) }
   if @seconds_since_ending() >= boiler.dies_at { @start_next_game() }
 }

@@ -48,7 +48,7 @@ pub fn add_couplings(edit pen: Sketch) {
 }
 
 // Along a straight pipe, a joint's two links pull opposite ways and cancel out.
-fn is_bend(joint: Int) -> Bool {
+pub fn is_bend(joint: Int) -> Bool {
   var pull = vec2(0, 0)
   for (a, b) in pipes.links {
     if a == joint or b == joint { pull += place_of(a) + place_of(b) - place_of(joint) * 2 }
