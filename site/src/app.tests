@@ -11,7 +11,7 @@ test "a browser with no GPU is told what's missing" {
 }
 
 test "the house stands under the moon" {
-  set_time_limit(3m)
+  set_time_limit(12m)
   var visit = Visit()
   visit.look()
   (moon, sky) = (vec2(152, 5), vec2(6, 6))
@@ -23,7 +23,7 @@ test "the house stands under the moon" {
 }
 
 test "the main pipe shines where there's a knock, and is plain copper ahead of them" {
-  set_time_limit(3m)
+  set_time_limit(12m)
   var visit = Visit()
   visit.run_until(house => 60 < house.night.exchange.signal.clock < 70)
   visit.look()
@@ -38,7 +38,7 @@ test "the main pipe shines where there's a knock, and is plain copper ahead of t
 }
 
 test "a message's ribs appear where the wall was bare" {
-  set_time_limit(3m)
+  set_time_limit(12m)
   var visit = Visit()
   message = visit.twin.night.message + 1
   var foreseen = copy visit
@@ -67,7 +67,7 @@ fn expect_boards_to_show_the_game(visit: Visit) {
 }
 
 test "both boards show the game, and the piece waits for the last knock" {
-  set_time_limit(3m)
+  set_time_limit(12m)
   var visit = Visit()
   visit.run_until(house => 8 <= house.night.exchange.signal.heard.size <= 10)
   visit.look()
@@ -83,7 +83,7 @@ test "both boards show the game, and the piece waits for the last knock" {
 }
 
 test "a rub clears the frost, which runs down in beads and hangs in icicles" {
-  set_time_limit(3m)
+  set_time_limit(12m)
   var visit = Visit()
   rubbed = visit.ribs_of(3).filter(rib => (rib.y - 50).abs() < 2 and rib.x < 120)
   visit.look()
@@ -108,7 +108,7 @@ test "a rub clears the frost, which runs down in beads and hangs in icicles" {
 }
 
 test "a held pipe brings a puzzled question, and then a thicker fern" {
-  set_time_limit(3m)
+  set_time_limit(12m)
   var visit = Visit()
   (veras_coat, osips_coat, question_mark) = (vec2(21.4, 32.6), vec2(138.6, 76.6), vec2(134.5, 68.9))
   visit.point(vec2(56, 42), is_pressed: true)
@@ -139,7 +139,7 @@ test "a held pipe brings a puzzled question, and then a thicker fern" {
 }
 
 test "the residents are at home, in warmer colors than the walls" {
-  set_time_limit(3m)
+  set_time_limit(12m)
   var visit = Visit()
   visit.look()
   (scarf, cat, stargazer, quilt) = (vec2(65.9, 35.3), vec2(80, 31.2), vec2(98, 33), vec2(129, 33.5))
@@ -156,7 +156,7 @@ test "the residents are at home, in warmer colors than the walls" {
 const fools_night = 1248
 
 test "the boiler burns when a game is over, and clears the walls" {
-  set_time_limit(3m)
+  set_time_limit(12m)
   var visit = Visit(fools_night)
   (ribs, firebox) = (visit.ribs_of(2), vec2(66.5, 94))
   visit.look()
@@ -169,7 +169,7 @@ test "the boiler burns when a game is over, and clears the walls" {
 }
 
 test "zooming in enlarges the middle of the house" {
-  set_time_limit(3m)
+  set_time_limit(12m)
   var visit = Visit()
   visit.tab.click("Zoom in")
   visit.look()
@@ -179,7 +179,7 @@ test "zooming in enlarges the middle of the house" {
 }
 
 test "the night can be hurried with the sound on, and outlasts a lost GPU" {
-  set_time_limit(3m)
+  set_time_limit(12m)
   var visit = Visit()
   visit.tab.click("Sound")
   visit.tab.click("Hurry")

@@ -27,7 +27,13 @@ pub fn Visit.run(edit self, frames: Int) {
 }
 
 pub fn Visit.run_until(edit self, is_done: fn(World) -> Bool) {
-  while not is_done(@twin) { @run(1) }
+  var frames = 0
+  while not is_done(@twin) {
+    @twin.step(0.2, @touch)
+    frames += 1
+  }
+
+  wait(200ms * frames)
 }
 
 // Draws the next frame, whose colors can be read until the one after.
