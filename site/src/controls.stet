@@ -1,5 +1,5 @@
-// What the visitor is doing. One pointer is the warm hand, and two fingers, the wheel or the keys
-// move the view.
+// What the visitor is doing. One pointer is the warm hand, and two fingers, the wheel, the middle
+// button or the keys move the view.
 import shading { Camera2d, Vec2, vec2 }
 import extra/gestures { Motion, Pointers }
 import extra/zoomable/zoom { Zoom }
@@ -19,8 +19,9 @@ pub fn press(event: PointerEvent) {
 }
 
 pub fn move(event: PointerEvent) {
-  if @pointers.move(event) is some(motion) and motion.pointer_count > 1 { shift_view(motion) }
-  follow(event, @cursor?.is_pressed == true)
+  is_rubbing = @cursor?.is_pressed == true
+  if @pointers.move(event) is some(motion) and not is_rubbing { shift_view(motion) }
+  follow(event, is_rubbing)
 }
 
 // A mouse goes on hovering when it's let go, but a finger has gone.

@@ -21,7 +21,7 @@ pub fn draw(edit pass: RenderPass, men: [Chessman], scene: Stage) {
 fn Chessman.color_at(self, point: Vec2, scene: Stage) -> Rgba {
   distance = outline(@piece.kind, (point - @at) / @size) * @size
   ink = rgb(0.008, 0.005, 0.008)
-  wood = if @piece.side == :white { rgb(1.25, 1.15, 0.95) } else { ink }
+  wood = if @piece.side == :white { rgb(1.05, 0.95, 0.75) } else { ink }
   rim = if @piece.side == :white { 0.05 * @size } else { 0.02 * @size }
   ink.mix(wood, scene.coverage(distance)).with_alpha(scene.coverage(distance - rim))
 }

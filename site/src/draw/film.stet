@@ -13,7 +13,7 @@ pub fn develop(take frame: Frame, exposure: Texture) {
     transparent,
     (edit pass) => pass.fill(pixel => {
       color = pixel.sample(exposure, pixel.uv).rgb()
-      color * smoothstep(0.9, 3.5, color.r + color.g + color.b)
+      color * smoothstep(1.4, 5, color.r + color.g + color.b)
     }),
   )
   smeared = blur(edit frame, highlights, width, vec2(1 / aspect, 0))

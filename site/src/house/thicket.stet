@@ -103,7 +103,7 @@ fn sprout(bush: Bush, spot: Spot, tonight: Night, edit rng: Rng) -> Stem {
   (root, angle) = foothold(bush, spot, side, edit rng)
   duration = tonight.exchange.signal.beats.last() else panic("a message has no knocks")
   if tonight.exchange.purpose == :question {
-    return Stem { root, angle, bend: side * 2.8, length: 6, duration }
+    return Stem { root, angle, bend: side * 2.2, length: 8.5, duration }
   }
 
   // The first ferns are the grandest, and later ones fill the gaps between them.

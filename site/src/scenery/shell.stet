@@ -7,7 +7,7 @@ import ../house/rooms { Room, cellar_floor, eaves, left_wall, right_wall, wall_r
 const masonry = 0x23222e
 const brick = 0x8a5448
 const slate = 0x4a4658
-const snow = 0xc4d2f0
+const snow = 0xb4c8f8
 const banister = 0x8a7466
 
 // The top of the boiler's chimney.
@@ -63,7 +63,7 @@ fn add_snow(edit pen: Sketch, left: F32, right: F32, y: F32, depth: F32) {
       depth * (0.7 + random(k + 1) * 0.7),
       snow,
     )
-    pen.shine(0.55)
+    pen.shine(0.7)
   }
 }
 
@@ -77,7 +77,7 @@ fn add_chimney(edit pen: Sketch, x: F32) {
 
 fn add_dormer(edit pen: Sketch, x: F32) {
   pen.dot(vec2(x, 4.9), 2.4, snow)
-  pen.shine(0.55)
+  pen.shine(0.7)
   pen.dot(vec2(x, 4.3), 2.3, 0x7a6a70)
   pen.dot(vec2(x, 4.3), 1.6, 0x1c2444)
   pen.line([vec2(x - 1.6, 4.3), vec2(x + 1.6, 4.3)], 0.12, 0x7a6a70)
