@@ -61,3 +61,35 @@ test "after a game the boiler melts every rib, and the players change colors" {
   expect house.blaze() == 0 and house.night.exchange.white == :downstairs
   expect house.night.exchange.turns().size > 0 and house.count_ribs(false) > 0
 }
+
+test "however the hand wanders, each melted rib is water and each standing one has a stem" (
+  stops: [(u8, u8, Bool); 12],
+  seed: u8,
+) {
+  var house = World(seed)
+  for (x, y, is_pressed) in stops {
+    for _ in 0..8 {
+      house.step(0.25, Touch { at: vec2(F32(x) - 40, F32(y) / 2), is_pressed })
+    }
+  }
+
+  var drops = 0
+  for k, spot in house.night.spots {
+    for fern in spot.ferns {
+      expect house.thicket.bushes[k].stems.has(fern.message)
+      drops += fern.purpose.force * fern.ribs.count(rib => rib.melted_at is not none)
+    }
+  }
+
+  expect house.water.runnels.sum(strip => strip.poured) == drops
+}
+
+test "the game goes on after the pipe has been held for a quarter of an hour" {
+  set_time_limit(2m)
+  var house = World(1)
+  for _ in 0..900 { house.step(1, Touch { at: vec2(112, 86), is_pressed: true }) }
+  expect house.thicket.bushes.map(bush => bush.stems.size).max() == 128
+  expect house.night.exchange.turns().size == 4
+  house.run(30)
+  expect house.night.exchange.turns()[4].move == World(1).night.exchange.pending
+}

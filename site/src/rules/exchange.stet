@@ -40,6 +40,9 @@ pub type Exchange {
 }
   // Both boards show the same game.
   claim identical(@games[0], @games[1])
+  // Each message goes from the knocker's chair to the other player's.
+  claim identical(@signal.route, @routes[Int(knocker_of(@mover, @purpose))])
+  claim @signal.listener == @routes[Int(knocker_of(@mover, @purpose).other())].source
   claim if @pending is some(move) { is_legal(@games[0].board, move) }
   claim if @pending is some(move) and @purpose != :question { @signal.beats == code.encode(move) }
 
@@ -67,8 +70,10 @@ pub fn Exchange.game_of(self, neighbor: Neighbor) -> read Game { @games[Int(neig
 
 pub fn Exchange.turns(self) -> [Turn] { @games[0].turns }
 
-pub fn Exchange.knocker(self) -> Neighbor {
-  if @purpose == :question { @mover.other() } else { @mover }
+pub fn Exchange.knocker(self) -> Neighbor { knocker_of(@mover, @purpose) }
+
+fn knocker_of(mover: Neighbor, purpose: Purpose) -> Neighbor {
+  if purpose == :question { mover.other() } else { mover }
 }
 
 // Carries the knocks on by one tick, while a hand is closed around the joint `held`.

@@ -27,10 +27,12 @@ pub fn Spot.new(joint: Int) -> Spot { Spot { joint } }
 pub fn Spot.hear(edit self, message: Int, purpose: Purpose, now: Int) {
   claim @joint == old @joint and @knocks == old @knocks + 1
 
-  // The new rib is at the tip of this message's own fern.
-  claim @ferns.last() is some(fern)
-    and fern.message == message
-    and fern.ribs.last() == Rib { grown_at: now }
+  // The new rib goes on the tip of this message's fern, or else begins it.
+  claim if (old @ferns).last() is some(fern) and fern.message == message {
+    @ferns.last()?.ribs == fern.ribs + [Rib { grown_at: now }]
+  } else {
+    @ferns.last() == Fern { message, purpose, ribs: [Rib { grown_at: now }] }
+  }
 
   rib = Rib { grown_at: now }
   @knocks += 1
