@@ -1,5 +1,6 @@
 import test_tabs { css, open_tab, wait }
 import ./chess/board { Side, squares }
+import ./draw/chessmen { outline }
 import ./helpers { Visit }
 import ./house/pipework { main_joints, place_of }
 import ./scenery/fittings { is_bend }
@@ -20,6 +21,10 @@ test "the house stands under the moon" {
   expect visit.redness(pane) < visit.redness(wallpaper) - 15
   (snowy_ridge, party_wall) = (vec2(80, 7), vec2(118, 30))
   expect visit.brightness(snowy_ridge) > 140 and visit.brightness(party_wall) < 30
+
+  // No knock reaches the vacant flat, so its pipe has rime but its wall has no ferns.
+  expect visit.median_brightness(List.filled_by(9, k => vec2(130 + F32(k), 41.4))) > 80
+  expect List.filled_by(9, k => vec2(132 + F32(k), 39.6)).all(point => visit.brightness(point) < 60)
 }
 
 test "the main pipe shines where there's a knock, and is plain copper ahead of them" {
@@ -194,4 +199,18 @@ test "the night can be hurried with the sound on, and outlasts a lost GPU" {
   visit.look()
   expect visit.tab.texts(css(".score")) == sheet
   expect visit.median_brightness(visit.ribs_of(3)) > 160
+}
+
+test "each kind of piece has its own outline" {
+  set_time_limit(12m)
+  var visit = Visit()
+  visit.look()
+  for file, kind in [board.Kind.rook, :knight, :bishop, :queen, :king] {
+    for k in 0..36 {
+      offset = vec2(F32(k % 6) - 2.5, F32(k / 6) - 2.5) * 0.09
+      is_ink = visit.brightness(vec2(34.35, 19.95) + (vec2(F32(file), 0) + offset) * 1.9) < 70
+      distance = outline(kind, offset)
+      expect distance.abs() < 0.06 or is_ink == (distance < 0)
+    }
+  }
 }

@@ -27,7 +27,7 @@ fn Chessman.color_at(self, point: Vec2, scene: Stage) -> Rgba {
 }
 
 // How far a point is outside a piece.
-fn outline(kind: Kind, at: Vec2) -> F32 {
+pub fn outline(kind: Kind, at: Vec2) -> F32 {
   mirrored = vec2(abs(at.x), at.y)
   base = box_distance(at - vec2(0, 0.34), vec2(if kind == :pawn { 0.2 } else { 0.27 }, 0.05), 0.03)
   min(base, match kind {

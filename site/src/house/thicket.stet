@@ -55,7 +55,9 @@ fn Bush.warm_ribs(self, spot: Spot, patch: Warmth) -> List<(Int, Int)> {
     shoot = @stems[fern.message]
     if not patch.covers(shoot.root, margin: shoot.length) { continue }
     for rib in 0..fern.ribs.size {
-      if fern.ribs[rib].melted_at is none and patch.covers(@place_of(fern, rib)) { found.push((index, rib)) }
+      if fern.ribs[rib].melted_at is none and patch.covers(@place_of(fern, rib)) {
+        found.push((index, rib))
+      }
     }
   }
 
