@@ -27,12 +27,7 @@ pub fn encode(move: Move) -> Beats {
   claim every k in 0..14 { result[k + 1] - result[k] == pause(move, k) }
 
   var beats: List<Int> = [0]
-  for k in 0..14 {
-    invariant beats.size == k + 1 and is_rising(beats)
-    invariant every done in 0..k { beats[done + 1] - beats[done] == pause(move, done) }
-
-    beats.push(beats[k] + pause(move, k))
-  }
+  for k in 0..14 { beats.push(beats[k] + pause(move, k)) }
 
   beats
 }

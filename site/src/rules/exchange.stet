@@ -91,6 +91,8 @@ pub fn Exchange.advance(edit self, held: Int?) {
   if @purpose == :question { return }
   understood = code.decode(@signal.heard) else return
   proof code.reads_back(meant, @signal.heard, signal.delay(@signal.route, @signal.listener))
+
+  // Fifteen knocks were heard, so none was lost, and their rhythm is the one that was knocked.
   prove understood == meant
 
   @games[0].play(if @mover == :upstairs { meant } else { understood })

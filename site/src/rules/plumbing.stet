@@ -64,12 +64,8 @@ pub fn Route.new(plumbing: Plumbing, source: Int) -> Route {
   approaches[source] = Approach { from: source, distance: 0 }
   var route = Route { plumbing, source, approaches }, has_grown = true
   while has_grown {
-    invariant route.source == source and route.plumbing == plumbing
-
     has_grown = false
     for (a, b) in plumbing.links {
-      invariant route.source == source and route.plumbing == plumbing
-
       if route.extend(a, b) or route.extend(b, a) { has_grown = true }
     }
   }
