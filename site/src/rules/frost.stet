@@ -24,15 +24,32 @@ pub type Spot {
 
 pub fn Spot.new(joint: Int) -> Spot { Spot { joint } }
 
-pub fn Spot.hear(edit self, message: Int, purpose: Purpose, now: Int) {
-  claim @joint == old @joint and @knocks == old @knocks + 1
-
-  // The new rib goes on the tip of this message's fern, or else begins it.
-  claim if (old @ferns).last() is some(fern) and fern.message == message {
-    @ferns.last()?.ribs == fern.ribs + [Rib { grown_at: now }]
+// The new rib goes on the tip of this message's fern, or else begins it. The older ferns stay as
+// they were, except that a full spot loses its oldest to a new one.
+pub spec fn gains_rib(was: Spot, spot: Spot, message: Int, purpose: Purpose, now: Int) -> Bool {
+  newest = spot.ferns.last() else return false
+  tip = newest.ribs.last() else return false
+  (elders, stalk) = (spot.ferns[..spot.ferns.size - 1], newest.ribs[..newest.ribs.size - 1])
+  keeps_the_rest = if was.ferns.last() is some(begun) and begun.message == message {
+    elders == was.ferns[..was.ferns.size - 1]
+      and stalk == begun.ribs
+      and newest.purpose == begun.purpose
   } else {
-    @ferns.last() == Fern { message, purpose, ribs: [Rib { grown_at: now }] }
+    elders == was.ferns[if was.ferns.size == most_ferns { 1 } else { 0 }..]
+      and stalk.is_empty()
+      and newest.purpose == purpose
   }
+
+  spot.joint == was.joint
+    and spot.knocks == was.knocks + 1
+    and newest.message == message
+    and tip.grown_at == now
+    and tip.melted_at is none
+    and keeps_the_rest
+}
+
+pub fn Spot.hear(edit self, message: Int, purpose: Purpose, now: Int) {
+  claim gains_rib(old self, self, message, purpose, now)
 
   rib = Rib { grown_at: now }
   @knocks += 1
@@ -45,9 +62,37 @@ pub fn Spot.hear(edit self, message: Int, purpose: Purpose, now: Int) {
   @ferns.push(Fern { message, purpose, ribs: [rib] })
 }
 
+// All that differs is one rib's `melted_at`, and that only if it was standing.
+pub spec fn melts_rib(was: Spot, spot: Spot, fern: Int, rib: Int, now: Int) -> Bool {
+  has_same_knocks(was, spot) and every f, grown in was.ferns {
+    every r, standing in grown.ribs {
+      melted_at = spot.ferns[f].ribs[r].melted_at
+      if f == fern and r == rib and standing.melted_at is none {
+        melted_at == now
+      } else {
+        melted_at == standing.melted_at
+      }
+    }
+  }
+}
+
+// The two record the same knocks, whichever of their ribs have melted.
+pub spec fn has_same_knocks(was: Spot, spot: Spot) -> Bool {
+  spot.joint == was.joint
+    and spot.knocks == was.knocks
+    and spot.ferns.size == was.ferns.size
+    and every f, fern in spot.ferns {
+      fern.message == was.ferns[f].message
+        and fern.purpose == was.ferns[f].purpose
+        and fern.ribs.size == was.ferns[f].ribs.size
+        and every r, rib in fern.ribs { rib.grown_at == was.ferns[f].ribs[r].grown_at }
+    }
+}
+
 // Returns false if the rib had melted already.
 pub fn Spot.melt(edit self, fern: Int, rib: Int, now: Int) -> Bool {
-  claim @joint == old @joint and @knocks == old @knocks
+  claim melts_rib(old self, self, fern, rib, now)
+  claim result == ((old @ferns)[fern].ribs[rib].melted_at is none)
 
   if @ferns[fern].ribs[rib].melted_at is not none { return false }
   @ferns[fern].ribs[rib].melted_at = now

@@ -12,6 +12,11 @@ pub type Night {
 
 // Ferns grow at each of `joints`.
 pub fn Night.new(take exchange: Exchange, joints: [Int]) -> Night {
+  claim result.spots.size == joints.size
+  claim every k, spot in result.spots {
+    spot.joint == joints[k] and spot.knocks == 0 and spot.ferns.is_empty()
+  }
+
   Night { exchange, spots: joints.map(joint => Spot(joint)) }
 }
 
@@ -23,6 +28,16 @@ pub fn Night.tick(edit self, held: Int?) {
     spot.joint == (old @spots)[k].joint
       and spot.knocks
         == (old @spots)[k].knocks + (if @exchange.signal.is_ringing(spot.joint) { 1 } else { 0 })
+  }
+
+  // That rib records this tick and this message, and no other frost changes.
+  claim @now == old @now + 1
+  claim every k, spot in @spots {
+    if @exchange.signal.is_ringing(spot.joint) {
+      frost.gains_rib((old @spots)[k], spot, @message, @exchange.purpose, @now)
+    } else {
+      identical(spot, (old @spots)[k])
+    }
   }
 
   // No rib grows under the hand, or on a pipe that's cut off from the knocker.
@@ -42,5 +57,12 @@ pub fn Night.tick(edit self, held: Int?) {
 
 // Returns false if the rib had melted already.
 pub fn Night.melt(edit self, spot: Int, fern: Int, rib: Int) -> Bool {
+  claim frost.melts_rib((old @spots)[spot], @spots[spot], fern, rib, @now)
+  claim result == ((old @spots)[spot].ferns[fern].ribs[rib].melted_at is none)
+
+  // The game and the other spots are left alone.
+  claim identical(self, Night { ..old self, spots: @spots }) and @spots.size == old @spots.size
+  claim every k, other in @spots { k == spot or identical(other, (old @spots)[k]) }
+
   @spots[spot].melt(fern, rib, @now)
 }

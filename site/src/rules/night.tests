@@ -22,6 +22,12 @@ test "the whole game can be read back from the spacing of the ribs" {
   expect night.spots[2].ferns.is_empty()
 }
 
+test "the first knock is struck on tick 31, and its ribs are a tick later for each link" {
+  var night = short_night()
+  night.run_message()
+  expect night.spots[..2].map(spot => spot.ferns[0].ribs[0].grown_at) == [33, 39]
+}
+
 test "a muffled move grows only on the near side of the hand" {
   var night = short_night()
   night.run_message(held: 5)
