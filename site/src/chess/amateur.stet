@@ -9,6 +9,7 @@ const mate_score = 100_000
 
 pub fn choose_move(position: Board, edit rng: Rng) -> Move? {
   claim if result is some(move) { is_legal(position, move) }
+  claim (result is not none) == legal.can_move(position)
 
   moves = legal_moves(position)
 

@@ -85,6 +85,23 @@ pub fn Move.castling_rook(self) -> Move {
 }
 
 pub fn Board.after(self, move: Move) -> Board {
+  claim result.turn != @turn
+
+  // Apart from castling and taking en passant, one piece changes squares and nothing else does.
+  spec is_plain =
+    not @is_castling(move) and not (@at(move.from)?.kind == :pawn and @skipped == move.to)
+  spec landed = if @is_promotion(move) {
+    some(Piece { side: @turn, kind: move.promotion.kind })
+  } else {
+    @at(move.from)
+  }
+
+  claim if is_plain and move.from != move.to {
+    result.at(move.from) is none and result.at(move.to) == landed and every other: Square {
+      other == move.from or other == move.to or result.at(other) == @at(other)
+    }
+  }
+
   var next = Board { ..copy self, turn: @turn.other(), skipped: none }
   next.slide(move)
   if @is_castling(move) { next.slide(move.castling_rook()) }

@@ -20,6 +20,7 @@ pub type Game { pub readonly board: Board, pub readonly turns: List<Turn> }
   claim every turn in @turns { is_legal(turn.before, turn.move) }
   claim every k in 0..@turns.size { identical(@turns[k].before, board_after(@turns, k)) }
   claim identical(@board, board_after(@turns, @turns.size))
+  claim (@board.turn == :white) == (@turns.size % 2 == 0)
 
 spec fn board_after(turns: [Turn], count: Int) -> Board {
   if turns.get(count - 1) is some(last) { last.before.after(last.move) } else { opening }
@@ -37,6 +38,28 @@ pub fn Game.play(edit self, move: Move) {
 
 // Where there's a loser, it's the side whose turn it is.
 pub fn Game.ending(self) -> Ending? {
+  spec is_stuck = not legal.can_move(@board)
+  claim (result == :checkmate) == (is_stuck and is_in_check(@board, @board.turn))
+  claim (result == :stalemate) == (is_stuck and not is_in_check(@board, @board.turn))
+
+  // The other endings each have their reason, and the game only goes on if there's none.
+  spec is_hopeless = @turns.size >= 2 * 20
+    and @board.material(@board.turn) + 10 <= @board.material(@board.turn.other())
+  spec is_third_time = @turns.count(turn => turn.before == @board) >= 2
+  claim (result == :resignation) == (is_hopeless and not is_stuck)
+  claim if result == :repetition { is_third_time }
+  claim if result == :too_tired { @turns.size >= 2 * 35 }
+  claim if result is none { not is_third_time and @turns.size < 2 * 35 }
+
+  // Nobody who still has a pawn, a rook or a queen is told that it's too little to win with.
+  claim if result == :too_few_pieces {
+    every place in @board.pieces { place?.kind is none | some(:king | :bishop | :knight) }
+  }
+
+  // Two bare kings don't play on.
+  spec are_kings_alone = every place in @board.pieces { place?.kind is none | some(:king) }
+  claim if are_kings_alone { result is not none }
+
   side = @board.turn
   if legal_moves(@board).is_empty() {
     return if is_in_check(@board, side) { :checkmate } else { :stalemate }

@@ -62,3 +62,19 @@ test "most games have a winner" {
 
   expect won >= 12
 }
+
+test "only a bare king, or one with a single bishop or knight, is too little to win with" {
+  (second_rank, is_too_little) = each(
+    ("8", true),
+    ("B7", true),
+    ("N7", true),
+    ("P7", false),
+    ("R7", false),
+    ("Q7", false),
+    ("BN6", false),
+    ("BB6", false),
+  )
+  position = board_of("7k/8/8/8/8/8/{second_rank}/K7")
+  expect lacks_mating_pieces(position, :white) == is_too_little
+  expect lacks_mating_pieces(position, :black)
+}

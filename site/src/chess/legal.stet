@@ -22,17 +22,40 @@ pub fn is_legal(position: Board, move: Move) -> Bool {
   can_reach and not is_in_check(position.after(move), piece.side)
 }
 
+pub spec fn can_move(position: Board) -> Bool {
+  any move: Move { is_legal(position, move) }
+}
+
 pub fn legal_moves(position: Board) -> List<Move> {
   claim every move in result { is_legal(position, move) }
+  claim every move: Move {
+    if is_legal(position, move) { result.has(move) }
+  }
 
   candidates(position).filter(move => is_legal(position, move))
 }
 
 // Every way to put one of the mover's pieces on some square.
 fn candidates(position: Board) -> List<Move> {
+  claim every move: Move {
+    if is_candidate(position, move) { result.has(move) }
+  }
+
   var moves = List<Move>()
-  for from in squares.filter(square => position.at(square)?.side == position.turn) {
-    for to in squares {
+  for start, from in squares {
+    invariant every move: Move {
+      if is_candidate(position, move) and number(move.from) < start { moves.has(move) }
+    }
+
+    if position.at(from)?.side != position.turn { continue }
+    for end, to in squares {
+      invariant every move: Move {
+        if is_candidate(position, move)
+            and (number(move.from) < start or (move.from == from and number(move.to) < end)) {
+          moves.has(move)
+        }
+      }
+
       if position.is_promotion(Move { from, to }) {
         for promotion in Promotion.all { moves.push(Move { from, to, promotion }) }
       } else {
@@ -43,6 +66,14 @@ fn candidates(position: Board) -> List<Move> {
 
   moves
 }
+
+spec fn is_candidate(position: Board, move: Move) -> Bool {
+  position.at(move.from)?.side == position.turn
+    and (move.promotion == :queen or position.is_promotion(move))
+}
+
+// A square's position in `squares`.
+spec fn number(square: Square) -> Int { square.rank * 8 + square.file }
 
 pub fn is_in_check(position: Board, side: Side) -> Bool {
   king = Piece { side, kind: :king }
