@@ -45,7 +45,7 @@ pub fn Game.ending(self) -> Ending? {
   // The other endings each have their reason, and the game only goes on if there's none.
   spec is_hopeless = @turns.size >= 2 * 20
     and @board.material(@board.turn) + 10 <= @board.material(@board.turn.other())
-  spec is_third_time = @turns.count(turn => turn.before == @board) >= 2
+  spec is_third_time = @turns.count(turn => is_same_position(turn.before, @board)) >= 2
   claim (result == :resignation) == (is_hopeless and not is_stuck)
   claim if result == :repetition { is_third_time }
   claim if result == :too_tired { @turns.size >= 2 * 35 }
@@ -67,9 +67,14 @@ pub fn Game.ending(self) -> Ending? {
 
   deficit = @board.material(side.other()) - @board.material(side)
   if deficit >= hopeless_deficit and @turns.size >= hopeful_turns { return :resignation }
-  if @turns.count(turn => turn.before == @board) >= 2 { return :repetition }
+  if @turns.count(turn => is_same_position(turn.before, @board)) >= 2 { return :repetition }
   if Side.all.all(player => lacks_mating_pieces(@board, player)) { return :too_few_pieces }
   if @turns.size >= most_turns { :too_tired } else { none }
+}
+
+// A square that a pawn has just skipped only matters if it allows another move.
+fn is_same_position(a: Board, b: Board) -> Bool {
+  Board { ..a, skipped: b.skipped } == b and legal_moves(a) == legal_moves(b)
 }
 
 fn lacks_mating_pieces(position: Board, side: Side) -> Bool {

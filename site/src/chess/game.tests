@@ -78,3 +78,15 @@ test "only a bare king, or one with a single bishop or knight, is too little to 
   expect lacks_mating_pieces(position, :white) == is_too_little
   expect lacks_mating_pieces(position, :black)
 }
+
+test "a pawn's jump only makes a position different if it can be taken en passant" {
+  shuffle = "g1f3 g8f6 f3g1 f6g8 g1f3 g8f6 f3g1 f6g8"
+  expect game_of("e2e4 e7e5 {shuffle}").ending() == :repetition
+  expect game_of("e2e4 a7a6 e4e5 d7d5 {shuffle}").ending() is none
+}
+
+test "a position is different once a rook has lost the right to castle" {
+  shuffle = "h1g1 h8g8 g1h1 g8h8"
+  expect game_of("g1f3 g8f6 {shuffle} {shuffle}").ending() is none
+  expect game_of("g1f3 g8f6 {shuffle} {shuffle} h1g1 h8g8").ending() == :repetition
+}
