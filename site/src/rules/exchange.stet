@@ -2,7 +2,7 @@
 // follows the move that was meant, and the listener's follows the knocks that were heard.
 import random { Rng }
 import ../chess/amateur { choose_move }
-import ../chess/board { Move }
+import ../chess/board { Move, Side }
 import ../chess/game { Ending, Game, Turn }
 import ../chess/legal { is_legal }
 import ./code { ticks_per_second }
@@ -45,8 +45,20 @@ pub type Exchange {
   claim @signal.listener == @routes[Int(knocker_of(@mover, @purpose).other())].source
   claim if @pending is some(move) { is_legal(@games[0].board, move) }
   claim if @pending is some(move) and @purpose != :question { @signal.beats == code.encode(move) }
+  claim if @purpose == :question { @pending is not none and @signal.beats == code.question }
+  // It's the turn of the mover's own color until the move arrives, and then it's the listener's.
+  claim (@games[0].board.turn == color_of(@mover, @white)) == (@pending is not none)
+  // The knocking ends just when the game does, and for the game's own reason.
+  claim @ending == @games[0].ending()
+  claim @ending is none or @pending is none
+
+spec fn color_of(player: Neighbor, white: Neighbor) -> Side {
+  if player == white { :white } else { :black }
+}
 
 pub fn Exchange.new(routes: [Route; 2], white: Neighbor, seed: Int) -> Exchange {
+  claim identical(result.routes, routes) and result.white == white and result.turns().is_empty()
+
   var rng = random.new(seed)
   fresh = Game()
   move = choose_move(fresh.board, edit rng) else panic("White has no opening move")
@@ -101,12 +113,30 @@ pub fn Exchange.advance(edit self, held: Int?) {
   @ending = @games[0].ending()
 }
 
+// A move that arrived is answered by the other player's, and one that didn't by a question. Any one
+// knock of a question brings the move again, and a question that's wholly lost is asked again.
+pub spec fn answers(was: Exchange, talk: Exchange) -> Bool {
+  if was.pending is none { return talk.mover != was.mover and talk.purpose == :move }
+  is_asked = was.purpose == :question and was.signal.heard.size >= 1
+  talk.mover == was.mover and talk.purpose == if is_asked { Purpose.repeat } else { :question }
+}
+
 // Nobody knocks until the pipes are quiet. Returns whether a new message has begun.
 pub fn Exchange.reply(edit self) -> Bool {
   claim identical(@games, old @games)
 
   // A muffled move is never dropped, or swapped for another.
   claim old @pending is none or @pending == old @pending
+
+  // A message is left alone while its knocks are on their way, and is answered as soon as they're
+  // gone, unless the game is over.
+  claim result == (signal.has_died_away(old @signal) and old @ending is none)
+  claim result or identical(self, old self)
+  claim if result {
+    answers(old self, self) and @signal.clock < -1 and @signal.heard.is_empty()
+  }
+
+  claim identical(@routes, old @routes) and @white == old @white
 
   if not @signal.is_over() or @ending is not none { return false }
   match @pending {
@@ -119,6 +149,8 @@ pub fn Exchange.reply(edit self) -> Bool {
 }
 
 fn Exchange.send_new_move(edit self) {
+  proved require @pending is none and @ending is none
+
   mover = @mover.other()
   move = choose_move(@games[Int(mover)].board, edit @rng)
     else panic("the game isn't over, but has no move")
@@ -135,6 +167,8 @@ fn Exchange.send_again(edit self, move: Move) {
 }
 
 fn Exchange.ask(edit self) {
+  proved require @pending is not none
+
   @signal = signal_from(@mover.other(), @routes, code.question, 2 * ticks_per_second)
   @purpose = :question
 }

@@ -40,6 +40,18 @@ test "a question that's muffled is asked again" {
   expect talk.summary() == (:downstairs, :question, 0)
 }
 
+test "one knock of a question is enough to bring the move again" {
+  var talk = Exchange(short_routes(), :upstairs, 1)
+  talk.finish_message(release: 999)
+  while not talk.signal.is_over() {
+    talk.advance(if talk.signal.clock < 47 { 5 } else { none })
+  }
+
+  expect talk.purpose == :question and talk.signal.heard.size == 1
+  expect talk.reply()
+  expect talk.summary() == (:upstairs, :repeat, 0)
+}
+
 test "after any meddling, the game is played to its end" (releases: [u8; 6], seed: u8) {
   var talk = Exchange(short_routes(), :downstairs, seed)
   for release in releases { talk.finish_message(release: Int(release) - 50) }

@@ -86,3 +86,8 @@ pub fn Signal.is_heard_whole(self) -> Bool { @heard.size == @beats.size }
 pub fn Signal.is_over(self) -> Bool {
   @beats.all(beat => beat <= @clock) and @ringing.all(knock => knock is none)
 }
+
+pub spec fn has_died_away(message: Signal) -> Bool {
+  (every beat in message.beats { beat <= message.clock })
+    and every joint in 0..message.ringing.size { not message.is_ringing(joint) }
+}
