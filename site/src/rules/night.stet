@@ -43,7 +43,7 @@ pub fn Night.tick(edit self, held: Int?) {
   // No rib grows under the hand, or on a pipe that's cut off from the knocker.
   claim every k, spot in @spots {
     if spot.knocks != (old @spots)[k].knocks {
-      held != spot.joint and @exchange.signal.route.approaches.get(spot.joint) is some(some(_))
+      held != spot.joint and @exchange.signal.route.reaches(spot.joint)
     }
   }
 

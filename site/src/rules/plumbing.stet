@@ -57,8 +57,13 @@ pub type Route {
     }
   }
 
+pub spec fn Route.reaches(self, joint: Int) -> Bool { @approaches.get(joint) is some(some(_)) }
+
 pub fn Route.new(plumbing: Plumbing, source: Int) -> Route {
   claim result.source == source and result.plumbing == plumbing
+
+  // It never stops halfway along a link, so it covers all the pipe that's connected to the source.
+  claim every link in plumbing.links { result.reaches(link.0) == result.reaches(link.1) }
 
   var approaches: List<Approach?> = List.filled(plumbing.joints.size, none)
   approaches[source] = Approach { from: source, distance: 0 }

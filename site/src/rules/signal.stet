@@ -33,9 +33,26 @@ spec fn is_faithful(heard: [Int], beats: [Int], lag: Int, clock: Int) -> Bool {
     and every k in 0..heard.size { heard[k] == beats[k] + lag and heard[k] <= clock }
 }
 
+// No knock has been lost so far. Each is at every joint that it's had just the time to reach, and
+// the listener has heard all those that are due.
+pub spec fn is_intact(message: Signal) -> Bool {
+  (route, beats, clock) = (message.route, message.beats, message.clock)
+  every knock, beat in beats {
+    (every joint in 0..message.ringing.size {
+      if route.reaches(joint) and beat + delay(route, joint) == clock {
+        message.ringing[joint] == knock
+      }
+    })
+      and if route.reaches(message.listener) and beat + delay(route, message.listener) <= clock {
+        knock < message.heard.size
+      }
+  }
+}
+
 // The clock starts below zero, to give the knocker `wait` ticks before the first beat.
 pub fn Signal.new(route: Route, beats: Beats, listener: Int, wait: Size) -> Signal {
   require 0 <= listener < route.approaches.size
+  claim is_intact(result)
 
   ringing: List<Int?> = List.filled(route.approaches.size, none)
   Signal { route, beats, listener, clock: -1 - wait, ringing, heard: [] }
@@ -63,6 +80,8 @@ pub fn Signal.advance(edit self, held: Int?) {
     }
   }
 
+  claim if held is none and is_intact(old self) { is_intact(self) }
+  claim @clock == old @clock + 1
   claim @heard == old @heard + (if @is_ringing(@listener) { [@clock] } else { [] })
 
   ringing =
@@ -90,4 +109,26 @@ pub fn Signal.is_over(self) -> Bool {
 pub spec fn has_died_away(message: Signal) -> Bool {
   (every beat in message.beats { beat <= message.clock })
     and every joint in 0..message.ringing.size { not message.is_ringing(joint) }
+}
+
+// If no hand has touched a message, then by the time that the pipes are quiet it's all been heard.
+pub proof fn arrives_whole(message: Signal) {
+  require is_intact(message) and has_died_away(message) and message.route.reaches(message.listener)
+  claim message.is_heard_whole()
+
+  if message.beats.size > 0 {
+    has_passed(message, message.beats.size - 1, message.listener)
+  }
+}
+
+// If the knock hadn't passed this joint, it would be ringing here or on the way here.
+proof fn has_passed(message: Signal, knock: Int, joint: Int) {
+  require is_intact(message) and has_died_away(message)
+  require 0 <= knock < message.beats.size and message.route.reaches(joint)
+  claim message.beats[knock] + delay(message.route, joint) < message.clock
+  decreases delay(message.route, joint)
+
+  if joint != message.route.source and message.route.approaches[joint] is some(approach) {
+    has_passed(message, knock, approach.from)
+  }
 }
