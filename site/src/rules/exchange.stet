@@ -22,6 +22,8 @@ pub table Purpose | force: Int {
 }
 
 pub fn Neighbor.other(self) -> Neighbor {
+  claim result != self
+
   if self == :upstairs { :downstairs } else { :upstairs }
 }
 
@@ -46,6 +48,8 @@ pub type Exchange {
   claim if @pending is some(move) { is_legal(@games[0].board, move) }
   claim if @pending is some(move) and @purpose != :question { @signal.beats == code.encode(move) }
   claim if @purpose == :question { @pending is not none and @signal.beats == code.question }
+  // A move is pending for just as long as some of it hasn't been heard.
+  claim @purpose == :question or (@pending is none) == @signal.is_heard_whole()
   // It's the turn of the mover's own color until the move arrives, and then it's the listener's.
   claim (@games[0].board.turn == color_of(@mover, @white)) == (@pending is not none)
   // The knocking ends just when the game does, and for the game's own reason.
@@ -85,18 +89,37 @@ pub fn Exchange.turns(self) -> [Turn] { @games[0].turns }
 pub fn Exchange.knocker(self) -> Neighbor { knocker_of(@mover, @purpose) }
 
 fn knocker_of(mover: Neighbor, purpose: Purpose) -> Neighbor {
+  claim (result == mover) == (purpose != :question)
+
   if purpose == :question { mover.other() } else { mover }
+}
+
+// The same message goes on for a tick. A piece moves when the last knock of its whole message
+// arrives, and at no other time.
+pub spec fn carries_on(was: Exchange, talk: Exchange, held: Int?) -> Bool {
+  do_boards_follow = if was.pending is some(move)
+      and talk.purpose != :question
+      and talk.signal.is_heard_whole() {
+    talk.pending is none
+      and talk.games[0].turns == was.games[0].turns + [Turn { before: was.games[0].board, move }]
+  } else {
+    identical(talk.games, was.games) and talk.pending == was.pending
+  }
+
+  signal.moves_on(was.signal, talk.signal, held)
+    and do_boards_follow
+    and talk.mover == was.mover
+    and talk.purpose == was.purpose
+    and keeps_seats(was, talk)
+}
+
+spec fn keeps_seats(was: Exchange, talk: Exchange) -> Bool {
+  identical(talk.routes, was.routes) and talk.white == was.white
 }
 
 // Carries the knocks on by one tick, while a hand is closed around the joint `held`.
 pub fn Exchange.advance(edit self, held: Int?) {
-  // A piece moves when the last knock of its whole message arrives, and at no other time.
-  claim if old @pending is some(move) and @purpose != :question and @signal.is_heard_whole() {
-    @pending is none
-      and @games[0].turns == old @games[0].turns + [Turn { before: old @games[0].board, move }]
-  } else {
-    identical(@games, old @games) and @pending == old @pending
-  }
+  claim carries_on(old self, self, held)
 
   @signal.advance(held)
   meant = @pending else return
@@ -116,9 +139,21 @@ pub fn Exchange.advance(edit self, held: Int?) {
 // A move that arrived is answered by the other player's, and one that didn't by a question. Any one
 // knock of a question brings the move again, and a question that's wholly lost is asked again.
 pub spec fn answers(was: Exchange, talk: Exchange) -> Bool {
-  if was.pending is none { return talk.mover != was.mover and talk.purpose == :move }
   is_asked = was.purpose == :question and was.signal.heard.size >= 1
-  talk.mover == was.mover and talk.purpose == if is_asked { Purpose.repeat } else { :question }
+  is_right_message = if was.pending is none {
+    talk.mover != was.mover and talk.pending is not none and talk.purpose == :move
+  } else {
+    talk.mover == was.mover
+      and talk.pending == was.pending
+      and talk.purpose == if is_asked { Purpose.repeat } else { :question }
+  }
+
+  is_yet_to_start =
+    talk.signal.clock < 0 and talk.signal.heard.is_empty() and signal.is_intact(talk.signal)
+  is_right_message
+    and is_yet_to_start
+    and identical(talk.games, was.games)
+    and keeps_seats(was, talk)
 }
 
 // Nobody knocks until the pipes are quiet. Returns whether a new message has begun.
@@ -132,11 +167,7 @@ pub fn Exchange.reply(edit self) -> Bool {
   // gone, unless the game is over.
   claim result == (signal.has_died_away(old @signal) and old @ending is none)
   claim result or identical(self, old self)
-  claim if result {
-    answers(old self, self) and @signal.clock < -1 and @signal.heard.is_empty()
-  }
-
-  claim identical(@routes, old @routes) and @white == old @white
+  claim if result { answers(old self, self) and @signal.clock < -1 }
 
   if not @signal.is_over() or @ending is not none { return false }
   match @pending {

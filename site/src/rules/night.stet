@@ -1,6 +1,7 @@
 // One game, from its first knock to its last, with the frost that it grows.
 import ./exchange { Exchange }
 import ./frost { Spot }
+import ./signal
 
 // `message` counts the messages so far, and `now` the ticks.
 pub type Night {
@@ -9,6 +10,10 @@ pub type Night {
   pub readonly message: Int = 0,
   pub readonly now: Int = 0,
 }
+  // No fern is of a message that's yet to come, so each new message begins its own.
+  claim every spot in @spots {
+    every fern in spot.ferns { fern.message <= @message }
+  }
 
 // Ferns grow at each of `joints`.
 pub fn Night.new(take exchange: Exchange, joints: [Int]) -> Night {
@@ -20,24 +25,38 @@ pub fn Night.new(take exchange: Exchange, joints: [Int]) -> Night {
   Night { exchange, spots: joints.map(joint => Spot(joint)) }
 }
 
+// `next` is the same night a tick later. The message goes on, or is answered if it's over. Each
+// knock that's at a spot leaves a rib with this tick and this message, and no other frost changes.
+pub spec fn follows(was: Night, next: Night, held: Int?) -> Bool {
+  talk = next.exchange
+  does_talk_follow = if signal.has_died_away(was.exchange.signal) and was.exchange.ending is none {
+    next.message == was.message + 1 and exchange.answers(was.exchange, talk)
+  } else {
+    next.message == was.message and exchange.carries_on(was.exchange, talk, held)
+  }
+
+  next.now == was.now + 1
+    and does_talk_follow
+    and next.spots.size == was.spots.size
+    and every k, spot in next.spots {
+      if talk.signal.is_ringing(spot.joint) {
+        frost.gains_rib(was.spots[k], spot, next.message, talk.purpose, next.now)
+      } else {
+        identical(spot, was.spots[k])
+      }
+    }
+}
+
 // Moves on by one tick, while a hand is closed around the joint `held`.
 pub fn Night.tick(edit self, held: Int?) {
+  claim follows(old self, self, held)
+
   // A spot gains one rib if a knock is there, and none otherwise.
   claim @spots.size == old @spots.size
   claim every k, spot in @spots {
     spot.joint == (old @spots)[k].joint
       and spot.knocks
         == (old @spots)[k].knocks + (if @exchange.signal.is_ringing(spot.joint) { 1 } else { 0 })
-  }
-
-  // That rib records this tick and this message, and no other frost changes.
-  claim @now == old @now + 1
-  claim every k, spot in @spots {
-    if @exchange.signal.is_ringing(spot.joint) {
-      frost.gains_rib((old @spots)[k], spot, @message, @exchange.purpose, @now)
-    } else {
-      identical(spot, (old @spots)[k])
-    }
   }
 
   // No rib grows under the hand, or on a pipe that's cut off from the knocker.

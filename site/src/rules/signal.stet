@@ -58,9 +58,31 @@ pub fn Signal.new(route: Route, beats: Beats, listener: Int, wait: Size) -> Sign
   Signal { route, beats, listener, clock: -1 - wait, ringing, heard: [] }
 }
 
+// `next` is the same message a tick later. Each knock has gone on by one joint, and nothing but the
+// hand has stopped any.
+pub spec fn moves_on(was: Signal, next: Signal, held: Int?) -> Bool {
+  is_same_message =
+    identical(next.route, was.route) and next.beats == was.beats and next.listener == was.listener
+  have_knocks_moved = every joint, way_in in next.route.approaches {
+    if held == joint {
+      not next.is_ringing(joint)
+    } else if joint == next.route.source {
+      next.is_ringing(joint) == next.beats.has(next.clock)
+    } else if way_in is some(approach) {
+      was.ringing.get(approach.from) == some(next.ringing[joint])
+    }
+  }
+
+  is_same_message
+    and next.clock == was.clock + 1
+    and have_knocks_moved
+    and next.heard == was.heard + (if next.is_ringing(next.listener) { [next.clock] } else { [] })
+    and if held is none and is_intact(was) { is_intact(next) }
+}
+
 // Moves on by one tick, while a hand is closed around the joint `held`.
 pub fn Signal.advance(edit self, held: Int?) {
-  claim @route == old @route and @beats == old @beats and @listener == old @listener
+  claim moves_on(old self, self, held)
 
   // A knock never jumps. It comes from a joint next door, and it stops at the hand.
   claim every joint in 0..@ringing.size {
@@ -71,18 +93,6 @@ pub fn Signal.advance(edit self, held: Int?) {
         })
     }
   }
-
-  // Nothing but the hand stops it.
-  claim held == @route.source or @is_ringing(@route.source) == @beats.has(@clock)
-  claim every joint in 0..@ringing.size {
-    if held != joint and joint != @route.source and @route.approaches[joint] is some(approach) {
-      @ringing[joint] == (old @ringing)[approach.from]
-    }
-  }
-
-  claim if held is none and is_intact(old self) { is_intact(self) }
-  claim @clock == old @clock + 1
-  claim @heard == old @heard + (if @is_ringing(@listener) { [@clock] } else { [] })
 
   ringing =
     List.filled_by(@ringing.size, joint => if held == joint { none } else { @next_at(joint) })
