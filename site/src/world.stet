@@ -32,6 +32,10 @@ pub type World {
   seed: Int,
   seconds: F64 = 0.0,
 }
+  // Every game is played along this house's pipes, and recorded at its brackets.
+  claim identical(@night.exchange.routes, pipework.routes)
+  claim @night.spots.size == pipework.brackets.size
+  claim every k, spot in @night.spots { spot.joint == pipework.brackets[k] }
 
 pub fn World.new(seed: Int) -> World {
   var house = World {
@@ -57,6 +61,20 @@ pub fn World.seconds_since_move(self) -> F32 {
 }
 
 pub fn World.step(edit self, seconds: F32, touch: Touch? = none) {
+  // There's a hand just while there's a pointer, and only a pressed one holds a pipe.
+  claim identical(@hand?.touch, touch)
+  claim before Night.tick(_, held) { held is none or touch?.is_pressed == true }
+  claim every Night.tick(_, held) returned _ { held == @hand?.grip }
+
+  // Nothing melts in the cold, and between ticks nothing but melting happens to the night.
+  claim if touch is none and @night.exchange.ending is none { Night.melt never called }
+  claim if World.tick never called { night.has_same_record(old @night, @night) }
+  claim never uses Night.tick except [World.tick]
+  claim never uses Night.new except [World.start_next_game]
+
+  // No move is taken back until the next game.
+  claim if World.start_next_game never called { continues(old @night, @night) }
+
   @hand = touch.map(now => Hand(now, @hand))
   @seconds += seconds
   @phase += seconds * ticks_per_second
@@ -72,6 +90,11 @@ pub fn World.step(edit self, seconds: F32, touch: Touch? = none) {
   }
 
   @water.flow(seconds, patches)
+}
+
+spec fn continues(was: Night, next: Night) -> Bool {
+  (earlier, turns) = (was.exchange.turns(), next.exchange.turns())
+  earlier.size <= turns.size and turns[..earlier.size] == earlier
 }
 
 fn World.warm_patches(self) -> List<Warmth> {
@@ -93,6 +116,12 @@ pub fn World.heating_at(self, point: Vec2) -> F32 {
 }
 
 fn World.tick(edit self) {
+  claim identical(@hand, old @hand)
+
+  // The night moves on by one tick, with the hand's own grip. Only a finished game is replaced.
+  claim before World.start_next_game(house) { house.night.exchange.ending is not none }
+  claim if World.start_next_game never called { night.follows(old @night, @night, @hand?.grip) }
+
   turns_before = @night.exchange.turns().size
   @night.tick(@hand?.grip)
   @ticks_since_move = if @night.exchange.turns().size > turns_before {
@@ -111,6 +140,9 @@ fn World.tick(edit self) {
 
 // The players change colors.
 fn World.start_next_game(edit self) {
+  claim @night.exchange.white != old @night.exchange.white and @night.exchange.turns().is_empty()
+  claim every spot in @night.spots { spot.ferns.is_empty() }
+
   @seed = @seed +% 1
   @night = Night(Exchange(pipework.routes, @night.exchange.white.other(), @seed), pipework.brackets)
   @thicket.clear()

@@ -93,3 +93,18 @@ test "the game goes on after the pipe has been held for a quarter of an hour" {
   house.run(30)
   expect house.night.exchange.turns()[4].move == World(1).night.exchange.pending
 }
+
+test "the night runs at thirty ticks a second, whatever the frame rate" {
+  frames = each(4, 32, 128)
+  var house = World(1)
+  start = house.night.now
+  for _ in 0..2 * frames { house.step(1 / F32(frames)) }
+  expect house.night.now == start + 60
+}
+
+test "a visitor comes in after four moves, and each knock of the fifth is one strike" {
+  var house = World(each(1, -1, Int.max_value()))
+  expect house.night.exchange.turns().size == 4 and house.strikes == 4 * 15 + 1
+  while house.night.exchange.pending is not none { house.step(0.1) }
+  expect house.strikes == 5 * 15 and house.seconds_since_move() < 0.11
+}

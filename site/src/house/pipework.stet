@@ -46,6 +46,13 @@ pub const brackets: List<Int> = [
   (32, 86), (84, 86), (124, 86),
 ].map(((x, y)) => joint_at(x, y))
 
+const are_chairs_connected: Bool = routes[0].source != routes[1].source and routes.all(route => {
+  route.plumbing == pipes and routes.all(other => route.approaches[other.source] is not none)
+})
+
+// Both routes follow the pipes that are drawn, and each leads to the other player's chair.
+pub proof fn chairs_are_connected() { claim are_chairs_connected }
+
 fn lay_pipes() -> Plumbing {
   var laid = Plumbing {}
   laid.lay(main_pipe)

@@ -74,6 +74,15 @@ pub fn Night.tick(edit self, held: Int?) {
   }
 }
 
+// The two have the same game and the same record of knocks, whichever of their ribs have melted.
+pub spec fn has_same_record(was: Night, next: Night) -> Bool {
+  identical(next.exchange, was.exchange)
+    and next.message == was.message
+    and next.now == was.now
+    and next.spots.size == was.spots.size
+    and every k, spot in next.spots { frost.has_same_knocks(was.spots[k], spot) }
+}
+
 // Returns false if the rib had melted already.
 pub fn Night.melt(edit self, spot: Int, fern: Int, rib: Int) -> Bool {
   claim frost.melts_rib((old @spots)[spot], @spots[spot], fern, rib, @now)
