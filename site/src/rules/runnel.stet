@@ -3,7 +3,7 @@
 import shading { vec2 }
 import ./warmth { Warmth }
 
-// Beads that start closer together than this run as one.
+// Beads that start closer together than this run as one, unless there's a ledge between them.
 const gathering_distance = 2.5
 
 pub data Bead { y: F32, drops: Int, speed: F32 = 0 }
@@ -28,6 +28,10 @@ pub type Runnel {
 spec fn running(beads: [Bead]) -> Int { beads.sum(bead => bead.drops) }
 spec fn frozen(icicles: [Icicle]) -> Int { icicles.sum(icicle => icicle.drops) }
 
+spec fn running_above(beads: [Bead], y: F32) -> Int {
+  beads.sum(bead => if bead.y < y { bead.drops } else { 0 })
+}
+
 pub fn Runnel.new(x: F32, drain_y: F32) -> Runnel { Runnel { x, icicles: [], drain_y } }
 
 pub fn Runnel.add_ledge(edit self, y: F32, capacity: Int) { @icicles.push(Icicle { y, capacity }) }
@@ -39,18 +43,42 @@ pub fn Runnel.pour(edit self, y: F32, drops: Int) {
   require drops > 0
   claim @poured == old @poured + drops
 
+  // The new water is only above the ledges that `y` is above, so it can't freeze on a higher one.
+  claim identical(@icicles, old @icicles)
+  claim every icicle in @icicles {
+    running_above(@beads, icicle.y)
+      == running_above(old @beads, icicle.y) + (if y < icicle.y { drops } else { 0 })
+  }
+
+  nearby = @beads.find_where(bead => {
+    (bead.y - y).abs() < gathering_distance
+      and @icicles.all(icicle => (bead.y < icicle.y) == (y < icicle.y))
+  })
+
   @poured += drops
-  if @beads.find_where(bead => (bead.y - y).abs() < gathering_distance) is some(k) {
-    @beads[k].drops += drops
-  } else {
-    @beads.push(Bead { y, drops })
+  if nearby is some(k) { @beads[k].drops += drops } else { @beads.push(Bead { y, drops }) }
+}
+
+// No icicle has moved or shrunk, and one has only grown if a bead was above it.
+spec fn only_freezes(was: [Icicle], icicles: [Icicle], beads: [Bead]) -> Bool {
+  icicles.size == was.size and every k, icicle in icicles {
+    identical(icicle.y, was[k].y)
+      and icicle.drops >= was[k].drops
+      and (icicle.drops == was[k].drops or any bead in beads { bead.y < icicle.y })
   }
 }
 
 pub fn Runnel.flow(edit self, seconds: F32, warmth: [Warmth]) {
   claim @poured == old @poured
+  claim only_freezes(old @icicles, @icicles, old @beads)
 
-  for k in reverse 0..@beads.size { @run_bead(k, seconds, warmth) }
+  for k in reverse 0..@beads.size {
+    invariant k <= @beads.size
+      and every waiting in 0..k { identical(@beads[waiting], (old @beads)[waiting]) }
+    invariant only_freezes(old @icicles, @icicles, old @beads)
+
+    @run_bead(k, seconds, warmth)
+  }
 }
 
 fn Runnel.run_bead(edit self, k: Int, seconds: F32, warmth: [Warmth]) {

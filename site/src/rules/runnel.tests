@@ -18,6 +18,25 @@ test "water freezes below where it melted, and never above" {
   expect runnel.settle([]) == (0, 1, 0)
 }
 
+test "water that melts just under a ledge doesn't join a bead that's just over it" {
+  var runnel = two_ledges()
+  runnel.pour(19, 1)
+  runnel.pour(21, 5)
+  expect runnel.settle([]) == (1, 3, 2)
+}
+
+test "an icicle never holds more than has melted above it" (pours: [(u8, Bool); 12]) {
+  var runnel = two_ledges(), above = 0
+  for (height, is_thick) in pours {
+    (y, drops) = (16 + F32(height % 16) / 2, if is_thick { 2 } else { 1 })
+    runnel.pour(y, drops)
+    runnel.flow(0.05, [])
+    if y < 20 { above += drops }
+  }
+
+  expect runnel.settle([]).0 <= above
+}
+
 test "a bead leaves half of itself on each ledge, if there's room" {
   var runnel = two_ledges()
   runnel.pour(3, 12)
