@@ -69,6 +69,9 @@ pub fn World.step(edit self, seconds: F32, touch: Touch? = none) {
   // Nothing melts in the cold, and between ticks nothing but melting happens to the night.
   claim if touch is none and @night.exchange.ending is none { Night.melt never called }
   claim if World.tick never called { night.has_same_record(old @night, @night) }
+
+  // Nothing goes around the functions that have the other claims.
+  claim never uses Night.melt except [World.melt]
   claim never uses Night.tick except [World.tick]
   claim never uses Night.new except [World.start_next_game]
 
@@ -81,6 +84,20 @@ pub fn World.step(edit self, seconds: F32, touch: Touch? = none) {
   while @phase >= 1 {
     @phase -= 1
     @tick()
+  }
+
+  @melt(seconds)
+}
+
+// Melts whatever is warm, and lets the water run.
+fn World.melt(edit self, seconds: F32) {
+  claim night.has_same_record(old @night, @night) and identical(@hand, old @hand)
+  claim if @hand is none and @night.exchange.ending is none { Night.melt never called }
+
+  // All the new water comes from melted ribs, and it feels the warmth as it runs.
+  claim @water.poured() - old @water.poured() == @night.drops() - old @night.drops()
+  claim before Meltwater.flow(_, _, felt) {
+    last World.warm_patches returned warm and identical(warm, felt)
   }
 
   patches = @warm_patches()
@@ -97,7 +114,14 @@ spec fn continues(was: Night, next: Night) -> Bool {
   earlier.size <= turns.size and turns[..earlier.size] == earlier
 }
 
+spec fn is_felt(heat: Warmth?, patches: [Warmth]) -> Bool {
+  heat is none or any patch in patches { identical(some(patch), heat) }
+}
+
 fn World.warm_patches(self) -> List<Warmth> {
+  claim is_felt(@hand?.warmth, result) and is_felt(@boiler_warmth(), result)
+  claim if @hand is none and @night.exchange.ending is none { result.is_empty() }
+
   [@hand?.warmth, @boiler_warmth()].filter_map(patch => patch)
 }
 
@@ -121,6 +145,14 @@ fn World.tick(edit self) {
   // The night moves on by one tick, with the hand's own grip. Only a finished game is replaced.
   claim before World.start_next_game(house) { house.night.exchange.ending is not none }
   claim if World.start_next_game never called { night.follows(old @night, @night, @hand?.grip) }
+
+  // On every third tick, the icicles feel both the hand and the boiler.
+  claim before Meltwater.thaw(_, patches) {
+    last World.warm_patches returned warm and identical(warm, patches)
+  }
+
+  claim Meltwater.thaw.calls.size == if (old @night.now + 1) % 3 == 0 { 1 } else { 0 }
+  claim @water.poured() == old @water.poured()
 
   turns_before = @night.exchange.turns().size
   @night.tick(@hand?.grip)

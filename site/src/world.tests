@@ -29,6 +29,44 @@ test "a quick rub melts all that it passes, and the water freezes again below" {
   expect house.drops_in_icicles() > melted / 2 and house.drops_in_icicles(above: 44) == 0
 }
 
+// The frost of the middle floor has been rubbed away, and has had time to freeze again.
+fn hung_with_icicles(seed: Int) -> World {
+  var house = World(seed)
+  house.step(0.02, Touch { at: vec2(5, 49), is_pressed: true })
+  house.step(0.02, Touch { at: vec2(155, 49), is_pressed: true })
+  house.run(30)
+  house
+}
+
+test "a hand melts the icicles that it's on, and no others" {
+  var house = hung_with_icicles(1)
+  before = house.water.runnels
+  at = vec2(25, 62)
+  house.run(3, Touch { at, is_pressed: true })
+
+  var melted = 0
+  for k, strip in house.water.runnels {
+    for ledge, icicle in strip.icicles {
+      had = before[k].icicles[ledge].drops
+      distance = (vec2(strip.x, icicle.y) - at).length()
+      if distance < 4 { melted += had }
+      expect distance >= 4 or icicle.drops == 0
+      expect distance < 12 or icicle.drops >= had
+    }
+  }
+
+  expect melted > 0
+}
+
+test "the boiler melts every icicle" {
+  set_time_limit(2m)
+  var house = hung_with_icicles(1)
+  while house.night.exchange.ending is none { house.step(1) }
+  expect house.drops_in_icicles() > 20
+  house.run(30)
+  expect house.drops_in_icicles() == 0
+}
+
 test "only a hand that's closed on the main pipe stops the game" {
   (at, is_pressed, stops) =
     each((vec2(104, 75), true, true), (vec2(104, 75), false, false), (vec2(144, 28), true, false))

@@ -33,14 +33,23 @@ fn runnel_at(x: F32) -> Runnel {
   strip
 }
 
+pub spec fn Meltwater.poured(self) -> Int { @runnels.sum(strip => strip.poured) }
+
 pub fn Meltwater.pour(edit self, at: Vec2, drops: Int) {
+  claim @poured() == old @poured() + drops
+
   @runnels[(at.x - left_wall).to_int_clamped(0, @runnels.size - 1)].pour(at.y, drops)
 }
 
 pub fn Meltwater.flow(edit self, seconds: F32, warmth: [Warmth]) {
+  claim @poured() == old @poured()
+
   for edit strip in @runnels { strip.flow(seconds, warmth) }
 }
 
 pub fn Meltwater.thaw(edit self, warmth: [Warmth]) {
+  claim @poured() == old @poured() and @runnels.size == old @runnels.size
+  claim every k, strip in @runnels { runnel.thaws((old @runnels)[k], strip, warmth) }
+
   for edit strip in @runnels { strip.thaw(warmth) }
 }

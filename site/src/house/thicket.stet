@@ -39,6 +39,7 @@ pub fn Thicket.grow(edit self, tonight: Night) {
 // Each warm rib melts into a drop of water, or two if it's a thick one.
 pub fn Thicket.melt(edit self, patch: Warmth, edit tonight: Night, edit water: Meltwater) {
   claim night.has_same_record(old tonight, tonight)
+  claim water.poured() - old water.poured() == tonight.drops() - old tonight.drops()
 
   for k, edit bush in @bushes {
     for (index, rib) in bush.warm_ribs(tonight.spots[k], patch) {

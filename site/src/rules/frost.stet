@@ -89,10 +89,19 @@ pub spec fn has_same_knocks(was: Spot, spot: Spot) -> Bool {
     }
 }
 
+// The water that its melted ribs have given: one drop each, or two for a repeated move's.
+pub spec fn Spot.drops(self) -> Int {
+  @ferns.sum(fern => {
+    melted = fern.ribs.count(rib => rib.melted_at is not none)
+    if fern.purpose == :repeat { 2 * melted } else { melted }
+  })
+}
+
 // Returns false if the rib had melted already.
 pub fn Spot.melt(edit self, fern: Int, rib: Int, now: Int) -> Bool {
   claim melts_rib(old self, self, fern, rib, now)
   claim result == ((old @ferns)[fern].ribs[rib].melted_at is none)
+  claim @drops() == old @drops() + (if result { @ferns[fern].purpose.force } else { 0 })
 
   if @ferns[fern].ribs[rib].melted_at is not none { return false }
   @ferns[fern].ribs[rib].melted_at = now

@@ -83,10 +83,13 @@ pub spec fn has_same_record(was: Night, next: Night) -> Bool {
     and every k, spot in next.spots { frost.has_same_knocks(was.spots[k], spot) }
 }
 
+pub spec fn Night.drops(self) -> Int { @spots.sum(spot => spot.drops()) }
+
 // Returns false if the rib had melted already.
 pub fn Night.melt(edit self, spot: Int, fern: Int, rib: Int) -> Bool {
   claim frost.melts_rib((old @spots)[spot], @spots[spot], fern, rib, @now)
   claim result == ((old @spots)[spot].ferns[fern].ribs[rib].melted_at is none)
+  claim @drops() == old @drops() + (if result { @spots[spot].ferns[fern].purpose.force } else { 0 })
 
   // The game and the other spots are left alone.
   claim identical(self, Night { ..old self, spots: @spots }) and @spots.size == old @spots.size

@@ -104,9 +104,19 @@ fn cruising_speed(bead: Bead, x: F32) -> F32 {
   (2 + 16 * smoothness * smoothness) * (1 + F32(min(bead.drops, 12)) * 0.08)
 }
 
+// An icicle loses one drop if any of the patches comes near it, and otherwise keeps them all.
+pub spec fn thaws(was: Runnel, strip: Runnel, warmth: [Warmth]) -> Bool {
+  strip.icicles.size == was.icicles.size and every k, icicle in was.icicles {
+    half = icicle.length() / 2
+    is_warm = any patch in warmth { patch.covers(vec2(was.x, icicle.y + half), half) }
+    strip.icicles[k].drops == icicle.drops - (if is_warm and icicle.drops > 0 { 1 } else { 0 })
+  }
+}
+
 // Each icicle that's warm lets one drop fall from its tip.
 pub fn Runnel.thaw(edit self, warmth: [Warmth]) {
   claim @poured == old @poured
+  claim thaws(old self, self, warmth)
 
   for k in 0..@icicles.size {
     (root, length) = (@icicles[k].y, @icicles[k].length())
