@@ -45,6 +45,14 @@ fn progress(talk: Exchange) -> Text {
 }
 
 fn outcome(ending: Ending, talk: Exchange) -> Text {
+  proved require talk.ending == ending
+
+  // The loser is whoever plays the side that's to move, which is the one that's mated or far
+  // behind.
+  spec loser = if talk.games[0].board.turn == :white { talk.white } else { talk.white.other() }
+  claim if ending == :resignation { result == "{loser.first_name} resigns." }
+  claim if ending == :checkmate { result == "Checkmate, and {loser.other().first_name} wins." }
+
   match ending {
     :checkmate => "Checkmate, and {talk.mover.first_name} wins."
     :resignation => "{talk.mover.other().first_name} resigns."

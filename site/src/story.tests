@@ -1,0 +1,81 @@
+import shading { vec2 }
+import ./house/hand { Touch }
+import ./rules/exchange { Neighbor }
+import ./rules/helpers { short_routes }
+
+fn played(white: Neighbor, seed: Int, turns: Int = 999) -> Exchange {
+  var talk = Exchange(short_routes(), white, seed)
+  while talk.ending is none and talk.turns().size < turns {
+    _ = talk.reply()
+    talk.advance(none)
+  }
+
+  talk
+}
+
+// The comments give the pieces that are left, in pawns, or the last move.
+test "the caption names the right player, whichever of them has White" {
+  (white, has_white, has_black) =
+    each((Neighbor.upstairs, "Vera", "Osip"), (Neighbor.downstairs, "Osip", "Vera"))
+  endings: List<(Int, Text)> = [
+    (0, "{has_white} resigns."),                             // 14 against 29
+    (2, "{has_black} resigns."),                             // 17 against 6
+    (4, "Checkmate, and {has_white} wins."),                 // 9. Qf7
+    (7, "Checkmate, and {has_black} wins."),                 // 12… Rd1
+    (5, "Their fingers are numb, so they call it a draw."),  // 14 against 7
+  ]
+
+  for (seed, words) in endings {
+    talk = played(white, seed)
+    ending = talk.ending else panic("the game isn't over")
+    expect outcome(ending, talk) == words
+  }
+}
+
+test "the score sheet keeps the last three moves, with their numbers" {
+  expect score(played(:upstairs, 1, turns: 0)) == ""
+  expect score(played(:upstairs, 1, turns: 6)) == "1. d2–d4 d7–d6 2. Bc1–e3 e7–e5 3. d4×e5 d6×e5"
+  expect score(played(:upstairs, 1, turns: 7)) == "2. Bc1–e3 e7–e5 3. d4×e5 d6×e5 4. Qd1×d8+"
+}
+
+test "the captions follow a move that's muffled, asked for and repeated" {
+  var house = World(1), told = List<Text>()
+  while house.night.message < 8 {
+    grip: Touch? = if house.night.message == 4 {
+      Touch { at: vec2(56, 42), is_pressed: true }
+    } else {
+      none
+    }
+
+    house.step(0.1, grip)
+    if told.last() != caption(house) { told.push(caption(house)) }
+  }
+
+  expect told == [
+    "Vera knocks a move. Your hand muffles the pipe.",
+    "Osip waits, and listens. Your hand muffles the pipe.",
+    "Osip waits, and listens.",
+    "Osip knocks a puzzled question.",
+    "Vera knocks the move again, twice as hard.",
+    "Osip has heard it all: d4×e5.",
+    "Osip is thinking.",
+    "Osip knocks a move.",
+    "Vera has heard it all: d6×e5.",
+    "Vera is thinking.",
+  ]
+}
+
+test "a hand on a side pipe isn't said to muffle the game" {
+  var house = World(1)
+  house.step(0.1, Touch { at: vec2(144, 28), is_pressed: true })
+  expect caption(house)
+    == "Vera knocks a move. You're holding a side pipe, and the game goes by the copper one."
+}
+
+test "the boiler is only mentioned once it has caught" {
+  var house = World(1248)
+  for _ in 0..7 { house.step(1) }
+  expect caption(house) == "Checkmate, and Osip wins."
+  for _ in 0..2 { house.step(1) }
+  expect caption(house) == "Checkmate, and Osip wins. The boiler catches, but it won't last."
+}
