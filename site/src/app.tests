@@ -214,3 +214,86 @@ test "each kind of piece has its own outline" {
     }
   }
 }
+
+// The page says in its caption whether the main pipe is held, so these tests draw nothing.
+fn is_pipe_held(edit visit: Visit) -> Bool {
+  visit.run(1)
+  visit.caption().ends_with("Your hand muffles the pipe.")
+}
+
+const on_main_pipe: Vec2 = vec2(56, 42)
+
+test "a mouse holds the pipe only while its button is down" {
+  set_time_limit(12m)
+  var visit = Visit()
+  visit.point(on_main_pipe)
+  expect not is_pipe_held(edit visit)
+  visit.point(on_main_pipe, is_pressed: true)
+  expect is_pipe_held(edit visit)
+  visit.point(vec2(56, 50), is_pressed: true)
+  expect not is_pipe_held(edit visit)
+  visit.point(on_main_pipe, is_pressed: true)
+  expect is_pipe_held(edit visit)
+  visit.point(on_main_pipe)
+  expect not is_pipe_held(edit visit)
+}
+
+test "a pointer that leaves the page lets go of the pipe, and the move gets through" {
+  set_time_limit(12m)
+  var visit = Visit()
+  visit.point(vec2(104, 75), is_pressed: true)
+  expect is_pipe_held(edit visit)
+  visit.tab.fire_event(css("canvas"), "pointerleave")
+  expect not is_pipe_held(edit visit)
+  wait(10s)
+  expect visit.tab.texts(css(".score")) == ["1. d2–d4 d7–d6 2. Bc1–e3 e7–e5 3. d4×e5"]
+}
+
+test "a finger holds the pipe until it's lifted, interrupted or joined by another" {
+  set_time_limit(12m)
+  var visit = Visit()
+  (x, y) = helpers.on_screen(on_main_pipe)
+  visit.tab.finger_down(css("canvas"), x, y)
+  expect is_pipe_held(edit visit)
+  visit.tab.finger_up()
+  expect not is_pipe_held(edit visit)
+
+  visit.tab.finger_down(css("canvas"), x, y)
+  expect is_pipe_held(edit visit)
+  visit.tab.cancel_touch()
+  expect not is_pipe_held(edit visit)
+
+  visit.tab.finger_down(css("canvas"), x, y)
+  expect is_pipe_held(edit visit)
+  visit.tab.finger_down(css("canvas"), x + 16, y, finger: 2)
+  expect not is_pipe_held(edit visit)
+}
+
+test "after two fingers have zoomed in, the pipe is held where it now appears" {
+  set_time_limit(12m)
+  var visit = Visit()
+
+  // This doubles the picture about its middle, so the pipe at y = 42 appears at y = 31.
+  (x, y) = helpers.on_screen(vec2(80, 53))
+  visit.tab.finger_down(css("canvas"), x, y)
+  visit.tab.finger_down(css("canvas"), x + 100, y, finger: 2)
+  visit.tab.finger_move(css("canvas"), x + 200, y, finger: 2)
+  visit.tab.finger_up(finger: 2)
+  visit.tab.finger_up()
+  visit.point(vec2(40, 31), is_pressed: true)
+  expect is_pipe_held(edit visit)
+  visit.point(vec2(40, 42), is_pressed: true)
+  expect not is_pipe_held(edit visit)
+}
+
+test "the hand is gone once the mouse has moved off the picture" {
+  set_time_limit(12m)
+  var visit = Visit()
+  pane = vec2(134, 50)
+  visit.point(pane)
+  visit.look()
+  expect visit.redness(pane) > 70
+  visit.tab.hover("Hurry")
+  visit.look()
+  expect visit.redness(pane) < 0
+}

@@ -43,7 +43,7 @@ pub fn Visit.look(edit self) {
   @tab.set_gpu_drawing(false)
 }
 
-fn on_screen(point: Vec2) -> (F64, F64) {
+pub fn on_screen(point: Vec2) -> (F64, F64) {
   (F64(point.x - 2) * pixels_per_unit, F64(point.y + 3) * pixels_per_unit)
 }
 
