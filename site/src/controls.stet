@@ -64,6 +64,6 @@ fn window_size() -> Vec2 {
 
 pub fn touch(camera: Camera2d) -> Touch? {
   seen = try @cursor
-  at = camera.top_left + seen.at * camera.size
+  at = try lens.point_under(camera, seen.at)
   Touch { at, is_pressed: seen.is_pressed, size: 1 / F32(@framing.scale).sqrt() }
 }

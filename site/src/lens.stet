@@ -13,6 +13,12 @@ pub fn camera(framing: Zoom, window: Vec2) -> Camera2d {
   Camera2d { top_left: center - size / 2, size }
 }
 
+// The point of the world under a place in the window, which runs from (0, 0) to (1, 1). A drag is
+// reported even beyond the window's edges, where it touches nothing.
+pub fn point_under(seen: Camera2d, at: Vec2) -> Vec2? {
+  if 0 <= at.x <= 1 and 0 <= at.y <= 1 { seen.top_left + at * seen.size } else { none }
+}
+
 pub fn follow(edit framing: Zoom, motion: Motion, window: Vec2) {
   fitted = picture.size * pixels_per_unit(window)
   framing.follow(motion, Extent(window.x, fitted.x), Extent(window.y, fitted.y), most_zoom)
