@@ -146,3 +146,24 @@ test "a visitor comes in after four moves, and each knock of the fifth is one st
   while house.night.exchange.pending is not none { house.step(0.1) }
   expect house.strikes == 5 * 15 and house.seconds_since_move() < 0.11
 }
+
+test "a pipe shivers just where a knock is, and never beyond the hand" {
+  var house = World(1)
+  for _ in 0..250 {
+    house.step(1.0 / 32.0, Touch { at: vec2(56, 42), is_pressed: true })
+    for joint, patch in house.skin.patches {
+      expect (patch.quiet_ticks == 0) == house.night.exchange.signal.is_ringing(joint)
+    }
+
+    expect house.night.message > 4 or house.skin.patches[pipework.joint_at(58, 42)].quiet_ticks > 0
+  }
+}
+
+test "a hand wipes the rime off a pipe, and the cold brings it back" {
+  var house = World(1)
+  (under, aside) = (pipework.joint_at(56, 42), pipework.joint_at(62, 42))
+  house.run(1, Touch { at: vec2(56, 42), is_pressed: false })
+  expect house.skin.patches[under].rime < 0.1 and house.skin.patches[aside].rime == 1
+  house.run(40)
+  expect house.skin.patches[under].rime == 1
+}

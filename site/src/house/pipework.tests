@@ -1,3 +1,4 @@
+import ../rules/signal { Signal }
 import ./rooms { Room, room_at }
 
 test "the pipes are two pieces with no loops, so a knock can't get round a hand" {
@@ -23,4 +24,20 @@ test "every room has a bracket" {
 test "a hand finds the nearest joint, if it's in reach" {
   expect joint_near(vec2(50.6, 43), 2) == joint_at(50, 42)
   expect joint_near(vec2(56, 50), 2) is none
+}
+
+test "holding any joint of the copper main stops a knock, and holding any other doesn't" {
+  set_time_limit(2m)
+  (route, far_end) = each((routes[0], routes[1].source), (routes[1], routes[0].source))
+  for held in 0..pipes.joints.size {
+    var knock = Signal(route, [0], far_end, 0)
+    while not knock.is_over() { knock.advance(held) }
+    expect knock.heard.is_empty() == main_joints.has(held)
+  }
+}
+
+test "each player's pipe and board are in their own room" {
+  for k, room in [Room.vera, :osip] {
+    expect room_at(place_of(routes[k].source)) == room and room_at(rooms.boards[k].center) == room
+  }
 }

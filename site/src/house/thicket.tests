@@ -1,3 +1,4 @@
+import shading { vec2 }
 import ../rules/exchange { Exchange }
 
 fn grown_for(ticks: Int, seed: Int) -> (Night, Thicket) {
@@ -34,4 +35,49 @@ test "the gaps between ribs are in proportion to the pauses between knocks" {
 
   expect paces[0] > 0.05 and paces.all(pace => pace.is_near(paces[0], 0.001))
   expect bush.stems[0].root == place_of(tonight.spots[3].joint)
+}
+
+test "a warm circle melts just the ribs inside it, and each one's water starts where it stood" (
+  x: u8,
+  y: u8,
+) {
+  var (tonight, growth) = grown_for(600, 1)
+  var water = Meltwater()
+  center = vec2(12 + F32(x % 136), 16 + F32(y % 82))
+  growth.melt(Warmth { from: center, to: center, radius: 6 }, edit tonight, edit water)
+
+  beads = water.runnels.flat_map(strip => strip.beads.map(bead => vec2(strip.x, bead.y)))
+  for k, spot in tonight.spots {
+    for fern in spot.ferns {
+      for index, rib in fern.ribs {
+        place = growth.bushes[k].place_of(fern, index)
+        is_inside = (place - center).length() < 6
+        expect rib.melted_at == if is_inside { some(600) } else { none }
+        if is_inside {
+          expect beads.any(bead => (bead.x - place.x).abs() < 1 and (bead.y - place.y).abs() < 2.5)
+        }
+      }
+    }
+  }
+}
+
+test "a bush's revision goes up just when it has to be drawn again" {
+  var (tonight, growth) = grown_for(0, 1)
+  var water = Meltwater()
+  for tick in 0..400 {
+    (spots, bushes) = (tonight.spots, growth.bushes)
+    tonight.tick(none)
+    growth.grow(tonight)
+    center = vec2(F32(tick % 160), 45)
+    growth.melt(Warmth { from: center, to: center, radius: 6 }, edit tonight, edit water)
+    for k, bush in growth.bushes {
+      expect (bush.revision > bushes[k].revision) == (tonight.spots[k] != spots[k])
+    }
+  }
+
+  grown = growth.bushes
+  growth.clear()
+  for k, bush in growth.bushes {
+    expect bush.stems.is_empty() and bush.revision > grown[k].revision
+  }
 }

@@ -1,0 +1,23 @@
+import shading { vec2 }
+import ./pipework { joint_at }
+
+fn pressed(x: F32, y: F32, before: Hand? = none) -> Hand {
+  Hand(Touch { at: vec2(x, y), is_pressed: true }, before)
+}
+
+test "a palm warms more than a fingertip, and a hand that's zoomed in warms less" {
+  (at, nearby) = (vec2(56, 50), vec2(59, 50))
+  expect Hand(Touch { at, is_pressed: true }, none).warmth.covers(nearby)
+  expect not Hand(Touch { at, is_pressed: true, size: 0.5 }, none).warmth.covers(nearby)
+  fingertip = Hand(Touch { at, is_pressed: false }, none).warmth
+  expect fingertip.covers(vec2(58, 50)) and not fingertip.covers(nearby)
+}
+
+test "a grip keeps its joint through a tremble, follows a slide, and ends off the pipe" {
+  closed = pressed(56, 42)
+  expect closed.grip == joint_at(56, 42)
+  expect pressed(58, 42, before: closed).grip == joint_at(56, 42)
+  expect pressed(62, 42, before: closed).grip == joint_at(62, 42)
+  expect pressed(56, 46, before: closed).grip is none
+  expect pressed(56, 45).grip is none
+}
