@@ -1,0 +1,27 @@
+import ../chess/board { Board }
+import ../rules/helpers { short_routes }
+
+// Whether the men are just the position's pieces, each in the middle of its square.
+fn shows(men: [Chessman], a1: Vec2, position: Board) -> Bool {
+  standing = squares.filter(square => position.at(square) is not none)
+  men.size == standing.size and standing.all(square => {
+    middle = a1 + vec2(F32(square.file), -F32(square.rank)) * 1.9
+    men.any(man => position.at(square) == man.piece and (man.at - middle).length() < 0.01)
+  })
+}
+
+test "through a game with captures and castling, each move slides from one position to the next" {
+  (owner, a1) =
+    each((Neighbor.upstairs, vec2(34.35, 33.25)), (Neighbor.downstairs, vec2(112.35, 77.25)))
+  var talk = Exchange(short_routes(), :upstairs, 7)
+  while talk.ending is none {
+    before = talk.game_of(owner).board
+    while not talk.reply() and talk.pending is none { talk.advance(none) }
+    expect shows(men_on(talk, owner, 1), a1, before)
+    while talk.pending is not none { talk.advance(none) }
+    expect shows(men_on(talk, owner, 0), a1, before)
+    expect shows(men_on(talk, owner, 1), a1, talk.game_of(owner).board)
+  }
+
+  expect talk.turns().any(turn => turn.before.is_castling(turn.move))
+}
