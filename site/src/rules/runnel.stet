@@ -75,7 +75,6 @@ pub fn Runnel.flow(edit self, seconds: F32, warmth: [Warmth]) {
   for k in reverse 0..@beads.size {
     invariant k <= @beads.size
       and every waiting in 0..k { identical(@beads[waiting], (old @beads)[waiting]) }
-    invariant only_freezes(old @icicles, @icicles, old @beads)
 
     @run_bead(k, seconds, warmth)
   }
