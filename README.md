@@ -18,38 +18,65 @@ it. When a game ends the boiler catches just long enough to thaw the walls, and 
 
 ## The rules that it keeps
 
-These are proved of the code in site/src/chess and site/src/rules, whichever joint is held and when.
+These are proved, whichever joint is held and when. The claims begin in chess/ and rules/, and are
+carried up to `World.tick` and `World.step`, which is the page's only way to change the world. They
+stop there, short of the pointer's events and the picture, and don't rule out a panic or a hang.
 
 - **The ribs match the knocks.** At each tick, a bracket gains one rib if a knock is there, and none
-  otherwise. The rib records that tick, and goes on the tip of that message's fern. A melted rib
-  stays in the count.
-- **Knocks travel only through connected pipe.** A joint rings only with a knock that was struck,
-  which comes from a linked joint and stops at the hand. Nothing else stops it along its route.
+  otherwise. The rib records that tick, and goes on the tip of that message's fern. The older ferns
+  stay as they were, except that a full bracket loses its oldest.
+- **Melting leaves the record alone.** It marks one rib as melted, once, and changes no other rib and
+  nothing in the game. With no pointer, no rib melts until the game is over.
+- **Knocks travel only through connected pipe, and through all of it.** A joint rings only with a
+  knock that was struck, which comes from a linked joint and stops at the hand. Only a pressed pointer
+  holds a pipe.
+- **Nothing but the hand stops a knock.** Nobody begins a message until the last one has died away,
+  and by then one that was sent with no hand on the pipes has been heard whole.
 - **Both boards hold the same game,** though the mover plays the move that was meant, and the
   listener the one that's decoded from the times of the knocks that arrived.
-- **That game is legal.** It starts from the opening position, and each move passes `is_legal`. That
-  never lets a player move the other's piece, take their own, or end up in check.
-- **A piece moves exactly when the last knock of its whole message arrives.** A muffled move is
-  never dropped or changed.
-- **No meltwater is made or lost.** Each drop that's poured is in a bead or an icicle, or has drained.
+- **That game is legal.** It starts from the opening position, each neighbor moves only their own
+  color, in turn, and each move passes `is_legal`. That never lets a player move the other's piece,
+  take their own, or end up in check. Apart from castling and taking en passant, a move changes only
+  its two squares.
+- **A piece moves exactly when the last knock of its whole message arrives.**
+- **A muffled move is asked for and repeated,** and is never dropped or changed. Any one knock of the
+  question is enough, and a question that's wholly muffled is asked again.
+- **The knocking ends just when the game does,** and only a finished game is replaced. It's checkmate
+  or stalemate exactly when there's no legal move, and nobody with a pawn, a rook or a queen has too
+  little to win with. A player resigns only from the 20th move, when ten pawns behind.
+- **The sentence for a checkmate or a resignation names the right player.**
+- **No meltwater is made or lost.** A melted rib pours one drop, or two if it's a repeated move's, and
+  each drop is in a bead or an icicle, or has drained.
+- **Water freezes below.** A drop never starts above a ledge that it melted under, and an icicle only
+  grows if a bead was above it.
+- **Warmth melts icicles.** On every third tick, each one that the hand or the boiler reaches loses a
+  drop.
 
 These are only tested.
 
-- That `is_legal`, its idea of check, and what a move does to the board are the laws of chess. They
-  match the published move counts of four positions. Checkmate, stalemate and repetition have an
-  example each.
-- That a knock's route covers all the connected pipe, that the pipes have no loops, and that the
-  vacant flat's pipe is cut off.
-- That a muffled move is asked for and repeated, and that the game then goes on.
+- That the opening position, `is_legal`, its idea of check, castling and en passant are the laws of
+  chess. They match the published move counts of four positions. There are examples of what counts as
+  the same position, of which pieces can't win, and of resigning by the pieces' worth.
+- That each link is one short length of pipe, that the pipes have no loops, that the vacant flat's is
+  cut off, and that a hand stops a move at every joint of the copper main and at no other.
+- That the night runs at thirty ticks a second, and that a game is played to its end after any
+  meddling. The boiler then melts every rib and icicle, and the next game begins.
 - That a whole game can be read back from the ribs' times, and that their spacing on the wall
   follows those times.
-- Which joint the hand holds and which ribs it melts, that a melted rib pours one drop or two if it's
-  thick, and that water only freezes below where it melted.
+- All the geometry: which joint the hand holds, which ribs, rime and icicles a warm patch reaches,
+  that a rib's water starts where the rib stood, and that beads run down.
+- That a mouse or a finger takes hold of a pipe, even after a pinch, and lets go when it's lifted,
+  interrupted or leaves. A drag beyond the window is tested only as a function, since the test browser
+  can't make one.
+- The other captions, and the score sheet.
 - What's drawn. site/src/app.tests looks in the picture for the shivers, ferns, rime, boards, pieces,
   hand, beads, icicles, residents and boiler, and reads the captions.
 
-Nothing checks how the knocks sound, or zooming by two fingers. It has only been run on a GPU that's
-drawn in software.
+A few things are checked as it runs, and would stop the world with a panic: some indexes and sums,
+that each fern has a stem, and that each bracket is indoors.
+
+Nothing checks how the knocks sound, moving the view by the wheel, the keys or the middle button, or
+the captions for the three rarest draws. It has only been run on a GPU that's drawn in software.
 
 ## Choices that the brief left open
 
@@ -57,7 +84,8 @@ drawn in software.
   alone, and records nothing.
 - A bracket keeps its newest 128 ferns. That's only reached if a pipe is held for many minutes.
 - You come in after each player has moved twice. From the 20th move, a player who is ten pawns behind
-  resigns, and after the 35th they agree on a draw.
+  resigns, and after the 35th they agree on a draw. They also call it a draw when a position comes a
+  third time, or when neither has more than a king and one bishop or knight.
 
 ## The code
 
