@@ -167,3 +167,15 @@ test "a hand wipes the rime off a pipe, and the cold brings it back" {
   house.run(40)
   expect house.skin.patches[under].rime == 1
 }
+
+test "the opening move is still on the wall after every move has been muffled once" {
+  set_time_limit(2m)
+  var house = World(5)
+  opening = house.night.spots[0].ferns[0]
+  while house.night.exchange.turns().size < 60 {
+    is_pressed = house.night.exchange.purpose == :move
+    house.step(1, Touch { at: vec2(104, 75), is_pressed })
+  }
+
+  expect house.night.spots[0].ferns[0] == opening
+}
