@@ -11,21 +11,21 @@ pub data Rib { grown_at: Int, melted_at: Int? = none }
 // What one message has grown at one spot.
 pub data Fern { message: Int, purpose: Purpose, ribs: List<Rib> = [] }
 
-// Each knock that has reached the spot is a rib of one of its ferns, unless that fern has faded.
+// Each knock that has reached the spot is a rib of one of its ferns.
 pub type Spot {
   pub readonly joint: Int,
   pub readonly ferns: List<Fern> = [],
   pub readonly knocks: Int = 0,
   faded_ribs: Int = 0,
 }
-  claim @knocks == @ferns.sum(fern => fern.ribs.size) + @faded_ribs
+  claim @knocks == @ferns.sum(fern => fern.ribs.size)
   claim @ferns.size <= most_ferns
   claim @faded_ribs == 0 or @ferns.size == most_ferns
 
 pub fn Spot.new(joint: Int) -> Spot { Spot { joint } }
 
 // The new rib goes on the tip of this message's fern, or else begins it. The older ferns stay as
-// they were, except that a full spot loses its oldest to a new one.
+// they were.
 pub spec fn gains_rib(was: Spot, spot: Spot, message: Int, purpose: Purpose, now: Int) -> Bool {
   newest = spot.ferns.last() else return false
   tip = newest.ribs.last() else return false
@@ -35,9 +35,7 @@ pub spec fn gains_rib(was: Spot, spot: Spot, message: Int, purpose: Purpose, now
       and stalk == begun.ribs
       and newest.purpose == begun.purpose
   } else {
-    elders == was.ferns[if was.ferns.size == most_ferns { 1 } else { 0 }..]
-      and stalk.is_empty()
-      and newest.purpose == purpose
+    elders == was.ferns and stalk.is_empty() and newest.purpose == purpose
   }
 
   spot.joint == was.joint
