@@ -24,7 +24,7 @@ stop there, short of the pointer's events and the picture, and don't rule out a 
 
 - **The ribs match the knocks.** At each tick, a bracket gains one rib if a knock is there, and none
   otherwise. The rib records that tick, and goes on the tip of that message's fern. The older ferns
-  stay as they were, except that a full bracket loses its oldest.
+  stay as they were, so every knock of a game has its rib.
 - **Melting leaves the record alone.** It marks one rib as melted, once, and changes no other rib and
   nothing in the game. With no pointer, no rib melts until the game is over.
 - **Knocks travel only through connected pipe, and through all of it.** A joint rings only with a
@@ -82,7 +82,8 @@ the captions for the three rarest draws. It has only been run on a GPU that's dr
 
 - The spots that grow ribs are the pale brackets. The short rime on every pipe comes from the cold
   alone, and records nothing.
-- A bracket keeps its newest 128 ferns. That's only reached if a pipe is held for many minutes.
+- A bracket keeps all its ferns until the game is over. So for as long as a pipe is held, the
+  questions' ferns pile up, without a limit.
 - You come in after each player has moved twice. From the 20th move, a player who is ten pawns behind
   resigns, and after the 35th they agree on a draw. They also call it a draw when a position comes a
   third time, or when neither has more than a king and one bishop or knight.

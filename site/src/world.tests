@@ -126,7 +126,8 @@ test "the game goes on after the pipe has been held for a quarter of an hour" {
   set_time_limit(2m)
   var house = World(1)
   for _ in 0..900 { house.step(1, Touch { at: vec2(112, 86), is_pressed: true }) }
-  expect house.thicket.bushes.map(bush => bush.stems.size).max() == 128
+  (near_osip, bush) = (house.night.spots[17], house.thicket.bushes[17])
+  expect bush.stems.size > 128 and bush.stems.keys() == near_osip.ferns.map(fern => fern.message)
   expect house.night.exchange.turns().size == 4
   house.run(30)
   expect house.night.exchange.turns()[4].move == World(1).night.exchange.pending

@@ -80,7 +80,6 @@ fn Thicket.plant(edit self, k: Int, tonight: Night) {
     shoot => (crowding(shoot, room, taken) + straying(shoot, spot)).to_int_clamped()
   ) else panic("no stem was tried")
   @bushes[k].stems[tonight.message] = best
-  @bushes[k].stems.retain((message, _) => message >= spot.ferns[0].message)
 }
 
 // A sample of the ribs that are still standing in a room.

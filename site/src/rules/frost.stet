@@ -1,10 +1,6 @@
 // The frost's record of the knocks at one spot on a pipe. It has no shapes, only counts and times.
 import ./exchange { Purpose }
 
-// This is far more than a game has moves. It's only reached if the pipes are held for a long time,
-// and then a spot's oldest fern fades away to make room.
-pub const most_ferns = 128
-
 // The ticks at which its knock arrived, and at which it was melted.
 pub data Rib { grown_at: Int, melted_at: Int? = none }
 
@@ -16,11 +12,8 @@ pub type Spot {
   pub readonly joint: Int,
   pub readonly ferns: List<Fern> = [],
   pub readonly knocks: Int = 0,
-  faded_ribs: Int = 0,
 }
   claim @knocks == @ferns.sum(fern => fern.ribs.size)
-  claim @ferns.size <= most_ferns
-  claim @faded_ribs == 0 or @ferns.size == most_ferns
 
 pub fn Spot.new(joint: Int) -> Spot { Spot { joint } }
 
@@ -53,11 +46,9 @@ pub fn Spot.hear(edit self, message: Int, purpose: Purpose, now: Int) {
   @knocks += 1
   if @ferns.last()?.message == message {
     @ferns[@ferns.size - 1].ribs.push(rib)
-    return
+  } else {
+    @ferns.push(Fern { message, purpose, ribs: [rib] })
   }
-
-  if @ferns.size == most_ferns { @faded_ribs += @ferns.remove(0).ribs.size }
-  @ferns.push(Fern { message, purpose, ribs: [rib] })
 }
 
 // All that differs is one rib's `melted_at`, and that only if it was standing.

@@ -37,10 +37,10 @@ test "a muffled move grows only on the near side of the hand" {
   expect shapes(night.spots[1]) == [(:question, 5), (:repeat, 15)]
 }
 
-test "a hand that never lets go can't pile up ferns without end" {
+test "each question leaves its fern, however long the hand holds on" {
   var night = short_night()
   for _ in 0..201 { night.run_message(held: 5) }
-  expect night.spots[1].ferns.size == frost.most_ferns and night.spots[1].knocks == 1000
+  expect night.spots[1].ferns.size == 200 and night.spots[1].knocks == 1000
 }
 
 test "a rib melts only once" {
