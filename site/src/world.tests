@@ -86,6 +86,17 @@ test "no knock slips past a trembling hand" {
   }
 }
 
+test "no knock slips past a hand that slides toward the knocker" {
+  var house = World(1)
+  house.run(2, Touch { at: vec2(112, 20), is_pressed: true })
+  for frame in 0..120 {
+    house.step(1.0 / 60.0, Touch { at: vec2(112 - F32(frame) / 3, 20), is_pressed: true })
+  }
+
+  house.run(3, Touch { at: vec2(72, 20), is_pressed: true })
+  expect house.night.spots[17].knocks == 4 * 15
+}
+
 test "after a game the boiler melts every rib, and the players change colors" {
   set_time_limit(2m)
   var house = World(each(1, 2))
