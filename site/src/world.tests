@@ -97,6 +97,25 @@ test "no knock slips past a hand that slides toward the knocker" {
   expect house.night.spots[17].knocks == 4 * 15
 }
 
+// Each slide is up to four joints a frame, either way, for twenty frames.
+test "however a closed hand slides along the main, neither player hears a knock" (
+  start: u8,
+  slides: [u8; 24],
+  frame_rate: u8,
+) {
+  main = pipework.main_joints
+  var house = World(1), along = Int(start) % (main.size - 2)
+  house.step(0, Touch { at: pipework.place_of(main[along]), is_pressed: true })
+  for slide in slides {
+    for _ in 0..20 {
+      along = (along + Int(slide % 9) - 4).clamp(0, main.size - 1)
+      touch = Touch { at: pipework.place_of(main[along]), is_pressed: true }
+      house.step(1 / (4 + F32(frame_rate)), touch)
+      expect house.night.exchange.signal.heard.is_empty()
+    }
+  }
+}
+
 test "after a game the boiler melts every rib, and the players change colors" {
   set_time_limit(2m)
   var house = World(each(1, 2))
