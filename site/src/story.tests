@@ -7,7 +7,7 @@ fn played(white: Neighbor, seed: Int, turns: Int = 999) -> Exchange {
   var talk = Exchange(short_routes(), white, seed)
   while talk.ending is none and talk.turns().size < turns {
     _ = talk.reply()
-    talk.advance(none)
+    talk.advance([])
   }
 
   talk

@@ -19,7 +19,8 @@ const head_start = 4
 const ticks_per_drip = 3
 
 // `phase` is how much of the next tick has passed, from 0 to 1. `strikes` counts the knocks that
-// have gone into the pipes.
+// have gone into the pipes. `held` has the joints that the closed hand has been on since the last
+// tick. All of them are muffled, or a knock and a sliding hand could pass each other.
 pub type World {
   pub readonly night: Night,
   pub readonly thicket: Thicket,
@@ -28,6 +29,7 @@ pub type World {
   pub readonly hand: Hand? = none,
   pub readonly phase: F32 = 0,
   pub readonly strikes: Int = 0,
+  held: List<Int> = [],
   ticks_since_move: Int = 0,
   seed: Int,
   seconds: F64 = 0.0,
@@ -36,6 +38,8 @@ pub type World {
   claim identical(@night.exchange.routes, pipework.routes)
   claim @night.spots.size == pipework.brackets.size
   claim every k, spot in @night.spots { spot.joint == pipework.brackets[k] }
+  // The joint in the hand's grip is muffled, and with no grip, none is.
+  claim if @hand?.grip is some(joint) { @held.has(joint) } else { @held.is_empty() }
 
 pub fn World.new(seed: Int) -> World {
   var house = World {
@@ -63,8 +67,10 @@ pub fn World.seconds_since_move(self) -> F32 {
 pub fn World.step(edit self, seconds: F32, touch: Touch? = none) {
   // There's a hand just while there's a pointer, and only a pressed one holds a pipe.
   claim identical(@hand?.touch, touch)
-  claim before Night.tick(_, held) { held is none or touch?.is_pressed == true }
-  claim every Night.tick(_, held) returned _ { held == @hand?.grip }
+  claim before Night.tick(_, held) { held.is_empty() or touch?.is_pressed == true }
+  claim every Night.tick(_, held) returned _ {
+    if @hand?.grip is some(joint) { held.has(joint) } else { held.is_empty() }
+  }
 
   // Nothing melts in the cold, and between ticks nothing but melting happens to the night.
   claim if touch is none and @night.exchange.ending is none { Night.melt never called }
@@ -79,6 +85,12 @@ pub fn World.step(edit self, seconds: F32, touch: Touch? = none) {
   claim if World.start_next_game never called { continues(old @night, @night) }
 
   @hand = touch.map(now => Hand(now, @hand))
+  @held = if @hand is some(closed) and closed.grip is some(joint) {
+    @held + closed.slide + [joint]
+  } else {
+    []
+  }
+
   @seconds += seconds
   @phase += seconds * ticks_per_second
   while @phase >= 1 {
@@ -142,9 +154,13 @@ pub fn World.heating_at(self, point: Vec2) -> F32 {
 fn World.tick(edit self) {
   claim identical(@hand, old @hand)
 
-  // The night moves on by one tick, with the hand's own grip. Only a finished game is replaced.
+  // A joint that the hand has left behind isn't muffled again.
+  claim every joint in @held { joint == @hand?.grip }
+
+  // The night moves on by one tick, with the joints that were held. Only a finished game is
+  // replaced.
   claim before World.start_next_game(house) { house.night.exchange.ending is not none }
-  claim if World.start_next_game never called { night.follows(old @night, @night, @hand?.grip) }
+  claim if World.start_next_game never called { night.follows(old @night, @night, old @held) }
 
   // On every third tick, the icicles feel both the hand and the boiler.
   claim before Meltwater.thaw(_, patches) {
@@ -155,7 +171,8 @@ fn World.tick(edit self) {
   claim @water.poured() == old @water.poured()
 
   turns_before = @night.exchange.turns().size
-  @night.tick(@hand?.grip)
+  @night.tick(@held)
+  @held = if @hand?.grip is some(joint) { [joint] } else { [] }
   @ticks_since_move = if @night.exchange.turns().size > turns_before {
     0
   } else {

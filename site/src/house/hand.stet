@@ -1,6 +1,6 @@
 // The visitor's warm hand.
 import shading { Vec2 }
-import ../rules/warmth { Warmth }
+import ../rules/warmth { Warmth, distance_to_line }
 import ./pipework { joint_near, place_of }
 
 const fingertip_radius = 2.2
@@ -10,19 +10,27 @@ const grasping_reach = 2.6
 // What the pointer is doing. `size` is 1 for a whole hand, and less when the view is zoomed in.
 pub data Touch { at: Vec2, is_pressed: Bool, size: F32 = 1 }
 
-// `grip` is the joint that the hand is closed around.
-pub data Hand { touch: Touch, warmth: Warmth, grip: Int? }
+// `grip` is the joint that the hand is closed around, and `slide` has those that it has just slid
+// along to get there.
+pub data Hand { touch: Touch, warmth: Warmth, grip: Int?, slide: List<Int> }
 
 pub fn Hand.new(touch: Touch, before: Hand?) -> Hand {
   radius = touch.size * (if touch.is_pressed { palm_radius } else { fingertip_radius })
-  Hand {
-    touch,
-    warmth: Warmth { from: before?.touch.at else touch.at, to: touch.at, radius },
-    grip: if touch.is_pressed { grip_at(touch.at, before?.grip) } else { none },
-  }
+  stroke = Warmth { from: before?.touch.at else touch.at, to: touch.at, radius }
+  grip = if touch.is_pressed { grip_at(touch.at, before?.grip) } else { none }
+  Hand { touch, warmth: stroke, grip, slide: slide_between(before?.grip, grip, stroke) }
 }
 
-// A grip outlasts a little trembling, since a knock could slip by while it changed joints.
+// It's empty if the hand left the pipe on its way from one grip to the other.
+fn slide_between(before: Int?, grip: Int?, stroke: Warmth) -> List<Int> {
+  (some(first), some(last)) = (before, grip) else return []
+  path = pipework.routes[0].path_between(first, last)
+  stays_on =
+    path.all(joint => distance_to_line(place_of(joint), stroke.from, stroke.to) < palm_radius)
+  if stays_on { path } else { [] }
+}
+
+// A grip outlasts a little trembling, so that the fist doesn't flicker between two joints.
 fn grip_at(point: Vec2, before: Int?) -> Int? {
   if before is some(joint) and (place_of(joint) - point).length() < grasping_reach + 1 {
     return joint

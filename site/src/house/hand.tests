@@ -21,3 +21,9 @@ test "a grip keeps its joint through a tremble, follows a slide, and ends off th
   expect pressed(56, 46, before: closed).grip is none
   expect pressed(56, 45).grip is none
 }
+
+test "a hand slides round a bend, but not from one pipe across to another" {
+  around = [(64, 42), (66, 42), (68, 42), (68, 40), (68, 38)].map(((x, y)) => joint_at(x, y))
+  expect pressed(68, 38, before: pressed(64, 42)).slide == around
+  expect pressed(76, 46, before: pressed(56, 30)).slide.is_empty()
+}

@@ -31,7 +31,7 @@ test "holding any joint of the copper main stops a knock, and holding any other 
   (route, far_end) = each((routes[0], routes[1].source), (routes[1], routes[0].source))
   for held in 0..pipes.joints.size {
     var knock = Signal(route, [0], far_end, 0)
-    while not knock.is_over() { knock.advance(held) }
+    while not knock.is_over() { knock.advance([held]) }
     expect knock.heard.is_empty() == main_joints.has(held)
   }
 }

@@ -5,7 +5,7 @@ fn grown_for(ticks: Int, seed: Int) -> (Night, Thicket) {
   var tonight = Night(Exchange(pipework.routes, :upstairs, seed), pipework.brackets)
   var growth = Thicket(seed)
   for _ in 0..ticks {
-    tonight.tick(none)
+    tonight.tick([])
     growth.grow(tonight)
   }
 
@@ -66,7 +66,7 @@ test "a bush's revision goes up just when it has to be drawn again" {
   var water = Meltwater()
   for tick in 0..400 {
     (spots, bushes) = (tonight.spots, growth.bushes)
-    tonight.tick(none)
+    tonight.tick([])
     growth.grow(tonight)
     center = vec2(F32(tick % 160), 45)
     growth.melt(Warmth { from: center, to: center, radius: 6 }, edit tonight, edit water)

@@ -96,7 +96,7 @@ fn knocker_of(mover: Neighbor, purpose: Purpose) -> Neighbor {
 
 // The same message goes on for a tick. A piece moves when the last knock of its whole message
 // arrives, and at no other time.
-pub spec fn carries_on(was: Exchange, talk: Exchange, held: Int?) -> Bool {
+pub spec fn carries_on(was: Exchange, talk: Exchange, held: [Int]) -> Bool {
   do_boards_follow = if was.pending is some(move)
       and talk.purpose != :question
       and talk.signal.is_heard_whole() {
@@ -117,8 +117,8 @@ spec fn keeps_seats(was: Exchange, talk: Exchange) -> Bool {
   identical(talk.routes, was.routes) and talk.white == was.white
 }
 
-// Carries the knocks on by one tick, while a hand is closed around the joint `held`.
-pub fn Exchange.advance(edit self, held: Int?) {
+// Carries the knocks on by one tick, while a hand is closed around the joints `held`.
+pub fn Exchange.advance(edit self, held: [Int]) {
   claim carries_on(old self, self, held)
 
   @signal.advance(held)

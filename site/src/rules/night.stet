@@ -27,7 +27,7 @@ pub fn Night.new(take exchange: Exchange, joints: [Int]) -> Night {
 
 // `next` is the same night a tick later. The message goes on, or is answered if it's over. Each
 // knock that's at a spot leaves a rib with this tick and this message, and no other frost changes.
-pub spec fn follows(was: Night, next: Night, held: Int?) -> Bool {
+pub spec fn follows(was: Night, next: Night, held: [Int]) -> Bool {
   talk = next.exchange
   does_talk_follow = if signal.has_died_away(was.exchange.signal) and was.exchange.ending is none {
     next.message == was.message + 1 and exchange.answers(was.exchange, talk)
@@ -47,8 +47,8 @@ pub spec fn follows(was: Night, next: Night, held: Int?) -> Bool {
     }
 }
 
-// Moves on by one tick, while a hand is closed around the joint `held`.
-pub fn Night.tick(edit self, held: Int?) {
+// Moves on by one tick, while a hand is closed around the joints `held`.
+pub fn Night.tick(edit self, held: [Int]) {
   claim follows(old self, self, held)
 
   // A spot gains one rib if a knock is there, and none otherwise.
@@ -62,7 +62,7 @@ pub fn Night.tick(edit self, held: Int?) {
   // No rib grows under the hand, or on a pipe that's cut off from the knocker.
   claim every k, spot in @spots {
     if spot.knocks != (old @spots)[k].knocks {
-      held != spot.joint and @exchange.signal.route.reaches(spot.joint)
+      not held.has(spot.joint) and @exchange.signal.route.reaches(spot.joint)
     }
   }
 

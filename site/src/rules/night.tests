@@ -4,7 +4,7 @@ import ./helpers { short_routes }
 // The first two spots are on either side of joint 5, and the third is on the stray pipe.
 fn short_night() -> Night { Night(Exchange(short_routes(), :upstairs, 3), [2, 8, 11]) }
 
-fn Night.run_message(edit self, held: Int? = none) {
+fn Night.run_message(edit self, held: [Int] = []) {
   @tick(held)
   while not @exchange.signal.is_over() { @tick(held) }
 }
@@ -30,7 +30,7 @@ test "the first knock is struck on tick 31, and its ribs are a tick later for ea
 
 test "a muffled move grows only on the near side of the hand" {
   var night = short_night()
-  night.run_message(held: 5)
+  night.run_message(held: [5])
   night.run_message()
   night.run_message()
   expect shapes(night.spots[0]) == [(:move, 15), (:question, 5), (:repeat, 15)]
@@ -39,7 +39,7 @@ test "a muffled move grows only on the near side of the hand" {
 
 test "each question leaves its fern, however long the hand holds on" {
   var night = short_night()
-  for _ in 0..201 { night.run_message(held: 5) }
+  for _ in 0..201 { night.run_message(held: [5]) }
   expect night.spots[1].ferns.size == 200 and night.spots[1].knocks == 1000
 }
 

@@ -99,3 +99,10 @@ pub fn Route.path_from(self, joint: Int) -> List<Int> {
 
   path
 }
+
+// The joints from one to another, with both ends. It's empty unless the route reaches both.
+pub fn Route.path_between(self, first: Int, last: Int) -> List<Int> {
+  (there, back) = (@path_from(first), @path_from(last))
+  fork = there.find_where(joint => back.has(joint)) else return []
+  there[..fork + 1] + back.filter(joint => not there.has(joint)).reversed()
+}

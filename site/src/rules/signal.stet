@@ -60,11 +60,11 @@ pub fn Signal.new(route: Route, beats: Beats, listener: Int, wait: Size) -> Sign
 
 // `next` is the same message a tick later. Each knock has gone on by one joint, and nothing but the
 // hand has stopped any.
-pub spec fn moves_on(was: Signal, next: Signal, held: Int?) -> Bool {
+pub spec fn moves_on(was: Signal, next: Signal, held: [Int]) -> Bool {
   is_same_message =
     identical(next.route, was.route) and next.beats == was.beats and next.listener == was.listener
   have_knocks_moved = every joint, way_in in next.route.approaches {
-    if held == joint {
+    if held.has(joint) {
       not next.is_ringing(joint)
     } else if joint == next.route.source {
       next.is_ringing(joint) == next.beats.has(next.clock)
@@ -77,17 +77,17 @@ pub spec fn moves_on(was: Signal, next: Signal, held: Int?) -> Bool {
     and next.clock == was.clock + 1
     and have_knocks_moved
     and next.heard == was.heard + (if next.is_ringing(next.listener) { [next.clock] } else { [] })
-    and if held is none and is_intact(was) { is_intact(next) }
+    and if held.is_empty() and is_intact(was) { is_intact(next) }
 }
 
-// Moves on by one tick, while a hand is closed around the joint `held`.
-pub fn Signal.advance(edit self, held: Int?) {
+// Moves on by one tick, while a hand is closed around the joints `held`.
+pub fn Signal.advance(edit self, held: [Int]) {
   claim moves_on(old self, self, held)
 
   // A knock never jumps. It comes from a joint next door, and it stops at the hand.
   claim every joint in 0..@ringing.size {
     if @ringing[joint] is some(knock) {
-      held != joint
+      not held.has(joint)
         and (joint == @route.source or any other in 0..@ringing.size {
           @route.plumbing.are_linked(other, joint) and (old @ringing)[other] == knock
         })
@@ -95,7 +95,7 @@ pub fn Signal.advance(edit self, held: Int?) {
   }
 
   ringing =
-    List.filled_by(@ringing.size, joint => if held == joint { none } else { @next_at(joint) })
+    List.filled_by(@ringing.size, joint => if held.has(joint) { none } else { @next_at(joint) })
   @clock += 1
   if ringing[@listener] is not none { @heard.push(@clock) }
   @ringing = ringing

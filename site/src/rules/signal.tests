@@ -15,7 +15,9 @@ fn heard_at(ear: Point, hand: Point? = none, release: Int = 999) -> List<Int> {
   route = Route(pipes, pipes.joint_at(Point { x: 0, y: 0 }))
   var signal = Signal(route, [0, 6, 20], pipes.joint_at(ear), 3)
   while not signal.is_over() {
-    signal.advance(if signal.clock < release { hand.map(at => pipes.joint_at(at)) } else { none })
+    signal.advance(
+      if signal.clock < release and hand is some(at) { [pipes.joint_at(at)] } else { [] }
+    )
   }
 
   signal.heard
@@ -45,4 +47,11 @@ test "a path runs back to the source, if there is one" {
   route = Route(tee(), 10)
   expect route.path_from(12) == [12, 11, 5, 6, 7, 8, 9, 10]
   expect route.path_from(15).is_empty()
+}
+
+test "a path between two joints turns at their fork" {
+  route = Route(tee(), 10)
+  expect route.path_between(12, 3) == [12, 11, 5, 4, 3]
+  expect route.path_between(8, 6) == [8, 7, 6] and route.path_between(6, 6) == [6]
+  expect route.path_between(12, 15).is_empty()
 }

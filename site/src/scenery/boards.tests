@@ -16,9 +16,9 @@ test "through a game with captures and castling, each move slides from one posit
   var talk = Exchange(short_routes(), :upstairs, 7)
   while talk.ending is none {
     before = talk.game_of(owner).board
-    while not talk.reply() and talk.pending is none { talk.advance(none) }
+    while not talk.reply() and talk.pending is none { talk.advance([]) }
     expect shows(men_on(talk, owner, 1), a1, before)
-    while talk.pending is not none { talk.advance(none) }
+    while talk.pending is not none { talk.advance([]) }
     expect shows(men_on(talk, owner, 0), a1, before)
     expect shows(men_on(talk, owner, 1), a1, talk.game_of(owner).board)
   }
