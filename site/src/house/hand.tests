@@ -27,3 +27,7 @@ test "a hand slides round a bend, but not from one pipe across to another" {
   expect pressed(68, 38, before: pressed(64, 42)).slide == around
   expect pressed(76, 46, before: pressed(56, 30)).slide.is_empty()
 }
+
+test "a hand that moves from a side pipe onto the copper one takes hold of that" {
+  expect pressed(68, 42, before: pressed(70, 42)).grip == joint_at(68, 42)
+}
