@@ -31,3 +31,12 @@ test "a hand slides round a bend, but not from one pipe across to another" {
 test "a hand that moves from a side pipe onto the copper one takes hold of that" {
   expect pressed(68, 42, before: pressed(70, 42)).grip == joint_at(68, 42)
 }
+
+test "a hand that's pressed on the copper holds it, wherever it was before" (x: u8, y: u8) {
+  offset = (vec2(F32(x), F32(y)) - 128) / 24
+  for joint in pipework.main_joints {
+    at = place_of(joint)
+    grip = pressed(at.x, at.y, before: pressed(at.x + offset.x, at.y + offset.y)).grip
+    expect grip is some(held) and pipework.main_joints.has(held)
+  }
+}
