@@ -1,7 +1,7 @@
 // The visitor's warm hand.
 import shading { Vec2 }
 import ../rules/warmth { Warmth, distance_to_line }
-import ./pipework { joint_near, place_of }
+import ./pipework { joint_near, main_joints, place_of }
 
 const fingertip_radius = 2.2
 const palm_radius = 4.5
@@ -30,11 +30,12 @@ fn slide_between(before: Int?, grip: Int?, stroke: Warmth) -> List<Int> {
   if stays_on { path } else { [] }
 }
 
-// A grip outlasts a little trembling, so that the fist doesn't flicker between two joints.
+// A grip outlasts a little trembling, so that the fist doesn't flicker between two joints. But a
+// side pipe is given up as soon as the main is nearer.
 fn grip_at(point: Vec2, before: Int?) -> Int? {
-  if before is some(joint) and (place_of(joint) - point).length() < grasping_reach + 1 {
-    return joint
-  }
-
-  joint_near(point, grasping_reach)
+  nearest = joint_near(point, grasping_reach)
+  joint = before else return nearest
+  has_reached_main = nearest is some(next) and main_joints.has(next) and not main_joints.has(joint)
+  is_trembling = (place_of(joint) - point).length() < grasping_reach + 1
+  if is_trembling and not has_reached_main { joint } else { nearest }
 }
