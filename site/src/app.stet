@@ -4,8 +4,9 @@ import gpu
 import graphics
 import icons { Icon }
 import shading { Vec2, vec2 }
+import extra/gestures { Motion }
 import extra/zoomable/buttons { Buttons }
-import ./controls
+import ./controls { Controls }
 import ./house/hand { Touch }
 import ./lens
 import ./painter { Painter }
@@ -19,6 +20,7 @@ const longest_frame = 250.0
 // A hurried night takes this many steps for each frame.
 const hurried_steps = 5
 
+var input = Controls()
 var is_hurried = false
 var screen: HTMLCanvasElement? = none
 var has_gpu: Bool? = none
@@ -68,8 +70,8 @@ fn show(edit house: World, canvas: HTMLCanvasElement) {
     last_frame = now
 
     graphics.resize_to_display(canvas)
-    camera = lens.camera(controls.framing, vec2(F32(canvas.width), F32(canvas.height)))
-    advance(edit house, seconds, controls.touch(camera))
+    camera = lens.camera(@input.framing, vec2(F32(canvas.width), F32(canvas.height)))
+    advance(edit house, seconds, @input.touch(camera))
     artist.paint(canvas, camera, house)
     (@caption, @score) = (story.caption(house), story.score(house.night.exchange))
   }
@@ -80,6 +82,26 @@ fn advance(edit house: World, seconds: F32, touch: Touch?) {
   steps = if @is_hurried { hurried_steps } else { 1 }
   for _ in 0..steps { house.step(seconds, touch) }
   if house.strikes > strikes_before { sound.knock(house.night.exchange) }
+}
+
+fn turn_wheel(event: PointerEvent) {
+  event.prevent_default()
+  @input.shift_view(gestures.wheel(event, always_zooms: true), window_size())
+}
+
+fn press_key(event: KeyEvent) {
+  size = window_size()
+  if gestures.key(event, size.x, size.y) is some(motion) { @input.shift_view(motion, size) }
+}
+
+fn zoom_by(scale: F64) {
+  size = window_size()
+  @input.shift_view(Motion { x: size.x / 2, y: size.y / 2, scale }, size)
+}
+
+fn window_size() -> Vec2 {
+  (width, height) = Window.size()
+  vec2(F32(width), F32(height))
 }
 
 view Switches() {
@@ -99,14 +121,14 @@ view Page() {
       role="img"
       aria-label="A cutaway of a freezing apartment block, where two neighbors knock chess moves along the pipes."
       on.mount={@screen = element}
-      on.pointerdown={controls.press(event)}
-      on.pointermove={controls.move(event)}
-      on.pointerup={controls.lift(event)}
-      on.pointercancel={controls.leave(event)}
-      on.pointerleave={controls.leave(event)}
-      on.wheel={controls.turn_wheel(event)}
+      on.pointerdown={@input.press(event)}
+      on.pointermove={@input.move(event)}
+      on.pointerup={@input.lift(event)}
+      on.pointercancel={@input.leave(event)}
+      on.pointerleave={@input.leave(event)}
+      on.wheel={turn_wheel(event)}
       tabindex="0"
-      on.keydown={controls.press_key(event)}
+      on.keydown={press_key(event)}
     ></canvas>
     <footer>
       <hgroup>
@@ -122,9 +144,9 @@ view Page() {
       <Switches/>
     </footer>
     <Buttons
-      can_zoom_in={controls.framing.scale < lens.most_zoom}
-      can_zoom_out={controls.framing.scale > 1.0}
-      on.zoom={controls.zoom_by(value)}
+      can_zoom_in={@input.framing.scale < lens.most_zoom}
+      can_zoom_out={@input.framing.scale > 1.0}
+      on.zoom={zoom_by(value)}
     />
   </main>
 }
