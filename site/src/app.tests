@@ -297,3 +297,23 @@ test "the hand is gone once the mouse has moved off the picture" {
   visit.look()
   expect visit.redness(pane) < 0
 }
+
+test "a hand that turns up across the house hasn't melted the frost in between" {
+  set_time_limit(12m)
+  var visit = Visit()
+  between = visit.ribs_of(3).filter(rib => (rib.y - 50).abs() < 1)
+  (x, y) = helpers.on_screen(vec2(154, 50))
+  visit.point(vec2(6, 50))
+  visit.run(1)
+  is_by_finger = each(true, false)
+  if is_by_finger {
+    visit.tab.finger_down(css("canvas"), x, y)
+  } else {
+    visit.tab.lose_gpu(missing_for: 1s)
+    for corner in [vec2(6, 2), vec2(154, 2), vec2(154, 50)] { visit.point(corner) }
+  }
+
+  wait(4s)
+  visit.look()
+  expect visit.median_brightness(between) > 160
+}
