@@ -1,0 +1,45 @@
+import ./house/hand { Hand }
+
+// A rub moves whichever pointer is there, a tap brings a new finger, and a mouse can go out of the
+// window and come back in. The others happen under a pointer that keeps still.
+type Act = rub(u8, u8) | tap(u8, u8) | come_back(u8, u8) | zoom(u8) | pan(i8, i8) | resize(u8)
+
+test "the hand warms a stroke just where a pointer has been rubbed" (acts: List<Act>) {
+  var input = Controls(), event = PointerEvent { width: 400.0, height: 300.0 }
+  input.move(event)
+  var warm_hand = input.hand_after(none, event)
+  for act in acts {
+    match act {
+      :rub(x, y) => {
+        event = PointerEvent { ..event, x: F64(x), y: F64(y) }
+        input.move(event)
+      }
+      :tap(x, y) => {
+        if event.touch { input.lift(event) }
+        event = PointerEvent { ..event, x: F64(x), y: F64(y), touch: true, id: event.id + 1 }
+        input.press(event)
+      }
+      :come_back(x, y) => {
+        input.leave(event)
+        event = PointerEvent { ..event, x: F64(x), y: F64(y), touch: false, id: 0 }
+        input.move(event)
+      }
+      :zoom(amount) =>
+        input.shift_view(Motion { x: 200.0, y: 150.0, scale: F64(amount) / 32.0 }, window_of(event))
+      :pan(dx, dy) =>
+        input.shift_view(Motion { x: 200.0, y: 150.0, dx: F64(dx), dy: F64(dy) }, window_of(event))
+      :resize(extra) => event.width = 300.0 + F64(extra)
+    }
+
+    was_at = warm_hand.touch.at
+    warm_hand = input.hand_after(warm_hand, event)
+    expect warm_hand.warmth.to == warm_hand.touch.at
+    expect warm_hand.warmth.from == if act is :rub(_, _) { was_at } else { warm_hand.touch.at }
+  }
+}
+
+// The hand of the next frame.
+fn Controls.hand_after(edit self, before: Hand?, event: PointerEvent) -> Hand {
+  camera = lens.camera(@framing, window_of(event))
+  Hand(@touch(camera) else panic("the hand has gone"), before)
+}
