@@ -63,6 +63,9 @@ fn chosen_seed() -> Int {
 fn show(edit house: World, canvas: HTMLCanvasElement) {
   var artist = Painter(), last_frame: F64? = none
   lost_before = @gpus_lost
+
+  // The pointer may have gone anywhere since the last GPU's frames, so the old hand is taken away.
+  house.step(0)
   loop {
     now = await Window.next_frame()
     if @gpus_lost != lost_before { return }

@@ -7,12 +7,15 @@ import ./house/hand { Touch }
 import ./lens
 
 // `at` runs from (0, 0) to (1, 1) across the window.
-data Cursor { at: Vec2, is_pressed: Bool }
+data Cursor { id: Int, at: Vec2, is_pressed: Bool }
 
+// `stroke` goes up for each new pointer, and whenever the camera has moved since the last frame.
 pub type Controls {
   pub readonly framing: Zoom = Zoom(),
   cursor: Cursor? = none,
   pointers: Pointers = Pointers(),
+  stroke: Int = 0,
+  last_camera: Camera2d? = none,
 }
 
 pub fn Controls.new() -> Controls { Controls {} }
@@ -44,7 +47,8 @@ pub fn Controls.leave(edit self, event: PointerEvent) {
 
 fn Controls.follow(edit self, event: PointerEvent, is_pressed: Bool) {
   at = vec2(F32(event.x), F32(event.y)) / window_of(event)
-  @cursor = if @pointers.count() > 1 { none } else { Cursor { at, is_pressed } }
+  if @cursor?.id != event.id { @stroke += 1 }
+  @cursor = if @pointers.count() > 1 { none } else { Cursor { id: event.id, at, is_pressed } }
 }
 
 // The canvas fills the window.
@@ -56,8 +60,11 @@ pub fn Controls.shift_view(edit self, motion: Motion, window: Vec2) {
   lens.follow(edit @framing, motion, window)
 }
 
-pub fn Controls.touch(self, camera: Camera2d) -> Touch? {
+// Call this once for each frame.
+pub fn Controls.touch(edit self, camera: Camera2d) -> Touch? {
+  if @last_camera != camera { @stroke += 1 }
+  @last_camera = camera
   seen = try @cursor
   at = try lens.point_under(camera, seen.at)
-  Touch { at, is_pressed: seen.is_pressed, size: 1 / F32(@framing.scale).sqrt() }
+  Touch { at, is_pressed: seen.is_pressed, size: 1 / F32(@framing.scale).sqrt(), stroke: @stroke }
 }

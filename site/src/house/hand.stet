@@ -8,25 +8,27 @@ const palm_radius = 4.5
 const grasping_reach = 2.6
 
 // What the pointer is doing. `size` is 1 for a whole hand, and less when the view is zoomed in.
-pub data Touch { at: Vec2, is_pressed: Bool, size: F32 = 1 }
+// Touches have the same `stroke` if the pointer was rubbed from one to the next, and didn't jump.
+pub data Touch { at: Vec2, is_pressed: Bool, size: F32 = 1, stroke: Int = 0 }
 
 // `grip` is the joint that the hand is closed around, and `slide` has those that it has just slid
 // along to get there.
 pub data Hand { touch: Touch, warmth: Warmth, grip: Int?, slide: List<Int> }
 
-pub fn Hand.new(touch: Touch, before: Hand?) -> Hand {
+pub fn Hand.new(touch: Touch, last: Hand?) -> Hand {
+  before = if last?.touch.stroke == touch.stroke { last } else { none }
   radius = touch.size * (if touch.is_pressed { palm_radius } else { fingertip_radius })
-  stroke = Warmth { from: before?.touch.at else touch.at, to: touch.at, radius }
+  swept = Warmth { from: before?.touch.at else touch.at, to: touch.at, radius }
   grip = if touch.is_pressed { grip_at(touch.at, before?.grip) } else { none }
-  Hand { touch, warmth: stroke, grip, slide: slide_between(before?.grip, grip, stroke) }
+  Hand { touch, warmth: swept, grip, slide: slide_between(before?.grip, grip, swept) }
 }
 
 // It's empty if the hand left the pipe on its way from one grip to the other.
-fn slide_between(before: Int?, grip: Int?, stroke: Warmth) -> List<Int> {
+fn slide_between(before: Int?, grip: Int?, swept: Warmth) -> List<Int> {
   (some(first), some(last)) = (before, grip) else return []
   path = pipework.routes[0].path_between(first, last)
   stays_on =
-    path.all(joint => distance_to_line(place_of(joint), stroke.from, stroke.to) < palm_radius)
+    path.all(joint => distance_to_line(place_of(joint), swept.from, swept.to) < palm_radius)
   if stays_on { path } else { [] }
 }
 
