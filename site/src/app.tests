@@ -238,6 +238,16 @@ test "a mouse holds the pipe only while its button is down" {
   expect not is_pipe_held(edit visit)
 }
 
+// That's a ctrl-click on a Mac. The page gets no pointerup, since the menu takes it.
+test "a click that opens the browser's menu doesn't go on holding the pipe" {
+  set_time_limit(12m)
+  var visit = Visit()
+  visit.point(on_main_pipe, is_pressed: true)
+  expect is_pipe_held(edit visit)
+  visit.tab.fire_event(css("canvas"), "contextmenu")
+  expect not is_pipe_held(edit visit)
+}
+
 test "a pointer that leaves the page lets go of the pipe, and the move gets through" {
   set_time_limit(12m)
   var visit = Visit()
