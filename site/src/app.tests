@@ -238,13 +238,17 @@ test "a mouse holds the pipe only while its button is down" {
   expect not is_pipe_held(edit visit)
 }
 
-// That's a ctrl-click on a Mac. The page gets no pointerup, since the menu takes it.
-test "a click that opens the browser's menu doesn't go on holding the pipe" {
+// There's no pointerup if the click opens the browser's menu, or while a second button is down.
+test "however a press ends, the hand lets go, and stays open as it moves on" {
   set_time_limit(12m)
   var visit = Visit()
   visit.point(on_main_pipe, is_pressed: true)
   expect is_pipe_held(edit visit)
-  visit.tab.fire_event(css("canvas"), "contextmenu")
+  ending = each("pointerup", "pointercancel", "pointerleave", "mouseup", "contextmenu")
+  visit.tab.fire_event(css("canvas"), ending)
+  expect not is_pipe_held(edit visit)
+  (x, y) = helpers.on_screen(vec2(60, 42))
+  visit.tab.point_at(css("canvas"), x, y)
   expect not is_pipe_held(edit visit)
 }
 

@@ -38,6 +38,30 @@ test "the hand warms a stroke just where a pointer has been rubbed" (acts: List<
   }
 }
 
+type Stray = move(u8, u8) | leave
+
+test "a finger keeps the hand until it's lifted, whatever an idle mouse does" (
+  strays: List<Stray>,
+) {
+  mouse = PointerEvent { width: 400.0, height: 300.0 }
+  finger = PointerEvent { ..mouse, x: 300.0, y: 100.0, touch: true, id: 2 }
+  var input = Controls()
+  input.press(finger)
+  closed = input.hand_after(none, finger)
+  for stray in strays {
+    match stray {
+      :move(x, y) => input.move(PointerEvent { ..mouse, x: F64(x), y: F64(y) })
+      :leave => input.leave(mouse)
+    }
+
+    expect closed.touch.is_pressed and input.hand_after(closed, finger).touch == closed.touch
+  }
+
+  input.lift(finger)
+  input.move(mouse)
+  expect not input.hand_after(closed, mouse).touch.is_pressed
+}
+
 // The hand of the next frame.
 fn Controls.hand_after(edit self, before: Hand?, event: PointerEvent) -> Hand {
   camera = lens.camera(@framing, window_of(event))
