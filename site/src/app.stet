@@ -129,6 +129,8 @@ view Page() {
       on.pointerup={@input.lift(event)}
       on.pointercancel={@input.leave(event)}
       on.pointerleave={@input.leave(event)}
+      on.mouseup={@input.release_button(event)}
+      on.contextmenu={@input.open_menu(event)}
       on.wheel={turn_wheel(event)}
       tabindex="0"
       on.keydown={press_key(event)}

@@ -26,6 +26,8 @@ pub fn Controls.press(edit self, event: PointerEvent) {
 }
 
 pub fn Controls.move(edit self, event: PointerEvent) {
+  if @is_bystander(event) { return }
+
   is_rubbing = @cursor?.is_pressed == true
   if @pointers.move(event) is some(motion) and not is_rubbing {
     @shift_view(motion, window_of(event))
@@ -42,7 +44,23 @@ pub fn Controls.lift(edit self, event: PointerEvent) {
 
 pub fn Controls.leave(edit self, event: PointerEvent) {
   @pointers.cancel(event)
-  @cursor = none
+  if not @is_bystander(event) { @cursor = none }
+}
+
+// A mouse isn't lifted until its last button comes up, but the hand opens with the main one.
+pub fn Controls.release_button(edit self, event: PointerEvent) {
+  if event.button == 0 and edit @cursor is some(seen) { seen.is_pressed = false }
+}
+
+// The browser's menu swallows the end of the click that opened it. A finger that's held still asks
+// for the menu too, and keeps its hold.
+pub fn Controls.open_menu(edit self, event: PointerEvent) {
+  if not event.touch { (@cursor, @pointers) = (none, Pointers()) }
+}
+
+// Whether some other pointer is pressing the hand down.
+fn Controls.is_bystander(self, event: PointerEvent) -> Bool {
+  @cursor is some(seen) and seen.is_pressed and seen.id != event.id
 }
 
 fn Controls.follow(edit self, event: PointerEvent, is_pressed: Bool) {

@@ -38,9 +38,9 @@ test "the hand warms a stroke just where a pointer has been rubbed" (acts: List<
   }
 }
 
-type Stray = move(u8, u8) | leave
+type Stray = move(u8, u8) | leave | long_press
 
-test "a finger keeps the hand until it's lifted, whatever an idle mouse does" (
+test "a finger keeps the hand until it's lifted, through a long press or an idle mouse's moves" (
   strays: List<Stray>,
 ) {
   mouse = PointerEvent { width: 400.0, height: 300.0 }
@@ -52,6 +52,7 @@ test "a finger keeps the hand until it's lifted, whatever an idle mouse does" (
     match stray {
       :move(x, y) => input.move(PointerEvent { ..mouse, x: F64(x), y: F64(y) })
       :leave => input.leave(mouse)
+      :long_press => input.open_menu(finger)
     }
 
     expect closed.touch.is_pressed and input.hand_after(closed, finger).touch == closed.touch
