@@ -331,3 +331,11 @@ test "a hand that turns up across the house hasn't melted the frost in between" 
   visit.look()
   expect visit.median_brightness(between) > 160
 }
+
+test "the keys move the view as soon as the page has opened" {
+  tab = open_tab("/")
+  tab.press("+")
+  expect tab.is_enabled("Zoom out")
+  tab.press("-")
+  expect tab.is_disabled("Zoom out")
+}
