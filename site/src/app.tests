@@ -332,8 +332,9 @@ test "a hand that turns up across the house hasn't melted the frost in between" 
   expect visit.median_brightness(between) > 160
 }
 
-test "the keys move the view as soon as the page has opened" {
+test "the keys move the view wherever the focus is" {
   tab = open_tab("/")
+  for _ in 0..each(0..5) { tab.press("tab") }
   tab.press("+")
   expect tab.is_enabled("Zoom out")
   tab.press("-")
