@@ -92,9 +92,10 @@ fn turn_wheel(event: PointerEvent) {
   @input.shift_view(gestures.wheel(event, always_zooms: true), window_size())
 }
 
+// The buttons have no use for the view's keys, so those count as the page's wherever the focus is.
 fn press_key(event: KeyEvent) {
-  size = window_size()
-  if gestures.key(event, size.x, size.y) is some(motion) { @input.shift_view(motion, size) }
+  (as_own, size) = (KeyEvent { ..event, target_is_self: true }, window_size())
+  if gestures.key(as_own, size.x, size.y) is some(motion) { @input.shift_view(motion, size) }
 }
 
 fn zoom_by(scale: F64) {
@@ -119,7 +120,7 @@ view Switches() {
 }
 
 view Page() {
-  <main class="dark">
+  <main class="dark" on.keydown={press_key(event)}>
     <canvas
       role="img"
       aria-label="A cutaway of a freezing apartment block, where two neighbors knock chess moves along the pipes."
@@ -132,8 +133,6 @@ view Page() {
       on.mouseup={@input.release_button(event)}
       on.contextmenu={@input.open_menu(event)}
       on.wheel={turn_wheel(event)}
-      tabindex="0"
-      on.keydown={press_key(event)}
     ></canvas>
     <footer>
       <hgroup>
