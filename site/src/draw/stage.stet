@@ -27,9 +27,11 @@ pub fn box_distance(point: Vec2, half_size: Vec2, rounding: F32 = 0) -> F32 {
   beyond.max(Vec2.zero()).length() + min(max(beyond.x, beyond.y), 0) - rounding
 }
 
-// A number from 0 to 1 that's the same all over one cell of the unit grid.
+// A number from 0 to 1 that's the same all over one cell of the unit grid. The pattern repeats, so
+// that the seed stays small however far the snow has fallen.
 pub fn cell_random(point: Vec2) -> F32 {
-  random((floor(point.x) * 157 + floor(point.y) * 1013).to_int_clamped(-9_000_000, 9_000_000))
+  cell = point.map(floor) - (point / 8192 + 0.5).map(floor) * 8192
+  random((cell.x * 157 + cell.y * 1013).to_int_clamped(-9_000_000, 9_000_000))
 }
 
 pub fn quad_over(area: Area) -> Quad { Quad.rectangle(area.center, area.size, 0) }
