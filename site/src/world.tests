@@ -210,3 +210,16 @@ test "the opening move is still on the wall after every move has been muffled on
 
   expect house.night.spots[0].ferns[0] == opening
 }
+
+test "a hand wipes off as much rime on a slow screen as on a fast one" {
+  left = [10, 120].map(frames => {
+    var house = World(1)
+    for _ in 0..frames / 10 {
+      house.step(1 / F32(frames), Touch { at: vec2(56, 42), is_pressed: false })
+    }
+
+    house.skin.patches[pipework.joint_at(56, 42)].rime
+  })
+
+  expect (left[0] - left[1]).abs() < 0.01
+}
