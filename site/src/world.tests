@@ -223,3 +223,16 @@ test "a hand wipes off as much rime on a slow screen as on a fast one" {
 
   expect (left[0] - left[1]).abs() < 0.01
 }
+
+test "a resting hand leaves the same rime at any frame rate" (frames: u8, quarters: u8) {
+  left = [15, 1 + Int(frames % 36)].map(per_quarter => {
+    var house = World(1)
+    for _ in 0..per_quarter * Int(quarters % 4) {
+      house.step(0.25 / F32(per_quarter), Touch { at: vec2(56, 42), is_pressed: true })
+    }
+
+    house.skin.patches.map(patch => patch.rime)
+  })
+
+  for joint, rime in left[0] { expect (rime - left[1][joint]).abs() < 0.01 }
+}

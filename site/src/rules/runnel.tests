@@ -58,3 +58,16 @@ test "a warmed icicle drips onto the ledge below" {
   for _ in 0..5 { runnel.thaw([on_first_ledge]) }
   expect runnel.settle([]) == (0, 3, 1)
 }
+
+test "a bead leaves the same icicles at any frame rate" (x: u8, drops: u8, frame_rate: u8) {
+  settled = [F32(240), 4 + F32(frame_rate)].map(frames => {
+    // A ceiling has a pipe just under it.
+    var runnel = Runnel(F32(x), 60)
+    for y in [F32(38.7), 42.3] { runnel.add_ledge(y, 20) }
+    runnel.pour(30, 1 + Int(drops))
+    while not runnel.beads.is_empty() { runnel.flow(1 / frames, []) }
+    runnel.icicles.map(icicle => icicle.drops)
+  })
+
+  expect settled[0] == settled[1]
+}
