@@ -115,7 +115,7 @@ fn World.melt(edit self, seconds: F32) {
   patches = @warm_patches()
   for patch in patches {
     @thicket.melt(patch, edit @night, edit @water)
-    @skin.melt(patch)
+    @skin.melt(patch, seconds)
   }
 
   @water.flow(seconds, patches)

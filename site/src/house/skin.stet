@@ -6,6 +6,9 @@ import ./pipework { pipes, place_of }
 
 const rime_per_tick = 0.001
 
+// Warm rime is all but gone in a tenth of a second.
+const melting_rate = 30
+
 // The surface of one joint. `rime` goes from 0 to 1.
 pub data Patch { quiet_ticks: F32 = 999, rime: F32 = 0.7 }
 
@@ -20,9 +23,9 @@ pub fn Skin.tick(edit self, knocks: Signal) {
   }
 }
 
-pub fn Skin.melt(edit self, heat: Warmth) {
+pub fn Skin.melt(edit self, heat: Warmth, seconds: F32) {
   for joint, edit patch in @patches {
-    if heat.covers(place_of(joint)) { patch.rime *= 0.6 }
+    if heat.covers(place_of(joint)) { patch.rime *= (-seconds * melting_rate).exp() }
   }
 }
 

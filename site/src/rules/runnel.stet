@@ -86,6 +86,11 @@ fn Runnel.run_bead(edit self, k: Int, seconds: F32, warmth: [Warmth]) {
   bead.speed += (cruising_speed(bead, @x) - bead.speed) * min(seconds * 3, 1)
   bead.y += bead.speed * seconds
 
+  // It stops at the first ledge, so that it can't miss one in a long frame.
+  for icicle in @icicles {
+    if start < icicle.y < bead.y { bead.y = icicle.y }
+  }
+
   is_cold = not warmth.any(patch => patch.covers(vec2(@x, bead.y)))
   if is_cold and @icicles.find_where(icicle => start < icicle.y <= bead.y) is some(ledge) {
     share =
