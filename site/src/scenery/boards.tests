@@ -10,10 +10,10 @@ fn shows(men: [Chessman], a1: Vec2, position: Board) -> Bool {
   })
 }
 
-test "through a game with captures and castling, each move slides from one position to the next" {
-  (owner, a1) =
-    each((Neighbor.upstairs, vec2(34.35, 33.25)), (Neighbor.downstairs, vec2(112.35, 77.25)))
-  var talk = Exchange(short_routes(), :upstairs, 7)
+// Plays a whole game, and expects each move to slide from one position to the next.
+fn watch_game(owner: Neighbor, seed: Int) -> List<Turn> {
+  a1 = if owner == :upstairs { vec2(34.35, 33.25) } else { vec2(112.35, 77.25) }
+  var talk = Exchange(short_routes(), :upstairs, seed)
   while talk.ending is none {
     before = talk.game_of(owner).board
     while not talk.reply() and talk.pending is none { talk.advance([]) }
@@ -23,5 +23,16 @@ test "through a game with captures and castling, each move slides from one posit
     expect shows(men_on(talk, owner, 1), a1, talk.game_of(owner).board)
   }
 
-  expect talk.turns().any(turn => turn.before.is_castling(turn.move))
+  talk.turns()
+}
+
+test "both boards follow a game with captures and castling" {
+  turns = watch_game(each(Neighbor.upstairs, :downstairs), 7)
+  expect turns.any(turn => turn.before.is_castling(turn.move))
+}
+
+test "and one in which a pawn is promoted, and another is taken en passant" {
+  turns = watch_game(each(Neighbor.upstairs, :downstairs), 16)
+  expect turns.any(turn => turn.before.is_promotion(turn.move))
+  expect turns.any(turn => turn.before.skipped == turn.move.to and turn.notation().contains("×"))
 }
