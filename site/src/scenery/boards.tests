@@ -36,3 +36,8 @@ test "and one in which a pawn is promoted, and another is taken en passant" {
   expect turns.any(turn => turn.before.is_promotion(turn.move))
   expect turns.any(turn => turn.before.skipped == turn.move.to and turn.notation().contains("×"))
 }
+
+test "in any game, each move slides from one position to the next" (owner: Neighbor, seed: u8) {
+  set_time_limit(2m)
+  _ = watch_game(owner, seed)
+}
