@@ -54,16 +54,22 @@ pub fn men_on(talk: Exchange, owner: Neighbor, seconds_since_move: F32) -> List<
   (size, slide) = (area.size.x / 8, smoothstep(0, sliding_seconds, seconds_since_move))
   var men = List<Chessman>()
 
-  // A piece that has just been taken shrinks away.
-  if slide < 1 and game.turns.last() is some(turn) and turn.before.at(turn.move.to) is some(piece) {
-    men.push(Chessman { piece, at: center_of(turn.move.to, area), size: size * (1 - slide) })
+  // Until a move has landed, the pieces are those from before it. One that it takes shrinks away.
+  sliding: read Turn? = if slide < 1 { game.turns.last() } else { none }
+  shown = if sliding is some(turn) { turn.before } else { game.board }
+  for square in squares {
+    if shown.at(square) is some(piece)
+        and piece.side == game.board.turn
+        and game.board.at(square) != piece {
+      men.push(Chessman { piece, at: center_of(square, area), size: size * (1 - slide) })
+    }
   }
 
   for square in squares {
-    piece = game.board.at(square) else continue
-    start = if game.turns.last() is some(turn) { came_from(square, turn) } else { square }
+    if game.board.at(square) is none { continue }
+    start = if sliding is some(turn) { came_from(square, turn) } else { square }
     men.push(Chessman {
-      piece,
+      piece: shown.at(start) else panic("a piece has come from an empty square"),
       at: center_of(start, area).mix(center_of(square, area), slide),
       size,
     })
