@@ -80,6 +80,8 @@ pub fn World.step(edit self, seconds: F32, touch: Touch? = none) {
   claim never uses Night.melt except [World.melt]
   claim never uses Night.tick except [World.tick]
   claim never uses Night.new except [World.start_next_game]
+  claim never uses Meltwater.pour except [World.melt]
+  claim never uses Meltwater.new
 
   // No move is taken back until the next game.
   claim if World.start_next_game never called { continues(old @night, @night) }
@@ -187,8 +189,9 @@ fn World.tick(edit self) {
   if @seconds_since_ending() >= boiler.dies_at { @start_next_game() }
 }
 
-// The players change colors.
+// Only a finished game is replaced, and the players change colors.
 fn World.start_next_game(edit self) {
+  proved require @night.exchange.ending is not none
   claim @night.exchange.white != old @night.exchange.white and @night.exchange.turns().is_empty()
   claim every spot in @night.spots { spot.ferns.is_empty() }
 
