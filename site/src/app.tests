@@ -340,3 +340,18 @@ test "the keys move the view wherever the focus is" {
   tab.press("-")
   expect tab.is_disabled("Zoom out")
 }
+
+test "the wheel zooms in, and an arrow moves the pipe to a hand that's waiting above it" {
+  set_time_limit(12m)
+  var visit = Visit()
+  visit.tab.scroll_by(css("canvas"), 0, -300)
+  expect visit.tab.is_enabled("Zoom out")
+  visit.tab.press("0")
+
+  // Doubled, the pipe at y = 42 appears at y = 31. An arrow moves it by a tenth of the window.
+  visit.tab.press("+")
+  visit.point(vec2(40, 31 - 11.2), is_pressed: true)
+  expect not is_pipe_held(edit visit)
+  visit.tab.press("down")
+  expect is_pipe_held(edit visit)
+}

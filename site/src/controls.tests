@@ -63,6 +63,17 @@ test "a finger keeps the hand until it's lifted, through a long press or an idle
   expect not input.hand_after(closed, mouse).touch.is_pressed
 }
 
+test "the middle button drags the view, and doesn't close the hand" {
+  start = PointerEvent { x: 200.0, y: 150.0, width: 400.0, height: 300.0, button: 1, pressure: 0.5 }
+  var input = Controls()
+  input.shift_view(Motion { x: 200.0, y: 150.0, scale: 2.0 }, window_of(start))
+  input.press(start)
+  first = input.hand_after(none, start)
+  input.move(PointerEvent { ..start, x: 260.0, y: 120.0 })
+  last = input.hand_after(first, start).touch
+  expect (last.at - first.touch.at).length() < 0.01 and not last.is_pressed
+}
+
 // The hand of the next frame.
 fn Controls.hand_after(edit self, before: Hand?, event: PointerEvent) -> Hand {
   camera = lens.camera(@framing, window_of(event))

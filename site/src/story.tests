@@ -23,6 +23,9 @@ test "the caption names the right player, whichever of them has White" {
     (4, "Checkmate, and {has_white} wins."),                 // 9. Qf7
     (7, "Checkmate, and {has_black} wins."),                 // 12… Rd1
     (5, "Their fingers are numb, so they call it a draw."),  // 14 against 7
+    (1411, "It's a stalemate."),
+    (3307, "They've been here twice before, so it's a draw."),
+    (1020, "There's too little left to win with, so it's a draw."),
   ]
 
   for (seed, words) in endings {
