@@ -18,9 +18,9 @@ it. When a game ends the boiler catches just long enough to thaw the walls, and 
 
 ## The rules that it keeps
 
-These are proved, whichever joint is held and when. The claims begin in chess/ and rules/, and are
-carried up to `World.tick` and `World.step`, which is the page's only way to change the world. They
-stop there, short of the pointer's events and the picture, and don't rule out a panic or a hang.
+These are proved, whichever joints are held and when. The claims begin in chess/ and rules/, and most
+are carried up to `World.tick` and `World.step`, which is the page's only way to change the world.
+They stop there, short of the pointer's events and the picture, and don't rule out a panic or a hang.
 
 - **The ribs match the knocks.** At each tick, a bracket gains one rib if a knock is there, and none
   otherwise. The rib records that tick, and goes on the tip of that message's fern. The older ferns
@@ -43,12 +43,12 @@ stop there, short of the pointer's events and the picture, and don't rule out a 
   question is enough, and a question that's wholly muffled is asked again.
 - **The knocking ends just when the game does,** and only a finished game is replaced. It's checkmate
   or stalemate exactly when there's no legal move, and nobody with a pawn, a rook or a queen has too
-  little to win with. A player resigns only from the 20th move, when ten pawns behind.
+  little to win with. A player resigns only after the 20th move, when ten pawns behind.
 - **The sentence for a checkmate or a resignation names the right player.**
 - **No meltwater is made or lost.** A melted rib pours one drop, or two if it's a repeated move's, and
   each drop is in a bead or an icicle, or has drained.
-- **Water freezes below.** A drop never starts above a ledge that it melted under, and an icicle only
-  grows if a bead was above it.
+- **An icicle only grows if a bead was above it,** and water that's poured under a ledge never joins
+  a bead above it. Where water starts, that it runs down and that it does freeze are only tested.
 - **Warmth melts icicles.** On every third tick, each one that the hand or the boiler reaches loses a
   drop.
 
@@ -63,11 +63,13 @@ These are only tested.
   meddling. The boiler then melts every rib and icicle, and the next game begins.
 - That a whole game can be read back from the ribs' times, and that their spacing on the wall
   follows those times.
-- All the geometry: which joint the hand holds, which ribs, rime and icicles a warm patch reaches,
-  that a rib's water starts where the rib stood, and that beads run down.
+- All the geometry: which joints the hand holds, that no knock passes it as it slides along the main,
+  which ribs, rime and icicles a warm patch reaches, where a rib's or an icicle's water starts, and
+  that beads run down and freeze. Rime and icicles come out the same at any frame rate.
 - That a mouse or a finger takes hold of a pipe, even after a pinch, and lets go when it's lifted,
-  interrupted or leaves. A drag beyond the window is tested only as a function, since the test browser
-  can't make one.
+  interrupted or leaves. It melts a stroke only where it was rubbed.
+- Moving the view. The middle button and a drag beyond the window are tested only as functions, since
+  the test browser can't make them.
 - The other captions, and the score sheet.
 - What's drawn. site/src/app.tests looks in the picture for the shivers, ferns, rime, boards, pieces,
   hand, beads, icicles, residents and boiler, and reads the captions.
@@ -75,16 +77,16 @@ These are only tested.
 A few things are checked as it runs, and would stop the world with a panic: some indexes and sums,
 that each fern has a stem, and that each bracket is indoors.
 
-Nothing checks how the knocks sound, moving the view by the wheel, the keys or the middle button, or
-the captions for the three rarest draws. It has only been run on a GPU that's drawn in software.
+Nothing checks how the knocks sound. It has only been run on a GPU that's drawn in software.
 
 ## Choices that the brief left open
 
 - The spots that grow ribs are the pale brackets. The short rime on every pipe comes from the cold
-  alone, and records nothing.
+  alone, records nothing, and gives no water when it melts.
+- The hand needs a pointer. The keys only move the view and work the buttons.
 - A bracket keeps all its ferns until the game is over. So for as long as a pipe is held, the
   questions' ferns pile up, without a limit.
-- You come in after each player has moved twice. From the 20th move, a player who is ten pawns behind
+- You come in after each player has moved twice. After the 20th move, a player who is ten pawns behind
   resigns, and after the 35th they agree on a draw. They also call it a draw when a position comes a
   third time, or when neither has more than a king and one bishop or knight.
 
