@@ -1,4 +1,4 @@
-import test_tabs { css, open_tab, wait }
+import test_tabs { becomes_true, css, open_tab, wait }
 import ./chess/board { Side, squares }
 import ./draw/chessmen { outline }
 import ./helpers { Visit }
@@ -354,4 +354,28 @@ test "the wheel zooms in, and an arrow moves the pipe to a hand that's waiting a
   expect not is_pipe_held(edit visit)
   visit.tab.press("down")
   expect is_pipe_held(edit visit)
+}
+
+// The fingers land on the copper, beside the stargazer's ferns.
+test "a pinch zooms in, and the move that's being knocked still arrives" {
+  set_time_limit(12m)
+  tab = Visit(3).tab
+  wait(2s)
+  if each(false, true) { tab.click("Hurry") }
+  tab.set_frame_rate(30)
+  wait(200ms)
+  (x, y) = helpers.on_screen(vec2(102, 20))
+  tab.finger_down(css("canvas"), x, y)
+  wait(100ms)
+  expect tab.texts(css(".caption")) == ["Vera knocks a move."]
+  tab.finger_down(css("canvas"), x + 40, y, finger: 2)
+  tab.set_frame_rate(5)
+  tab.finger_move(css("canvas"), x + 80, y, finger: 2)
+  tab.finger_up(finger: 2)
+  tab.finger_move(css("canvas"), x - 60, y + 40)
+  wait(200ms)
+  tab.finger_up()
+  expect tab.is_enabled("Zoom out")
+  expect becomes_true(8s, () => not tab.has_text(css(".caption"), "Vera knocks a move."))
+  expect tab.has_text(css(".caption"), "Osip has heard it all")
 }
