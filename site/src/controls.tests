@@ -1,4 +1,7 @@
+import ./draw/stage { picture }
+import ./helpers
 import ./house/hand { Hand }
+import ./world { World }
 
 // A rub moves whichever pointer is there, a tap brings a new finger, and a mouse can go out of the
 // window and come back in. The others happen under a pointer that keeps still.
@@ -78,4 +81,96 @@ test "the middle button drags the view, and doesn't close the hand" {
 fn Controls.hand_after(edit self, before: Hand?, event: PointerEvent) -> Hand {
   camera = lens.camera(@framing, window_of(event))
   Hand(@touch(camera) else panic("the hand has gone"), before)
+}
+
+// The controls and the world, run as the page runs them. Times are in milliseconds.
+type Sitting { house: World, frame_gap: Int = 16, input: Controls = Controls(), now: Int = 0 }
+
+fn Sitting.wait(edit self, time: Int) {
+  for _ in 0..time {
+    @now += 1
+    if @now % @frame_gap != 0 { continue }
+    camera = lens.camera(@input.framing, picture.size * 8)
+    @house.step(F32(@frame_gap) / 1000, @input.touch(camera))
+  }
+}
+
+// `at` is the point of the house that's under it while the view is zoomed out.
+fn Sitting.mouse(self, at: Vec2, pressure: F64) -> PointerEvent {
+  (x, y) = helpers.on_screen(at)
+  PointerEvent { x, y, width: 1248.0, height: 896.0, pressure, time_stamp: F64(@now) }
+}
+
+fn Sitting.finger(self, id: Int, at: Vec2) -> PointerEvent {
+  PointerEvent { ..@mouse(at, 0.0), touch: true, id }
+}
+
+fn indoors(x: u8, y: u8) -> Vec2 { vec2(12 + F32(x % 136), 16 + F32(y % 82)) }
+
+// Whether each rib that was there on arrival has melted.
+fn melted_ribs(house: World) -> List<Bool> {
+  ferns = house.night.spots.flat_map(spot => spot.ferns.filter(fern => fern.message < 4))
+  ferns.flat_map(fern => fern.ribs.map(rib => rib.melted_at is not none))
+}
+
+test "any pinch leaves the house as if nobody had touched it" (
+  stops: [(u8, u8); 8],
+  gap: u8,
+  frame_gap: u8,
+  does_first_stay: Bool,
+) {
+  places = stops.map(((x, y)) => indoors(x, y))
+  (stays, goes) = if does_first_stay { (1, 2) } else { (2, 1) }
+  var pinched = Sitting { house: World(3), frame_gap: 5 + Int(frame_gap % 200) }
+  var untouched = copy pinched
+  pinched.input.press(pinched.finger(1, places[0]))
+  pinched.input.move(pinched.finger(1, places[1]))
+  pinched.wait(150 - Int(gap % 151))
+  pinched.input.press(pinched.finger(2, places[2]))
+  pinched.input.move(pinched.finger(goes, places[3]))
+  pinched.wait(Int(gap))
+  pinched.input.lift(pinched.finger(goes, places[3]))
+  pinched.input.move(pinched.finger(stays, places[4]))
+  pinched.wait(300)
+
+  // A third finger takes over from the one that was left.
+  pinched.input.press(pinched.finger(3, places[5]))
+  pinched.input.lift(pinched.finger(stays, places[4]))
+  pinched.input.move(pinched.finger(3, places[6]))
+  pinched.wait(300)
+  pinched.input.lift(pinched.finger(3, places[7]))
+  pinched.wait(300)
+
+  untouched.wait(pinched.now)
+  expect melted_ribs(pinched.house).count(is_melted => is_melted) == 0
+  expect pinched.house.night.spots == untouched.house.night.spots
+  expect pinched.house.skin == untouched.house.skin
+}
+
+test "a lone finger waits for 0.15 seconds or until it lifts, and then melts all that it rubbed" (
+  stops: [(u8, u8); 4],
+  frame_gap: u8,
+  does_lift: Bool,
+) {
+  places = stops.map(((x, y)) => indoors(x, y))
+  var visit = Sitting { house: World(3), frame_gap: 5 + Int(frame_gap % 200) }
+  var by_mouse = copy visit.house
+  visit.input.press(visit.finger(1, places[0]))
+  for at in places {
+    by_mouse.step(0, Touch { at, is_pressed: true })
+    visit.input.move(visit.finger(1, at))
+    visit.wait(37)
+    expect visit.house.hand is none and not melted_ribs(visit.house).has(true)
+  }
+
+  if does_lift {
+    visit.input.lift(visit.finger(1, places[3]))
+    visit.input.leave(visit.finger(1, places[3]))
+  } else {
+    visit.wait(2)
+  }
+
+  visit.wait(visit.frame_gap)
+  expect melted_ribs(visit.house) == melted_ribs(by_mouse)
+  expect (visit.house.hand is none) == does_lift
 }
