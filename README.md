@@ -16,6 +16,11 @@ it. When a game ends the boiler catches just long enough to thaw the walls, and 
   the knocks, and *Hurry* runs the night five times as fast. A game usually takes ten or fifteen
   minutes. `/?night=7` always plays the same games.
 
+A finger melts and holds nothing for its first 0.15 seconds of real time, in case it's the start of a
+pinch. If a second finger joins it by then, neither ever does. Otherwise it becomes the hand, and melts
+what it has rubbed so far. A shorter tap melts its patch as it lifts. The finger that's left after any
+pinch only pans. A mouse has no delay.
+
 ## The rules that it keeps
 
 These are proved, whichever joints are held and when. The claims begin in chess/ and rules/, and most
@@ -26,7 +31,8 @@ They stop there, short of the pointer's events and the picture, and don't rule o
   otherwise. The rib records that tick, and goes on the tip of that message's fern. The older ferns
   stay as they were, so every knock of a game has its rib.
 - **Melting leaves the record alone.** It marks one rib as melted, once, and changes no other rib and
-  nothing in the game. With no pointer, no rib melts until the game is over.
+  nothing in the game. With no hand and no patch that a finger has just rubbed, no rib melts until the
+  game is over.
 - **Knocks travel only through connected pipe, and through all of it.** A joint rings only with a
   knock that was struck, which comes from a linked joint and stops at the hand. Only a pressed pointer
   holds a pipe.
@@ -68,6 +74,8 @@ These are only tested.
   that beads run down and freeze. Rime and icicles come out the same at any frame rate.
 - That a mouse or a finger takes hold of a pipe, even after a pinch, and lets go when it's lifted,
   interrupted or leaves. It melts a stroke only where it was rubbed.
+- That a pinch whose fingers land within 0.15 seconds of each other melts and muffles nothing until both
+  have lifted, and the other rules above for a finger.
 - Moving the view. The middle button and a drag beyond the window are tested only as functions, since
   the test browser can't make them.
 - The other captions, and the score sheet.
@@ -83,7 +91,9 @@ Nothing checks how the knocks sound. It has only been run on a GPU that's drawn 
 
 - The spots that grow ribs are the pale brackets. The short rime on every pipe comes from the cold
   alone, records nothing, and gives no water when it melts.
-- The hand needs a pointer. The keys only move the view and work the buttons.
+- The hand needs a pointer. The keys only move the view and work the buttons. A pen counts as a mouse.
+- A tap's patch, or what a finger rubbed while it waited, is warm for a tenth of a second, which is long
+  enough to clear the rime.
 - A bracket keeps all its ferns until the game is over. So for as long as a pipe is held, the
   questions' ferns pile up, without a limit.
 - You come in after each player has moved twice. After the 20th move, a player who is ten pawns behind

@@ -10,6 +10,7 @@ import ./controls { Controls }
 import ./house/hand { Touch }
 import ./lens
 import ./painter { Painter }
+import ./rules/warmth { Warmth }
 import ./sound
 import ./story
 import ./world { World }
@@ -66,6 +67,7 @@ fn show(edit house: World, canvas: HTMLCanvasElement) {
 
   // The pointer may have gone anywhere since the last GPU's frames, so the old hand is taken away.
   house.step(0)
+  @input.forget_rubs()
   loop {
     now = await Window.next_frame()
     if @gpus_lost != lost_before { return }
@@ -74,16 +76,17 @@ fn show(edit house: World, canvas: HTMLCanvasElement) {
 
     graphics.resize_to_display(canvas)
     camera = lens.camera(@input.framing, vec2(F32(canvas.width), F32(canvas.height)))
-    advance(edit house, seconds, @input.touch(camera))
+    (touch, rubbed) = @input.next_frame(camera, now)
+    advance(edit house, seconds, touch, rubbed)
     artist.paint(canvas, camera, house)
     (@caption, @score) = (story.caption(house), story.score(house.night.exchange))
   }
 }
 
-fn advance(edit house: World, seconds: F32, touch: Touch?) {
+fn advance(edit house: World, seconds: F32, touch: Touch?, rubbed: [Warmth]) {
   strikes_before = house.strikes
   steps = if @is_hurried { hurried_steps } else { 1 }
-  for _ in 0..steps { house.step(seconds, touch) }
+  for _ in 0..steps { house.step(seconds, touch, rubbed) }
   if house.strikes > strikes_before { sound.knock(house.night.exchange) }
 }
 

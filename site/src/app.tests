@@ -379,3 +379,19 @@ test "a pinch zooms in, and the move that's being knocked still arrives" {
   expect becomes_true(8s, () => not tab.has_text(css(".caption"), "Vera knocks a move."))
   expect tab.has_text(css(".caption"), "Osip has heard it all")
 }
+
+test "a tap between two frames clears the ribs under it" {
+  set_time_limit(12m)
+  var visit = Visit()
+  middle = visit.ribs_of(3)[3 * 15 + 7]
+  tapped = visit.ribs_of(3).filter(rib => (rib - middle).length() < 3)
+  visit.look()
+  expect visit.median_brightness(tapped) > 160
+  (x, y) = helpers.on_screen(middle)
+  visit.tab.finger_down(css("canvas"), x, y)
+  wait(50ms)
+  visit.tab.finger_up()
+  wait(3950ms)
+  visit.look()
+  expect visit.median_brightness(tapped) < 90
+}

@@ -3,26 +3,44 @@
 import shading { Camera2d, Vec2, vec2 }
 import extra/gestures { Motion, Pointers }
 import extra/zoomable/zoom { Zoom }
-import ./house/hand { Touch }
+import ./house/hand { Touch, palm_radius }
 import ./lens
+import ./rules/warmth { Warmth }
+
+// A new finger may be the first of a pinch, so it waits this long before it becomes the hand. Times
+// are in milliseconds of real time.
+const pinch_wait = 150.0
+
+// What it rubbed meanwhile is then warm for this long, since rime and icicles take time to melt.
+const afterglow = 100.0
+
+data Wait { until: F64, rubbed: List<Warmth> }
 
 // `at` runs from (0, 0) to (1, 1) across the window.
-data Cursor { id: Int, at: Vec2, is_pressed: Bool }
+data Cursor { id: Int, at: Vec2, is_pressed: Bool, wait: Wait? = none }
 
 // `stroke` goes up for each new pointer, and whenever the camera has moved since the last frame.
+// `rubbed` is from the waits that have ended with no pinch, and is warm until `cools_at`.
 pub type Controls {
   pub readonly framing: Zoom = Zoom(),
   cursor: Cursor? = none,
   pointers: Pointers = Pointers(),
   stroke: Int = 0,
   last_camera: Camera2d? = none,
+  rubbed: List<Warmth> = [],
+  cools_at: F64 = 0.0,
 }
 
 pub fn Controls.new() -> Controls { Controls {} }
 
 pub fn Controls.press(edit self, event: PointerEvent) {
+  @catch_up(event.time_stamp)
   @pointers.press(event)
   @follow(event, event.button == 0)
+  if event.touch and edit @cursor is some(finger) {
+    finger.wait = Wait { until: event.time_stamp + pinch_wait, rubbed: [] }
+    finger.rub_to(event, @framing)
+  }
 }
 
 pub fn Controls.move(edit self, event: PointerEvent) {
@@ -33,16 +51,27 @@ pub fn Controls.move(edit self, event: PointerEvent) {
     @shift_view(motion, window_of(event))
   }
 
-  @follow(event, is_rubbing)
+  // A finger that has been in a pinch has no cursor, and doesn't get it back.
+  if not event.touch {
+    @follow(event, is_rubbing)
+  } else if edit @cursor is some(finger) and finger.id == event.id {
+    finger.rub_to(event, @framing)
+  }
 }
 
 // A mouse goes on hovering when it's let go, but a finger has gone.
 pub fn Controls.lift(edit self, event: PointerEvent) {
   @pointers.lift(event)
-  if event.touch { @cursor = none } else { @follow(event, false) }
+  if event.touch {
+    @end_wait(event.time_stamp)
+    @cursor = none
+  } else {
+    @follow(event, false)
+  }
 }
 
 pub fn Controls.leave(edit self, event: PointerEvent) {
+  @catch_up(event.time_stamp)
   @pointers.cancel(event)
   if not @is_bystander(event) { @cursor = none }
 }
@@ -64,10 +93,34 @@ fn Controls.is_bystander(self, event: PointerEvent) -> Bool {
 }
 
 fn Controls.follow(edit self, event: PointerEvent, is_pressed: Bool) {
-  at = vec2(F32(event.x), F32(event.y)) / window_of(event)
+  at = place_of(event)
   if @cursor?.id != event.id { @stroke += 1 }
   @cursor = if @pointers.count() > 1 { none } else { Cursor { id: event.id, at, is_pressed } }
 }
+
+fn Cursor.rub_to(edit self, event: PointerEvent, framing: Zoom) {
+  camera = lens.camera(framing, window_of(event))
+  from = lens.point_under(camera, @at)
+  @at = place_of(event)
+  if lens.point_under(camera, @at) is some(to) and edit @wait is some(wait) {
+    wait.rubbed.push(Warmth { from: from else to, to, radius: palm_radius * hand_size(framing) })
+  }
+}
+
+fn Controls.catch_up(edit self, now: F64) {
+  if @cursor?.wait is some(wait) and now > wait.until { @end_wait(now) }
+}
+
+fn Controls.end_wait(edit self, now: F64) {
+  if edit @cursor is some(finger) and finger.wait.take() is some(wait) {
+    @rubbed += wait.rubbed
+    @cools_at = now + afterglow
+  }
+}
+
+fn hand_size(framing: Zoom) -> F32 { 1 / F32(framing.scale).sqrt() }
+
+fn place_of(event: PointerEvent) -> Vec2 { vec2(F32(event.x), F32(event.y)) / window_of(event) }
 
 // The canvas fills the window.
 fn window_of(event: PointerEvent) -> Vec2 {
@@ -78,11 +131,24 @@ pub fn Controls.shift_view(edit self, motion: Motion, window: Vec2) {
   lens.follow(edit @framing, motion, window)
 }
 
-// Call this once for each frame.
-pub fn Controls.touch(edit self, camera: Camera2d) -> Touch? {
+// Returns this frame's hand, and the patches that a finger has left warm after its wait.
+pub fn Controls.next_frame(edit self, camera: Camera2d, now: F64) -> (Touch?, List<Warmth>) {
+  @catch_up(now)
+  rubbed = @rubbed
+  if now >= @cools_at { @rubbed = [] }
+  (@touch(camera), rubbed)
+}
+
+pub fn Controls.forget_rubs(edit self) {
+  @rubbed = []
+  if edit @cursor is some(finger) and edit finger.wait is some(wait) { wait.rubbed = [] }
+}
+
+fn Controls.touch(edit self, camera: Camera2d) -> Touch? {
   if @last_camera != camera { @stroke += 1 }
   @last_camera = camera
   seen = try @cursor
+  if seen.wait is not none { return none }
   at = try lens.point_under(camera, seen.at)
-  Touch { at, is_pressed: seen.is_pressed, size: 1 / F32(@framing.scale).sqrt(), stroke: @stroke }
+  Touch { at, is_pressed: seen.is_pressed, size: hand_size(@framing), stroke: @stroke }
 }

@@ -1,6 +1,7 @@
 import ./draw/stage { picture }
 import ./helpers
 import ./house/hand { Hand }
+import ./house/pipework
 import ./world { World }
 
 // A rub moves whichever pointer is there, a tap brings a new finger, and a mouse can go out of the
@@ -77,10 +78,11 @@ test "the middle button drags the view, and doesn't close the hand" {
   expect (last.at - first.touch.at).length() < 0.01 and not last.is_pressed
 }
 
-// The hand of the next frame.
+// The hand of the next frame, which comes a second after the event.
 fn Controls.hand_after(edit self, before: Hand?, event: PointerEvent) -> Hand {
   camera = lens.camera(@framing, window_of(event))
-  Hand(@touch(camera) else panic("the hand has gone"), before)
+  (touch, _) = @next_frame(camera, event.time_stamp + 1000.0)
+  Hand(touch else panic("the hand has gone"), before)
 }
 
 // The controls and the world, run as the page runs them. Times are in milliseconds.
@@ -91,7 +93,8 @@ fn Sitting.wait(edit self, time: Int) {
     @now += 1
     if @now % @frame_gap != 0 { continue }
     camera = lens.camera(@input.framing, picture.size * 8)
-    @house.step(F32(@frame_gap) / 1000, @input.touch(camera))
+    (touch, rubbed) = @input.next_frame(camera, F64(@now))
+    @house.step(F32(@frame_gap) / 1000, touch, rubbed)
   }
 }
 
@@ -173,4 +176,61 @@ test "a lone finger waits for 0.15 seconds or until it lifts, and then melts all
   visit.wait(visit.frame_gap)
   expect melted_ribs(visit.house) == melted_ribs(by_mouse)
   expect (visit.house.hand is none) == does_lift
+}
+
+const beside_ferns: Vec2 = vec2(100, 20)
+
+test "a tap melts its ribs and rime at any frame rate, holds nothing, and leaves the wall cold" {
+  var visit = Sitting { house: World(3), frame_gap: each(4, 16, 200) }
+  joint = pipework.joint_at(100, 20)
+  visit.input.press(visit.finger(1, beside_ferns))
+  visit.wait(50)
+  visit.input.lift(visit.finger(1, beside_ferns))
+  for _ in 0..200 {
+    visit.wait(1)
+    expect visit.house.hand is none
+  }
+
+  expect melted_ribs(visit.house).has(true) and visit.house.skin.patches[joint].rime < 0.1
+  visit.wait(10_000)
+  expect visit.house.skin.patches[joint].rime > 0.3
+}
+
+test "a finger that's joined or interrupted has only melted if its wait was over, frame or no frame" {
+  var visit = Sitting { house: World(3), frame_gap: 200 }
+  waited = each(150, 151)
+  visit.input.press(visit.finger(1, beside_ferns))
+  visit.wait(waited)
+  if each(true, false) {
+    visit.input.press(visit.finger(2, vec2(60, 50)))
+  } else {
+    visit.input.leave(visit.finger(1, beside_ferns))
+  }
+
+  visit.wait(400)
+  expect melted_ribs(visit.house).has(true) == (waited == 151)
+}
+
+test "a finger that rests on the copper through a move brings a question" {
+  var visit = Sitting { house: World(3) }
+  visit.input.press(visit.finger(1, beside_ferns))
+  while visit.house.night.message == 4 { visit.wait(100) }
+  expect visit.house.night.exchange.purpose == :question
+}
+
+test "a mouse holds the pipe from the next frame" {
+  var visit = Sitting { house: World(3) }
+  visit.input.press(visit.mouse(beside_ferns, 0.5))
+  visit.wait(visit.frame_gap)
+  expect visit.house.hand?.grip == pipework.joint_at(100, 20)
+}
+
+test "what a finger rubbed while there was no picture can be forgotten" {
+  var visit = Sitting { house: World(3) }
+  visit.input.press(visit.finger(1, beside_ferns))
+  visit.input.move(visit.finger(1, vec2(100, 2)))
+  if each(true, false) { visit.input.lift(visit.finger(1, vec2(100, 2))) }
+  visit.input.forget_rubs()
+  visit.wait(400)
+  expect not melted_ribs(visit.house).has(true)
 }

@@ -30,6 +30,7 @@ pub type World {
   pub readonly phase: F32 = 0,
   pub readonly strikes: Int = 0,
   held: List<Int> = [],
+  rubbed: List<Warmth> = [],
   ticks_since_move: Int = 0,
   seed: Int,
   seconds: F64 = 0.0,
@@ -64,7 +65,8 @@ pub fn World.seconds_since_move(self) -> F32 {
   (F32(@ticks_since_move) + @phase) / ticks_per_second
 }
 
-pub fn World.step(edit self, seconds: F32, touch: Touch? = none) {
+// `rubbed` is where a finger went while it wasn't yet the hand. That's warm too, but holds nothing.
+pub fn World.step(edit self, seconds: F32, touch: Touch? = none, rubbed: [Warmth] = []) {
   // There's a hand just while there's a pointer, and only a pressed one holds a pipe.
   claim identical(@hand?.touch, touch)
   claim before Night.tick(_, held) { held.is_empty() or touch?.is_pressed == true }
@@ -73,7 +75,10 @@ pub fn World.step(edit self, seconds: F32, touch: Touch? = none) {
   }
 
   // Nothing melts in the cold, and between ticks nothing but melting happens to the night.
-  claim if touch is none and @night.exchange.ending is none { Night.melt never called }
+  claim if touch is none and rubbed.is_empty() and @night.exchange.ending is none {
+    Night.melt never called
+  }
+
   claim if World.tick never called { night.has_same_record(old @night, @night) }
 
   // Nothing goes around the functions that have the other claims.
@@ -86,6 +91,7 @@ pub fn World.step(edit self, seconds: F32, touch: Touch? = none) {
   // No move is taken back until the next game.
   claim if World.start_next_game never called { continues(old @night, @night) }
 
+  @rubbed = rubbed
   @hand = touch.map(now => Hand(now, @hand))
   @held = if @hand is some(closed) and closed.grip is some(joint) {
     @held + closed.slide + [joint]
@@ -106,7 +112,7 @@ pub fn World.step(edit self, seconds: F32, touch: Touch? = none) {
 // Melts whatever is warm, and lets the water run.
 fn World.melt(edit self, seconds: F32) {
   claim night.has_same_record(old @night, @night) and identical(@hand, old @hand)
-  claim if @hand is none and @night.exchange.ending is none { Night.melt never called }
+  claim if @is_cold() { Night.melt never called }
 
   // All the new water comes from melted ribs, and it feels the warmth as it runs.
   claim @water.poured() - old @water.poured() == @night.drops() - old @night.drops()
@@ -128,15 +134,20 @@ spec fn continues(was: Night, next: Night) -> Bool {
   earlier.size <= turns.size and turns[..earlier.size] == earlier
 }
 
+spec fn World.is_cold(self) -> Bool {
+  @hand is none and @rubbed.is_empty() and @night.exchange.ending is none
+}
+
 spec fn is_felt(heat: Warmth?, patches: [Warmth]) -> Bool {
   heat is none or any patch in patches { identical(some(patch), heat) }
 }
 
 fn World.warm_patches(self) -> List<Warmth> {
   claim is_felt(@hand?.warmth, result) and is_felt(@boiler_warmth(), result)
-  claim if @hand is none and @night.exchange.ending is none { result.is_empty() }
+  claim every patch in @rubbed { is_felt(patch, result) }
+  claim if @is_cold() { result.is_empty() }
 
-  [@hand?.warmth, @boiler_warmth()].filter_map(patch => patch)
+  [@hand?.warmth, @boiler_warmth()].filter_map(patch => patch) + @rubbed
 }
 
 fn World.seconds_since_ending(self) -> F32 {

@@ -4,7 +4,7 @@ import ../rules/warmth { Warmth, distance_to_line }
 import ./pipework { joint_near, main_joints, place_of }
 
 const fingertip_radius = 2.2
-const palm_radius = 4.5
+pub const palm_radius = 4.5
 const grasping_reach = 2.6
 
 // What the pointer is doing. `size` is 1 for a whole hand, and less when the view is zoomed in.
