@@ -234,3 +234,12 @@ test "what a finger rubbed while there was no picture can be forgotten" {
   visit.wait(400)
   expect not melted_ribs(visit.house).has(true)
 }
+
+test "the hand opens when a mouse whose release was lost moves on" {
+  var visit = Sitting { house: World(3) }
+  visit.input.press(visit.mouse(beside_ferns, 0.5))
+  visit.wait(visit.frame_gap)
+  visit.input.move(visit.mouse(beside_ferns + vec2(1, 0), 0.0))
+  visit.wait(visit.frame_gap)
+  expect visit.house.hand?.touch.is_pressed == false and visit.house.hand?.grip is none
+}
