@@ -243,3 +243,33 @@ test "the hand opens when a mouse whose release was lost moves on" {
   visit.wait(visit.frame_gap)
   expect visit.house.hand?.touch.is_pressed == false and visit.house.hand?.grip is none
 }
+
+type Click = press(is_main: Bool) | release(is_reported: Bool) | move(u8, u8)
+
+test "a moving mouse only closes the hand or drags the view while that button is really down" (
+  clicks: List<Click>,
+) {
+  var input = Controls(), event = PointerEvent { width: 400.0, height: 300.0 }
+  input.shift_view(Motion { x: 200.0, y: 150.0, scale: 4.0 }, window_of(event))
+  for click in clicks {
+    is_down = event.pressure > 0.0
+    match click {
+      :press(is_main) => if not is_down {
+        event = PointerEvent { ..event, pressure: 0.5, button: if is_main { 0 } else { 1 } }
+        input.press(event)
+      }
+      :release(is_reported) => {
+        event.pressure = 0.0
+        if is_reported { input.lift(event) }
+      }
+      :move(x, y) => {
+        framing = input.framing
+        event = PointerEvent { ..event, x: F64(x), y: F64(y) }
+        input.move(event)
+        expect input.hand_after(none, event).touch.is_pressed == (is_down and event.button == 0)
+        has_panned = (input.framing.x, input.framing.y) != (framing.x, framing.y)
+        expect not has_panned or (is_down and event.button == 1)
+      }
+    }
+  }
+}
