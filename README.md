@@ -73,11 +73,12 @@ These are only tested.
   which ribs, rime and icicles a warm patch reaches, where a rib's or an icicle's water starts, and
   that beads run down and freeze. Rime and icicles come out the same at any frame rate.
 - That a mouse or a finger takes hold of a pipe, even after a pinch, and lets go when it's lifted,
-  interrupted or leaves. It melts a stroke only where it was rubbed.
+  interrupted or leaves, or when a mouse moves with no button down. It melts a stroke only where it was
+  rubbed.
 - That a pinch whose fingers land within 0.15 seconds of each other melts and muffles nothing until both
   have lifted, and the other rules above for a finger.
-- Moving the view. The middle button and a drag beyond the window are tested only as functions, since
-  the test browser can't make them.
+- Moving the view. The middle button, a lost release and a drag beyond the window are tested only as
+  functions, since the test browser can't make them.
 - The other captions, and the score sheet.
 - What's drawn. site/src/app.tests looks in the picture for the shivers, ferns, rime, boards, pieces,
   hand, beads, icicles, residents and boiler, and reads the captions.

@@ -46,6 +46,12 @@ pub fn Controls.press(edit self, event: PointerEvent) {
 pub fn Controls.move(edit self, event: PointerEvent) {
   if @is_bystander(event) { return }
 
+  // A mouse's release can be lost, but each of its moves says whether a button is down.
+  if not event.touch and event.pressure == 0.0 {
+    @pointers.cancel(event)
+    if @cursor?.is_pressed == true { @cursor = none }
+  }
+
   is_rubbing = @cursor?.is_pressed == true
   if @pointers.move(event) is some(motion) and not is_rubbing {
     @shift_view(motion, window_of(event))
