@@ -17,3 +17,34 @@ test "there's a feather for each knock that reached a spot, and a repeat's are t
     expect feathers[plain_ribs..].all(feather => feather.thickness == 2)
   }
 }
+
+fn standing_feathers(house: World) -> List<Feather> {
+  var all = List<Feather>()
+  for k, bush in house.thicket.bushes {
+    all += feathers_of(bush, house.night.spots[k], house.night.now)
+  }
+
+  all.filter(feather => feather.melted_at == never_melts)
+}
+
+// Points along both shafts, ending with a tip. These were worked out by hand from the shader.
+fn Feather.drawn_shafts(self, house: World) -> List<Vec2> {
+  grown = saturate((F32(house.night.now) + house.phase - @grown_at) / 9)
+  List.filled_by(42, k => {
+    (side, along) = (F32(k / 21 * 2 - 1), F32(k % 21) / 20)
+    offset =
+      @heading * (0.5 + 0.225 * along) + @heading.perpendicular() * (side * (0.866 - 0.13 * along))
+    @at + offset * (along * @length * grown * (2 - grown))
+  })
+}
+
+test "a fingertip on the tip of the longest rib melts it into one drop, at any zoom" {
+  var house = World(3)
+  before = standing_feathers(house)
+  longest = before.max_by(feather => (feather.length * 1000).to_int_clamped()) else panic("no ribs")
+  at = longest.drawn_shafts(house)[each(20, 41)]
+  house.step(0, Touch { at, is_pressed: false, size: 1 / F32(each(1, 6)).sqrt() })
+  after = standing_feathers(house)
+  expect not after.has(longest)
+  expect house.water.runnels.sum(strip => strip.poured) == before.size - after.size
+}
