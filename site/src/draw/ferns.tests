@@ -48,3 +48,31 @@ test "a fingertip on the tip of the longest rib melts it into one drop, at any z
   expect not after.has(longest)
   expect house.water.runnels.sum(strip => strip.poured) == before.size - after.size
 }
+
+// Each stroke ends near one rib, which is often one of those that are still sprouting.
+test "a stroke melts just the ribs that it reaches as they're drawn, to within half a unit" (
+  seed: u8,
+  delay: u8,
+  target: u16,
+  ends: [(i8, i8); 2],
+  zoom: u8,
+  is_pressed: Bool,
+) {
+  var house = World(seed % 4)
+  house.step(2 + F32(delay) / 100)
+  before = standing_feathers(house).sorted_by(feather => (-feather.grown_at).to_int_clamped())
+  middle = before[Int(target) % (if delay % 2 == 0 { 10 } else { before.size })].at
+  (from, to) = (
+    middle + vec2(F32(ends[0].0), F32(ends[0].1)) / 4,
+    middle + vec2(F32(ends[1].0), F32(ends[1].1)) / 24,
+  )
+  size = 1 / (1 + F32(zoom % 6)).sqrt()
+  for at in [from, to] { house.step(0, Touch { at, is_pressed, size }) }
+
+  (after, radius) = (standing_feathers(house), size * (if is_pressed { 4.5 } else { 2.2 }))
+  for feather in before {
+    gaps = feather.drawn_shafts(house).map(point => distance_to_line(point, from, to) - radius)
+    if gaps.any(gap => gap < -0.5) { expect not after.has(feather) }
+    if gaps.all(gap => gap > 0.5) { expect after.has(feather) }
+  }
+}
