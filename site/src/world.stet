@@ -122,7 +122,7 @@ fn World.melt(edit self, seconds: F32) {
 
   patches = @warm_patches()
   for patch in patches {
-    @thicket.melt(patch, edit @night, edit @water)
+    @thicket.melt(patch, edit @night, edit @water, @phase)
     @skin.melt(patch, seconds)
   }
 

@@ -6,6 +6,7 @@ import shading {
   Quad, Rgb, Rgba, Vec2, abs, direction, exp, fract, mix, rgb, saturate, sign, sin, smoothstep,
   vec2,
 }
+import ../house/stem { growth_at, shaft_curl, shaft_heading, sprouting_time }
 import ../house/thicket { Bush, Thicket }
 import ../rules/exchange { Purpose }
 import ../rules/frost { Spot }
@@ -14,7 +15,6 @@ import ../rules/warmth { distance_to_line }
 import ./stage { Stage, cell_random }
 
 // Times are in ticks.
-const sprouting_time = 9
 const melting_time = 10
 const dimming_time = 4000
 const never_melts = 1e9
@@ -109,7 +109,7 @@ fn Feather.color_at(self, point: Vec2, now: F32, scene: Stage) -> Rgba {
   stalk = distance_to_line(point, @from, @from.mix(@at, saturate(grown * 3)))
   cover = max(
     scene.line_coverage(stalk, (0.035 + @length * 0.018) * @thickness),
-    @vane_coverage(point, @length * grown * (2 - grown) * left, scene),
+    @vane_coverage(point, @length * growth_at(age) * left, scene),
   )
 
   // A rib flashes as it sprouts, and then slowly sinks back among the older frost.
@@ -123,11 +123,12 @@ fn Feather.color_at(self, point: Vec2, now: F32, scene: Stage) -> Rgba {
 // The two vanes are mirror images, which sweep forward from the stem.
 fn Feather.vane_coverage(self, point: Vec2, length: F32, scene: Stage) -> F32 {
   offset = point - @at
-  local = vec2(offset.dot(@heading), abs(offset.cross(@heading))).rotate(vec2(0.5, -0.866))
+  local =
+    vec2(offset.dot(@heading), abs(offset.cross(@heading))).rotate(shaft_heading * vec2(1, -1))
   progress = local.x / (length + 0.001)
   if not (0 < progress < 1) { return 0 }
 
-  aside = local.y + progress * progress * length * 0.26
+  aside = local.y + progress * progress * length * shaft_curl
   shaft = scene.line_coverage(abs(aside), 0.06 * (1 - progress * 0.8) * @thickness)
 
   comb = (local.x - abs(aside) * 0.8) * 4

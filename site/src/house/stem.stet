@@ -1,10 +1,21 @@
 // The shape of one fern. Its tip creeps along an arc at a steady pace, and a rib sprouts wherever
 // the tip is when a knock comes. That's how long and short pauses become wide and narrow gaps.
-import shading { Vec2, direction, sin, smoothstep }
+import shading { Vec2, direction, saturate, sin, smoothstep, vec2 }
 import ../rules/frost { Fern }
 
 // The bare stalk below the first rib is as long as a pause of this many ticks.
 const stalk_ticks = 10
+
+// A rib takes this many ticks to grow to its full length.
+pub const sprouting_time = 9
+
+// A rib's two shafts are mirror images. Each leaves the stem at this angle, and curls forward by
+// this much of its length.
+pub const shaft_heading: Vec2 = vec2(0.5, 0.866)
+pub const shaft_curl = 0.26
+
+// With this many, no part of the longest shaft is a third of a unit from one.
+const points_per_shaft = 8
 
 // Over its whole `length`, the arc turns from `angle` by `bend`. It takes a message that lasts for
 // `duration` ticks to grow that far.
@@ -26,3 +37,28 @@ pub fn Stem.angle_at(self, progress: F32) -> F32 { @angle + @bend * progress }
 pub fn Stem.rib_length_at(self, progress: F32) -> F32 {
   @length * (0.32 - 0.27 * progress) * (0.35 + 0.65 * smoothstep(0, 0.3, progress))
 }
+
+// How much of its length a rib has after this many ticks, from 0 to 1.
+pub fn growth_at(age: F32) -> F32 {
+  grown = saturate(age / sprouting_time)
+  grown * (2 - grown)
+}
+
+// Points along a rib, from the tip of one shaft, through the stem, to the tip of the other.
+pub fn Stem.rib_points(self, progress: F32, growth: F32 = 1) -> List<Vec2> {
+  (at, heading) = (@point_at(progress), direction(@angle_at(progress)))
+  length = @rib_length_at(progress) * growth
+  List.filled_by(2 * points_per_shaft + 1, k => {
+    out = F32(k - points_per_shaft) / points_per_shaft
+    on_shaft = vec2(out.abs(), -out * out * shaft_curl).rotate(shaft_heading) * length
+    at + (on_shaft * vec2(1, out.sign())).rotate(heading)
+  })
+}
+
+// No part of a rib is farther than this from where it meets the stem.
+pub fn Stem.rib_reach_at(self, progress: F32) -> F32 {
+  @rib_length_at(progress) * vec2(1, shaft_curl).length()
+}
+
+// No part of the fern is farther than this from its root.
+pub fn Stem.reach(self) -> F32 { @length + @rib_reach_at(1) }

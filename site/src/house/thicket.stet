@@ -36,13 +36,20 @@ pub fn Thicket.grow(edit self, tonight: Night) {
   }
 }
 
-// Each warm rib melts into a drop of water, or two if it's a thick one.
-pub fn Thicket.melt(edit self, patch: Warmth, edit tonight: Night, edit water: Meltwater) {
+// Each rib that's warm anywhere melts into a drop of water, or two if it's a thick one. `phase` is
+// how much of the next tick has passed.
+pub fn Thicket.melt(
+  edit self,
+  patch: Warmth,
+  edit tonight: Night,
+  edit water: Meltwater,
+  phase: F32 = 0,
+) {
   claim night.has_same_record(old tonight, tonight)
   claim water.poured() - old water.poured() == tonight.drops() - old tonight.drops()
 
   for k, edit bush in @bushes {
-    for (index, rib) in bush.warm_ribs(tonight.spots[k], patch) {
+    for (index, rib) in bush.warm_ribs(tonight.spots[k], patch, F32(tonight.now) + phase) {
       if not tonight.melt(k, index, rib) { continue }
       fern = tonight.spots[k].ferns[index]
       water.pour(bush.place_of(fern, rib), fern.purpose.force)
@@ -52,15 +59,20 @@ pub fn Thicket.melt(edit self, patch: Warmth, edit tonight: Night, edit water: M
 }
 
 // Each is given by the position of its fern, and its own position in that.
-fn Bush.warm_ribs(self, spot: Spot, patch: Warmth) -> List<(Int, Int)> {
+fn Bush.warm_ribs(self, spot: Spot, patch: Warmth, now: F32) -> List<(Int, Int)> {
   var found = List<(Int, Int)>()
   for index, fern in spot.ferns {
     shoot = @stems[fern.message]
-    if not patch.covers(shoot.root, margin: shoot.length) { continue }
-    for rib in 0..fern.ribs.size {
-      if fern.ribs[rib].melted_at is none and patch.covers(@place_of(fern, rib)) {
-        found.push((index, rib))
+    if not patch.covers(shoot.root, margin: shoot.reach()) { continue }
+    for k, rib in fern.ribs {
+      if rib.melted_at is not none { continue }
+      progress = shoot.progress_of(fern, k)
+      if not patch.covers(shoot.point_at(progress), margin: shoot.rib_reach_at(progress)) {
+        continue
       }
+
+      points = shoot.rib_points(progress, stem.growth_at(now - F32(rib.grown_at)))
+      if points.any(point => patch.covers(point)) { found.push((index, k)) }
     }
   }
 

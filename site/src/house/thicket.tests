@@ -37,7 +37,7 @@ test "the gaps between ribs are in proportion to the pauses between knocks" {
   expect bush.stems[0].root == place_of(tonight.spots[3].joint)
 }
 
-test "a warm circle melts just the ribs inside it, and each one's water starts where it stood" (
+test "a warm circle melts just the ribs that it reaches, and each one's water starts at its stem" (
   x: u8,
   y: u8,
 ) {
@@ -51,7 +51,10 @@ test "a warm circle melts just the ribs inside it, and each one's water starts w
     for fern in spot.ferns {
       for index, rib in fern.ribs {
         place = growth.bushes[k].place_of(fern, index)
-        is_inside = (place - center).length() < 6
+        shoot = growth.bushes[k].stems[fern.message]
+        points =
+          shoot.rib_points(shoot.progress_of(fern, index), stem.growth_at(F32(600 - rib.grown_at)))
+        is_inside = (points + [place]).any(point => (point - center).length() < 6)
         expect rib.melted_at == if is_inside { some(600) } else { none }
         if is_inside {
           expect beads.any(bead => (bead.x - place.x).abs() < 1 and (bead.y - place.y).abs() < 2.5)
