@@ -84,3 +84,13 @@ test "a bush's revision goes up just when it has to be drawn again" {
     expect bush.stems.is_empty() and bush.revision > grown[k].revision
   }
 }
+
+test "in night 14, every rib meets its stem inside its bracket's room" {
+  (tonight, growth) = grown_for(30_000, 14)
+  expect tonight.exchange.ending is not none
+  for k, bush in growth.bushes {
+    for fern in tonight.spots[k].ferns {
+      for rib in 0..fern.ribs.size { expect room_at(bush.place_of(fern, rib)) == bush.room }
+    }
+  }
+}
