@@ -94,3 +94,26 @@ test "in night 14, every rib meets its stem inside its bracket's room" {
     }
   }
 }
+
+// Holding the pipe brings questions, ferns with ribs missing, and the longer ferns of repeats.
+test "each stem stays in its bracket's room, out to the tips of its ribs" (
+  seed: u16,
+  holds: [Bool; 12],
+) {
+  var (tonight, growth) = grown_for(0, seed)
+  for is_held in holds {
+    for _ in 0..150 {
+      tonight.tick(if is_held { [pipework.joint_at(104, 20)] } else { [] })
+      growth.grow(tonight)
+    }
+  }
+
+  for k, bush in growth.bushes {
+    for fern in tonight.spots[k].ferns {
+      shoot = bush.stems[fern.message]
+      var points = List.filled_by(51, step => shoot.point_at(F32(step) / 50))
+      for rib in 0..fern.ribs.size { points += shoot.rib_points(shoot.progress_of(fern, rib)) }
+      expect points.all(point => bush.room.area().contains(point))
+    }
+  }
+}
