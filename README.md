@@ -72,6 +72,7 @@ These are only tested.
 - All the geometry: which joints the hand holds, that no knock passes it as it slides along the main,
   which ribs, rime and icicles a warm patch reaches, where a rib's or an icicle's water starts, and
   that beads run down and freeze. Rime and icicles come out the same at any frame rate.
+- That each stem stays in its bracket's room, out to the tips of its ribs' shafts.
 - That a rib melts, whole, when warmth reaches any part of either shaft, to within half a unit of where
   they're drawn. One that's still sprouting counts for as far as it has grown.
 - That a mouse or a finger takes hold of a pipe, even after a pinch, and lets go when it's lifted,

@@ -26,6 +26,12 @@ pub fn Stem.progress_of(self, fern: Fern, rib: Int) -> F32 {
   F32(fern.ribs[rib].grown_at - fern.ribs[0].grown_at + stalk_ticks) / F32(@duration + stalk_ticks)
 }
 
+// The tip's progress at each tick, which includes every place where a rib might sprout.
+pub fn Stem.stages(self) -> List<F32> {
+  ticks = @duration + stalk_ticks
+  List.filled_by(ticks + 1, tick => F32(tick) / F32(ticks))
+}
+
 pub fn Stem.point_at(self, progress: F32) -> Vec2 {
   half_turn = @bend * progress / 2
   @root + direction(@angle + half_turn) * (2 * sin(half_turn) / @bend * @length)

@@ -13,6 +13,9 @@ import ./stem { Stem }
 
 const tries_per_fern = 36
 
+// A fern bulges by less than this between the points at which it's checked against the walls.
+const clearance = 0.02
+
 // The stems of one spot's ferns, by their message. `revision` goes up whenever its frost changes.
 pub data Bush { room: Room, stems: Map<Int, Stem> = Map(), revision: Int = 0 }
 
@@ -87,11 +90,30 @@ pub fn Thicket.clear(edit self) {
 fn Thicket.plant(edit self, k: Int, tonight: Night) {
   (spot, room) = (tonight.spots[k], @bushes[k].room)
   taken = @frosted_points(room, tonight)
-  tries = List.filled_by(tries_per_fern, _ => sprout(@bushes[k], spot, tonight, edit @rng))
-  best = tries.min_by(
-    shoot => (crowding(shoot, room, taken) + straying(shoot, spot)).to_int_clamped()
-  ) else panic("no stem was tried")
-  @bushes[k].stems[tonight.message] = best
+
+  // In a narrow room, now and then none of the tries fits, and it takes another round.
+  loop {
+    tries = List.filled_by(tries_per_fern, _ => {
+      shoot = sprout(@bushes[k], spot, tonight, edit @rng)
+      ((crowding(shoot, room, taken) + straying(shoot, spot)).to_int_clamped(), shoot)
+    })
+
+    for (_, shoot) in tries.sorted_by(((marks, _)) => marks) {
+      if not fits(shoot, room) { continue }
+      @bushes[k].stems[tonight.message] = shoot
+      return
+    }
+  }
+}
+
+// Whether the stem keeps out from behind the chessboards, and stays in the room with all its ribs.
+fn fits(shoot: Stem, room: Room) -> Bool {
+  shoot.stages().all(progress => {
+    at = shoot.point_at(progress)
+    is_inside = room.area().contains(at, margin: -clearance - shoot.rib_reach_at(progress))
+      or shoot.rib_points(progress).all(point => room.area().contains(point, margin: -clearance))
+    is_inside and not rooms.boards.any(board => board.contains(at))
+  })
 }
 
 // A sample of the ribs that are still standing in a room.
