@@ -167,7 +167,7 @@ test "the boiler burns when a game is over, and clears the walls" {
   visit.look()
   expect visit.median_brightness(ribs) > 160 and visit.brightness(firebox) < 30
   expect visit.caption() == "Checkmate, and Osip wins."
-  expect visit.tab.texts(css(".score")) == ["1. f2–f3 e7–e5 2. g2–g4 Qd8–h4+"]
+  expect visit.tab.texts(css(".score")) == ["1. f2–f3 e7–e5 2. g2–g4 Qd8–h4#"]
   visit.run(135)
   visit.look()
   expect visit.median_brightness(ribs) < 110 and visit.brightness(firebox) > 180

@@ -90,3 +90,16 @@ test "a position is different once a rook has lost the right to castle" {
   expect game_of("g1f3 g8f6 {shuffle} {shuffle}").ending() is none
   expect game_of("g1f3 g8f6 {shuffle} {shuffle} h1g1 h8g8").ending() == :repetition
 }
+
+test "a checkmate is marked # and a mere check +, after castling or a promotion too" {
+  expect game_of("f2f3 e7e5 g2g4 d8h4").turns[3].notation() == "Qd8–h4#"
+  (ranks, move, written) = each(
+    ("4rkr1/4p1p1/8/8/8/8/8/R3K2R", "e1g1", "O-O#"),
+    ("5k2/8/8/8/8/8/8/R3K2R", "e1g1", "O-O+"),
+    ("2rkr3/2p1p3/8/8/8/8/8/R3K2R", "e1c1", "O-O-O#"),
+    ("7k/1P4pp/8/8/8/8/8/R3K2R", "b7b8", "b7–b8=Q#"),
+    ("7k/1P5p/8/8/8/8/8/R3K2R", "b7b8", "b7–b8=Q+"),
+    ("k7/P7/1P6/8/8/8/8/R3K2R", "h1h7", "Rh1–h7"),  // a stalemate
+  )
+  expect Turn { before: board_of(ranks, "a1 h1"), move: move_of(move) }.notation() == written
+}
