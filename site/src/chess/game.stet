@@ -83,6 +83,12 @@ fn lacks_mating_pieces(position: Board, side: Side) -> Bool {
 
 // The move in long algebraic notation, such as "Ng1–f3".
 pub fn Turn.notation(self) -> Text {
+  // Its last mark tells a checkmate from a mere check, and both from any other move.
+  spec next = @before.after(@move)
+  spec is_check = is_in_check(next, next.turn)
+  claim result.ends_with("#") == (is_check and not legal.can_move(next))
+  claim result.ends_with("+") == (is_check and legal.can_move(next))
+
   (move, side) = (@move, @before.turn)
   after = @before.after(move)
   check = if is_in_check(after, side.other()) { "+" } else { "" }
