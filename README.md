@@ -51,6 +51,8 @@ They stop there, short of the pointer's events and the picture, and don't rule o
   or stalemate exactly when there's no legal move, and nobody with a pawn, a rook or a queen has too
   little to win with. A player resigns only after the 20th move, when ten pawns behind.
 - **The sentence for a checkmate or a resignation names the right player.**
+- **A move is written with "#" exactly when it's checkmate,** and with "+" exactly when it's any other
+  check. Which moves go on the score sheet is only tested.
 - **No meltwater is made or lost.** A melted rib pours one drop, or two if it's a repeated move's, and
   each drop is in a bead or an icicle, or has drained.
 - **An icicle only grows if a bead was above it,** and water that's poured under a ledge never joins

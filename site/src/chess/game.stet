@@ -91,7 +91,7 @@ pub fn Turn.notation(self) -> Text {
 
   (move, side) = (@move, @before.turn)
   after = @before.after(move)
-  check = if is_in_check(after, side.other()) { "+" } else { "" }
+  check = check_mark(after)
   if @before.is_castling(move) {
     return if move.to.file > move.from.file { "O-O{check}" } else { "O-O-O{check}" }
   }
@@ -100,4 +100,9 @@ pub fn Turn.notation(self) -> Text {
   link = if after.material(side.other()) < @before.material(side.other()) { "×" } else { "–" }
   promotion = if @before.is_promotion(move) { "={move.promotion.kind.letter}" } else { "" }
   "{letter}{move.from.name()}{link}{move.to.name()}{promotion}{check}"
+}
+
+fn check_mark(position: Board) -> Str {
+  if not is_in_check(position, position.turn) { return "" }
+  if legal_moves(position).is_empty() { "#" } else { "+" }
 }
