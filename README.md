@@ -14,7 +14,8 @@ it. When a game ends the boiler catches just long enough to thaw the walls, and 
 - **Warm the residents.** They like it.
 - **Zoom in** with the wheel, two fingers, the buttons, or + and - and the arrow keys. *Sound* plays
   the knocks, and *Hurry* runs the night five times as fast. A game usually takes ten or fifteen
-  minutes. `/?night=7` always plays the same games.
+  minutes. `/?night=7` always plays the same games. The first parameter that's named `night` counts,
+  wherever it stands, and the night is random if that isn't a whole number.
 
 A finger melts and holds nothing for its first 0.15 seconds of real time, in case it's the start of a
 pinch. If a second finger joins it by then, neither ever does. Otherwise it becomes the hand, and melts

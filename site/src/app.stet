@@ -3,6 +3,7 @@ import browser
 import gpu
 import graphics
 import icons { Icon }
+import router
 import shading { Vec2, vec2 }
 import extra/gestures { Motion }
 import extra/zoomable/buttons { Buttons }
@@ -53,12 +54,8 @@ task play {
   }
 }
 
-// An address that ends in "?night=7" always shows the same night.
-fn chosen_seed() -> Int {
-  address = Window.address()
-  (_, number) = address.cut_text("?night=")
-  number?.to_int() else Random.below(1_000_000)
-}
+// An address with "night=7" in its query always shows the same night.
+fn chosen_seed() -> Int { router.query("night")?.to_int() else Random.below(1_000_000) }
 
 // Runs the world for as long as this GPU lasts.
 fn show(edit house: World, canvas: HTMLCanvasElement) {
