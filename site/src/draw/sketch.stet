@@ -17,10 +17,10 @@ type Form = limb | plank | oval | puff
 // out that much light of its own, in place of the room's.
 pub type Shape {
   form: Form,
-  from: Vec2,
+  pub readonly from: Vec2,
   to: Vec2,
   radii: Vec2,
-  color: Rgb,
+  pub readonly color: Rgb,
   opacity: F32,
   glow: F32,
 }
