@@ -22,3 +22,18 @@ test "a hand on the mouse brings out its heart at either end of its run" {
   house.step(0, Touch { at, is_pressed: false })
   expect has_heart_above(at, house)
 }
+
+// The colors are the mouse's, and those of the pacing father's and the two dancers' coats.
+test "whoever moves about feels a hand where they're drawn, and not one that's far off" (
+  tenths: u8,
+) {
+  var house = World(1)
+  house.step(F32(tenths) / 10)
+  for (color, far) in [(u32(mouse_fur), F32(11)), (0xa888c0, 16), (0xd878a0, 16), (0x9098a0, 16)] {
+    body = places_drawn_in(color, house)[0]
+    for aside in [0, -far, far] {
+      house.step(0, Touch { at: body + vec2(aside, 0), is_pressed: false })
+      expect has_heart_above(body, house) == (aside == 0)
+    }
+  }
+}
