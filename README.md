@@ -85,7 +85,8 @@ These are only tested.
   have lifted, and the other rules above for a finger.
 - Moving the view. The middle button, a lost release and a drag beyond the window are tested only as
   functions, since the test browser can't make them.
-- The other captions, and the score sheet.
+- That the mouse and the others who move about feel the hand where they are.
+- The other captions, the score sheet, and which night an address chooses.
 - What's drawn. site/src/app.tests looks in the picture for the shivers, ferns, rime, boards, pieces,
   hand, beads, icicles, residents and boiler, and reads the captions.
 

@@ -33,14 +33,17 @@ pub fn sketch_everyone(house: World) -> Sketch {
   var pen = Sketch()
   cellar.add_boiler(edit pen, house.blaze(), house.time())
   for player in Neighbor.all {
-    mood = mood_at(players.seat_of(player), players.room_of(player), house)
+    seat = players.seat_of(player)
+    mood = mood_at(seat, own_time(seat, house), players.room_of(player), house)
     players.add_player(edit pen, player, house.night.exchange, house.phase, mood)
   }
 
   for resident in Resident.all {
     floor = resident.room.floor_at(resident.x)
     pen.move_to(floor, scale: resident.scale)
-    add_resident(edit pen, resident, mood_at(floor, resident.room, house), house.blaze())
+    time = own_time(floor, house)
+    feet = if resident == :mouse { floor + cellar.mouse_offset(time) } else { floor }
+    add_resident(edit pen, resident, mood_at(feet, time, resident.room, house), house.blaze())
   }
 
   pen
@@ -64,7 +67,10 @@ fn add_resident(edit pen: Sketch, resident: Resident, mood: Mood, blaze: F32) {
   }
 }
 
-fn mood_at(floor: Vec2, room: Room, house: World) -> Mood {
+// Each has a clock of their own, so that they don't all blink and shiver together.
+fn own_time(home: Vec2, house: World) -> F32 { house.time() + home.x + home.y * 3 }
+
+fn mood_at(floor: Vec2, time: F32, room: Room, house: World) -> Mood {
   var alertness: F32 = 0
   for joint in pipework.brackets {
     if room.area().contains(place_of(joint)) {
@@ -74,11 +80,5 @@ fn mood_at(floor: Vec2, room: Room, house: World) -> Mood {
   }
 
   from_hand = house.hand.map(hand => (hand.touch.at - floor + vec2(0, 6)).length()) else 99
-
-  // Each has a clock of their own, so that they don't all blink and shiver together.
-  Mood {
-    time: house.time() + floor.x + floor.y * 3,
-    comfort: max(smoothstep(10, 6, from_hand), house.heating_at(floor)),
-    alertness,
-  }
+  Mood { time, comfort: max(smoothstep(10, 6, from_hand), house.heating_at(floor)), alertness }
 }

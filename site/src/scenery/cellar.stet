@@ -1,5 +1,5 @@
 // The boiler and its caretaker, who is drawn at the origin that cast.stet gives him.
-import shading { cos, direction, fract, noise, random, sin, vec2 }
+import shading { Vec2, cos, direction, fract, noise, random, sin, vec2 }
 import ../draw/sketch { Sketch }
 import ../house/rooms { firebox }
 import ./figure { Look, Mood, Pose, add_person }
@@ -72,6 +72,12 @@ fn add_coal(edit pen: Sketch, x: F32) {
   }
 }
 
+// This goes round once for each of the mouse's runs there and back.
+fn errand_at(time: F32) -> F32 { time * 0.35 + sin(time * 2.1) * 0.16 }
+
+// Where the mouse is, from the middle of its run.
+pub fn mouse_offset(time: F32) -> Vec2 { vec2(sin(errand_at(time)) * 11, 0) }
+
 pub fn add_mouse(edit pen: Sketch, mood: Mood) {
   for x in [F32(14), 19.2, 31] {
     pen.oval(vec2(x, 3), 2.6, 3, wood)
@@ -79,8 +85,8 @@ pub fn add_mouse(edit pen: Sketch, mood: Mood) {
     for y in [F32(1.1), 4.5] { pen.box(x - 2.25, y, x + 2.25, y + 0.4, 0x40404c) }
   }
 
-  errand = mood.time * 0.35 + sin(mood.time * 2.1) * 0.16
-  pen.move_to(pen.in_world(vec2(sin(errand) * 11, 0)), if cos(errand) < 0 { -1 } else { 1 })
+  facing: F32 = if cos(errand_at(mood.time)) < 0 { -1 } else { 1 }
+  pen.move_to(pen.in_world(mouse_offset(mood.time)), facing)
   pen.line([vec2(-0.8, 0.4), vec2(-1.8, 0.3), vec2(-2.6, 0.9)], 0.08, 0xf0c0c0)
   pen.limb(vec2(-0.3, 0.7), vec2(1.3, 0.4), 0.7, 0.15, 0xe8dcd0)
   pen.dot(vec2(0.45, 1.25), 0.38, 0xffb8b0)
