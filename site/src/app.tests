@@ -1,8 +1,9 @@
-import test_tabs { becomes_true, css, open_tab, wait }
+import test_tabs { BoundingBox, BrowserTab, becomes_true, css, open_tab, wait }
 import ./chess/board { Side, squares }
 import ./draw/chessmen { outline }
 import ./helpers { Visit }
 import ./house/pipework { main_joints, place_of }
+import ./house/rooms { indoors }
 import ./scenery/fittings { is_bend }
 
 with test_tabs
@@ -396,7 +397,7 @@ test "a tap between two frames clears the ribs under it" {
   expect visit.median_brightness(tapped) < 90
 }
 
-fn opening_at(tab: test_tabs.BrowserTab, address: Str) -> Text {
+fn opening_at(tab: BrowserTab, address: Str) -> Text {
   tab.visit(address)
   wait(200ms)
   tab.texts(css(".score")).join("")
@@ -412,5 +413,34 @@ test "the first parameter that's named night chooses it, wherever that stands" {
   for query in "night=x&night=7 night&night=7 night=7.0 midnight=7 x=?night=7 x#?night=7".words() {
     opening = opening_at(tab, "/?{query}")
     expect opening.starts_with("1. ") and opening != seventh
+  }
+}
+
+// Everything but the canvas has to be in the window and off the rooms, and no words or buttons may
+// lie on each other.
+fn expect_rooms_in_plain_view(tab: BrowserTab, width: Int, height: Int) {
+  tab.resize(width, height)
+  camera = lens.camera(Controls().framing, vec2(F32(width), F32(height)))
+  pixels = F32(width) / camera.size.x
+  (corner, size) =
+    ((indoors.center - indoors.size / 2 - camera.top_left) * pixels, indoors.size * pixels)
+  house = BoundingBox { x: corner.x, y: corner.y, width: size.x, height: size.y }
+  for box in tab.bounding_boxes(css("main :not(canvas)")) {
+    expect not box.overlaps(house)
+    expect 0.0 <= box.x <= F64(width) - box.width and 0.0 <= box.y <= F64(height) - box.height
+  }
+
+  pieces = tab.bounding_boxes(css("h1, p, button"))
+  for k, piece in pieces { expect not pieces[..k].any(other => other.overlaps(piece)) }
+}
+
+test "the last caption of a game leaves every room in view, on a phone held either way" {
+  set_time_limit(12m)
+  var visit = Visit(fools_night)
+  visit.run(50)
+  for (width, height) in [(844, 390), (390, 800), (1248, 896)] {
+    expect_rooms_in_plain_view(visit.tab, width, height)
+    expect visit.caption() == "Checkmate, and Osip wins. The boiler catches, but it won't last."
+    expect visit.tab.texts(css(".score")) == ["1. f2–f3 e7–e5 2. g2–g4 Qd8–h4#"]
   }
 }
