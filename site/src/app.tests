@@ -444,3 +444,23 @@ test "the last caption of a game leaves every room in view, on a phone held eith
     expect visit.tab.texts(css(".score")) == ["1. f2–f3 e7–e5 2. g2–g4 Qd8–h4#"]
   }
 }
+
+// Resizing takes no time, so the caption stays as it is.
+test "the longest caption leaves every room in view, in a window of any shape" {
+  set_time_limit(12m)
+  var visit = Visit(has_touch_screen: each(false, true))
+  visit.point(on_main_pipe, is_pressed: true)
+  visit.run(20)
+  visit.point(vec2(144, 28), is_pressed: true)
+  visit.run_until(house => house.night.exchange.purpose == :repeat)
+  visit.run(1)
+  for width in [320, 390, 568, 667, 844, 1199, 1200, 1920] {
+    for height in [280, 390, 520, 650, 815, 816, 1200] {
+      expect_rooms_in_plain_view(visit.tab, width, height)
+    }
+  }
+
+  expect visit.caption()
+    == "Vera knocks the move again, twice as hard. "
+      + "You're holding a side pipe, and the game goes by the copper one."
+}

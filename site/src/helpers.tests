@@ -11,9 +11,10 @@ const pixels_per_unit = 8
 // `twin` is a second world that's kept in step with the page's, and tells a test where to look.
 pub data Visit { tab: BrowserTab, twin: World, touch: Touch? = none }
 
-pub fn Visit.new(seed: Int = 1) -> Visit {
+pub fn Visit.new(seed: Int = 1, has_touch_screen: Bool = false) -> Visit {
   tab = open_blank_tab()
   tab.add_gpu()
+  if has_touch_screen { tab.add_touch_screen() }
   tab.resize(156 * pixels_per_unit, 112 * pixels_per_unit)
   tab.set_frame_rate(5)
   tab.set_gpu_drawing(false)
