@@ -87,6 +87,8 @@ These are only tested.
   functions, since the test browser can't make them.
 - That the mouse and the others who move about feel the hand where they are.
 - The other captions, the score sheet, and which night an address chooses.
+- That no words, shading or buttons cover a room while the view is zoomed out, in windows from 320 by 280
+  to 1920 by 1200. In a short one, the title and the buttons move up into the sky.
 - What's drawn. site/src/app.tests looks in the picture for the shivers, ferns, rime, boards, pieces,
   hand, beads, icicles, residents and boiler, and reads the captions.
 

@@ -1,6 +1,10 @@
 @import "stet/look";
 @palette { color: #8fb8ee; gray: cool }
 
+/* Zoomed out, stage.stet's picture of 156 by 112 units is fitted into the window, and the rooms end
+   45 units below its middle. The words have to fit in the ground that's left, or else in the sky. */
+:root { --ground: calc(50dvh - 45 * min(100vw / 156, 100dvh / 112)); }
+
 html, body { margin: 0; height: 100%; overflow: hidden; background: #141827; }
 
 /* The world draws its own pointer. */
@@ -10,9 +14,11 @@ footer {
   position: fixed;
   inset: auto 0 0;
   display: grid;
-  grid-template-columns: 1fr 1.3fr 1fr;
+  grid-template-columns: 1fr 1.5fr 1fr;
+  align-content: end;
   align-items: end;
   gap: 0.5rem 1rem;
+  max-height: calc(var(--ground) - 1px);
   padding: 1.5rem 1.25rem 0.75rem;
   font: 15px/1.35 "Iowan Old Style", Palatino, Georgia, serif;
   color: #9fb0d0;
@@ -25,11 +31,29 @@ footer h1 { margin: 0; font: inherit; font-size: 1.1rem; letter-spacing: 0.04em;
 .story { text-align: center; }
 footer .caption { font-size: 1.1rem; font-style: italic; color: #ffe2b8; }
 .score { word-spacing: 0.25em; }
-.switches { justify-self: end; margin-right: 6.5rem; pointer-events: auto; --gap: 0.25rem; }
+.switches { justify-self: end; flex-wrap: nowrap; --gap: 0.25rem; }
+.switches button { pointer-events: auto; }
 .switches [aria-pressed="true"] { color: #ffe2b8; background: rgb(255 226 184 / 0.14); }
+.zoomable-buttons { position: static; margin-left: auto; }
 
-@media (max-width: 700px) {
-  footer { grid-template-columns: 1fr; justify-items: center; text-align: center; }
-  .switches { justify-self: start; }
-  hgroup { position: fixed; inset: 1.25rem 1rem auto; text-shadow: 0 0 6px #0e111e, 0 0 3px #0e111e; }
+/* With no room for three columns, the title goes in the sky. */
+@media (width < 75em) or (height < 51em) {
+  footer { grid-template-columns: 1fr; }
+  hgroup { position: fixed; text-shadow: 0 0 6px #0e111e, 0 0 3px #0e111e; }
+
+  @media (aspect-ratio <= 3 / 4) {
+    :root { font-size: min(100%, var(--ground) / 10, 100vw / 20); }
+    hgroup { inset: 1.25rem 1rem auto; text-align: center; }
+    .switches { justify-self: stretch; }
+  }
+
+  /* The ground only has room for the caption and the score, so the buttons go up too. */
+  @media (aspect-ratio > 3 / 4) {
+    :root { font-size: min(100%, var(--ground) / 2.5, 100vw / 40); }
+    hgroup, .switches { background: rgb(14 17 30 / 0.8); border-radius: 0.5rem; }
+    hgroup { inset: 0.25rem auto auto 0.5rem; max-width: 45vw; padding: 0.15rem 0.5rem; }
+    .switches { position: fixed; inset: 0.25rem 0.5rem auto auto; }
+    footer { height: 4rem; align-content: center; padding: 0 0.5rem; line-height: 1.2; }
+    footer .caption { font-size: min(1.1rem, max(100vw / 52, var(--ground) / 3.6)); }
+  }
 }

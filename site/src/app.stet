@@ -116,6 +116,11 @@ view Switches() {
     <button class="ghost small" aria-pressed={@is_hurried} on.click={@is_hurried = not @is_hurried}>
       <Icon name={icons.fast_forward}/>"Hurry"
     </button>
+    <Buttons
+      can_zoom_in={@input.framing.scale < lens.most_zoom}
+      can_zoom_out={@input.framing.scale > 1.0}
+      on.zoom={zoom_by(value)}
+    />
   </div>
 }
 
@@ -147,10 +152,5 @@ view Page() {
       </div>
       <Switches/>
     </footer>
-    <Buttons
-      can_zoom_in={@input.framing.scale < lens.most_zoom}
-      can_zoom_out={@input.framing.scale > 1.0}
-      on.zoom={zoom_by(value)}
-    />
   </main>
 }

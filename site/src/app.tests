@@ -445,7 +445,6 @@ test "the last caption of a game leaves every room in view, on a phone held eith
   }
 }
 
-// Resizing takes no time, so the caption stays as it is.
 test "the longest caption leaves every room in view, in a window of any shape" {
   set_time_limit(12m)
   var visit = Visit(has_touch_screen: each(false, true))
@@ -454,6 +453,9 @@ test "the longest caption leaves every room in view, in a window of any shape" {
   visit.point(vec2(144, 28), is_pressed: true)
   visit.run_until(house => house.night.exchange.purpose == :repeat)
   visit.run(1)
+
+  // A hidden tab has no frames, so the caption stays as it is.
+  visit.tab.hide()
   for width in [320, 390, 568, 667, 844, 1199, 1200, 1920] {
     for height in [280, 390, 520, 650, 815, 816, 1200] {
       expect_rooms_in_plain_view(visit.tab, width, height)
