@@ -74,6 +74,25 @@ pub fn World.step(edit self, seconds: F32, touch: Touch? = none, rubbed: [Warmth
     if @hand?.grip is some(joint) { held.has(joint) } else { held.is_empty() }
   }
 
+  // It muffles only joints that it has gripped or slid along since the last tick. Those are all
+  // that it keeps for the next, and a tick leaves it just its grip.
+  claim every Night.tick(_, held) returned _ { is_touched(held, old @held, @hand) }
+  claim is_touched(@held, old @held, @hand)
+  claim before World.tick(house) {
+    World.tick never called or is_just_grip(house.held, house.hand)
+  }
+
+  claim if World.tick called { is_just_grip(@held, @hand) }
+
+  // A hand that has kept still since the last tick muffles one joint at most.
+  spec is_still = is_just_grip(old @held, old @hand)
+    and (old @hand?.grip is none or identical(touch, old @hand?.touch))
+  claim every Night.tick(_, held) returned _ {
+    if is_still { is_just_grip(held, @hand) }
+  }
+
+  claim if is_still { is_just_grip(@held, @hand) }
+
   // Nothing melts in the cold, and between ticks nothing but melting happens to the night.
   claim if touch is none and rubbed.is_empty() and @night.exchange.ending is none {
     Night.melt never called
@@ -102,6 +121,9 @@ pub fn World.step(edit self, seconds: F32, touch: Touch? = none, rubbed: [Warmth
   @seconds += seconds
   @phase += seconds * ticks_per_second
   while @phase >= 1 {
+    invariant is_touched(@held, old @held, @hand)
+    invariant every Night.tick(_, held) returned _ { is_touched(held, old @held, @hand) }
+
     @phase -= 1
     @tick()
   }
@@ -127,6 +149,17 @@ fn World.melt(edit self, seconds: F32) {
   }
 
   @water.flow(seconds, patches)
+}
+
+spec fn is_touched(held: [Int], earlier: [Int], now: Hand?) -> Bool {
+  every joint in held {
+    earlier.has(joint)
+      or (now is some(closed) and (closed.grip == joint or closed.slide.has(joint)))
+  }
+}
+
+spec fn is_just_grip(held: [Int], now: Hand?) -> Bool {
+  every joint in held { joint == now?.grip }
 }
 
 spec fn continues(was: Night, next: Night) -> Bool {
@@ -168,7 +201,7 @@ fn World.tick(edit self) {
   claim identical(@hand, old @hand)
 
   // A joint that the hand has left behind isn't muffled again.
-  claim every joint in @held { joint == @hand?.grip }
+  claim is_just_grip(@held, @hand)
 
   // The night moves on by one tick, with the joints that were held. Only a finished game is
   // replaced.

@@ -236,3 +236,11 @@ test "a resting hand leaves the same rime at any frame rate" (frames: u8, quarte
 
   for joint, rime in left[0] { expect (rime - left[1][joint]).abs() < 0.01 }
 }
+
+test "a hand that keeps still lets every knock reach the joint before it" {
+  var house = World(1)
+  house.run(12, Touch { at: vec2(100, 20), is_pressed: true })
+  spot = house.night.spots[3]
+  expect spot.joint == pipework.joint_at(98, 20) and spot.knocks == 75
+  expect house.night.exchange.turns().size == 4
+}

@@ -13,9 +13,27 @@ pub data Touch { at: Vec2, is_pressed: Bool, size: F32 = 1, stroke: Int = 0 }
 
 // `grip` is the joint that the hand is closed around, and `slide` has those that it has just slid
 // along to get there.
-pub data Hand { touch: Touch, warmth: Warmth, grip: Int?, slide: List<Int> }
+pub type Hand {
+  pub readonly touch: Touch,
+  pub readonly warmth: Warmth,
+  pub readonly grip: Int?,
+  pub readonly slide: List<Int>,
+}
+  // The grip has settled, so it won't change until the touch does.
+  claim @grip == if @touch.is_pressed { grip_at(@touch.at, @grip) } else { none }
 
 pub fn Hand.new(touch: Touch, last: Hand?) -> Hand {
+  // It grips only what it can reach, and slides only along pipe that was under its stroke.
+  claim if result.grip is some(joint) { (place_of(joint) - touch.at).length() <= 3.6 }
+  claim every joint in result.slide {
+    last is some(was) and distance_to_line(place_of(joint), was.touch.at, touch.at) < 4.5
+  }
+
+  // If it keeps still, it keeps its grip and slides nowhere.
+  claim if identical(last?.touch, some(touch)) {
+    result.grip == last?.grip and every joint in result.slide { joint == result.grip }
+  }
+
   before = if last?.touch.stroke == touch.stroke { last } else { none }
   radius = touch.size * (if touch.is_pressed { palm_radius } else { fingertip_radius })
   swept = Warmth { from: before?.touch.at else touch.at, to: touch.at, radius }
@@ -25,6 +43,10 @@ pub fn Hand.new(touch: Touch, last: Hand?) -> Hand {
 
 // It's empty if the hand left the pipe on its way from one grip to the other.
 fn slide_between(before: Int?, grip: Int?, swept: Warmth) -> List<Int> {
+  claim if before == grip {
+    every joint in result { joint == grip }
+  }
+
   (some(first), some(last)) = (before, grip) else return []
   path = pipework.routes[0].path_between(first, last)
   stays_on =

@@ -90,6 +90,8 @@ fn Route.extend(edit self, from: Int, to: Int) -> Bool {
 
 // The joints from this one back to the source. It's empty if they aren't connected.
 pub fn Route.path_from(self, joint: Int) -> List<Int> {
+  claim result.is_empty() or result[0] == joint
+
   var path = List<Int>(), at = joint
   while @approaches[at] is some(approach) {
     path.push(at)
@@ -102,6 +104,10 @@ pub fn Route.path_from(self, joint: Int) -> List<Int> {
 
 // The joints from one to another, with both ends. It's empty unless the route reaches both.
 pub fn Route.path_between(self, first: Int, last: Int) -> List<Int> {
+  claim if first == last {
+    every joint in result { joint == first }
+  }
+
   (there, back) = (@path_from(first), @path_from(last))
   fork = there.find_where(joint => back.has(joint)) else return []
   there[..fork + 1] + back.filter(joint => not there.has(joint)).reversed()
