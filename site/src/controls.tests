@@ -273,3 +273,16 @@ test "a moving mouse only closes the hand or drags the view while that button is
     }
   }
 }
+
+test "a mouse that keeps still lets go of its joint as soon as the view has moved that away" {
+  var visit = Sitting { house: World(3) }
+  (before, under) = (pipework.joint_at(98, 20), pipework.joint_at(100, 20))
+  visit.input.press(visit.mouse(beside_ferns, 0.5))
+  while not visit.house.night.exchange.signal.is_ringing(before) { visit.wait(1) }
+  tick = visit.house.night.now
+  (x, y) = helpers.on_screen(vec2(120, 20))
+  visit.input.shift_view(Motion { x, y, scale: 2.0 }, picture.size * 8)
+  while visit.house.night.now == tick { visit.wait(1) }
+  expect visit.house.hand?.grip == pipework.joint_at(110, 20)
+  expect visit.house.night.exchange.signal.is_ringing(under)
+}
