@@ -84,9 +84,11 @@ pub fn World.step(edit self, seconds: F32, touch: Touch? = none, rubbed: [Warmth
 
   claim if World.tick called { is_just_grip(@held, @hand) }
 
-  // A hand that has kept still since the last tick muffles one joint at most.
-  spec is_still = is_just_grip(old @held, old @hand)
-    and (old @hand?.grip is none or identical(touch, old @hand?.touch))
+  // A hand muffles one joint at most if it has kept still since it closed, since the view moved
+  // under it, or since the last tick.
+  spec is_still = old @hand?.grip is none
+    or touch?.stroke != old @hand?.touch.stroke
+    or (is_just_grip(old @held, old @hand) and identical(touch, old @hand?.touch))
   claim every Night.tick(_, held) returned _ {
     if is_still { is_just_grip(held, @hand) }
   }

@@ -29,6 +29,8 @@ pub fn Hand.new(touch: Touch, last: Hand?) -> Hand {
     last is some(was) and distance_to_line(place_of(joint), was.touch.at, touch.at) < 4.5
   }
 
+  claim if last?.touch.stroke != touch.stroke { result.slide.is_empty() }
+
   // If it keeps still, it keeps its grip and slides nowhere.
   claim if identical(last?.touch, some(touch)) {
     result.grip == last?.grip and every joint in result.slide { joint == result.grip }
