@@ -40,8 +40,8 @@ They stop there, short of the pointer's events and the picture, and don't rule o
 - **The hand muffles only joints that it has gripped or slid along since the last tick.** A gripped joint
   is within 3.6 units of the pointer, and one that's slid along is within 4.5 of its stroke. Which of
   those it takes is only tested.
-- **A hand that keeps still muffles one joint at most.** That counts from when it closes, or else from
-  the first tick after it stops.
+- **A hand that keeps still muffles one joint at most.** That holds even if the view moves under it.
+  After a slide, it counts from the next tick on.
 - **Nothing but the hand stops a knock.** Nobody begins a message until the last one has died away,
   and by then one that was sent with no hand on the pipes has been heard whole.
 - **Both boards hold the same game,** though the mover plays the move that was meant, and the

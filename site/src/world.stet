@@ -112,6 +112,8 @@ pub fn World.step(edit self, seconds: F32, touch: Touch? = none, rubbed: [Warmth
   // No move is taken back until the next game.
   claim if World.start_next_game never called { continues(old @night, @night) }
 
+  // A hand that has jumped lets go of what it held before.
+  if touch?.stroke != @hand?.touch.stroke { @held = [] }
   @rubbed = rubbed
   @hand = touch.map(now => Hand(now, @hand))
   @held = if @hand is some(closed) and closed.grip is some(joint) {
@@ -125,6 +127,10 @@ pub fn World.step(edit self, seconds: F32, touch: Touch? = none, rubbed: [Warmth
   while @phase >= 1 {
     invariant is_touched(@held, old @held, @hand)
     invariant every Night.tick(_, held) returned _ { is_touched(held, old @held, @hand) }
+    invariant if is_still { is_just_grip(@held, @hand) }
+    invariant every Night.tick(_, held) returned _ {
+      if is_still { is_just_grip(held, @hand) }
+    }
 
     @phase -= 1
     @tick()
