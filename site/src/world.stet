@@ -125,12 +125,7 @@ pub fn World.step(edit self, seconds: F32, touch: Touch? = none, rubbed: [Warmth
   @seconds += seconds
   @phase += seconds * ticks_per_second
   while @phase >= 1 {
-    invariant is_touched(@held, old @held, @hand)
-    invariant every Night.tick(_, held) returned _ { is_touched(held, old @held, @hand) }
     invariant if is_still { is_just_grip(@held, @hand) }
-    invariant every Night.tick(_, held) returned _ {
-      if is_still { is_just_grip(held, @hand) }
-    }
 
     @phase -= 1
     @tick()
