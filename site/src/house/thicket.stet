@@ -90,20 +90,26 @@ pub fn Thicket.clear(edit self) {
 fn Thicket.plant(edit self, k: Int, tonight: Night) {
   (spot, room) = (tonight.spots[k], @bushes[k].room)
   taken = @frosted_points(room, tonight)
+  var best = best_try(@bushes[k], spot, taken, tonight, edit @rng)
 
-  // In a narrow room, now and then none of the tries fits, and it takes another round.
-  loop {
-    tries = List.filled_by(tries_per_fern, _ => {
-      shoot = sprout(@bushes[k], spot, tonight, edit @rng)
-      ((crowding(shoot, room, taken) + straying(shoot, spot)).to_int_clamped(), shoot)
-    })
-
-    for (_, shoot) in tries.sorted_by(((marks, _)) => marks) {
-      if not fits(shoot, room) { continue }
-      @bushes[k].stems[tonight.message] = shoot
-      return
-    }
+  // In a narrow room, now and then none fits. More tries are drawn from a copy, so that the ferns
+  // of the other rooms don't depend on how many it takes.
+  var spare = copy @rng
+  while best is none {
+    best = best_try(@bushes[k], spot, taken, tonight, edit spare)
   }
+
+  @bushes[k].stems[tonight.message] = best else panic("no stem fits")
+}
+
+fn best_try(bush: Bush, spot: Spot, taken: [Vec2], tonight: Night, edit rng: Rng) -> Stem? {
+  tries = List.filled_by(tries_per_fern, _ => {
+    shoot = sprout(bush, spot, tonight, edit rng)
+    ((crowding(shoot, bush.room, taken) + straying(shoot, spot)).to_int_clamped(), shoot)
+  })
+
+  ranked = tries.sorted_by(((marks, _)) => marks).map(((_, shoot)) => shoot)
+  ranked.first_where(shoot => fits(shoot, bush.room))
 }
 
 // Whether the stem keeps out from behind the chessboards, and stays in the room with all its ribs.
