@@ -41,14 +41,14 @@ footer .caption { font-size: 1.1rem; font-style: italic; color: #ffe2b8; }
   footer { grid-template-columns: 1fr; }
   hgroup { position: fixed; text-shadow: 0 0 6px #0e111e, 0 0 3px #0e111e; }
 
-  @media (aspect-ratio <= 3 / 4) {
+  @media (orientation: portrait) {
     :root { font-size: min(100%, var(--ground) / 10, 100vw / 20); }
     hgroup { inset: 1.25rem 1rem auto; text-align: center; }
     .switches { justify-self: stretch; }
   }
 
   /* The ground only has room for the caption and the score, so the buttons go up too. */
-  @media (aspect-ratio > 3 / 4) {
+  @media (orientation: landscape) {
     :root { font-size: min(100%, var(--ground) / 2.5, 100vw / 40); }
     hgroup, .switches { background: rgb(14 17 30 / 0.8); border-radius: 0.5rem; }
     hgroup { inset: 0.25rem auto auto 0.5rem; max-width: 45vw; padding: 0.15rem 0.5rem; }
