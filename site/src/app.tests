@@ -123,7 +123,7 @@ test "a held pipe brings a puzzled question, and then a thicker fern" {
   visit.point(vec2(6, 10))
   visit.look()
   expect visit.redness(veras_coat) > 40 and visit.redness(osips_coat) < -20
-  expect visit.brightness(question_mark) > 200
+  expect visit.is_bright_violet(question_mark)
   expect visit.twin.night.exchange.turns().size == 4
   expect_boards_to_show_the_game(visit)
 
@@ -141,7 +141,7 @@ test "a held pipe brings a puzzled question, and then a thicker fern" {
   visit.run_until(house => house.night.message == 9)
   visit.look()
   expect repeated > visit.median_brightness(visit.ribs_of(8).map(rib => rib + 0.25)) + 20
-  expect visit.brightness(question_mark) < 200
+  expect not visit.is_bright_violet(question_mark)
 }
 
 test "the residents are at home, in warmer colors than the walls" {

@@ -75,6 +75,11 @@ pub fn Visit.redness(self, point: Vec2) -> Int {
   seen.r - seen.b
 }
 
+pub fn Visit.is_bright_violet(self, point: Vec2) -> Bool {
+  seen = @color(point)
+  @brightness(point) > 200 and min(seen.r, seen.b) > seen.g + 10
+}
+
 // Where the ribs that one message grew are, in every room.
 pub fn Visit.ribs_of(self, message: Int) -> List<Vec2> {
   var places = List<Vec2>()
