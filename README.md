@@ -87,7 +87,8 @@ These are only tested.
   interrupted or leaves, or when a mouse moves with no button down. It melts a stroke only where it was
   rubbed.
 - That a pinch whose fingers land within 0.15 seconds of each other melts and muffles nothing until both
-  have lifted, and the other rules above for a finger.
+  have lifted, and the other rules above for a finger. It relies on the browser to report the second
+  finger before the first frame after that time.
 - Moving the view. The middle button, a lost release and a drag beyond the window are tested only as
   functions, since the test browser can't make them.
 - That the mouse and the others who move about feel the hand where they are.
