@@ -12,6 +12,7 @@ it. When a game ends the boiler catches just long enough to thaw the walls, and 
 - **Hold the copper pipe** to muffle a move. The listener waits and knocks a violet question, and the
   repeated move grows twice as thick. Holding an iron side pipe only shields the rooms beyond it.
 - **Warm the residents.** They like it.
+- **Switch on *Read*** to stop the night and spell any fern, as described below.
 - **Zoom in** with the wheel, two fingers, the buttons, or + and - and the arrow keys. *Sound* plays
   the knocks, and *Hurry* runs the night five times as fast. A game usually takes ten or fifteen
   minutes. `/?night=7` always plays the same games. The first parameter that's named `night` counts,
@@ -21,6 +22,25 @@ A finger melts and holds nothing for its first 0.15 seconds of real time, in cas
 pinch. If a second finger joins it by then, neither ever does. Otherwise it becomes the hand, and melts
 what it has rubbed so far. A shorter tap melts its patch as it lifts. The finger that's left after any
 pinch only pans. A mouse has no delay.
+
+## Reading the frost
+
+While *Read* is on, the night stands still, and the pointer is a cold glass that melts and holds
+nothing. A drag pans. Switched off, the night goes on from the same tick, as if that time had never
+passed, and the hand comes back where the pointer is.
+
+- **A pick is one message at one bracket.** Reading opens on the last move that arrived, at the
+  stargazer's bracket, or with nothing picked if none has.
+- **A click or a tap** picks the fern with the nearest standing rib within two units, the newer on a
+  tie. With none in reach, the pick stays.
+- ***Earlier* and *Later*** step through this game's messages that have grown a rib anywhere, and a move
+  in the score picks the message that delivered it. They keep the bracket.
+- **The picked message's ferns glow** in every room, and the picked one is marked. Both boards show the
+  game as it stood when that message ended, or as it stands if it hasn't.
+- **The card spells the picked fern** from its own standing ribs, in five groups: the file and rank
+  left, the file and rank reached, and what a promoted pawn would become. A group that lacks a rib is
+  a "?". The card counts the ribs that have melted and the knocks that never came. A question spells
+  nothing.
 
 ## The rules that it keeps
 
