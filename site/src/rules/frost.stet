@@ -1,8 +1,9 @@
 // The frost's record of the knocks at one spot on a pipe. It has no shapes, only counts and times.
 import ./exchange { Purpose }
 
-// The ticks at which its knock arrived, and at which it was melted.
-pub data Rib { grown_at: Int, melted_at: Int? = none }
+// Which of its message's knocks it records, counting from 0, and the ticks at which that arrived and
+// at which it was melted.
+pub data Rib { knock: Int, grown_at: Int, melted_at: Int? = none }
 
 // What one message has grown at one spot.
 pub data Fern { message: Int, purpose: Purpose, ribs: List<Rib> = [] }
@@ -19,7 +20,7 @@ pub fn Spot.new(joint: Int) -> Spot { Spot { joint } }
 
 // The new rib goes on the tip of this message's fern, or else begins it. The older ferns stay as
 // they were.
-pub spec fn gains_rib(was: Spot, spot: Spot, message: Int, purpose: Purpose, now: Int) -> Bool {
+pub spec fn gains_rib(was: Spot, spot: Spot, message: Int, purpose: Purpose, knock: Int, now: Int) -> Bool {
   newest = spot.ferns.last() else return false
   tip = newest.ribs.last() else return false
   (elders, stalk) = (spot.ferns[..spot.ferns.size - 1], newest.ribs[..newest.ribs.size - 1])
@@ -34,15 +35,16 @@ pub spec fn gains_rib(was: Spot, spot: Spot, message: Int, purpose: Purpose, now
   spot.joint == was.joint
     and spot.knocks == was.knocks + 1
     and newest.message == message
+    and tip.knock == knock
     and tip.grown_at == now
     and tip.melted_at is none
     and keeps_the_rest
 }
 
-pub fn Spot.hear(edit self, message: Int, purpose: Purpose, now: Int) {
-  claim gains_rib(old self, self, message, purpose, now)
+pub fn Spot.hear(edit self, message: Int, purpose: Purpose, knock: Int, now: Int) {
+  claim gains_rib(old self, self, message, purpose, knock, now)
 
-  rib = Rib { grown_at: now }
+  rib = Rib { knock, grown_at: now }
   @knocks += 1
   if @ferns.last()?.message == message {
     @ferns[@ferns.size - 1].ribs.push(rib)
@@ -74,7 +76,9 @@ pub spec fn has_same_knocks(was: Spot, spot: Spot) -> Bool {
       fern.message == was.ferns[f].message
         and fern.purpose == was.ferns[f].purpose
         and fern.ribs.size == was.ferns[f].ribs.size
-        and every r, rib in fern.ribs { rib.grown_at == was.ferns[f].ribs[r].grown_at }
+        and every r, rib in fern.ribs {
+          rib.knock == was.ferns[f].ribs[r].knock and rib.grown_at == was.ferns[f].ribs[r].grown_at
+        }
     }
 }
 

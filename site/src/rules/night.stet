@@ -39,8 +39,8 @@ pub spec fn follows(was: Night, next: Night, held: [Int]) -> Bool {
     and does_talk_follow
     and next.spots.size == was.spots.size
     and every k, spot in next.spots {
-      if talk.signal.is_ringing(spot.joint) {
-        frost.gains_rib(was.spots[k], spot, next.message, talk.purpose, next.now)
+      if talk.signal.knock_at(spot.joint) is some(knock) {
+        frost.gains_rib(was.spots[k], spot, next.message, talk.purpose, knock, next.now)
       } else {
         identical(spot, was.spots[k])
       }
@@ -70,7 +70,9 @@ pub fn Night.tick(edit self, held: [Int]) {
   if @exchange.reply() { @message += 1 }
   @exchange.advance(held)
   for edit spot in @spots {
-    if @exchange.signal.is_ringing(spot.joint) { spot.hear(@message, @exchange.purpose, @now) }
+    if @exchange.signal.knock_at(spot.joint) is some(knock) {
+      spot.hear(@message, @exchange.purpose, knock, @now)
+    }
   }
 }
 

@@ -49,3 +49,12 @@ test "a rib melts only once" {
   expect night.melt(0, 0, 3)
   expect not night.melt(0, 0, 3)
 }
+
+test "each rib knows its knock, though the first never came" {
+  var night = short_night()
+  while night.spots[0].knocks == 0 { night.tick([]) }
+  for _ in 0..3 { night.tick([5]) }
+  night.run_message()
+  expect night.spots[0].ferns[0].ribs.map(rib => rib.knock) == List.filled_by(15, k => k)
+  expect night.spots[1].ferns[0].ribs.map(rib => rib.knock) == List.filled_by(14, k => k + 1)
+}

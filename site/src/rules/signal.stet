@@ -109,6 +109,13 @@ fn Signal.next_at(self, joint: Int) -> Int? {
 
 pub fn Signal.is_ringing(self, joint: Int) -> Bool { @ringing.get(joint) is some(some(_)) }
 
+// Which of the beats is at a joint.
+pub fn Signal.knock_at(self, joint: Int) -> Int? {
+  claim (result is not none) == @is_ringing(joint)
+
+  try @ringing.get(joint)
+}
+
 pub fn Signal.is_heard_whole(self) -> Bool { @heard.size == @beats.size }
 
 // Whether the last knock has been struck, and every shiver has died away.
