@@ -2,6 +2,8 @@
 import ./chess/game { Ending }
 import ./house/pipework { main_joints }
 import ./rules/exchange { Exchange }
+import ./rules/history
+import ./rules/night { Night }
 import ./world { World }
 
 const moves_shown = 3
@@ -74,4 +76,22 @@ pub fn score(talk: Exchange) -> Text {
   }
 
   words.join(" ")
+}
+
+// A move with its number, such as "3. d2–d4" or "3… Bf8–b4+".
+pub fn numbered(talk: Exchange, turn: Int) -> Text {
+  "{turn / 2 + 1}{if turn % 2 == 0 { "." } else { "…" }} {talk.turns()[turn].notation()}"
+}
+
+// What one of the night's messages was. A move is only named by the message that delivered it.
+pub fn describe(tonight: Night, message: Int) -> Text {
+  sent = tonight.messages[message]
+  (knocker, number) = (sent.knocker.first_name, sent.turn / 2 + 1)
+  if sent.purpose == :question { return "{knocker}'s question about move {number}." }
+  if not history.has_delivered(tonight, message) {
+    return "{knocker}'s move {number}, not heard whole."
+  }
+
+  verb = if sent.purpose == :repeat { "repeated" } else { "knocked" }
+  "{numbered(tonight.exchange, sent.turn)}, {verb} by {knocker}."
 }

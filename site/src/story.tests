@@ -82,3 +82,23 @@ test "the boiler is only mentioned once it has caught" {
   for _ in 0..2 { house.step(1) }
   expect caption(house) == "Checkmate, and Osip wins. The boiler catches, but it won't last."
 }
+
+test "each message is described by what became of it, whichever player has White" {
+  (white, first, second) =
+    each((Neighbor.upstairs, "Vera", "Osip"), (Neighbor.downstairs, "Osip", "Vera"))
+  var tonight = Night(Exchange(short_routes(), white, 1), [])
+  while tonight.message < 7 {
+    tonight.tick(if tonight.message is 1 | 3 { [5] } else { [] })
+  }
+
+  expect List.filled_by(8, message => describe(tonight, message)) == [
+    "1. d2–d4, knocked by {first}.",
+    "{second}'s move 1, not heard whole.",
+    "{first}'s question about move 1.",
+    "{second}'s move 1, not heard whole.",
+    "{first}'s question about move 1.",
+    "1… d7–d6, repeated by {second}.",
+    "2. Bc1–e3, knocked by {first}.",
+    "{second}'s move 2, not heard whole.",
+  ]
+}

@@ -36,6 +36,14 @@ pub fn Game.play(edit self, move: Move) {
   @board = @board.after(move)
 }
 
+// The game as it stood after its first `count` turns.
+pub fn Game.rewound_to(self, count: Int) -> Game {
+  require 0 <= count <= @turns.size
+  claim identical(result.turns, @turns[..count])
+
+  Game { board: if count < @turns.size { @turns[count].before } else { @board }, turns: @turns[..count] }
+}
+
 // Where there's a loser, it's the side whose turn it is.
 pub fn Game.ending(self) -> Ending? {
   spec is_stuck = not legal.can_move(@board)

@@ -18,6 +18,10 @@ pub type Spot {
 
 pub fn Spot.new(joint: Int) -> Spot { Spot { joint } }
 
+pub fn Spot.fern_of(self, message: Int) -> read Fern? {
+  @ferns.first_where(fern => fern.message == message)
+}
+
 // The new rib goes on the tip of this message's fern, or else begins it. The older ferns stay as
 // they were.
 pub spec fn gains_rib(was: Spot, spot: Spot, message: Int, purpose: Purpose, knock: Int, now: Int) -> Bool {

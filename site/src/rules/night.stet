@@ -1,12 +1,16 @@
 // One game, from its first knock to its last, with the frost that it grows.
-import ./exchange { Exchange }
+import ./exchange { Exchange, Neighbor, Purpose }
 import ./frost { Spot }
 import ./signal
 
-// `message` counts the messages so far, and `now` the ticks.
+// `turn` is how many moves had arrived when it began, and so the position of the one that it's about.
+pub data Message { knocker: Neighbor, purpose: Purpose, turn: Int }
+
+// `message` is the position of the latest of the `messages`, and `now` counts the ticks.
 pub type Night {
   pub readonly exchange: Exchange,
   pub readonly spots: List<Spot>,
+  pub readonly messages: List<Message>,
   pub readonly message: Int = 0,
   pub readonly now: Int = 0,
 }
@@ -22,7 +26,11 @@ pub fn Night.new(take exchange: Exchange, joints: [Int]) -> Night {
     spot.joint == joints[k] and spot.knocks == 0 and spot.ferns.is_empty()
   }
 
-  Night { exchange, spots: joints.map(joint => Spot(joint)) }
+  Night { messages: [message_of(exchange)], exchange, spots: joints.map(joint => Spot(joint)) }
+}
+
+fn message_of(talk: Exchange) -> Message {
+  Message { knocker: talk.knocker(), purpose: talk.purpose, turn: talk.turns().size }
 }
 
 // `next` is the same night a tick later. The message goes on, or is answered if it's over. Each
@@ -67,7 +75,11 @@ pub fn Night.tick(edit self, held: [Int]) {
   }
 
   @now += 1
-  if @exchange.reply() { @message += 1 }
+  if @exchange.reply() {
+    @message += 1
+    @messages.push(message_of(@exchange))
+  }
+
   @exchange.advance(held)
   for edit spot in @spots {
     if @exchange.signal.knock_at(spot.joint) is some(knock) {
@@ -79,6 +91,7 @@ pub fn Night.tick(edit self, held: [Int]) {
 // The two have the same game and the same record of knocks, whichever of their ribs have melted.
 pub spec fn has_same_record(was: Night, next: Night) -> Bool {
   identical(next.exchange, was.exchange)
+    and next.messages == was.messages
     and next.message == was.message
     and next.now == was.now
     and next.spots.size == was.spots.size
