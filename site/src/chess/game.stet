@@ -41,7 +41,10 @@ pub fn Game.rewound_to(self, count: Int) -> Game {
   require 0 <= count <= @turns.size
   claim identical(result.turns, @turns[..count])
 
-  Game { board: if count < @turns.size { @turns[count].before } else { @board }, turns: @turns[..count] }
+  Game {
+    board: if count < @turns.size { @turns[count].before } else { @board },
+    turns: @turns[..count],
+  }
 }
 
 // Where there's a loser, it's the side whose turn it is.

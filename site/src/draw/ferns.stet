@@ -27,12 +27,19 @@ table tint(purpose: Purpose) -> Rgb {
   :repeat   => rgb(1.3, 1.25, 1.1)
 }
 
+// A question has a third as many ribs as a move, and makes up for it with longer barbs.
+table plumage(purpose: Purpose) -> F32 {
+  :question => 3
+  else      => 1
+}
+
 data Feather {
   from: Vec2,
   at: Vec2,
   heading: Vec2,
   length: F32,
   thickness: F32,
+  plumage: F32,
   color: Rgb,
   grown_at: F32,
   melted_at: F32,
@@ -68,6 +75,7 @@ fn feathers_of(bush: Bush, spot: Spot, now: Int) -> List<Feather> {
           heading: direction(shoot.angle_at(progress)),
           length: shoot.rib_length_at(progress),
           thickness: F32(fern.purpose.force),
+          plumage: plumage(fern.purpose),
           color: tint(fern.purpose),
           grown_at: F32(rib.grown_at),
           melted_at: rib.melted_at.map(tick => F32(tick)) else never_melts,
@@ -95,11 +103,12 @@ pub fn Ferns.draw(self, edit pass: RenderPass, now: F32, scene: Stage) {
 
 fn Feather.quad(self) -> Quad {
   stalk = @at - @from
-  (behind, ahead) = (max(stalk.dot(@heading), 0) + 0.3, @length * 0.85 + 0.3)
+  margin = 0.3 + (@plumage - 1) * @length * 0.1
+  (behind, ahead) = (max(stalk.dot(@heading), 0) + margin, @length * 0.85 + margin)
   Quad {
     center: @at + @heading * ((ahead - behind) / 2),
     across: @heading * ((ahead + behind) / 2),
-    down: @heading.perpendicular() * (max(@length * 0.8, abs(stalk.cross(@heading))) + 0.3),
+    down: @heading.perpendicular() * (max(@length * 0.8, abs(stalk.cross(@heading))) + margin),
   }
 }
 
@@ -134,7 +143,7 @@ fn Feather.vane_coverage(self, point: Vec2, length: F32, scene: Stage) -> F32 {
   comb = (local.x - abs(aside) * 0.8) * 4
   luck = cell_random(vec2(comb, sign(aside) + @at.x * 9))
   barb_length = (0.1 + length * 0.11) * (0.6 + luck * 0.7) * min(progress * 4, (1 - progress) * 1.5)
-  taper = saturate(1 - abs(aside) / (barb_length + 0.001))
+  taper = saturate(1 - abs(aside) / (barb_length * @plumage + 0.001))
   barbs = scene.line_coverage(abs(fract(comb) - 0.5) / 5, 0.05 * taper * @thickness)
   max(shaft, barbs * 0.75 + taper * 0.05)
 }

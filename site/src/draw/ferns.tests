@@ -76,3 +76,23 @@ test "a stroke melts just the ribs that it reaches as they're drawn, to within h
     if gaps.all(gap => gap > 0.5) { expect after.has(feather) }
   }
 }
+
+test "a question's five violet ribs cover as much wall as a move's fifteen" {
+  var house = World(each(1, 3))
+  while house.night.exchange.purpose != :question {
+    house.step(0.1, Touch { at: vec2(68, 35), is_pressed: true, size: 0 })
+  }
+
+  while house.night.message < 6 { house.step(0.1) }
+  questions = standing_feathers(house).filter(feather => feather.color == tint(:question))
+  moves = standing_feathers(house).filter(feather => feather.color == tint(:move))
+  expect questions.size == 17 * 5
+  expect questions.all(feather => feather.color.b > feather.color.r > feather.color.g)
+  expect 0.9 < mean_vane(questions) * 5 / (mean_vane(moves) * 15) < 2
+}
+
+// A vane's area goes by its length and its barbs', as the shader draws them.
+fn mean_vane(feathers: [Feather]) -> F32 {
+  feathers.sum(feather => feather.length * (0.1 + feather.length * 0.11) * feather.plumage)
+    / F32(feathers.size)
+}

@@ -18,8 +18,15 @@ pub const shaft_curl = 0.26
 const points_per_shaft = 8
 
 // Over its whole `length`, the arc turns from `angle` by `bend`. It takes a message that lasts for
-// `duration` ticks to grow that far.
-pub data Stem { root: Vec2, angle: F32, bend: F32, length: F32, duration: Int }
+// `duration` ticks to grow that far. Its ribs shorten toward the tip by `dwindling` of its length.
+pub data Stem {
+  root: Vec2,
+  angle: F32,
+  bend: F32,
+  length: F32,
+  duration: Int,
+  dwindling: F32 = 0.27,
+}
 
 // How far along the stem one of its fern's ribs is, from 0 to 1.
 pub fn Stem.progress_of(self, fern: Fern, rib: Int) -> F32 {
@@ -41,7 +48,7 @@ pub fn Stem.angle_at(self, progress: F32) -> F32 { @angle + @bend * progress }
 
 // Ribs are longest near the base, and dwindle toward the tip.
 pub fn Stem.rib_length_at(self, progress: F32) -> F32 {
-  @length * (0.32 - 0.27 * progress) * (0.35 + 0.65 * smoothstep(0, 0.3, progress))
+  @length * (0.32 - @dwindling * progress) * (0.35 + 0.65 * smoothstep(0, 0.3, progress))
 }
 
 // How much of its length a rib has after this many ticks, from 0 to 1.

@@ -146,13 +146,16 @@ fn sprout(bush: Bush, spot: Spot, tonight: Night, edit rng: Rng) -> Stem {
   side: F32 = if rng.chance(0.5) { 1 } else { -1 }
   (root, angle) = foothold(bush, spot, side, edit rng)
   duration = tonight.exchange.signal.beats.last() else panic("a message has no knocks")
-  if tonight.exchange.purpose == :question {
-    return Stem { root, angle, bend: side * 2.2, length: 8.5, duration }
-  }
 
   // The first ferns are the grandest, and later ones fill the gaps between them.
   grandeur = mix(14.5, 10, saturate(F32(spot.ferns.size) / 30))
   length = grandeur * between(0.65, 1.05, edit rng) + F32(tonight.exchange.purpose.force - 1) * 2
+
+  // A question has few ribs, so they stay long all the way to its curled tip.
+  if tonight.exchange.purpose == :question {
+    return Stem { root, angle, bend: side * 2.2, length, duration, dwindling: 0.12 }
+  }
+
   Stem { root, angle, bend: side * between(0.4, 1.7, edit rng), length, duration }
 }
 

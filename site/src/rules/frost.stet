@@ -1,8 +1,8 @@
 // The frost's record of the knocks at one spot on a pipe. It has no shapes, only counts and times.
 import ./exchange { Purpose }
 
-// Which of its message's knocks it records, counting from 0, and the ticks at which that arrived and
-// at which it was melted.
+// Which of its message's knocks it records, counting from 0, and the ticks at which that arrived
+// and at which it was melted.
 pub data Rib { knock: Int, grown_at: Int, melted_at: Int? = none }
 
 // What one message has grown at one spot.
@@ -24,7 +24,14 @@ pub fn Spot.fern_of(self, message: Int) -> read Fern? {
 
 // The new rib goes on the tip of this message's fern, or else begins it. The older ferns stay as
 // they were.
-pub spec fn gains_rib(was: Spot, spot: Spot, message: Int, purpose: Purpose, knock: Int, now: Int) -> Bool {
+pub spec fn gains_rib(
+  was: Spot,
+  spot: Spot,
+  message: Int,
+  purpose: Purpose,
+  knock: Int,
+  now: Int,
+) -> Bool {
   newest = spot.ferns.last() else return false
   tip = newest.ribs.last() else return false
   (elders, stalk) = (spot.ferns[..spot.ferns.size - 1], newest.ribs[..newest.ribs.size - 1])

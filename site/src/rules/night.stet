@@ -3,7 +3,8 @@ import ./exchange { Exchange, Neighbor, Purpose }
 import ./frost { Spot }
 import ./signal
 
-// `turn` is how many moves had arrived when it began, and so the position of the one that it's about.
+// `turn` is how many moves had arrived when it began, and so the position of the one that it's
+// about.
 pub data Message { knocker: Neighbor, purpose: Purpose, turn: Int }
 
 // `message` is the position of the latest of the `messages`, and `now` counts the ticks.
