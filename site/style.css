@@ -39,20 +39,21 @@ footer .caption { font-size: 1.1rem; font-style: italic; color: #ffe2b8; }
 /* With no room for three columns, the title goes in the sky. */
 @media (width < 75em) or (height < 51em) {
   footer { grid-template-columns: 1fr; }
-  hgroup { position: fixed; text-shadow: 0 0 6px #0e111e, 0 0 3px #0e111e; }
+
+  /* The snow mustn't show through the words. */
+  hgroup { position: fixed; padding: 0.15rem 0.5rem; background: #0e111e; border-radius: 0.5rem; }
 
   @media (orientation: portrait) {
     :root { font-size: min(100%, var(--ground) / 10, 100vw / 20); }
-    hgroup { inset: 1.25rem 1rem auto; text-align: center; }
+    hgroup { inset: 1rem 1rem auto; width: fit-content; margin: auto; padding: 0.4rem 0.75rem; text-align: center; }
     .switches { justify-self: stretch; }
   }
 
   /* The ground only has room for the caption and the score, so the buttons go up too. */
   @media (orientation: landscape) {
     :root { font-size: min(100%, var(--ground) / 2.5, 100vw / 40); }
-    hgroup, .switches { background: rgb(14 17 30 / 0.8); border-radius: 0.5rem; }
-    hgroup { inset: 0.25rem auto auto 0.5rem; max-width: 45vw; padding: 0.15rem 0.5rem; }
-    .switches { position: fixed; inset: 0.25rem 0.5rem auto auto; }
+    hgroup { inset: 0.25rem auto auto 0.5rem; max-width: 45vw; }
+    .switches { position: fixed; inset: 0.25rem 0.5rem auto auto; background: rgb(14 17 30 / 0.8); border-radius: 0.5rem; }
     footer { height: 4rem; align-content: center; padding: 0 0.5rem; line-height: 1.2; }
     footer .caption { font-size: min(1.1rem, max(100vw / 52, var(--ground) / 3.6)); }
   }
