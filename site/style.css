@@ -46,13 +46,18 @@ footer .caption { font-size: 1.1rem; font-style: italic; color: #ffe2b8; }
   @media (orientation: portrait) {
     :root { font-size: min(100%, var(--ground) / 10, 100vw / 20); }
     hgroup { inset: 1rem 1rem auto; width: fit-content; margin: auto; padding: 0.4rem 0.75rem; text-align: center; }
+    footer { padding-inline: 0.5rem; }
     .switches { justify-self: stretch; }
+
+    @media (width < 24em) {
+      .switches > button svg { display: none; }
+    }
   }
 
   /* The ground only has room for the caption and the score, so the buttons go up too. */
   @media (orientation: landscape) {
     :root { font-size: min(100%, var(--ground) / 2.5, 100vw / 40); }
-    hgroup { inset: 0.25rem auto auto 0.5rem; max-width: 45vw; }
+    hgroup { inset: 0.25rem auto auto 0.5rem; max-width: min(45vw, 100vw - 23.5rem); }
     .switches { position: fixed; inset: 0.25rem 0.5rem auto auto; background: rgb(14 17 30 / 0.8); border-radius: 0.5rem; }
     footer { height: 4rem; align-content: center; padding: 0 0.5rem; line-height: 1.2; }
     footer .caption { font-size: min(1.1rem, max(100vw / 52, var(--ground) / 3.6)); }

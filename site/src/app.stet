@@ -10,7 +10,7 @@ import extra/zoomable/buttons { Buttons }
 import ./controls { Controls }
 import ./house/hand { Touch }
 import ./lens
-import ./painter { Painter }
+import ./painter { Painter, Study }
 import ./rules/warmth { Warmth }
 import ./sound
 import ./story
@@ -62,8 +62,7 @@ fn show(edit house: World, canvas: HTMLCanvasElement) {
   var artist = Painter(), last_frame: F64? = none
   lost_before = @gpus_lost
 
-  // The pointer may have gone anywhere since the last GPU's frames, so the old hand is taken away.
-  house.step(0)
+  // The pointer may have gone anywhere since the last GPU's frames.
   @input.forget_rubs()
   loop {
     now = await Window.next_frame()
@@ -73,9 +72,14 @@ fn show(edit house: World, canvas: HTMLCanvasElement) {
 
     graphics.resize_to_display(canvas)
     camera = lens.camera(@input.framing, vec2(F32(canvas.width), F32(canvas.height)))
-    (touch, rubbed) = @input.next_frame(camera, now)
-    advance(edit house, seconds, touch, rubbed)
-    artist.paint(canvas, camera, house)
+    if @input.is_reading() {
+      artist.paint(canvas, camera, house, Study { glass: @input.point(camera, canvas_size()) })
+    } else {
+      (touch, rubbed) = @input.next_frame(camera, canvas_size(), now)
+      advance(edit house, seconds, touch, rubbed)
+      artist.paint(canvas, camera, house)
+    }
+
     (@caption, @score) = (story.caption(house), story.score(house.night.exchange))
   }
 }
@@ -89,23 +93,23 @@ fn advance(edit house: World, seconds: F32, touch: Touch?, rubbed: [Warmth]) {
 
 fn turn_wheel(event: PointerEvent) {
   event.prevent_default()
-  @input.shift_view(gestures.wheel(event, always_zooms: true), window_size())
+  @input.shift_view(gestures.wheel(event, always_zooms: true), canvas_size())
 }
 
 // The buttons have no use for the view's keys, so those count as the page's wherever the focus is.
 fn press_key(event: KeyEvent) {
-  (as_own, size) = (KeyEvent { ..event, target_is_self: true }, window_size())
+  (as_own, size) = (KeyEvent { ..event, target_is_self: true }, canvas_size())
   if gestures.key(as_own, size.x, size.y) is some(motion) { @input.shift_view(motion, size) }
 }
 
 fn zoom_by(scale: F64) {
-  size = window_size()
+  size = canvas_size()
   @input.shift_view(Motion { x: size.x / 2, y: size.y / 2, scale }, size)
 }
 
-fn window_size() -> Vec2 {
-  (width, height) = Window.size()
-  vec2(F32(width), F32(height))
+fn canvas_size() -> Vec2 {
+  canvas = @screen else panic("the canvas isn't on the page")
+  vec2(F32(canvas.client_width), F32(canvas.client_height))
 }
 
 view Switches() {
@@ -115,6 +119,13 @@ view Switches() {
     </button>
     <button class="ghost small" aria-pressed={@is_hurried} on.click={@is_hurried = not @is_hurried}>
       <Icon name={icons.fast_forward}/>"Hurry"
+    </button>
+    <button
+      class="ghost small"
+      aria-pressed={@input.is_reading()}
+      on.click={@input.switch_reading(event.time_stamp)}
+    >
+      <Icon name={icons.search}/>"Read"
     </button>
     <Buttons
       can_zoom_in={@input.framing.scale < lens.most_zoom}
@@ -142,7 +153,9 @@ view Page() {
     <footer>
       <hgroup>
         <h1>"Frost Between Two Players"</h1>
-        <p>"Rub the frost to melt it. Hold the copper pipe to muffle a move."</p>
+        <p>
+          "Rub the frost to melt it. Hold the copper pipe to muffle a move. Read spells the ferns."
+        </p>
       </hgroup>
       <div class="story">
         <p class="caption" role="status">

@@ -466,3 +466,17 @@ test "the longest caption leaves every room in view, in a window of any shape" {
     == "Vera knocks the move again, twice as hard. "
       + "You're holding a side pipe, and the game goes by the copper one."
 }
+
+test "the boiler waits for as long as Read is on" {
+  set_time_limit(12m)
+  var visit = Visit(fools_night)
+  visit.run(10)
+  visit.tab.click("Read")
+  wait(1m)
+  expect visit.tab.attribute("Read", "aria-pressed") == "true"
+  visit.tab.click("Read")
+  visit.run(29)
+  expect visit.caption() == "Checkmate, and Osip wins."
+  visit.run(2)
+  expect visit.caption() == "Checkmate, and Osip wins. The boiler catches, but it won't last."
+}

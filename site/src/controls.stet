@@ -1,5 +1,6 @@
 // What the visitor is doing. One pointer is the warm hand, and two fingers, the wheel, the middle
-// button or the keys move the view.
+// button or the keys move the view. While Read is on, the pointer is a cold glass, and drags the
+// view.
 import shading { Camera2d, Vec2, vec2 }
 import extra/gestures { Motion, Pointers }
 import extra/zoomable/zoom { Zoom }
@@ -16,8 +17,11 @@ const afterglow = 100.0
 
 data Wait { until: F64, rubbed: List<Warmth> }
 
-// `at` runs from (0, 0) to (1, 1) across the window.
+// `at` is in pixels from the canvas's top left corner, which stays put when Read makes it smaller.
 data Cursor { id: Int, at: Vec2, is_pressed: Bool, wait: Wait? = none }
+
+// When Read was switched on, and where the cursor was.
+data Pause { since: F64, at: Vec2? }
 
 // `stroke` goes up for each new pointer, and whenever the camera has moved since the last frame.
 // `rubbed` is from the waits that have ended with no pinch, and is warm until `cools_at`.
@@ -29,9 +33,25 @@ pub type Controls {
   last_camera: Camera2d? = none,
   rubbed: List<Warmth> = [],
   cools_at: F64 = 0.0,
+  pause: Pause? = none,
 }
 
 pub fn Controls.new() -> Controls { Controls {} }
+
+pub fn Controls.is_reading(self) -> Bool { @pause is not none }
+
+// A finger that's still waiting is interrupted, and what's already warm keeps the time that it had
+// left.
+pub fn Controls.switch_reading(edit self, now: F64) {
+  @catch_up(now)
+  @forget_wait()
+  if @pause.take() is some(pause) {
+    @cools_at += now - pause.since
+    if @cursor?.at != pause.at { @stroke += 1 }
+  } else {
+    @pause = Pause { since: now, at: @cursor?.at }
+  }
+}
 
 pub fn Controls.press(edit self, event: PointerEvent) {
   @catch_up(event.time_stamp)
@@ -52,14 +72,14 @@ pub fn Controls.move(edit self, event: PointerEvent) {
     if @cursor?.is_pressed == true { @cursor = none }
   }
 
-  is_rubbing = @cursor?.is_pressed == true
-  if @pointers.move(event) is some(motion) and not is_rubbing {
+  is_pressed = @cursor?.is_pressed == true
+  if @pointers.move(event) is some(motion) and (@is_reading() or not is_pressed) {
     @shift_view(motion, window_of(event))
   }
 
   // A finger that has been in a pinch has no cursor, and doesn't get it back.
   if not event.touch {
-    @follow(event, is_rubbing)
+    @follow(event, is_pressed)
   } else if edit @cursor is some(finger) and finger.id == event.id {
     finger.rub_to(event, @framing)
   }
@@ -105,10 +125,11 @@ fn Controls.follow(edit self, event: PointerEvent, is_pressed: Bool) {
 }
 
 fn Cursor.rub_to(edit self, event: PointerEvent, framing: Zoom) {
-  camera = lens.camera(framing, window_of(event))
-  from = lens.point_under(camera, @at)
+  window = window_of(event)
+  camera = lens.camera(framing, window)
+  from = lens.point_under(camera, @at / window)
   @at = place_of(event)
-  if lens.point_under(camera, @at) is some(to) and edit @wait is some(wait) {
+  if lens.point_under(camera, @at / window) is some(to) and edit @wait is some(wait) {
     wait.rubbed.push(Warmth { from: from else to, to, radius: palm_radius * hand_size(framing) })
   }
 }
@@ -118,7 +139,7 @@ fn Controls.catch_up(edit self, now: F64) {
 }
 
 fn Controls.end_wait(edit self, now: F64) {
-  if edit @cursor is some(finger) and finger.wait.take() is some(wait) {
+  if edit @cursor is some(finger) and finger.wait.take() is some(wait) and @pause is none {
     @rubbed += wait.rubbed
     @cools_at = now + afterglow
   }
@@ -126,9 +147,9 @@ fn Controls.end_wait(edit self, now: F64) {
 
 fn hand_size(framing: Zoom) -> F32 { 1 / F32(framing.scale).sqrt() }
 
-fn place_of(event: PointerEvent) -> Vec2 { vec2(F32(event.x), F32(event.y)) / window_of(event) }
+fn place_of(event: PointerEvent) -> Vec2 { vec2(F32(event.x), F32(event.y)) }
 
-// The canvas fills the window.
+// The size of the canvas.
 fn window_of(event: PointerEvent) -> Vec2 {
   vec2(F32(max(event.width, 1.0)), F32(max(event.height, 1.0)))
 }
@@ -138,23 +159,39 @@ pub fn Controls.shift_view(edit self, motion: Motion, window: Vec2) {
 }
 
 // Returns this frame's hand, and the patches that a finger has left warm after its wait.
-pub fn Controls.next_frame(edit self, camera: Camera2d, now: F64) -> (Touch?, List<Warmth>) {
+pub fn Controls.next_frame(
+  edit self,
+  camera: Camera2d,
+  window: Vec2,
+  now: F64,
+) -> (Touch?, List<Warmth>) {
   @catch_up(now)
   rubbed = @rubbed
   if now >= @cools_at { @rubbed = [] }
-  (@touch(camera), rubbed)
+  (@touch(camera, window), rubbed)
 }
 
+// The hand will turn up wherever the pointer now is, having melted nothing on its way.
 pub fn Controls.forget_rubs(edit self) {
   @rubbed = []
+  @stroke += 1
+  @forget_wait()
+}
+
+fn Controls.forget_wait(edit self) {
   if edit @cursor is some(finger) and edit finger.wait is some(wait) { wait.rubbed = [] }
 }
 
-fn Controls.touch(edit self, camera: Camera2d) -> Touch? {
+// The point of the world that's under the pointer.
+pub fn Controls.point(self, camera: Camera2d, window: Vec2) -> Vec2? {
+  lens.point_under(camera, (try @cursor).at / window)
+}
+
+fn Controls.touch(edit self, camera: Camera2d, window: Vec2) -> Touch? {
   if @last_camera != camera { @stroke += 1 }
   @last_camera = camera
   seen = try @cursor
   if seen.wait is not none { return none }
-  at = try lens.point_under(camera, seen.at)
+  at = try @point(camera, window)
   Touch { at, is_pressed: seen.is_pressed, size: hand_size(@framing), stroke: @stroke }
 }

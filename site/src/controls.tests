@@ -81,7 +81,7 @@ test "the middle button drags the view, and doesn't close the hand" {
 // The hand of the next frame, which comes a second after the event.
 fn Controls.hand_after(edit self, before: Hand?, event: PointerEvent) -> Hand {
   camera = lens.camera(@framing, window_of(event))
-  (touch, _) = @next_frame(camera, event.time_stamp + 1000.0)
+  (touch, _) = @next_frame(camera, window_of(event), event.time_stamp + 1000.0)
   Hand(touch else panic("the hand has gone"), before)
 }
 
@@ -91,9 +91,9 @@ type Sitting { house: World, frame_gap: Int = 16, input: Controls = Controls(), 
 fn Sitting.wait(edit self, time: Int) {
   for _ in 0..time {
     @now += 1
-    if @now % @frame_gap != 0 { continue }
+    if @now % @frame_gap != 0 or @input.is_reading() { continue }
     camera = lens.camera(@input.framing, picture.size * 8)
-    (touch, rubbed) = @input.next_frame(camera, F64(@now))
+    (touch, rubbed) = @input.next_frame(camera, picture.size * 8, F64(@now))
     @house.step(F32(@frame_gap) / 1000, touch, rubbed)
   }
 }
@@ -285,4 +285,82 @@ test "a mouse that keeps still lets go of its joint as soon as the view has move
   while visit.house.night.now == tick { visit.wait(1) }
   expect visit.house.hand?.grip == pipework.joint_at(110, 20)
   expect visit.house.night.exchange.signal.is_ringing(under)
+}
+
+fn Sitting.switch_reading(edit self) { @input.switch_reading(F64(@now)) }
+
+fn expect_same_house(a: World, b: World) {
+  expect a.night.spots == b.night.spots and a.night.now == b.night.now and a.phase == b.phase
+  expect a.night.exchange.games == b.night.exchange.games
+  expect a.skin == b.skin and a.water.runnels == b.water.runnels
+}
+
+// Pointer 0 is the mouse, and the others are fingers.
+type Fidget = press(u8, u8, u8) | move(u8, u8, u8) | lift(u8) | wait(u8)
+
+fn Sitting.pointer(self, id: u8, at: Vec2, pressure: F64 = 0.5) -> PointerEvent {
+  if id % 3 == 0 { @mouse(at, pressure) } else { @finger(Int(id % 3), at) }
+}
+
+// Read comes on with beads running, a move on its way and a tap's patch still warm.
+test "whatever the pointers do while Read is on, the night goes on as if that time had never passed" (
+  fidgets: [Fidget; 16],
+  delay: u8,
+) {
+  var reader = Sitting { house: World(3), frame_gap: 20 }
+  reader.input.press(reader.finger(1, vec2(54, 47)))
+  reader.input.lift(reader.finger(1, vec2(54, 47)))
+  reader.wait(20 * Int(delay % 8))
+  var unread = copy reader
+  reader.switch_reading()
+  for fidget in fidgets {
+    match fidget {
+      :press(id, x, y) => reader.input.press(reader.pointer(id, indoors(x, y)))
+      :move(id, x, y) => reader.input.move(reader.pointer(id, indoors(x, y)))
+      :lift(id) => reader.input.lift(reader.pointer(id, beside_ferns, 0.0))
+      :wait(frames) => reader.wait(20 * Int(frames))
+    }
+  }
+
+  for id in [u8(0), 1, 2] { reader.input.leave(reader.pointer(id, beside_ferns, 0.0)) }
+  reader.switch_reading()
+  reader.wait(1000)
+  unread.wait(1000)
+  expect melted_ribs(unread.house).has(true)
+  expect_same_house(reader.house, unread.house)
+}
+
+test "a mouse that keeps still through a reading keeps the very joint that it held" {
+  var reader = Sitting { house: World(3), frame_gap: 20 }
+  reader.input.press(reader.mouse(beside_ferns, 0.5))
+  reader.wait(20)
+  reader.input.move(reader.mouse(beside_ferns - vec2(3, 0), 0.5))
+  reader.wait(2000)
+  reader.switch_reading()
+  reader.wait(5000)
+  reader.switch_reading()
+  reader.wait(20)
+  expect reader.house.hand?.grip == pipework.joint_at(100, 20)
+}
+
+test "after a reading the hand comes back where the pointer is, and has melted nothing on its way" {
+  var visit = Sitting { house: World(3) }
+  visit.input.move(visit.mouse(vec2(6, 50), 0.0))
+  visit.wait(100)
+  visit.switch_reading()
+  visit.input.move(visit.mouse(vec2(154, 50), 0.0))
+  visit.wait(each(0, 1000))
+  visit.switch_reading()
+  visit.wait(100)
+  expect visit.house.hand?.touch.at == vec2(154, 50) and not melted_ribs(visit.house).has(true)
+}
+
+test "while Read is on, a mouse or one finger drags the view" {
+  var visit = Sitting { house: World(3) }
+  id = each(u8(0), 1)
+  visit.input.shift_view(Motion { x: 624.0, y: 448.0, scale: 2.0 }, picture.size * 8)
+  visit.switch_reading()
+  visit.input.press(visit.pointer(id, vec2(80, 53)))
+  visit.input.move(visit.pointer(id, vec2(119, 53)))
+  expect visit.input.framing.x.is_near(0.375, 0.001) and visit.input.framing.y == 0.5
 }

@@ -3,7 +3,7 @@
 import browser
 import gpu
 import graphics { Frame, RenderPass }
-import shading { Camera2d, transparent }
+import shading { Camera2d, Vec2, transparent }
 import ./draw/chessmen
 import ./draw/ferns { Ferns }
 import ./draw/film
@@ -14,6 +14,7 @@ import ./draw/sketch { Shape, Sketch }
 import ./draw/stage { Stage }
 import ./draw/walls { Wall }
 import ./draw/water
+import ./house/hand { Hand }
 import ./house/rooms
 import ./rules/exchange { Neighbor }
 import ./scenery/boards
@@ -22,6 +23,9 @@ import ./scenery/fittings
 import ./scenery/pointer
 import ./scenery/shell
 import ./world { World }
+
+// What's added to the picture while Read is on.
+pub data Study { glass: Vec2? }
 
 pub type Painter {
   walls: gpu.Buffer<Wall>,
@@ -51,14 +55,21 @@ fn sketch_fixtures() -> Sketch {
   pen
 }
 
-pub fn Painter.paint(edit self, canvas: HTMLCanvasElement, camera: Camera2d, house: World) {
+pub fn Painter.paint(
+  edit self,
+  canvas: HTMLCanvasElement,
+  camera: Camera2d,
+  house: World,
+  study: Study? = none,
+) {
   @ferns.refresh(house.thicket, house.night)
   people = cast.sketch_everyone(house)
+  warm_hand = if study is none { house.hand } else { none }
   var frame = Frame(canvas)
   scene = Stage {
     pixel: camera.size.y / F32(frame.height),
     time: house.time(),
-    lighting: lighting.render(edit frame, lamps(house, people), house.time()),
+    lighting: lighting.render(edit frame, lamps(house, people, warm_hand), house.time()),
   }
 
   exposure = frame.render_to_texture(frame.width, frame.height, transparent, (edit pass) => {
@@ -72,15 +83,15 @@ pub fn Painter.paint(edit self, canvas: HTMLCanvasElement, camera: Camera2d, hou
     sketch.draw(edit pass, gpu.Buffer.of(people.shapes), scene)
     water.draw(edit pass, house.water, scene)
     for owner in Neighbor.all { paint_board(edit pass, house, owner, scene) }
-    sketch.draw(edit pass, gpu.Buffer.of(sketch_foreground(house).shapes), scene)
+    sketch.draw(edit pass, gpu.Buffer.of(sketch_pointer(warm_hand, study?.glass).shapes), scene)
   })
 
   film.develop(frame, exposure)
 }
 
-fn lamps(house: World, people: Sketch) -> List<Lamp> {
+fn lamps(house: World, people: Sketch, warm_hand: Hand?) -> List<Lamp> {
   var lit = people.lamps
-  if house.hand is some(warm_hand) { lit.push(pointer.lamp_of(warm_hand)) }
+  if warm_hand is some(shown) { lit.push(pointer.lamp_of(shown)) }
   if house.boiler_warmth() is some(heat) {
     lit.push(Lamp {
       at: heat.from,
@@ -93,9 +104,10 @@ fn lamps(house: World, people: Sketch) -> List<Lamp> {
   lit
 }
 
-fn sketch_foreground(house: World) -> Sketch {
+fn sketch_pointer(warm_hand: Hand?, glass: Vec2?) -> Sketch {
   var pen = Sketch()
-  if house.hand is some(warm_hand) { pointer.add_hand(edit pen, warm_hand) }
+  if warm_hand is some(shown) { pointer.add_hand(edit pen, shown) }
+  if glass is some(at) { pointer.add_glass(edit pen, at) }
   pen
 }
 

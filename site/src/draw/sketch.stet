@@ -10,8 +10,9 @@ import ./stage { Stage }
 // For drawing a pair of things, one on each side.
 pub const sides: [F32; 2] = [-1, 1]
 
-// A limb has round ends and a plank has square ones. A puff is a circle that fades toward its edge.
-type Form = limb | plank | oval | puff
+// A limb has round ends and a plank has square ones. A puff is a circle that fades toward its edge,
+// and a ring is one whose middle is cut out to its second radius.
+type Form = limb | plank | oval | puff | ring
 
 // Each form runs from one point to another, and has a radius at each. A shape with a `glow` gives
 // out that much light of its own, in place of the room's.
@@ -101,6 +102,10 @@ pub fn Sketch.puff(edit self, center: Vec2, radius: F32, color: u32, opacity: F3
   @shine(1, opacity)
 }
 
+pub fn Sketch.ring(edit self, center: Vec2, radius: F32, width: F32, color: u32) {
+  @add(:ring, center, center, vec2(radius + width, radius), color)
+}
+
 // Makes the last `count` shapes give out their own light.
 pub fn Sketch.shine(edit self, glow: F32, opacity: F32 = 1, count: Size = 1) {
   for edit shape in @shapes.last_items(count) { (shape.glow, shape.opacity) = (glow, opacity) }
@@ -151,6 +156,7 @@ fn Shape.distance_to(self, at: Vec2) -> F32 {
   local = vec2(offset.dot(@axis()), offset.cross(@axis())).abs()
   match @form {
     :limb | :puff => distance_to_line(at, @from, @to) - radius
+    :ring => max(offset.length() - @radii.x, @radii.y - offset.length())
     :plank => max(local.x - half_length, local.y - radius)
     :oval => ((local / vec2(half_length, radius)).length() - 1) * min(half_length, radius)
   }

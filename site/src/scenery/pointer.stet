@@ -1,5 +1,6 @@
-// How the visitor's hand looks, and the warm light that it sheds.
-import shading { rgb, vec2 }
+// How the visitor's hand looks, and the warm light that it sheds. And the cold glass that it
+// gives way to.
+import shading { Vec2, rgb, vec2 }
 import ../draw/lighting { Lamp }
 import ../draw/sketch { Sketch }
 import ../house/hand { Hand }
@@ -24,6 +25,15 @@ pub fn add_hand(edit pen: Sketch, warm_hand: Hand) {
   } else {
     add_fist(edit pen)
   }
+}
+
+pub fn add_glass(edit pen: Sketch, at: Vec2) {
+  pen.move_to(at)
+  pen.dot(vec2(0, 0), 2, 0xa0d8ff)
+  pen.shine(1, opacity: 0.08)
+  pen.limb(vec2(1.7, -1.7), vec2(3.6, -3.6), 0.3, 0.45, 0x70b8f8)
+  pen.ring(vec2(0, 0), 2, 0.35, 0x70b8f8)
+  pen.shine(1.8, count: 2)
 }
 
 fn add_open_hand(edit pen: Sketch, is_spread: Bool) {
