@@ -96,3 +96,41 @@ fn mean_vane(feathers: [Feather]) -> F32 {
   feathers.sum(feather => feather.length * (0.1 + feather.length * 0.11) * feather.plumage)
     / F32(feathers.size)
 }
+
+test "a click picks the fern with the nearest standing rib as it's drawn, within two units" (
+  seed: u8,
+  delay: u8,
+  target: u16,
+  offset: (i8, i8),
+) {
+  var house = World(seed % 4)
+  house.step(2 + F32(delay) / 100)
+  ribs = standing_feathers(house)
+  point = ribs[Int(target) % ribs.size].at + vec2(F32(offset.0), F32(offset.1)) / 24
+  if delay % 2 == 0 {
+    house.step(0, Touch { at: point, is_pressed: false, size: 0.5 })
+  }
+
+  // The points along a shaft are a fifth of a unit apart at most.
+  nearest = distance_to_shafts(point, standing_feathers(house), house)
+  (k, message) = house.thicket.fern_near(point, house.night, house.phase) else {
+    expect nearest > 1.98
+    return
+  }
+
+  fern = house.night.spots[k].fern_of(message) else panic("the picked fern isn't there")
+  picked = feathers_of(house.thicket.bushes[k], house.night.spots[k], house.night.now).filter(
+    feather => feather.melted_at == never_melts
+      and fern.ribs.any(rib => F32(rib.grown_at) == feather.grown_at)
+  )
+  expect distance_to_shafts(point, picked, house) < min(nearest + 0.15, 2.02)
+}
+
+fn distance_to_shafts(point: Vec2, feathers: [Feather], house: World) -> F32 {
+  var least: F32 = 999
+  for feather in feathers {
+    for drawn in feather.drawn_shafts(house) { least = min(least, (drawn - point).length()) }
+  }
+
+  least
+}

@@ -5,13 +5,16 @@ import random { Rng }
 import shading { Vec2, mix, saturate }
 import ../rules/frost { Spot }
 import ../rules/night { Night }
-import ../rules/warmth { Warmth }
+import ../rules/warmth { Warmth, distance_to_line }
 import ./meltwater { Meltwater }
 import ./pipework { place_of }
 import ./rooms { Room, room_at }
 import ./stem { Stem }
 
 const tries_per_fern = 36
+
+// A click picks a fern from this far away.
+pub const picking_reach = 2
 
 // A fern bulges by less than this between the points at which it's checked against the walls.
 const clearance = 0.02
@@ -80,6 +83,40 @@ fn Bush.warm_ribs(self, spot: Spot, patch: Warmth, now: F32) -> List<(Int, Int)>
   }
 
   found
+}
+
+// The spot and the message of the fern with the nearest standing rib, if one is in reach. The newer
+// wins a tie.
+pub fn Thicket.fern_near(self, point: Vec2, tonight: Night, phase: F32) -> (Int, Int)? {
+  var found: (Int, Int)? = none, least: F32 = picking_reach, newest = -1
+  for k, bush in @bushes {
+    for fern in tonight.spots[k].ferns {
+      shoot = bush.stems[fern.message]
+      if (point - shoot.root).length() > shoot.reach() + picking_reach { continue }
+      distance = distance_to_ribs(point, fern, shoot, F32(tonight.now) + phase) else continue
+      begun = fern.ribs[0].grown_at
+      if distance < least or (distance == least and begun > newest) {
+        (found, least, newest) = (some((k, fern.message)), distance, begun)
+      }
+    }
+  }
+
+  found
+}
+
+// How far a point is from the nearest shaft of a fern's standing ribs, as far as they've grown.
+fn distance_to_ribs(point: Vec2, fern: frost.Fern, shoot: Stem, now: F32) -> F32? {
+  var least: F32? = none
+  for k, rib in fern.ribs {
+    if rib.melted_at is not none { continue }
+    points = shoot.rib_points(shoot.progress_of(fern, k), stem.growth_at(now - F32(rib.grown_at)))
+    for end in 1..points.size {
+      distance = distance_to_line(point, points[end - 1], points[end])
+      least = min(least else distance, distance)
+    }
+  }
+
+  least
 }
 
 // Forgets the last game's stems.

@@ -117,3 +117,16 @@ test "each stem stays in its bracket's room, out to the tips of its ribs" (
     }
   }
 }
+
+test "of two ferns that lie on each other, the newer is picked, until its ribs have melted" {
+  var (tonight, growth) = grown_for(700, 1)
+  spot = tonight.spots[3]
+  shoot = growth.bushes[3].stems[0]
+
+  // Its first rib grows at the same place on a stem, whatever the move.
+  growth.bushes[3].stems[1] = shoot
+  at = growth.bushes[3].place_of(spot.ferns[0], 0)
+  expect growth.fern_near(at, tonight, 0) == some((3, 1))
+  _ = tonight.melt(3, 1, 0)
+  expect growth.fern_near(at, tonight, 0) == some((3, 0))
+}

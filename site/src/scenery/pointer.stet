@@ -6,6 +6,7 @@ import ../draw/sketch { Sketch }
 import ../house/hand { Hand }
 import ../house/pipework { place_of }
 import ../house/rooms { Area }
+import ../house/thicket { picking_reach }
 
 pub fn lamp_of(warm_hand: Hand) -> Lamp {
   (at, reach) = (warm_hand.touch.at, warm_hand.warmth.radius * 1.7)
@@ -29,10 +30,10 @@ pub fn add_hand(edit pen: Sketch, warm_hand: Hand) {
 
 pub fn add_glass(edit pen: Sketch, at: Vec2) {
   pen.move_to(at)
-  pen.dot(vec2(0, 0), 2, 0xa0d8ff)
+  pen.dot(vec2(0, 0), picking_reach, 0xa0d8ff)
   pen.shine(1, opacity: 0.08)
   pen.limb(vec2(1.7, -1.7), vec2(3.6, -3.6), 0.3, 0.45, 0x70b8f8)
-  pen.ring(vec2(0, 0), 2, 0.35, 0x70b8f8)
+  pen.ring(vec2(0, 0), picking_reach, 0.35, 0x70b8f8)
   pen.shine(1.8, count: 2)
 }
 
