@@ -63,3 +63,61 @@ footer .caption { font-size: 1.1rem; font-style: italic; color: #ffe2b8; }
     footer .caption { font-size: min(1.1rem, max(100vw / 52, var(--ground) / 3.6)); }
   }
 }
+
+/* While Read is on, the footer becomes a panel, and the canvas has the rest of the window. The
+   switches stay where they were. */
+.reading { --panel: max(24rem, 28vw); }
+.reading canvas { width: calc(100% - var(--panel)); }
+.reading hgroup p { display: none; }
+.reading h1 { margin-bottom: 0.75rem; text-align: center; }
+.reading .switches { order: 1; align-self: end; }
+
+.reading footer {
+  inset: 0 0 0 auto;
+  display: flex;
+  flex-direction: column;
+  align-items: stretch;
+  gap: 0.35rem;
+  width: var(--panel);
+  height: auto;
+  max-height: none;
+  background: #0e111e;
+  pointer-events: auto;
+}
+
+.reader { display: flex; flex: 1; flex-direction: column; gap: 0.35rem; min-height: 0; overflow-y: auto; }
+.steps { display: flex; align-items: center; justify-content: space-between; padding: 4px; }
+
+.reader .score {
+  display: grid;
+  flex: 1 0 3.5rem;
+  grid-template-columns: repeat(auto-fill, minmax(12.5em, 1fr));
+  align-content: start;
+  margin: 0;
+  padding: 4px;
+  overflow-y: auto;
+  font-size: 0.8rem;
+  list-style: none;
+  border-top: 1px solid #2c3654;
+}
+
+.score li { display: grid; grid-template-columns: 1.7em 1fr 1fr; align-items: center; margin: 0; }
+.score button { min-height: 1.75rem; padding: 0 0.2em; color: #dfeaff; white-space: nowrap; border-radius: 0.25rem; }
+.score button:hover { background: #1e2742; }
+.score button[aria-current="true"] { color: #0e111e; background: #ffe2b8; }
+
+@media (width < 75em) or (height < 51em) {
+  .reading hgroup { display: none; }
+
+  @media (orientation: landscape) {
+    .reading footer { padding-top: 3rem; }
+    .reading footer .caption { font-size: 1.1rem; }
+  }
+
+  @media (orientation: portrait) {
+    .reading { --panel: min(30rem, 62dvh); }
+    .reading canvas { width: 100%; height: calc(100% - var(--panel)); }
+    .reading footer { inset: auto 0 0; width: auto; height: var(--panel); padding-top: 0.5rem; }
+    .reading .switches { align-self: stretch; }
+  }
+}

@@ -11,6 +11,7 @@ import ./controls { Controls }
 import ./house/hand { Touch }
 import ./lens
 import ./painter { Painter, Study }
+import ./reader { Reader }
 import ./rules/warmth { Warmth }
 import ./sound
 import ./story
@@ -66,6 +67,9 @@ fn show(edit house: World, canvas: HTMLCanvasElement) {
   @input.forget_rubs()
   loop {
     now = await Window.next_frame()
+
+    // Read changes the canvas's size, which has to be known before the hand is placed.
+    await next_draw()
     if @gpus_lost != lost_before { return }
     seconds = F32(min(now - (last_frame else now), longest_frame) / 1000.0)
     last_frame = now
@@ -73,6 +77,7 @@ fn show(edit house: World, canvas: HTMLCanvasElement) {
     graphics.resize_to_display(canvas)
     camera = lens.camera(@input.framing, vec2(F32(canvas.width), F32(canvas.height)))
     if @input.is_reading() {
+      reader.open(house)
       artist.paint(canvas, camera, house, Study { glass: @input.point(camera, canvas_size()) })
     } else {
       (touch, rubbed) = @input.next_frame(camera, canvas_size(), now)
@@ -89,6 +94,11 @@ fn advance(edit house: World, seconds: F32, touch: Touch?, rubbed: [Warmth]) {
   steps = if @is_hurried { hurried_steps } else { 1 }
   for _ in 0..steps { house.step(seconds, touch, rubbed) }
   if house.strikes > strikes_before { sound.knock(house.night.exchange) }
+}
+
+fn switch_reading(event: PointerEvent) {
+  @input.switch_reading(event.time_stamp)
+  reader.close()
 }
 
 fn turn_wheel(event: PointerEvent) {
@@ -120,11 +130,7 @@ view Switches() {
     <button class="ghost small" aria-pressed={@is_hurried} on.click={@is_hurried = not @is_hurried}>
       <Icon name={icons.fast_forward}/>"Hurry"
     </button>
-    <button
-      class="ghost small"
-      aria-pressed={@input.is_reading()}
-      on.click={@input.switch_reading(event.time_stamp)}
-    >
+    <button class="ghost small" aria-pressed={@input.is_reading()} on.click={switch_reading(event)}>
       <Icon name={icons.search}/>"Read"
     </button>
     <Buttons
@@ -136,14 +142,15 @@ view Switches() {
 }
 
 view Page() {
-  <main class="dark" on.keydown={press_key(event)}>
+  <main class="dark" class.reading={@input.is_reading()} on.keydown={press_key(event)}>
     <canvas
       role="img"
       aria-label="A cutaway of a freezing apartment block, where two neighbors knock chess moves along the pipes."
       on.mount={@screen = element}
       on.pointerdown={@input.press(event)}
+      on.pointerenter={@input.move(event)}
       on.pointermove={@input.move(event)}
-      on.pointerup={@input.lift(event)}
+      on.pointerup={if @input.lift(event) is some(point) { reader.pick_at(point) }}
       on.pointercancel={@input.leave(event)}
       on.pointerleave={@input.leave(event)}
       on.mouseup={@input.release_button(event)}
@@ -159,11 +166,18 @@ view Page() {
       </hgroup>
       <div class="story">
         <p class="caption" role="status">
-          if @has_gpu == false { "This page needs WebGPU." } else { "{@caption}" }
+          if @has_gpu == false {
+            "This page needs WebGPU."
+          } else if reader.opened is some(shown) {
+            {shown.caption()}
+          } else {
+            "{@caption}"
+          }
         </p>
-        <p class="score">{@score}</p>
+        if reader.opened is none { <p class="score">{@score}</p> }
       </div>
       <Switches/>
+      <Reader/>
     </footer>
   </main>
 }

@@ -473,6 +473,7 @@ test "the boiler waits for as long as Read is on" {
   visit.run(10)
   visit.tab.click("Read")
   wait(1m)
+  expect visit.caption() == "2… Qd8–h4#, knocked by Osip." and visit.tab.is_disabled("Later")
   expect visit.tab.attribute("Read", "aria-pressed") == "true"
   visit.tab.click("Read")
   visit.run(29)

@@ -85,15 +85,19 @@ pub fn Controls.move(edit self, event: PointerEvent) {
   }
 }
 
-// A mouse goes on hovering when it's let go, but a finger has gone.
-pub fn Controls.lift(edit self, event: PointerEvent) {
-  @pointers.lift(event)
+// A mouse goes on hovering when it's let go, but a finger has gone. Returns the point of the world
+// that was clicked or tapped, unless it was a drag or a pinch.
+pub fn Controls.lift(edit self, event: PointerEvent) -> ignorable Vec2? {
+  is_tap = @pointers.lift(event) and event.button == 0
   if event.touch {
     @end_wait(event.time_stamp)
     @cursor = none
   } else {
     @follow(event, false)
   }
+
+  if not is_tap { return none }
+  lens.point_under(lens.camera(@framing, window_of(event)), place_of(event) / window_of(event))
 }
 
 pub fn Controls.leave(edit self, event: PointerEvent) {

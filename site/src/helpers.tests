@@ -9,7 +9,7 @@ import ./world { World }
 const pixels_per_unit = 8
 
 // `twin` is a second world that's kept in step with the page's, and tells a test where to look.
-pub data Visit { tab: BrowserTab, twin: World, touch: Touch? = none }
+pub data Visit { tab: BrowserTab, twin: World, touch: Touch? = none, is_reading: Bool = false }
 
 pub fn Visit.new(seed: Int = 1, has_touch_screen: Bool = false) -> Visit {
   tab = open_blank_tab()
@@ -24,7 +24,15 @@ pub fn Visit.new(seed: Int = 1, has_touch_screen: Bool = false) -> Visit {
 
 pub fn Visit.run(edit self, frames: Int) {
   wait(200ms * frames)
+  if @is_reading { return }
   for _ in 0..frames { @twin.step(0.2, @touch) }
+}
+
+// Presses Read by keyboard, and waits for the panel if that opens it.
+pub fn Visit.switch_reading(edit self) {
+  @tab.press_in("Read", "enter")
+  @is_reading = not @is_reading
+  if @is_reading { @run(1) }
 }
 
 pub fn Visit.run_until(edit self, is_done: fn(World) -> Bool) {
@@ -48,8 +56,14 @@ pub fn on_screen(point: Vec2) -> (F64, F64) {
   (F64(point.x - 2) * pixels_per_unit, F64(point.y + 3) * pixels_per_unit)
 }
 
+// While Read is on, the picture is fitted into the 864 pixels that are left of the panel.
+pub fn Visit.on_canvas(self, point: Vec2) -> (F64, F64) {
+  (x, y) = on_screen(point)
+  if @is_reading { (x * 864 / 1248, 448 + (y - 448) * 864 / 1248) } else { (x, y) }
+}
+
 pub fn Visit.point(edit self, at: Vec2, is_pressed: Bool = false) {
-  (x, y) = on_screen(at)
+  (x, y) = @on_canvas(at)
   was_pressed = @touch?.is_pressed == true
   @tab.point_at(css("canvas"), x, y)
   if is_pressed and not was_pressed { @tab.pointer_down() }
@@ -57,10 +71,21 @@ pub fn Visit.point(edit self, at: Vec2, is_pressed: Bool = false) {
   @touch = Touch { at, is_pressed }
 }
 
+pub fn Visit.click_at(edit self, at: Vec2) {
+  @point(at, is_pressed: true)
+  @point(at)
+}
+
+// Where the last rib of one message's fern is, at one spot.
+pub fn Visit.tip_of(self, spot: Int, message: Int) -> Vec2 {
+  fern = @twin.night.spots[spot].fern_of(message) else panic("there's no such fern")
+  @twin.thicket.bushes[spot].place_of(fern, fern.ribs.size - 1)
+}
+
 pub fn Visit.caption(self) -> Text { @tab.texts(css(".caption")).join("") }
 
 pub fn Visit.color(self, point: Vec2) -> TestColor {
-  (x, y) = on_screen(point)
+  (x, y) = @on_canvas(point)
   @tab.color_at(css("canvas"), x, y)
 }
 

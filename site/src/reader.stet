@@ -1,0 +1,80 @@
+// The panel that's open while Read is on.
+import icons { Icon }
+import shading { Vec2 }
+import ./reading { Reading }
+import ./rules/exchange { Exchange }
+import ./story
+import ./world { World }
+
+pub var opened: Reading? = none
+
+pub fn open(house: World) {
+  if @opened is none { @opened = Reading(house) }
+}
+
+pub fn close() { @opened = none }
+
+pub fn pick_at(point: Vec2) {
+  if edit @opened is some(shown) { shown.pick_at(point) }
+}
+
+pub view Reader() {
+  shown = @opened else return
+
+  <section class="reader" aria-label="Reading the frost">
+    <div class="steps">
+      <button
+        class="small"
+        disabled={shown.earlier() is none}
+        on.click={if edit @opened is some(now) { now.step_back() }}
+      >
+        <Icon name={icons.chevron_left}/>"Earlier"
+      </button>
+      <p>"Pick any fern, or a move."</p>
+      <button
+        class="small"
+        disabled={shown.later() is none}
+        on.click={if edit @opened is some(now) { now.step_on() }}
+      >
+        "Later"<Icon name={icons.chevron_right}/>
+      </button>
+    </div>
+    <Score
+      talk={shown.house.night.exchange}
+      chosen={shown.chosen_move()}
+      last_made={shown.game().turns.size - 1}
+      on.choose={if edit @opened is some(now) { now.choose_move(value) }}
+    />
+  </section>
+}
+
+// The whole game. It scrolls to the last move that the boards show.
+view Score(talk: Exchange, chosen: Int?, last_made: Int, on.choose: Int) {
+  task follow {
+    restart on last_made
+
+    await next_draw()
+    Window.scroll_into_view("move-{last_made}")
+  }
+
+  turns = talk.turns()
+
+  <ol class="score" aria-label="Score">
+    for first in 0..turns.size by 2 {
+      <li>
+        <span aria-hidden="true">"{first / 2 + 1}."</span>
+        for turn in first..min(first + 2, turns.size) {
+          <button
+            id="move-{turn}"
+            class="plain"
+            aria-label={story.numbered(talk, turn)}
+            aria-current={turn == chosen}
+            on.click={on.choose(turn)}
+          >
+            {turns[turn].notation()}
+          </button>
+        }
+      </li>
+    }
+  </ol>
+}
