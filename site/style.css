@@ -93,6 +93,7 @@ footer .caption { font-size: 1.1rem; font-style: italic; color: #ffe2b8; }
   flex: 1 0 3.5rem;
   grid-template-columns: repeat(auto-fill, minmax(12.5em, 1fr));
   align-content: start;
+  column-gap: 0.4em;
   margin: 0;
   padding: 4px;
   overflow-y: auto;

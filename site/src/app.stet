@@ -77,8 +77,8 @@ fn show(edit house: World, canvas: HTMLCanvasElement) {
     graphics.resize_to_display(canvas)
     camera = lens.camera(@input.framing, vec2(F32(canvas.width), F32(canvas.height)))
     if @input.is_reading() {
-      reader.open(house)
-      artist.paint(canvas, camera, house, Study { glass: @input.point(camera, canvas_size()) })
+      study = Study { shown: reader.open(house), glass: @input.point(camera, canvas_size()) }
+      artist.paint(canvas, camera, house, study)
     } else {
       (touch, rubbed) = @input.next_frame(camera, canvas_size(), now)
       advance(edit house, seconds, touch, rubbed)

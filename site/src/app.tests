@@ -1,5 +1,5 @@
 import test_tabs { BoundingBox, BrowserTab, becomes_true, css, open_tab, wait }
-import ./chess/board { Side, squares }
+import ./chess/board
 import ./draw/chessmen { outline }
 import ./helpers { Visit }
 import ./house/pipework { main_joints, place_of }
@@ -57,19 +57,8 @@ test "a message's ribs appear where the wall was bare" {
   expect visit.median_brightness(ribs) > 170
 }
 
-// Reads the color of the piece on each square of a board, from a point low on its body.
-fn sides_shown(visit: Visit, a1: Vec2) -> List<Side?> {
-  squares.map(square => {
-    level = visit.brightness(a1 + vec2(F32(square.file), 0.24 - F32(square.rank)) * 1.9)
-    if level > 205 { some(Side.white) } else if level < 70 { some(Side.black) } else { none }
-  })
-}
-
 fn expect_boards_to_show_the_game(visit: Visit) {
-  position = visit.twin.night.exchange.game_of(:upstairs).board
-  for a1 in [vec2(34.35, 33.25), vec2(112.35, 77.25)] {
-    expect sides_shown(visit, a1) == squares.map(square => position.at(square)?.side)
-  }
+  visit.expect_boards_to_show(visit.twin.night.exchange.game_of(:upstairs).board)
 }
 
 test "both boards show the game, and the piece waits for the last knock" {

@@ -1,7 +1,8 @@
 // Steps for the tests that look at the page. The GPU is drawn in software, so it's only turned on
 // for the frames that are looked at.
-import shading { Vec2 }
+import shading { Vec2, vec2 }
 import test_tabs { BrowserTab, TestColor, css, open_blank_tab, wait }
+import ./chess/board { Board, Side, squares }
 import ./house/hand { Touch }
 import ./world { World }
 
@@ -9,7 +10,7 @@ import ./world { World }
 const pixels_per_unit = 8
 
 // `twin` is a second world that's kept in step with the page's, and tells a test where to look.
-pub data Visit { tab: BrowserTab, twin: World, touch: Touch? = none, is_reading: Bool = false }
+pub data Visit { tab: BrowserTab, twin: World, touch: Touch? = none, is_reading: Bool = false, is_wide: Bool = false }
 
 pub fn Visit.new(seed: Int = 1, has_touch_screen: Bool = false) -> Visit {
   tab = open_blank_tab()
@@ -45,6 +46,18 @@ pub fn Visit.run_until(edit self, is_done: fn(World) -> Bool) {
   wait(200ms * frames)
 }
 
+// It stops a second or two after the last move, well before the boiler catches.
+pub fn Visit.hurry_to_the_end(edit self) {
+  @tab.click("Hurry")
+  var frames = 0
+  while @twin.night.exchange.ending is none or @twin.seconds_since_move() < 2 {
+    for _ in 0..5 { @twin.step(0.2) }
+    frames += 1
+  }
+
+  wait(200ms * frames)
+}
+
 // Draws the next frame, whose colors can be read until the one after.
 pub fn Visit.look(edit self) {
   @tab.set_gpu_drawing(true)
@@ -56,10 +69,16 @@ pub fn on_screen(point: Vec2) -> (F64, F64) {
   (F64(point.x - 2) * pixels_per_unit, F64(point.y + 3) * pixels_per_unit)
 }
 
+// Makes room for the panel beside the whole picture, since a smaller king is too few pixels to test.
+pub fn Visit.widen(edit self) {
+  @tab.resize(1733, 896)
+  @is_wide = true
+}
+
 // While Read is on, the picture is fitted into the 864 pixels that are left of the panel.
 pub fn Visit.on_canvas(self, point: Vec2) -> (F64, F64) {
   (x, y) = on_screen(point)
-  if @is_reading { (x * 864 / 1248, 448 + (y - 448) * 864 / 1248) } else { (x, y) }
+  if @is_reading and not @is_wide { (x * 864 / 1248, 448 + (y - 448) * 864 / 1248) } else { (x, y) }
 }
 
 pub fn Visit.point(edit self, at: Vec2, is_pressed: Bool = false) {
@@ -118,4 +137,18 @@ pub fn Visit.ribs_of(self, message: Int) -> List<Vec2> {
 
 pub fn Visit.median_brightness(self, points: [Vec2]) -> Int {
   points.map(point => @brightness(point)).sorted()[points.size / 2]
+}
+
+// Reads the color of the piece on each square of a board, from a point low on its body.
+fn Visit.sides_shown(self, a1: Vec2) -> List<Side?> {
+  squares.map(square => {
+    level = @brightness(a1 + vec2(F32(square.file), 0.24 - F32(square.rank)) * 1.9)
+    if level > 205 { some(Side.white) } else if level < 70 { some(Side.black) } else { none }
+  })
+}
+
+pub fn Visit.expect_boards_to_show(self, position: Board) {
+  for a1 in [vec2(34.35, 33.25), vec2(112.35, 77.25)] {
+    expect @sides_shown(a1) == squares.map(square => position.at(square)?.side)
+  }
 }

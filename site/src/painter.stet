@@ -16,16 +16,18 @@ import ./draw/walls { Wall }
 import ./draw/water
 import ./house/hand { Hand }
 import ./house/rooms
+import ./reading { Reading }
 import ./rules/exchange { Neighbor }
 import ./scenery/boards
 import ./scenery/cast
 import ./scenery/fittings
+import ./scenery/marks
 import ./scenery/pointer
 import ./scenery/shell
 import ./world { World }
 
 // What's added to the picture while Read is on.
-pub data Study { glass: Vec2? }
+pub data Study { shown: Reading, glass: Vec2? }
 
 pub type Painter {
   walls: gpu.Buffer<Wall>,
@@ -65,6 +67,7 @@ pub fn Painter.paint(
   @ferns.refresh(house.thicket, house.night)
   people = cast.sketch_everyone(house)
   warm_hand = if study is none { house.hand } else { none }
+  frost_brightness: F32 = if study?.shown.message is none { 1 } else { 0.6 }
   var frame = Frame(canvas)
   scene = Stage {
     pixel: camera.size.y / F32(frame.height),
@@ -76,13 +79,18 @@ pub fn Painter.paint(
     pass.camera = camera
     pass.fill(pixel => outdoors.color_at(pixel.position_2d(), scene))
     walls.draw(edit pass, @walls, scene)
-    @ferns.draw(edit pass, F32(house.night.now) + house.phase, scene)
+    @ferns.draw(edit pass, F32(house.night.now) + house.phase, frost_brightness, scene)
     sketch.draw(edit pass, @fixtures, scene)
     pipes.draw(edit pass, house.skin, house.night.exchange, house.phase, scene)
     sketch.draw(edit pass, @couplings, scene)
     sketch.draw(edit pass, gpu.Buffer.of(people.shapes), scene)
     water.draw(edit pass, house.water, scene)
-    for owner in Neighbor.all { paint_board(edit pass, house, owner, scene) }
+    if study is some(open) {
+      paint_reading(edit pass, open.shown, scene)
+    } else {
+      for owner in Neighbor.all { paint_board(edit pass, house, owner, scene) }
+    }
+
     sketch.draw(edit pass, gpu.Buffer.of(sketch_pointer(warm_hand, study?.glass).shapes), scene)
   })
 
@@ -120,4 +128,19 @@ fn paint_board(edit pass: RenderPass, house: World, owner: Neighbor, scene: Stag
     boards.men_on(house.night.exchange, owner, house.seconds_since_move()),
     scene,
   )
+}
+
+fn paint_reading(edit pass: RenderPass, shown: Reading, scene: Stage) {
+  past = shown.game()
+  var pen = Sketch()
+  if shown.message is not none { marks.add_dusk(edit pen) }
+  for owner in Neighbor.all { boards.add_past_board(edit pen, past, owner) }
+  marks.add_pick(edit pen, shown)
+  sketch.draw(edit pass, gpu.Buffer.of(pen.shapes), scene)
+  chessmen.draw(edit pass, Neighbor.all.flat_map(owner => boards.men_of(past, owner)), scene)
+
+  message = shown.message else return
+  house = shown.house
+  now = F32(house.night.now) + house.phase
+  ferns.draw_glowing(edit pass, house.thicket, house.night, message, shown.spot, now, scene)
 }

@@ -8,8 +8,11 @@ import ./world { World }
 
 pub var opened: Reading? = none
 
-pub fn open(house: World) {
-  if @opened is none { @opened = Reading(house) }
+// Returns the reading that's open, after opening one if need be.
+pub fn open(house: World) -> Reading {
+  shown = @opened else Reading(house)
+  if @opened is none { @opened = shown }
+  shown
 }
 
 pub fn close() { @opened = none }

@@ -1,12 +1,11 @@
 import shading { vec2 }
 import test_tabs { BoundingBox, BrowserTab, css, wait }
-import ./controls { Controls }
+import ./chess/board { Board }
 import ./helpers { Visit }
-import ./house/rooms { indoors }
-import ./lens
 
 with test_tabs
 
+const stargazer = 3
 const cellist = 6
 
 test "Earlier, Later and the score step through the game, by pointer and by keyboard" {
@@ -96,4 +95,92 @@ test "when Read is switched off by keyboard, the hand is at the mouse and has me
   visit.look()
   expect visit.redness(hand) > 40 and visit.brightness(hand) > 180
   expect others.size > 20 and others.all(rib => visit.brightness(rib) > 150)
+}
+
+// Expects a message's fern to be bright at each spot that has one, and golden at just the picked
+// one. Returns how many there are.
+fn count_glowing(visit: Visit, message: Int, picked: Int) -> Int {
+  var count = 0
+  for k, spot in visit.twin.night.spots {
+    fern = spot.fern_of(message) else continue
+    ribs = List.filled_by(fern.ribs.size, rib => visit.twin.thicket.bushes[k].place_of(fern, rib))
+    expect ribs.all(rib => visit.brightness(rib) > 150) and visit.median_brightness(ribs) > 190
+    expect ribs.all(rib => visit.redness(rib) > 30) == (k == picked)
+    count += 1
+  }
+
+  count
+}
+
+test "the picked message glows at 17 brackets, the other frost dims, and both boards go back" {
+  set_time_limit(12m)
+  var visit = Visit(3)
+  visit.point(vec2(134, 50))
+  visit.look()
+  undimmed = visit.median_brightness(visit.ribs_of(0))
+  visit.switch_reading()
+  visit.point(vec2(126, 50))
+  visit.look()
+  expect count_glowing(visit, 3, stargazer) == 17
+  expect visit.median_brightness(visit.ribs_of(0)) < undimmed - 50
+  expect List.filled_by(9, k => vec2(132 + F32(k), 44)).all(point => visit.brightness(point) < 90)
+
+  // The hand has gone, and the glass's handle is cold.
+  handle = vec2(129, 53)
+  expect visit.redness(vec2(134, 50)) < 0
+    and visit.brightness(handle) > 150
+    and visit.redness(handle) < -40
+
+  visit.click_at(visit.tip_of(cellist, 3))
+  for _ in 0..3 { visit.tab.click("Earlier") }
+  visit.widen()
+  visit.look()
+  expect count_glowing(visit, 0, cellist) == 17
+  visit.expect_boards_to_show(visit.twin.night.exchange.turns()[1].before)
+
+  // The squares are blue, but for those of the last move.
+  for c2 in [vec2(38.15, 31.35), vec2(116.15, 75.35)] {
+    expect visit.redness(c2) > 80 and visit.redness(c2 - vec2(0, 1.9)) < -40
+  }
+}
+
+test "in the thicket of a finished game, Black's castling is plain to see in every room" {
+  set_time_limit(12m)
+  var visit = Visit(3)
+  visit.hurry_to_the_end()
+  visit.switch_reading()
+  expect visit.caption() == "20… Be6×c4, knocked by Osip."
+  visit.tab.click("5… O-O")
+  visit.widen()
+  visit.look()
+  expect visit.caption() == "5… O-O, knocked by Osip." and count_glowing(visit, 9, stargazer) == 17
+  castled = visit.twin.night.exchange.turns()[10].before
+  expect castled.pieces[62]?.kind == :king and castled.pieces[61]?.kind == :rook
+  visit.expect_boards_to_show(castled)
+}
+
+test "before the next game's first knock, reading shows the opening position and no pick" {
+  set_time_limit(12m)
+  var visit = Visit(1248)
+  old_rib = visit.tip_of(cellist, 0)
+  visit.run_until(house => house.night.exchange.ending is none)
+  visit.run(1)
+  visit.switch_reading()
+  visit.click_at(old_rib)
+  visit.widen()
+  visit.look()
+  expect visit.caption() == "No move has arrived yet." and visit.tab.count(css(".score li")) == 0
+  expect visit.tab.is_disabled("Earlier") and visit.tab.is_disabled("Later")
+  visit.expect_boards_to_show(Board())
+}
+
+test "a reading outlasts a lost GPU" {
+  set_time_limit(12m)
+  var visit = Visit(3)
+  visit.switch_reading()
+  visit.tab.lose_gpu(missing_for: 1s)
+  visit.tab.click("Earlier")
+  wait(3s)
+  visit.look()
+  expect count_glowing(visit, 2, stargazer) == 17
 }

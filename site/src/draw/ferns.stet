@@ -6,10 +6,10 @@ import shading {
   Quad, Rgb, Rgba, Vec2, abs, direction, exp, fract, mix, rgb, saturate, sign, sin, smoothstep,
   vec2,
 }
-import ../house/stem { growth_at, shaft_curl, shaft_heading, sprouting_time }
+import ../house/stem { Stem, growth_at, shaft_curl, shaft_heading, sprouting_time }
 import ../house/thicket { Bush, Thicket }
 import ../rules/exchange { Purpose }
-import ../rules/frost { Spot }
+import ../rules/frost { Fern, Spot }
 import ../rules/night { Night }
 import ../rules/warmth { distance_to_line }
 import ./stage { Stage, cell_random }
@@ -25,6 +25,13 @@ table tint(purpose: Purpose) -> Rgb {
   :move     => rgb(0.95, 1.15, 1.45)
   :question => rgb(0.95, 0.6, 1.35)
   :repeat   => rgb(1.3, 1.25, 1.1)
+}
+
+const picked_glow: Rgb = rgb(4, 2, 0.25)
+
+table glow(purpose: Purpose) -> Rgb {
+  :question => rgb(2.2, 0.9, 4)
+  else      => rgb(1.2, 2.6, 4)
 }
 
 // A question has a third as many ribs as a move, and makes up for it with longer barbs.
@@ -63,42 +70,78 @@ pub fn Ferns.refresh(edit self, growth: Thicket, tonight: Night) {
 fn feathers_of(bush: Bush, spot: Spot, now: Int) -> List<Feather> {
   var feathers = List<Feather>()
   for fern in spot.ferns {
-    shoot = bush.stems[fern.message]
-    var from = shoot.root
-    for k, rib in fern.ribs {
-      progress = shoot.progress_of(fern, k)
-      at = shoot.point_at(progress)
-      if now - (rib.melted_at else now) < melting_time {
-        feathers.push(Feather {
-          from,
-          at,
-          heading: direction(shoot.angle_at(progress)),
-          length: shoot.rib_length_at(progress),
-          thickness: F32(fern.purpose.force),
-          plumage: plumage(fern.purpose),
-          color: tint(fern.purpose),
-          grown_at: F32(rib.grown_at),
-          melted_at: rib.melted_at.map(tick => F32(tick)) else never_melts,
-        })
-      }
-
-      from = at
-    }
+    add_feathers(edit feathers, bush.stems[fern.message], fern, now)
   }
 
   feathers
 }
 
-// `now` is in ticks.
-pub fn Ferns.draw(self, edit pass: RenderPass, now: F32, scene: Stage) {
+fn add_feathers(edit feathers: List<Feather>, shoot: Stem, fern: Fern, now: Int) {
+  var from = shoot.root
+  for k, rib in fern.ribs {
+    progress = shoot.progress_of(fern, k)
+    at = shoot.point_at(progress)
+    if now - (rib.melted_at else now) < melting_time {
+      feathers.push(Feather {
+        from,
+        at,
+        heading: direction(shoot.angle_at(progress)),
+        length: shoot.rib_length_at(progress),
+        thickness: F32(fern.purpose.force),
+        plumage: plumage(fern.purpose),
+        color: tint(fern.purpose),
+        grown_at: F32(rib.grown_at),
+        melted_at: rib.melted_at.map(tick => F32(tick)) else never_melts,
+      })
+    }
+
+    from = at
+  }
+}
+
+// `now` is in ticks, and `brightness` is below 1 for frost that's dimmed.
+pub fn Ferns.draw(self, edit pass: RenderPass, now: F32, brightness: F32, scene: Stage) {
   for _, batch in @batches {
     pass.draw_quads(
       batch.feathers,
       :alpha,
       feather => feather.quad(),
-      (pixel, feather) => feather.color_at(pixel.position_2d(), now, scene),
+      (pixel, feather) => feather.color_at(pixel.position_2d(), now, brightness, scene),
     )
   }
+}
+
+// The standing ribs of one message, in every room. Those at the picked spot are golden.
+fn glowing_feathers(growth: Thicket, tonight: Night, message: Int, picked: Int) -> List<Feather> {
+  var glowing = List<Feather>()
+  for k, spot in tonight.spots {
+    fern = spot.fern_of(message) else continue
+    var feathers = List<Feather>()
+    add_feathers(edit feathers, growth.bushes[k].stems[message], fern, tonight.now)
+    color = if k == picked { picked_glow } else { glow(fern.purpose) }
+    for feather in feathers {
+      if feather.melted_at == never_melts { glowing.push(Feather { ..feather, color }) }
+    }
+  }
+
+  glowing
+}
+
+pub fn draw_glowing(
+  edit pass: RenderPass,
+  growth: Thicket,
+  tonight: Night,
+  message: Int,
+  picked: Int,
+  now: F32,
+  scene: Stage,
+) {
+  pass.draw_quads(
+    gpu.Buffer.of(glowing_feathers(growth, tonight, message, picked)),
+    :alpha,
+    feather => feather.quad(),
+    (pixel, feather) => feather.color.with_alpha(feather.coverage(pixel.position_2d(), now, scene)),
+  )
 }
 
 fn Feather.quad(self) -> Quad {
@@ -112,21 +155,24 @@ fn Feather.quad(self) -> Quad {
   }
 }
 
-fn Feather.color_at(self, point: Vec2, now: F32, scene: Stage) -> Rgba {
-  age = now - @grown_at
-  (grown, left) = (saturate(age / sprouting_time), saturate(1 - (now - @melted_at) / melting_time))
-  stalk = distance_to_line(point, @from, @from.mix(@at, saturate(grown * 3)))
-  cover = max(
+fn Feather.coverage(self, point: Vec2, now: F32, scene: Stage) -> F32 {
+  (age, left) = (now - @grown_at, saturate(1 - (now - @melted_at) / melting_time))
+  stalk = distance_to_line(point, @from, @from.mix(@at, saturate(age / sprouting_time * 3)))
+  left * max(
     scene.line_coverage(stalk, (0.035 + @length * 0.018) * @thickness),
     @vane_coverage(point, @length * growth_at(age) * left, scene),
   )
+}
+
+fn Feather.color_at(self, point: Vec2, now: F32, brightness: F32, scene: Stage) -> Rgba {
+  age = now - @grown_at
 
   // A rib flashes as it sprouts, and then slowly sinks back among the older frost.
   freshness = 1 / (1 + age / (dimming_time * @thickness))
   silver = old_frost.mix(@color, freshness * freshness)
   flash = @color * (exp(-age / 14) * 4 + glitter(point, scene))
   lit = silver * (scene.light_at(point) * 0.45 + 0.75) + flash
-  lit.with_alpha(cover * left * mix(0.75, 1, freshness))
+  (lit * brightness).with_alpha(@coverage(point, now, scene) * mix(0.75, 1, freshness))
 }
 
 // The two vanes are mirror images, which sweep forward from the stem.

@@ -1,7 +1,8 @@
-// The two chessboards. Each is drawn from its own player's game.
+// The two chessboards. Each is drawn from its own player's game, or while Read is on, as it once
+// stood.
 import shading { Vec2, smoothstep, vec2 }
 import ../chess/board { Move, Square, squares }
-import ../chess/game { Turn }
+import ../chess/game { Game, Turn }
 import ../draw/chessmen { Chessman }
 import ../draw/sketch { Sketch }
 import ../house/rooms { Area }
@@ -11,23 +12,27 @@ import ../rules/exchange { Exchange, Neighbor }
 const sliding_seconds = 0.8
 
 pub fn add_board(edit pen: Sketch, talk: Exchange, owner: Neighbor) {
-  area = rooms.boards[Int(owner)]
-  pen.move_to(area.center + area.size * vec2(-0.5, 0.5), scale: area.size.x / 8)
-  pen.box(-0.3, -0.85, 8.3, 8.3, 0x40281c)
-  pen.shine(1)
-  for square in squares {
-    tint(
-      edit pen,
-      square,
-      if (square.file + square.rank) % 2 == 0 { 0x7c5238 } else { 0xb8966a },
-      1,
-    )
-  }
-
+  add_squares(edit pen, owner, 0x40281c, 0x7c5238, 0xb8966a)
   if talk.game_of(owner).turns.last() is some(turn) { mark(edit pen, turn.move, 0xf0c030, 0.45) }
   if owner == talk.mover and talk.pending is some(move) { mark(edit pen, move, 0x58b8ff, 0.75) }
   if owner != talk.mover and talk.purpose != :question {
     add_tally(edit pen, talk.signal.heard.size)
+  }
+}
+
+// A board from the past is made of ice, where a live one is made of wood.
+pub fn add_past_board(edit pen: Sketch, past: Game, owner: Neighbor) {
+  add_squares(edit pen, owner, 0xa8d4f8, 0x406898, 0x6890bc)
+  if past.turns.last() is some(turn) { mark(edit pen, turn.move, 0xc88c18, 0.9) }
+}
+
+fn add_squares(edit pen: Sketch, owner: Neighbor, frame: u32, dark: u32, light: u32) {
+  area = rooms.boards[Int(owner)]
+  pen.move_to(area.center + area.size * vec2(-0.5, 0.5), scale: area.size.x / 8)
+  pen.box(-0.3, -0.85, 8.3, 8.3, frame)
+  pen.shine(1)
+  for square in squares {
+    tint(edit pen, square, if (square.file + square.rank) % 2 == 0 { dark } else { light }, 1)
   }
 }
 
@@ -50,7 +55,15 @@ fn add_tally(edit pen: Sketch, heard: Int) {
 }
 
 pub fn men_on(talk: Exchange, owner: Neighbor, seconds_since_move: F32) -> List<Chessman> {
-  (area, game) = (rooms.boards[Int(owner)], talk.game_of(owner))
+  men_of(talk.game_of(owner), owner, seconds_since_move)
+}
+
+pub fn men_of(
+  game: Game,
+  owner: Neighbor,
+  seconds_since_move: F32 = sliding_seconds,
+) -> List<Chessman> {
+  area = rooms.boards[Int(owner)]
   (size, slide) = (area.size.x / 8, smoothstep(0, sliding_seconds, seconds_since_move))
   var men = List<Chessman>()
 
