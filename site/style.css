@@ -85,8 +85,34 @@ footer .caption { font-size: 1.1rem; font-style: italic; color: #ffe2b8; }
   pointer-events: auto;
 }
 
-.reader { display: flex; flex: 1; flex-direction: column; gap: 0.35rem; min-height: 0; overflow-y: auto; }
+.reader { display: flex; flex: 1; flex-direction: column; gap: 0.35rem; min-height: 0; margin-inline: -0.75rem; overflow-y: auto; }
 .steps { display: flex; align-items: center; justify-content: space-between; padding: 4px; }
+
+/* The card is as tall whatever it says, so that the score keeps still under the pointer. */
+.spelling { display: flex; flex: none; flex-direction: column; width: 100%; max-width: 28rem; aspect-ratio: 2.1; margin-inline: auto; }
+footer .verdict { margin: auto; font-size: 1rem; color: #dfeaff; }
+footer .code { font-size: 0.75rem; line-height: 1.25; text-align: center; }
+
+.spelling svg { color: #ffd27a; fill: none; stroke-linecap: round; }
+.fern { flex: none; width: 100%; }
+.spelling:has(.question) svg { color: #dcb0ff; }
+.fern text { font: 11px sans-serif; text-anchor: middle; fill: #dfeaff; }
+.band { fill: #222d4e; }
+.band.odd { fill: #161d36; }
+.guide { stroke: #56668f; stroke-width: 0.6; }
+.standing, .standing path { stroke: currentColor; stroke-width: 1.3; vector-effect: non-scaling-stroke; }
+.melted { fill: #58b8ff; }
+.lost { stroke: #ff8a7a; stroke-width: 2; }
+.awaited { fill: #0e111e; stroke: #9fb0d0; }
+
+.groups { display: grid; flex: 1; grid-template-columns: repeat(5, 1fr); font-size: 0.72rem; line-height: 1.15; }
+.groups div { display: grid; place-content: center; text-align: center; background: #222d4e; }
+.groups div:nth-child(even) { background: #161d36; }
+.groups b { font-size: 1.3rem; font-weight: normal; color: #ffe2b8; }
+
+.tally { display: flex; flex-wrap: wrap; justify-content: center; gap: 0 0.5em; margin: 0.25rem 0 0; padding: 0; font-size: 0.75rem; }
+.tally li { display: flex; align-items: center; gap: 0.15em; margin: 0; }
+.tally svg { width: 1em; height: 1.15em; }
 
 .reader .score {
   display: grid;
@@ -109,6 +135,7 @@ footer .caption { font-size: 1.1rem; font-style: italic; color: #ffe2b8; }
 
 @media (width < 75em) or (height < 51em) {
   .reading hgroup { display: none; }
+  .reader { margin-inline: 0; }
 
   @media (orientation: landscape) {
     .reading footer { padding-top: 3rem; }

@@ -10,7 +10,13 @@ import ./world { World }
 const pixels_per_unit = 8
 
 // `twin` is a second world that's kept in step with the page's, and tells a test where to look.
-pub data Visit { tab: BrowserTab, twin: World, touch: Touch? = none, is_reading: Bool = false, is_wide: Bool = false }
+pub data Visit {
+  tab: BrowserTab,
+  twin: World,
+  touch: Touch? = none,
+  is_reading: Bool = false,
+  is_wide: Bool = false,
+}
 
 pub fn Visit.new(seed: Int = 1, has_touch_screen: Bool = false) -> Visit {
   tab = open_blank_tab()
@@ -69,7 +75,8 @@ pub fn on_screen(point: Vec2) -> (F64, F64) {
   (F64(point.x - 2) * pixels_per_unit, F64(point.y + 3) * pixels_per_unit)
 }
 
-// Makes room for the panel beside the whole picture, since a smaller king is too few pixels to test.
+// Makes room for the panel beside the whole picture, since a smaller king is too few pixels to
+// test.
 pub fn Visit.widen(edit self) {
   @tab.resize(1733, 896)
   @is_wide = true

@@ -1,6 +1,7 @@
 // The panel that's open while Read is on.
 import icons { Icon }
 import shading { Vec2 }
+import ./card { Card }
 import ./reading { Reading }
 import ./rules/exchange { Exchange }
 import ./story
@@ -42,6 +43,7 @@ pub view Reader() {
         "Later"<Icon name={icons.chevron_right}/>
       </button>
     </div>
+    <Card shown={shown}/>
     <Score
       talk={shown.house.night.exchange}
       chosen={shown.chosen_move()}

@@ -3,6 +3,7 @@
 import shading { Vec2 }
 import ./chess/game { Game }
 import ./house/pipework
+import ./rules/code
 import ./rules/frost { Fern }
 import ./rules/history
 import ./story
@@ -10,6 +11,9 @@ import ./world { World }
 
 const stargazers_spot: Int =
   pipework.brackets.find(pipework.joint_at(98, 20)) else panic("the stargazer has no bracket")
+
+// What has become of one knock at one spot. An awaited one hasn't had the time to get there.
+pub type Fate = standing | melted | lost | awaited
 
 // A pick is one message at one of the night's spots.
 pub type Reading {
@@ -50,6 +54,25 @@ pub fn Reading.pick_at(edit self, point: Vec2) {
 }
 
 pub fn Reading.fern(self) -> read Fern? { @house.night.spots[@spot].fern_of(try @message) }
+
+// There's one for each knock of the picked fern's message.
+pub fn Reading.fates(self) -> List<Fate> {
+  fern = @fern() else return []
+  knocks = if fern.purpose == :question { code.question.size } else { code.knocks_per_move }
+  List.filled_by(knocks, knock => match fern.ribs.first_where(rib => rib.knock == knock) {
+    some(rib) if rib.melted_at is none => Fate.standing
+    some(_) => :melted
+    none if @is_awaited(knock) => :awaited
+    none => :lost
+  })
+}
+
+fn Reading.is_awaited(self, knock: Int) -> Bool {
+  signal = @house.night.exchange.signal
+  @message == @house.night.message
+    and signal.route.approaches[@house.night.spots[@spot].joint] is some(approach)
+    and signal.clock < signal.beats[knock] + approach.distance
+}
 
 // The one game that both boards show.
 pub fn Reading.game(self) -> Game {

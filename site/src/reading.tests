@@ -69,6 +69,7 @@ test "a repeat, its question and the try that lost its seventh knock are each re
   expect open.spelled() == "d 2 d 4 queen"
   open.click_fern(bathroom, 4)
   expect open.spelled() == "d ? ? 4 queen"
+  expect open.fates() == List.filled_by(15, k => if k == 6 { Fate.lost } else { :standing })
   open.choose_move(4)
   expect open.caption() == "3. d2–d4, repeated by Vera." and open.spot == bathroom
 }
@@ -97,6 +98,7 @@ test "a melted rib spoils its own fern's spelling, and no other's" {
   var open = Reading(with_melted([rib]))
   open.click_fern(cellist, 0)
   expect open.spelled() == signs
+  expect open.fates() == List.filled_by(15, k => if k + 1 == rib { Fate.melted } else { :standing })
   open.click_fern(bathroom, 0)
   expect open.spelled() == "c 2 c 4 queen"
 }
@@ -145,4 +147,18 @@ test "castling is spelled as the king's move, and a promotion by its piece" {
   var open = Reading(house)
   open.choose_move(turn)
   expect open.caption() == words and open.spelled() == signs and open.chosen_move() == turn
+}
+
+test "no knock of an untouched message is said never to have come, at any tick" {
+  var house = World(3)
+  while house.night.message == 4 {
+    var open = Reading(house)
+    open.step_on()
+    if open.message == 4 and open.fern() is some(fern) {
+      expect open.fates()
+        == List.filled_by(15, k => if k < fern.ribs.size { Fate.standing } else { :awaited })
+    }
+
+    house.step(1.0 / 32.0)
+  }
 }

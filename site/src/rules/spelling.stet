@@ -9,7 +9,7 @@ pub table Group | label: Str     | first: Int | last: Int {
   from_rank     | "from rank"    | 3          | 6
   to_file       | "to file"      | 6          | 9
   to_rank       | "to rank"      | 9          | 12
-  promotion     | "pawn becomes" | 12         | 14
+  promotion     | "promotion" | 12         | 14
 }
 
 pub type Gap = short | long
