@@ -184,3 +184,71 @@ test "a reading outlasts a lost GPU" {
   visit.look()
   expect count_glowing(visit, 2, stargazer) == 17
 }
+
+fn is_within(box: BoundingBox, outer: BoundingBox) -> Bool {
+  outer.x - 0.5 <= box.x <= outer.x + outer.width - box.width + 0.5
+    and outer.y - 0.5 <= box.y <= outer.y + outer.height - box.height + 0.5
+}
+
+// The whole picture is fitted into the canvas, so no room is covered if that isn't.
+fn expect_panel_beside_house(tab: BrowserTab, width: Int, height: Int) {
+  tab.resize(width, height)
+  window = BoundingBox { x: 0.0, y: 0.0, width: F64(width), height: F64(height) }
+  (canvas, panel) = (tab.bounding_box(css("canvas")), tab.bounding_box(css("footer")))
+  expect is_within(canvas, window) and is_within(panel, window) and not canvas.overlaps(panel)
+  expect canvas.width > 0.39 * window.width and canvas.height > 0.37 * window.height
+  pieces = tab.bounding_boxes(css(".caption, .switches button, .reader"))
+  for k, piece in pieces {
+    expect is_within(piece, panel) and not pieces[..k].any(other => other.overlaps(piece))
+  }
+
+  expect not tab.overflows_horizontally(css(".reader"))
+}
+
+test "each of night 8's seventy moves can be chosen, on a phone held either way" {
+  set_time_limit(12m)
+  (width, height) = each((1248, 896), (844, 390), (390, 800))
+  var visit = Visit(8, has_touch_screen: width < 1000)
+  visit.hurry_to_the_end()
+  visit.switch_reading()
+  (tab, talk) = (visit.tab, visit.twin.night.exchange)
+  expect_panel_beside_house(tab, width, height)
+  expect talk.turns().size == 70
+  captions = List.filled_by(70, turn => {
+    "{story.numbered(talk, turn)}, knocked by {if turn % 2 == 0 { "Vera" } else { "Osip" }}."
+  })
+
+  for turn in reverse 0..70 {
+    tab.click(story.numbered(talk, turn))
+    expect visit.caption() == captions[turn]
+  }
+
+  for turn in 1..70 {
+    tab.press("tab")
+    tab.press("enter")
+    expect visit.caption() == captions[turn]
+  }
+
+  // The score scrolls to a move that's stepped to, and the card is all in view above it.
+  for _ in 0..6 { tab.click("Earlier") }
+  expect visit.caption() == "32… c2–c1=Q+, knocked by Osip."
+  expect tab.texts(css(".groups b")) == ["c", "2", "c", "1", "queen"]
+  expect is_within(tab.bounding_box(css("[aria-current=true]")), tab.bounding_box(css(".score")))
+  frame = tab.bounding_box(css(".reader"))
+  for box in tab.bounding_boxes(css(".steps, .fern, .groups span, .tally, .code, .score")) {
+    expect is_within(box, frame) and box.height > 12.0
+  }
+
+  expect tab.bounding_box(css(".fern")).width > 340.0
+}
+
+test "the panel leaves every room in view, in a window of any shape" {
+  set_time_limit(12m)
+  var visit = Visit(1248, has_touch_screen: each(false, true))
+  visit.switch_reading()
+  for width in [320, 390, 568, 667, 844, 1199, 1200, 1920] {
+    for height in [280, 390, 520, 650, 815, 816, 1200] {
+      expect_panel_beside_house(visit.tab, width, height)
+    }
+  }
+}
