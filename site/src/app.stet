@@ -4,7 +4,7 @@ import gpu
 import graphics
 import icons { Icon }
 import router
-import shading { Vec2, vec2 }
+import shading { Camera2d, Vec2, vec2 }
 import extra/gestures { Motion }
 import extra/zoomable/buttons { Buttons }
 import ./controls { Controls }
@@ -12,7 +12,6 @@ import ./house/hand { Touch }
 import ./lens
 import ./painter { Painter, Study }
 import ./reader { Reader }
-import ./rules/warmth { Warmth }
 import ./sound
 import ./story
 import ./world { World }
@@ -76,24 +75,30 @@ fn show(edit house: World, canvas: HTMLCanvasElement) {
 
     graphics.resize_to_display(canvas)
     camera = lens.camera(@input.framing, vec2(F32(canvas.width), F32(canvas.height)))
-    if @input.is_reading() {
-      study = Study { shown: reader.open(house), glass: @input.point(camera, canvas_size()) }
-      artist.paint(canvas, camera, house, study)
-    } else {
-      (touch, rubbed) = @input.next_frame(camera, canvas_size(), now)
-      advance(edit house, seconds, touch, rubbed)
-      artist.paint(canvas, camera, house)
-    }
-
+    advance(edit house, seconds, camera, now)
+    artist.paint(canvas, camera, house, study_of(house, camera))
     (@caption, @score) = (story.caption(house), story.score(house.night.exchange))
   }
 }
 
-fn advance(edit house: World, seconds: F32, touch: Touch?, rubbed: [Warmth]) {
+// This is all that moves the world on.
+claim never uses World.step except [advance]
+
+fn advance(edit house: World, seconds: F32, camera: Camera2d, now: F64) {
+  // Reading changes nothing.
+  claim if old @input.is_reading() { identical(house, old house) }
+
+  if @input.is_reading() { return }
+  (touch, rubbed) = @input.next_frame(camera, canvas_size(), now)
   strikes_before = house.strikes
   steps = if @is_hurried { hurried_steps } else { 1 }
   for _ in 0..steps { house.step(seconds, touch, rubbed) }
   if house.strikes > strikes_before { sound.knock(house.night.exchange) }
+}
+
+fn study_of(house: World, camera: Camera2d) -> Study? {
+  if not @input.is_reading() { return none }
+  Study { shown: reader.open(house), glass: @input.point(camera, canvas_size()) }
 }
 
 fn switch_reading(event: PointerEvent) {

@@ -76,6 +76,10 @@ fn Reading.is_awaited(self, knock: Int) -> Bool {
 
 // The one game that both boards show.
 pub fn Reading.game(self) -> Game {
+  // It's the beginning of the game that's being played, so its board is one that has been reached.
+  spec played = @house.night.exchange.turns()
+  claim result.turns.size <= played.size and identical(result.turns, played[..result.turns.size])
+
   message = @message else return @house.night.exchange.games[0]
   history.game_after(@house.night, message)
 }

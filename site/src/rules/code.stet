@@ -32,7 +32,7 @@ pub fn encode(move: Move) -> Beats {
   beats
 }
 
-fn pause(move: Move, index: Int) -> Int {
+pub fn pause(move: Move, index: Int) -> Int {
   numbers = [move.from.file, move.from.rank, move.to.file, move.to.rank, Int(move.promotion)]
   place_value = [1, 2, 4][index % 3]
   if numbers[index / 3] / place_value % 2 == 1 { long_pause } else { short_pause }

@@ -1,4 +1,6 @@
 // The frost's record of the knocks at one spot on a pipe. It has no shapes, only counts and times.
+import ../chess/board { Move }
+import ./code
 import ./exchange { Purpose }
 
 // Which of its message's knocks it records, counting from 0, and the ticks at which that arrived
@@ -7,6 +9,18 @@ pub data Rib { knock: Int, grown_at: Int, melted_at: Int? = none }
 
 // What one message has grown at one spot.
 pub data Fern { message: Int, purpose: Purpose, ribs: List<Rib> = [] }
+
+// Any two of its ribs whose knocks were next to each other are as far apart as the move's code
+// says.
+pub spec fn keeps_rhythm(fern: Fern, move: Move) -> Bool {
+  every rib in fern.ribs {
+    every next in fern.ribs {
+      if 0 <= rib.knock < 14 and next.knock == rib.knock + 1 {
+        next.grown_at - rib.grown_at == code.pause(move, rib.knock)
+      }
+    }
+  }
+}
 
 // Each knock that has reached the spot is a rib of one of its ferns.
 pub type Spot {

@@ -1,6 +1,8 @@
 // One game, from its first knock to its last, with the frost that it grows.
+import ../chess/board { Move }
+import ./code
 import ./exchange { Exchange, Neighbor, Purpose }
-import ./frost { Spot }
+import ./frost { Fern, Spot }
 import ./signal
 
 // `turn` is how many moves had arrived when it began, and so the position of the one that it's
@@ -17,11 +19,49 @@ pub type Night {
 }
   // No fern is of a message that's yet to come, so each new message begins its own.
   claim every spot in @spots {
-    every fern in spot.ferns { fern.message <= @message }
+    every fern in spot.ferns { 0 <= fern.message <= @message }
   }
+  // The latest message is the one in the pipes, and each is about a move that's made or pending.
+  claim @message >= 0 and @messages.size == @message + 1
+  claim is_in_the_pipes(@messages[@message], @exchange)
+  claim every sent in @messages { 0 <= sent.turn <= @messages[@message].turn }
+  // Each fern of a move has the rhythm of that move, whichever of its knocks were stopped.
+  claim every spot in @spots { is_true_record(spot, @messages, @exchange, @now) }
+
+// The move that a message is about.
+pub spec fn move_of(sent: Message, talk: Exchange) -> Move? {
+  if talk.turns().get(sent.turn) is some(made) { made.move } else { talk.pending }
+}
+
+spec fn is_in_the_pipes(sent: Message, talk: Exchange) -> Bool {
+  sent.purpose == talk.purpose
+    and sent.turn == talk.turns().size - (if talk.pending is none { 1 } else { 0 })
+    and move_of(sent, talk) is some(move)
+    and (sent.purpose == :question or talk.signal.beats == code.encode(move))
+}
+
+spec fn is_true_record(spot: Spot, messages: [Message], talk: Exchange, now: Int) -> Bool {
+  every fern in spot.ferns {
+    messages.get(fern.message) is some(sent)
+      and fern.purpose == sent.purpose
+      and (sent.purpose == :question
+        or (move_of(sent, talk) is some(move) and frost.keeps_rhythm(fern, move)))
+      and (fern.message < messages.size - 1 or is_on_time(fern, spot.joint, talk.signal, now))
+  }
+}
+
+// Each rib grew just when its knock was due at the joint.
+spec fn is_on_time(fern: Fern, joint: Int, knocks: signal.Signal, now: Int) -> Bool {
+  every rib in fern.ribs {
+    0 <= rib.knock < knocks.beats.size
+      and rib.grown_at
+        == now - knocks.clock + knocks.beats[rib.knock] + signal.delay(knocks.route, joint)
+  }
+}
 
 // Ferns grow at each of `joints`.
 pub fn Night.new(take exchange: Exchange, joints: [Int]) -> Night {
+  require exchange.pending is not none
   claim result.spots.size == joints.size
   claim every k, spot in result.spots {
     spot.joint == joints[k] and spot.knocks == 0 and spot.ferns.is_empty()
@@ -75,18 +115,35 @@ pub fn Night.tick(edit self, held: [Int]) {
     }
   }
 
-  @now += 1
   if @exchange.reply() {
     @message += 1
     @messages.push(message_of(@exchange))
   }
 
+  @carry_knocks(held)
+  for edit spot in @spots { record_knock(edit spot, @messages, @exchange, @now) }
+}
+
+fn Night.carry_knocks(edit self, held: [Int]) {
+  claim exchange.carries_on(old @exchange, @exchange, held)
+  claim identical(self, Night { ..old self, exchange: @exchange, now: old @now + 1 })
+
+  @now += 1
   @exchange.advance(held)
-  for edit spot in @spots {
-    if @exchange.signal.knock_at(spot.joint) is some(knock) {
-      spot.hear(@message, @exchange.purpose, knock, @now)
-    }
+}
+
+fn record_knock(edit spot: Spot, messages: [Message], talk: Exchange, now: Int) {
+  proved require messages.last() is some(sent) and is_in_the_pipes(sent, talk)
+  proved require is_true_record(spot, messages, talk, now)
+  claim is_true_record(spot, messages, talk, now)
+  claim if talk.signal.knock_at(old spot.joint) is some(knock) {
+    frost.gains_rib(old spot, spot, messages.size - 1, talk.purpose, knock, now)
+  } else {
+    identical(spot, old spot)
   }
+
+  knock = talk.signal.knock_at(spot.joint) else return
+  spot.hear(messages.size - 1, talk.purpose, knock, now)
 }
 
 // The two have the same game and the same record of knocks, whichever of their ribs have melted.
