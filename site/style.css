@@ -105,7 +105,7 @@ footer .code { font-size: 0.75rem; line-height: 1.25; text-align: center; }
 .lost { stroke: #ff8a7a; stroke-width: 2; }
 .awaited { fill: #0e111e; stroke: #9fb0d0; }
 
-.groups { display: grid; flex: 1; grid-template-columns: repeat(5, 1fr); font-size: 0.72rem; line-height: 1.15; }
+.groups { display: grid; flex: 1; grid-template-columns: repeat(5, 1fr); font-size: min(0.72rem, 3.2vw); line-height: 1.15; }
 .groups div { display: grid; place-content: center; text-align: center; background: #222d4e; }
 .groups div:nth-child(even) { background: #161d36; }
 .groups b { font-size: 1.3rem; font-weight: normal; color: #ffe2b8; }

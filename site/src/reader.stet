@@ -1,5 +1,6 @@
 // The panel that's open while Read is on.
 import icons { Icon }
+import page
 import shading { Vec2 }
 import ./card { Card }
 import ./reading { Reading }
@@ -59,12 +60,12 @@ view Score(talk: Exchange, chosen: Int?, last_made: Int, on.choose: Int) {
     restart on last_made
 
     await next_draw()
-    Window.scroll_into_view("move-{last_made}")
+    scroll_score_to(last_made)
   }
 
   turns = talk.turns()
 
-  <ol class="score" aria-label="Score">
+  <ol id="score" class="score" aria-label="Score">
     for first in 0..turns.size by 2 {
       <li>
         <span aria-hidden="true">"{first / 2 + 1}."</span>
@@ -82,4 +83,13 @@ view Score(talk: Exchange, chosen: Int?, last_made: Int, on.choose: Int) {
       </li>
     }
   </ol>
+}
+
+// A short panel scrolls too, but has to keep still, or Earlier and Later would leave the pointer.
+fn scroll_score_to(turn: Int) {
+  (some(list), some(first), some(move)) =
+    (page.rect("#score"), page.rect("#move-0"), page.rect("#move-{turn}")) else return
+  spare = list.height - move.height
+  if list.y <= move.y <= list.y + spare { return }
+  Window.scroll("score", 0, (move.y - first.y - spare / 2).to_int_clamped())
 }

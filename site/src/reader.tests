@@ -252,3 +252,14 @@ test "the panel leaves every room in view, in a window of any shape" {
     }
   }
 }
+
+test "on a phone that's too short for the whole panel, Earlier stays under the finger" {
+  set_time_limit(12m)
+  var visit = Visit(3, has_touch_screen: true)
+  visit.tab.resize(320, 520)
+  visit.switch_reading()
+  before = visit.tab.bounding_box("Earlier")
+  visit.tab.click("Earlier")
+  expect visit.tab.bounding_box("Earlier") == before
+  expect is_within(before, visit.tab.bounding_box(css(".reader")))
+}
