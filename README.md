@@ -46,11 +46,11 @@ passed, and the hand comes back where the pointer is.
 
 These are proved, whichever joints are held and when. The claims begin in chess/ and rules/, and most
 are carried up to `World.tick` and `World.step`, which is the page's only way to change the world.
-They stop there, short of the pointer's events and the picture, and don't rule out a panic or a hang.
+They stop short of the pointer's events, the picture and the card, and don't rule out a panic or a hang.
 
 - **The ribs match the knocks.** At each tick, a bracket gains one rib if a knock is there, and none
-  otherwise. The rib records that tick, and goes on the tip of that message's fern. The older ferns
-  stay as they were, so every knock of a game has its rib.
+  otherwise. The rib records that tick and which knock it is, and goes on the tip of that message's
+  fern. The older ferns stay as they were, so every knock of a game has its rib.
 - **Melting leaves the record alone.** It marks one rib as melted, once, and changes no other rib and
   nothing in the game. With no hand and no patch that a finger has just rubbed, no rib melts until the
   game is over.
@@ -85,6 +85,13 @@ They stop there, short of the pointer's events and the picture, and don't rule o
   a bead above it. Where water starts, that it runs down and that it does freeze are only tested.
 - **Warmth melts icicles.** On every third tick, each one that the hand or the boiler reaches loses a
   drop.
+- **The world doesn't change in a frame for which Read is on.** That the hand then comes back without
+  disturbing it is only tested.
+- **No fern spells a wrong sign.** A group has a sign just when all its knocks have standing ribs, and
+  then it's that of the move that was knocked. So a move's whole fern spells that move. A question
+  spells nothing. That the card is given the picked fern is only tested.
+- **The position that's read is one that this game has reached.** That it's the right one for the
+  pick, and that both boards draw it, are only tested.
 
 These are only tested.
 
@@ -113,15 +120,21 @@ These are only tested.
   functions, since the test browser can't make them.
 - That the mouse and the others who move about feel the hand where they are.
 - The other captions, the score sheet, and which night an address chooses.
+- That nothing a pointer does while Read is on is felt afterward. What a click, a step or a move of the
+  score picks, and the card's drawing, gaps and counts.
 - That no words, shading or buttons cover a room while the view is zoomed out, in windows from 320 by 280
-  to 1920 by 1200. In a short one, the title and the buttons move up into the sky.
+  to 1920 by 1200. In a short one, the title and the buttons move up into the sky. While Read is on, the
+  house shrinks to make room for a panel.
 - What's drawn. site/src/app.tests looks in the picture for the shivers, ferns, rime, boards, pieces,
-  hand, beads, icicles, residents and boiler, and reads the captions.
+  hand, beads, icicles, residents and boiler, and reads the captions. site/src/reader.tests looks for
+  the glowing ferns, the glass and the boards of ice.
+- That a question's fern is as full as a move's, by the area of its vanes.
 
 A few things are checked as it runs, and would stop the world with a panic: some indexes and sums,
-that each fern has a stem, and that each bracket is indoors.
+that each fern has a stem, that each move has a message, and that each bracket is indoors.
 
-Nothing checks how the knocks sound. It has only been run on a GPU that's drawn in software.
+Nothing checks how the knocks sound, and no real screen reader has tried the card. It has only
+been run on a GPU that's drawn in software.
 
 ## Choices that the brief left open
 
@@ -132,6 +145,13 @@ Nothing checks how the knocks sound. It has only been run on a GPU that's drawn 
   enough to clear the rime.
 - A bracket keeps all its ferns until the game is over. So for as long as a pipe is held, the
   questions' ferns pile up, without a limit.
+- A click is measured to a rib's two shafts, as warmth is. The picked fern is golden, and it and its
+  bracket are ringed. The boards are blue while Read is on.
+- With nothing picked, *Later* goes to the first message that has grown a rib, at the stargazer's bracket.
+- The card counts a knock that hasn't had the time to reach the bracket as "not due yet", and not as one
+  that never came. A gap beside a missing rib is drawn neither long nor short.
+- Switching Read interrupts a finger that's still waiting, so what it has rubbed doesn't melt.
+- In a very short window the whole panel scrolls, as well as the score.
 - You come in after each player has moved twice. After the 20th move, a player who is ten pawns behind
   resigns, and after the 35th they agree on a draw. They also call it a draw when a position comes a
   third time, or when neither has more than a king and one bishop or knight.
@@ -139,15 +159,19 @@ Nothing checks how the knocks sound. It has only been run on a GPU that's drawn 
 ## The code
 
 It's all in site/src. Start with world.stet, which moves everything, and painter.stet, which draws it.
+reading.stet has the pick, and reader.stet and card.stet are the panel that shows it.
 
 | Folder | What's in it |
 |-|-|
 | chess/ | the laws, a game, and an amateur to play it |
-| rules/ | the code of knocks, the pipes, the players' exchange, and the records of frost and water |
+| rules/ | the code of knocks, the pipes, the players' exchange, the records of frost and water, and how to read them |
 | house/ | this house's rooms and pipes, and where the ferns and icicles lie |
 | draw/ | the shaders |
 | scenery/ | the building and its people, put together from flat shapes |
 
 It uses Stet's look, icons and gestures, and extra/zoomable's rules and buttons. It leaves out the
 `Zoomable` frame, in which a drag pans, because here a drag is the hand. It has no shortcuts or
-tooltips, since its keys are the gestures' and its own buttons are labeled.
+tooltips, since its keys are the gestures' and its own buttons are labeled. The score is a list of
+plain buttons. It isn't an extra/data_table, since it has nothing to sort or filter and has to wrap into
+a few lines, and it leaves out widgets/list_keys, since the arrows move the view. The panel has a fixed
+size, so it needs no extra/panes.
