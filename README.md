@@ -11,6 +11,7 @@ it. When a game ends the boiler catches just long enough to thaw the walls, and 
   freezes below as icicles, which you can melt too.
 - **Hold the copper pipe** to muffle a move. The listener waits and knocks a violet question, and the
   repeated move grows twice as thick. Holding an iron side pipe only shields the rooms beyond it.
+- **Click or tap the vacant flat's stopcock** to let the frost in, as described below.
 - **Warm the residents.** They like it.
 - **Switch on *Read*** to stop the night and spell any fern, as described below.
 - **Zoom in** with the wheel, two fingers, the buttons, or + and - and the arrow keys. *Sound* plays
@@ -22,6 +23,21 @@ A finger melts and holds nothing for its first 0.15 seconds of real time, in cas
 pinch. If a second finger joins it by then, neither ever does. Otherwise it becomes the hand, and melts
 what it has rubbed so far. A shorter tap melts its patch as it lifts. The finger that's left after any
 pinch only pans. A mouse has no delay.
+
+## The vacant flat's stopcock
+
+It's at (124, 42), and it alone shuts the vacant flat off. The other three are iron gray, and do nothing.
+
+- **A click or a tap within four units opens it, and another shuts it.** It turns as the button or the
+  finger lifts. A drag or a pinch turns nothing, and the hand melts and holds there as it does elsewhere.
+- **Open,** its handle is green and lies along the pipe. The knocks run on to the flat's radiator, and
+  its bracket grows ferns like any other.
+- **Shut,** its handle is red and stands across the pipe. It keeps the knocks out, and the ferns stay.
+- **It's shut when the page opens,** and stays as it was left from one game to the next.
+- **During a game, the caption says whether it's open or shut** while the hand is within those four
+  units, in place of any words about a side pipe.
+- **Only the visitor turns it.** That never changes which moves are played, and never brings a question.
+  A night in which it's never turned has the knocks and ferns that it had when the pipe was broken.
 
 ## Reading the frost
 
