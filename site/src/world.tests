@@ -1,3 +1,4 @@
+import random
 import shading { vec2 }
 
 fn World.run(edit self, seconds: Int, touch: Touch? = none) {
@@ -243,4 +244,41 @@ test "a hand that keeps still lets every knock reach the joint before it" {
   spot = house.night.spots[3]
   expect spot.joint == pipework.joint_at(98, 20) and spot.knocks == 75
   expect house.night.exchange.turns().size == 4
+}
+
+// Mixes where every knock is at each frame, and the times and the place of every rib. A meddling
+// hand darts about between the kitchen's copper and the vacant flat's pipe.
+fn fingerprint(seed: Int, is_meddled_with: Bool) -> Int {
+  var house = World(seed), rng = random.new(seed), numbers = List<Int>()
+  for _ in 0..3000 {
+    at = vec2(F32(rng.between(208, 270)), F32(rng.between(80, 88))) / 2
+    house.step(0.05, if is_meddled_with { Touch { at, is_pressed: rng.chance(0.9) } } else { none })
+    var ringing = 0
+    for joint, point in pipework.pipes.joints {
+      if house.night.exchange.signal.is_ringing(joint) { ringing += point.x * 100 + point.y }
+    }
+
+    numbers.push(ringing)
+  }
+
+  for k, spot in house.night.spots {
+    for fern in spot.ferns {
+      for index, rib in fern.ribs {
+        place = house.thicket.bushes[k].place_of(fern, index) * 8
+        numbers += [fern.message, rib.knock, rib.grown_at, rib.melted_at else -1]
+        numbers += [place.x.to_int_clamped(), place.y.to_int_clamped()]
+      }
+    }
+  }
+
+  var mixed = 0
+  for number in numbers { mixed = (mixed * 31 + number) % 1_000_000_007 }
+  mixed
+}
+
+// The numbers were recorded while the vacant flat's pipe was still broken.
+test "a night whose stopcock is never turned has the knocks and ferns that it always had" {
+  set_time_limit(2m)
+  expect [fingerprint(3, false), fingerprint(1248, false)] == [872969152, 391789145]
+  expect [fingerprint(1, true), fingerprint(3, true)] == [552103086, 677921840]
 }
