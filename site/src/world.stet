@@ -69,14 +69,14 @@ pub fn World.seconds_since_move(self) -> F32 {
 pub fn World.step(edit self, seconds: F32, touch: Touch? = none, rubbed: [Warmth] = []) {
   // There's a hand just while there's a pointer, and only a pressed one holds a pipe.
   claim identical(@hand?.touch, touch)
-  claim before Night.tick(_, held) { held.is_empty() or touch?.is_pressed == true }
-  claim every Night.tick(_, held) returned _ {
+  claim before Night.tick(_, held, _) { held.is_empty() or touch?.is_pressed == true }
+  claim every Night.tick(_, held, _) returned _ {
     if @hand?.grip is some(joint) { held.has(joint) } else { held.is_empty() }
   }
 
   // It muffles only joints that it has gripped or slid along since the last tick. Those are all
   // that it keeps for the next, and a tick leaves it just its grip.
-  claim every Night.tick(_, held) returned _ { is_touched(held, old @held, @hand) }
+  claim every Night.tick(_, held, _) returned _ { is_touched(held, old @held, @hand) }
   claim is_touched(@held, old @held, @hand)
   claim before World.tick(house) {
     World.tick never called or is_just_grip(house.held, house.hand)
@@ -89,7 +89,7 @@ pub fn World.step(edit self, seconds: F32, touch: Touch? = none, rubbed: [Warmth
   spec is_still = old @hand?.grip is none
     or touch?.stroke != old @hand?.touch.stroke
     or (is_just_grip(old @held, old @hand) and identical(touch, old @hand?.touch))
-  claim every Night.tick(_, held) returned _ {
+  claim every Night.tick(_, held, _) returned _ {
     if is_still { is_just_grip(held, @hand) }
   }
 
@@ -209,7 +209,7 @@ fn World.tick(edit self) {
   // The night moves on by one tick, with the joints that were held. Only a finished game is
   // replaced.
   claim before World.start_next_game(house) { house.night.exchange.ending is not none }
-  claim if World.start_next_game never called { night.follows(old @night, @night, old @held) }
+  claim if World.start_next_game never called { night.follows(old @night, @night, old @held, false) }
 
   // On every third tick, the icicles feel both the hand and the boiler.
   claim before Meltwater.thaw(_, patches) {

@@ -6,7 +6,8 @@ pub const link_length = 2
 pub data Point { x: Int, y: Int }
 
 // A joint is known by its position in `joints`, and each link is a pipe between two of them.
-pub data Plumbing { joints: List<Point> = [], links: List<(Int, Int)> = [] }
+// Sound always reaches the joint that has the `stopcock`, but only goes on from it while it's open.
+pub data Plumbing { joints: List<Point> = [], links: List<(Int, Int)> = [], stopcock: Int? = none }
 
 // Lays a pipe through these corners. It's joined to any pipe that it meets.
 pub fn Plumbing.lay(edit self, corners: [(Int, Int)]) {
@@ -37,7 +38,7 @@ pub fn Plumbing.are_linked(self, a: Int, b: Int) -> Bool {
 }
 
 // Sound comes to a joint `from` a neighbor, after crossing `distance` links in all.
-pub data Approach { from: Int, distance: Int }
+pub data Approach { from: Int, distance: Int, is_past_stopcock: Bool = false }
 
 // How sound gets from the source to each joint. Following the approaches back always leads along
 // real links to the source, so a joint that's cut off from it has none.
@@ -48,16 +49,25 @@ pub type Route {
 }
   claim @approaches.size == @plumbing.joints.size
   claim 0 <= @source < @approaches.size and @approaches[@source]?.distance == 0
+  claim @approaches[@source]?.is_past_stopcock == false
   claim every joint in 0..@approaches.size {
     if joint != @source and @approaches[joint] is some(approach) {
       approach.distance > 0
         and 0 <= approach.from < @approaches.size
         and @plumbing.are_linked(approach.from, joint)
         and @approaches[approach.from]?.distance == approach.distance - 1
+        and approach.is_past_stopcock
+          == (approach.from == @plumbing.stopcock
+            or @approaches[approach.from]?.is_past_stopcock == true)
     }
   }
 
 pub spec fn Route.reaches(self, joint: Int) -> Bool { @approaches.get(joint) is some(some(_)) }
+
+// Whether sound gets to a joint even while the stopcock is shut.
+pub fn Route.always_reaches(self, joint: Int) -> Bool {
+  @approaches.get(joint) is some(some(approach)) and not approach.is_past_stopcock
+}
 
 pub fn Route.new(plumbing: Plumbing, source: Int) -> Route {
   claim result.source == source and result.plumbing == plumbing
@@ -84,7 +94,8 @@ fn Route.extend(edit self, from: Int, to: Int) -> Bool {
 
   approach = @approaches[from] else return false
   if @approaches[to] is not none { return false }
-  @approaches[to] = Approach { from, distance: approach.distance + 1 }
+  is_past_stopcock = approach.is_past_stopcock or from == @plumbing.stopcock
+  @approaches[to] = Approach { from, distance: approach.distance + 1, is_past_stopcock }
   true
 }
 

@@ -33,19 +33,20 @@ spec fn is_faithful(heard: [Int], beats: [Int], lag: Int, clock: Int) -> Bool {
     and every k in 0..heard.size { heard[k] == beats[k] + lag and heard[k] <= clock }
 }
 
-// No knock has been lost so far. Each is at every joint that it's had just the time to reach, and
-// the listener has heard all those that are due.
+// No knock has been lost so far, except past the stopcock. Each is at every other joint that it's
+// had just the time to reach, and the listener has heard all those that are due.
 pub spec fn is_intact(message: Signal) -> Bool {
   (route, beats, clock) = (message.route, message.beats, message.clock)
   every knock, beat in beats {
     (every joint in 0..message.ringing.size {
-      if route.reaches(joint) and beat + delay(route, joint) == clock {
+      if route.always_reaches(joint) and beat + delay(route, joint) == clock {
         message.ringing[joint] == knock
       }
     })
-      and if route.reaches(message.listener) and beat + delay(route, message.listener) <= clock {
-        knock < message.heard.size
-      }
+      and if route.always_reaches(message.listener)
+          and beat + delay(route, message.listener) <= clock {
+            knock < message.heard.size
+          }
   }
 }
 
@@ -59,8 +60,8 @@ pub fn Signal.new(route: Route, beats: Beats, listener: Int, wait: Size) -> Sign
 }
 
 // `next` is the same message a tick later. Each knock has gone on by one joint, and nothing but the
-// hand has stopped any.
-pub spec fn moves_on(was: Signal, next: Signal, held: [Int]) -> Bool {
+// hand and a shut stopcock has stopped any.
+pub spec fn moves_on(was: Signal, next: Signal, held: [Int], is_open: Bool) -> Bool {
   is_same_message =
     identical(next.route, was.route) and next.beats == was.beats and next.listener == was.listener
   have_knocks_moved = every joint, way_in in next.route.approaches {
@@ -69,7 +70,11 @@ pub spec fn moves_on(was: Signal, next: Signal, held: [Int]) -> Bool {
     } else if joint == next.route.source {
       next.is_ringing(joint) == next.beats.has(next.clock)
     } else if way_in is some(approach) {
-      was.ringing.get(approach.from) == some(next.ringing[joint])
+      if approach.from == next.route.plumbing.stopcock and not is_open {
+        not next.is_ringing(joint)
+      } else {
+        was.ringing.get(approach.from) == some(next.ringing[joint])
+      }
     }
   }
 
@@ -80,30 +85,39 @@ pub spec fn moves_on(was: Signal, next: Signal, held: [Int]) -> Bool {
     and if held.is_empty() and is_intact(was) { is_intact(next) }
 }
 
-// Moves on by one tick, while a hand is closed around the joints `held`.
-pub fn Signal.advance(edit self, held: [Int]) {
-  claim moves_on(old self, self, held)
+// Moves on by one tick, while a hand is closed around the joints `held`. `is_open` is said of the
+// stopcock.
+pub fn Signal.advance(edit self, held: [Int], is_open: Bool = false) {
+  claim moves_on(old self, self, held, is_open)
 
-  // A knock never jumps. It comes from a joint next door, and it stops at the hand.
+  // A knock never jumps. It comes from a joint next door, and it stops at the hand and at a shut
+  // stopcock.
   claim every joint in 0..@ringing.size {
     if @ringing[joint] is some(knock) {
       not held.has(joint)
         and (joint == @route.source or any other in 0..@ringing.size {
-          @route.plumbing.are_linked(other, joint) and (old @ringing)[other] == knock
+          @route.plumbing.are_linked(other, joint)
+            and (old @ringing)[other] == knock
+            and (is_open or other != @route.plumbing.stopcock)
         })
     }
   }
 
-  ringing =
-    List.filled_by(@ringing.size, joint => if held.has(joint) { none } else { @next_at(joint) })
+  ringing = List.filled_by(@ringing.size, joint => if held.has(joint) {
+    none
+  } else {
+    @next_at(joint, is_open)
+  })
+
   @clock += 1
   if ringing[@listener] is not none { @heard.push(@clock) }
   @ringing = ringing
 }
 
-fn Signal.next_at(self, joint: Int) -> Int? {
+fn Signal.next_at(self, joint: Int, is_open: Bool) -> Int? {
   if joint == @route.source { return @beats.find(@clock + 1) }
   approach = try @route.approaches[joint]
+  if approach.from == @route.plumbing.stopcock and not is_open { return none }
   @ringing[approach.from]
 }
 
@@ -130,7 +144,8 @@ pub spec fn has_died_away(message: Signal) -> Bool {
 
 // If no hand has touched a message, then by the time that the pipes are quiet it's all been heard.
 pub proof fn arrives_whole(message: Signal) {
-  require is_intact(message) and has_died_away(message) and message.route.reaches(message.listener)
+  require is_intact(message) and has_died_away(message)
+  require message.route.always_reaches(message.listener)
   claim message.is_heard_whole()
 
   if message.beats.size > 0 {
@@ -141,7 +156,7 @@ pub proof fn arrives_whole(message: Signal) {
 // If the knock hadn't passed this joint, it would be ringing here or on the way here.
 proof fn has_passed(message: Signal, knock: Int, joint: Int) {
   require is_intact(message) and has_died_away(message)
-  require 0 <= knock < message.beats.size and message.route.reaches(joint)
+  require 0 <= knock < message.beats.size and message.route.always_reaches(joint)
   claim message.beats[knock] + delay(message.route, joint) < message.clock
   decreases delay(message.route, joint)
 

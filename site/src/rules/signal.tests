@@ -55,3 +55,29 @@ test "a path between two joints turns at their fork" {
   expect route.path_between(8, 6) == [8, 7, 6] and route.path_between(6, 6) == [6]
   expect route.path_between(12, 15).is_empty()
 }
+
+// The same three knocks pass a stopcock on the branch at the ticks 6, 12 and 26, if it's open at
+// the tick after.
+fn heard_with_stopcock(ear: Point, is_open: fn(Int) -> Bool) -> List<Int> {
+  var pipes = tee()
+  pipes.stopcock = pipes.joint_at(Point { x: 10, y: 2 })
+  route = Route(pipes, pipes.joint_at(Point { x: 0, y: 0 }))
+  var signal = Signal(route, [0, 6, 20], pipes.joint_at(ear), 3)
+  while not signal.is_over() { signal.advance([], is_open(signal.clock + 1)) }
+  signal.heard
+}
+
+test "a stopcock lets through just the knocks that leave it while it's open" {
+  expect heard_with_stopcock(branch_end, _ => false).is_empty()
+  expect heard_with_stopcock(branch_end, _ => true) == [8, 14, 28]
+  expect heard_with_stopcock(branch_end, tick => tick == 13) == [14]
+  expect heard_with_stopcock(branch_end, tick => tick != 13) == [8, 28]
+}
+
+test "however a stopcock is turned, every knock reaches it and the other branch" (
+  turns: [Bool; 32],
+) {
+  expect heard_with_stopcock(Point { x: 10, y: 2 }, tick => turns[tick.floor_mod(32)])
+    == [6, 12, 26]
+  expect heard_with_stopcock(far_end, tick => turns[tick.floor_mod(32)]) == [10, 16, 30]
+}
