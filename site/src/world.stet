@@ -29,6 +29,7 @@ pub type World {
   pub readonly hand: Hand? = none,
   pub readonly phase: F32 = 0,
   pub readonly strikes: Int = 0,
+  pub readonly is_stopcock_open: Bool = false,
   held: List<Int> = [],
   rubbed: List<Warmth> = [],
   ticks_since_move: Int = 0,
@@ -43,6 +44,8 @@ pub type World {
   claim if @hand?.grip is some(joint) { @held.has(joint) } else { @held.is_empty() }
 
 pub fn World.new(seed: Int) -> World {
+  claim not result.is_stopcock_open
+
   var house = World {
     night: Night(Exchange(pipework.routes, :upstairs, seed), pipework.brackets),
     thicket: Thicket(seed),
@@ -63,6 +66,12 @@ pub fn World.time(self) -> F32 { F32(@seconds) }
 
 pub fn World.seconds_since_move(self) -> F32 {
   (F32(@ticks_since_move) + @phase) / ticks_per_second
+}
+
+pub fn World.turn_stopcock(edit self) {
+  claim identical(self, World { ..old self, is_stopcock_open: not old @is_stopcock_open })
+
+  @is_stopcock_open = not @is_stopcock_open
 }
 
 // `rubbed` is where a finger went while it wasn't yet the hand. That's warm too, but holds nothing.
@@ -108,6 +117,9 @@ pub fn World.step(edit self, seconds: F32, touch: Touch? = none, rubbed: [Warmth
   claim never uses Night.new except [World.start_next_game]
   claim never uses Meltwater.pour except [World.melt]
   claim never uses Meltwater.new
+
+  // The stopcock stays as it was left, even from one game to the next.
+  claim @is_stopcock_open == old @is_stopcock_open
 
   // No move is taken back until the next game.
   claim if World.start_next_game never called { continues(old @night, @night) }
@@ -201,15 +213,17 @@ pub fn World.heating_at(self, point: Vec2) -> F32 {
 }
 
 fn World.tick(edit self) {
-  claim identical(@hand, old @hand)
+  claim identical(@hand, old @hand) and @is_stopcock_open == old @is_stopcock_open
 
   // A joint that the hand has left behind isn't muffled again.
   claim is_just_grip(@held, @hand)
 
-  // The night moves on by one tick, with the joints that were held. Only a finished game is
-  // replaced.
+  // The night moves on by one tick, with the joints that were held and the stopcock as it stands.
+  // Only a finished game is replaced.
   claim before World.start_next_game(house) { house.night.exchange.ending is not none }
-  claim if World.start_next_game never called { night.follows(old @night, @night, old @held, false) }
+  claim if World.start_next_game never called {
+    night.follows(old @night, @night, old @held, @is_stopcock_open)
+  }
 
   // On every third tick, the icicles feel both the hand and the boiler.
   claim before Meltwater.thaw(_, patches) {
@@ -220,7 +234,7 @@ fn World.tick(edit self) {
   claim @water.poured() == old @water.poured()
 
   turns_before = @night.exchange.turns().size
-  @night.tick(@held)
+  @night.tick(@held, @is_stopcock_open)
   @held = if @hand?.grip is some(joint) { [joint] } else { [] }
   @ticks_since_move = if @night.exchange.turns().size > turns_before {
     0

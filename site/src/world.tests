@@ -282,3 +282,110 @@ test "a night whose stopcock is never turned has the knocks and ferns that it al
   expect [fingerprint(3, false), fingerprint(1248, false)] == [872969152, 391789145]
   expect [fingerprint(1, true), fingerprint(3, true)] == [552103086, 677921840]
 }
+
+const vacant = 9
+
+// Night 3, with the stopcock opened while Osip is thinking about his third move, which is
+// message 5.
+fn opened_for_osip() -> World {
+  var house = World(3)
+  while house.night.message < 5 { house.step(0.1) }
+  house.turn_stopcock()
+  house
+}
+
+// Steps a tick at a time to the end of a message, and returns the ticks at which it was struck.
+fn World.strike_out(edit self, touch: Touch? = none) -> ignorable List<Int> {
+  message = @night.message
+  var struck = List<Int>()
+  while @night.message == message {
+    strikes = @strikes
+    @step(1.0 / 32.0, touch)
+    if @strikes > strikes { struck.push(@night.now) }
+  }
+
+  struck
+}
+
+test "no rib grows in the vacant flat in a whole game, if its stopcock is left alone" {
+  set_time_limit(2m)
+  var house = World(3)
+  while house.night.exchange.ending is none { house.step(1) }
+  house.run(5)
+  expect house.night.spots[vacant].joint == pipework.joint_at(136, 42)
+  expect house.night.spots[vacant].knocks == 0 and not house.is_stopcock_open
+}
+
+test "an open stopcock lets Osip's knocks reach the bracket in 70 ticks, and Vera's in 82" {
+  var house = opened_for_osip()
+  (by_osip, by_vera) = (house.strike_out(), house.strike_out())
+  grown = house.night.spots[vacant].ferns.map(fern => fern.ribs.map(rib => rib.grown_at))
+  expect by_osip.size == 15 and by_vera.size == 15
+  expect grown == [by_osip.map(tick => tick + 70), by_vera.map(tick => tick + 82)]
+  expect house.night.exchange.turns()[5..].map(turn => turn.notation()) == ["Bf8–b4+", "Nb1–d2"]
+  expect house.night.messages.all(sent => sent.purpose == :move)
+  expect house.skin.patches[pipework.joint_at(144, 56)].quiet_ticks < 100
+}
+
+test "a hand on the side pipe shields the vacant flat, though its stopcock is open" {
+  var house = opened_for_osip()
+  house.strike_out(Touch { at: vec2(118, 42), is_pressed: true })
+  expect house.night.exchange.turns().size == 6 and house.night.exchange.purpose == :move
+  expect house.night.spots[vacant].knocks == 0 and house.is_stopcock_open
+}
+
+test "the vacant flat's ferns stay when it's shut off, until the boiler thaws them" {
+  set_time_limit(2m)
+  var house = opened_for_osip()
+  for _ in 0..2 { house.strike_out() }
+  house.turn_stopcock()
+  grown = house.night.spots[vacant]
+  while house.boiler_warmth() is none { house.step(1) }
+  expect grown.knocks == 30 and house.night.spots[vacant] == grown
+  house.run(22)
+  expect house.night.spots[vacant].ferns.sum(
+    fern => fern.ribs.count(rib => rib.melted_at is not none)
+  ) == 30
+}
+
+// Each turn comes up to 255 ticks after the last, so many are in the middle of a message.
+test "however the stopcock is turned, the flat gains just the knocks that it let in, and nothing else changes" (
+  seed: u8,
+  waits: [u8; 12],
+) {
+  var house = World(seed)
+  var untouched = copy house
+  var due = List<Int>()
+  for wait in waits {
+    house.turn_stopcock()
+    for _ in 0..Int(wait) {
+      (tick, is_waiting) =
+        (house.night.now, house.night.exchange.signal.is_ringing(pipework.joint_at(124, 42)))
+      house.tick()
+      untouched.tick()
+      if is_waiting and house.is_stopcock_open { due.push(tick + 6) }
+    }
+  }
+
+  grown = house.night.spots[vacant].ferns.flat_map(fern => fern.ribs.map(rib => rib.grown_at))
+  expect grown == due.filter(tick => tick <= house.night.now)
+  expect house.night.exchange.games == untouched.night.exchange.games
+  expect house.night.messages == untouched.night.messages
+  for k, spot in house.night.spots { expect k == vacant or spot == untouched.night.spots[k] }
+}
+
+test "a whole game and the next have the same moves at the same ticks with the stopcock open" {
+  set_time_limit(2m)
+  var house = World(3)
+  var untouched = copy house
+  house.turn_stopcock()
+  while house.night.exchange.white == :upstairs or house.night.exchange.turns().size < 4 {
+    house.step(1)
+    untouched.step(1)
+    expect house.night.exchange.games == untouched.night.exchange.games
+    expect house.night.messages == untouched.night.messages
+    expect house.night.exchange.signal.clock == untouched.night.exchange.signal.clock
+  }
+
+  expect house.is_stopcock_open and house.night.spots[vacant].knocks >= 60
+}

@@ -43,7 +43,8 @@ pub fn Hand.new(touch: Touch, last: Hand?) -> Hand {
   Hand { touch, warmth: swept, grip, slide: slide_between(before?.grip, grip, swept) }
 }
 
-// It's empty if the hand left the pipe on its way from one grip to the other.
+// It's empty if the hand left the pipe on its way from one grip to the other. A slide past the
+// stopcock only has the vacant flat's side, so that a rub along that pipe doesn't muffle the game.
 fn slide_between(before: Int?, grip: Int?, swept: Warmth) -> List<Int> {
   claim if before == grip {
     every joint in result { joint == grip }
@@ -53,7 +54,9 @@ fn slide_between(before: Int?, grip: Int?, swept: Warmth) -> List<Int> {
   path = pipework.routes[0].path_between(first, last)
   stays_on =
     path.all(joint => distance_to_line(place_of(joint), swept.from, swept.to) < palm_radius)
-  if stays_on { path } else { [] }
+  if not stays_on { return [] }
+  in_flat = path.filter(joint => not pipework.routes[0].always_reaches(joint))
+  if in_flat.is_empty() { path } else { in_flat }
 }
 
 // A grip outlasts a little trembling, so that the fist doesn't flicker between two joints. But a

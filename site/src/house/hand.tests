@@ -40,3 +40,9 @@ test "a hand that's pressed on the copper holds it, wherever it was before" (x: 
     expect grip is some(held) and pipework.main_joints.has(held)
   }
 }
+
+test "a hand grips on either side of the mend, and a slide over it only has the vacant flat's side" {
+  expect pressed(125.5, 42).grip == joint_at(124, 42) and pressed(126, 42).grip == joint_at(128, 42)
+  expect pressed(110, 42, before: pressed(128, 42)).slide == [joint_at(128, 42), joint_at(126, 42)]
+  expect pressed(110, 42, before: pressed(124, 42)).slide.size == 8
+}

@@ -8,8 +8,7 @@ const main_pipe: List<(Int, Int)> = [
   (92, 42), (92, 64), (104, 64), (104, 86), (132, 86), (132, 74),
 ]
 
-// Each of these ends at a radiator. The last is in the vacant flat, and has been sawn off from the
-// rest.
+// Each of these ends at a radiator. The last is in the vacant flat.
 pub const feeds: List<List<(Int, Int)>> = [
   [(28, 30), (28, 20), (16, 20), (16, 34)],
   [(68, 20), (56, 20), (56, 34)],
@@ -23,15 +22,22 @@ pub const feeds: List<List<(Int, Int)>> = [
   [(128, 42), (144, 42), (144, 56)],
 ]
 
-// Each of these ends at a stopcock.
+// Each of these ends at a stopcock that doesn't turn.
 pub const dead_ends: List<List<(Int, Int)>> = [
-  [(114, 42), (124, 42)],
   [(68, 42), (76, 42), (76, 48)],
   [(92, 64), (76, 64), (76, 70)],
   [(46, 86), (20, 86), (20, 92)],
 ]
 
+// This leads to the vacant flat's feed, through the one stopcock that does turn.
+const vacant_branch: List<(Int, Int)> = [(114, 42), (128, 42)]
+
 pub const pipes: Plumbing = lay_pipes()
+
+pub const stopcock: Int = pipes.stopcock else panic("there's no stopcock")
+
+// A hand holds the stopcock itself or the vacant flat's feed, and never this joint between them.
+const outlet = Point { x: 126, y: 42 }
 
 // How sound spreads from each Neighbor's chair.
 pub const routes: [Route; 2] = [Route(pipes, joint_at(28, 30)), Route(pipes, joint_at(132, 74))]
@@ -47,16 +53,18 @@ pub const brackets: List<Int> = [
 ].map(((x, y)) => joint_at(x, y))
 
 const are_chairs_connected: Bool = routes[0].source != routes[1].source and routes.all(route => {
-  route.plumbing == pipes and routes.all(other => route.approaches[other.source] is not none)
+  route.plumbing == pipes and routes.all(other => route.always_reaches(other.source))
 })
 
-// Both routes follow the pipes that are drawn, and each leads to the other player's chair.
+// Both routes follow the pipes that are drawn, and each leads to the other player's chair without
+// passing the stopcock.
 pub proof fn chairs_are_connected() { claim are_chairs_connected }
 
 fn lay_pipes() -> Plumbing {
   var laid = Plumbing {}
   laid.lay(main_pipe)
-  for corners in feeds + dead_ends { laid.lay(corners) }
+  for corners in feeds + dead_ends + [vacant_branch] { laid.lay(corners) }
+  laid.stopcock = laid.joint_at(Point { x: 124, y: 42 })
   laid
 }
 
@@ -65,7 +73,9 @@ pub fn joint_at(x: Int, y: Int) -> Int { pipes.joint_at(Point { x, y }) }
 pub fn place_of(joint: Int) -> Vec2 { vec2(F32(pipes.joints[joint].x), F32(pipes.joints[joint].y)) }
 
 pub fn joint_near(point: Vec2, reach: F32) -> Int? {
-  nearest =
-    try pipes.joints.find_min_by(joint => (vec2(F32(joint.x), F32(joint.y)) - point).length())
+  nearest = try pipes.joints.find_min_by(joint => {
+    (joint == outlet, (vec2(F32(joint.x), F32(joint.y)) - point).length())
+  })
+
   if (place_of(nearest) - point).length() <= reach { nearest } else { none }
 }

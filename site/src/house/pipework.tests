@@ -1,19 +1,19 @@
 import ../rules/signal { Signal }
 import ./rooms { Room, room_at }
 
-test "the pipes are two pieces with no loops, so a knock can't get round a hand" {
-  expect pipes.links.size == pipes.joints.size - 2
+test "the pipes are one piece with no loops, so a knock can't get round a hand" {
+  expect pipes.links.size == pipes.joints.size - 1
 }
 
 test "every link is one short, straight length of pipe" {
   expect pipes.links.all(((a, b)) => (place_of(a) - place_of(b)).length() == 2)
 }
 
-test "both neighbors' knocks reach every joint but those of the sawn-off pipe" {
+test "both neighbors' knocks reach every joint, and the stopcock shuts off just the vacant flat" {
   route = routes[each(0, 1)]
   for joint, point in pipes.joints {
-    is_sawn_off = point.x >= 128 and room_at(place_of(joint)) == :vacant
-    expect (route.approaches[joint] is none) == is_sawn_off
+    is_shut_off = point.x > 124 and room_at(place_of(joint)) == :vacant
+    expect route.approaches[joint]?.is_past_stopcock == is_shut_off
   }
 }
 
@@ -29,9 +29,10 @@ test "a hand finds the nearest joint, if it's in reach" {
 test "holding any joint of the copper main stops a knock, and holding any other doesn't" {
   set_time_limit(2m)
   (route, far_end) = each((routes[0], routes[1].source), (routes[1], routes[0].source))
+  is_open = each(false, true)
   for held in 0..pipes.joints.size {
     var knock = Signal(route, [0], far_end, 0)
-    while not knock.is_over() { knock.advance([held]) }
+    while not knock.is_over() { knock.advance([held], is_open) }
     expect knock.heard.is_empty() == main_joints.has(held)
   }
 }

@@ -1,11 +1,11 @@
 import shading { vec2 }
 import ../rules/exchange { Exchange }
 
-fn grown_for(ticks: Int, seed: Int) -> (Night, Thicket) {
+fn grown_for(ticks: Int, seed: Int, is_open: Bool = false) -> (Night, Thicket) {
   var tonight = Night(Exchange(pipework.routes, :upstairs, seed), pipework.brackets)
   var growth = Thicket(seed)
   for _ in 0..ticks {
-    tonight.tick([])
+    tonight.tick([], is_open)
     growth.grow(tonight)
   }
 
@@ -13,9 +13,10 @@ fn grown_for(ticks: Int, seed: Int) -> (Night, Thicket) {
 }
 
 test "every rib lies on its own room's wall, and none behind a chessboard" {
-  (tonight, growth) = grown_for(12_000, each(1, 2, 3))
+  is_open = each(false, true)
+  (tonight, growth) = grown_for(12_000, each(1, 2, 3), is_open)
   for k, bush in growth.bushes {
-    expect tonight.spots[k].ferns.is_empty() == (bush.room == :vacant)
+    expect tonight.spots[k].ferns.is_empty() == (bush.room == :vacant and not is_open)
     for fern in tonight.spots[k].ferns {
       for rib in 0..fern.ribs.size {
         place = bush.place_of(fern, rib)
@@ -99,11 +100,12 @@ test "in night 14, every rib meets its stem inside its bracket's room" {
 test "each stem stays in its bracket's room, out to the tips of its ribs" (
   seed: u16,
   holds: [Bool; 12],
+  is_open: Bool,
 ) {
   var (tonight, growth) = grown_for(0, seed)
   for is_held in holds {
     for _ in 0..150 {
-      tonight.tick(if is_held { [pipework.joint_at(104, 20)] } else { [] })
+      tonight.tick(if is_held { [pipework.joint_at(104, 20)] } else { [] }, is_open)
       growth.grow(tonight)
     }
   }
