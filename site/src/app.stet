@@ -89,6 +89,7 @@ fn advance(edit house: World, seconds: F32, camera: Camera2d, now: F64) {
   claim if old @input.is_reading() { identical(house, old house) }
 
   if @input.is_reading() { return }
+  if @input.take_turn() { house.turn_stopcock() }
   (touch, rubbed) = @input.next_frame(camera, canvas_size(), now)
   strikes_before = house.strikes
   steps = if @is_hurried { hurried_steps } else { 1 }

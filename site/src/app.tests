@@ -470,3 +470,26 @@ test "the boiler waits for as long as Read is on" {
   visit.run(2)
   expect visit.caption() == "Checkmate, and Osip wins. The boiler catches, but it won't last."
 }
+
+fn greenness(visit: Visit, point: Vec2) -> Int {
+  seen = visit.color(point)
+  seen.g - max(seen.r, seen.b)
+}
+
+test "the stopcock is red and across its pipe when it's shut, and green and along it when it's open" {
+  set_time_limit(12m)
+  var visit = Visit(3)
+  (across, along) = ([vec2(124, 39.6), vec2(124, 44.4)], [vec2(121.6, 42), vec2(126.4, 42)])
+  visit.look()
+  expect across.all(point => visit.redness(point) > 100)
+  expect along.all(point => visit.redness(point) < 0 and greenness(visit, point) < 0)
+
+  // The break is mended, and the other three are no redder than the iron of their pipes.
+  expect visit.brightness(vec2(126.4, 42)) > visit.brightness(vec2(126.4, 45)) + 20
+  for wheel in [vec2(76, 48), vec2(76, 70), vec2(20, 92)] { expect visit.redness(wheel) < 0 }
+
+  visit.turn_stopcock()
+  visit.look()
+  expect along.all(point => greenness(visit, point) > 50)
+  expect across.all(point => visit.redness(point) < 0 and greenness(visit, point) < 0)
+}

@@ -5,6 +5,7 @@ import shading { Camera2d, Vec2, vec2 }
 import extra/gestures { Motion, Pointers }
 import extra/zoomable/zoom { Zoom }
 import ./house/hand { Touch, palm_radius }
+import ./house/pipework { is_near_stopcock }
 import ./lens
 import ./rules/warmth { Warmth }
 
@@ -25,6 +26,7 @@ data Pause { since: F64, at: Vec2? }
 
 // `stroke` goes up for each new pointer, and whenever the camera has moved since the last frame.
 // `rubbed` is from the waits that have ended with no pinch, and is warm until `cools_at`.
+// `has_turned` is whether the clicks since the last frame have left the stopcock the other way.
 pub type Controls {
   pub readonly framing: Zoom = Zoom(),
   cursor: Cursor? = none,
@@ -34,6 +36,7 @@ pub type Controls {
   rubbed: List<Warmth> = [],
   cools_at: F64 = 0.0,
   pause: Pause? = none,
+  pub readonly has_turned: Bool = false,
 }
 
 pub fn Controls.new() -> Controls { Controls {} }
@@ -97,8 +100,16 @@ pub fn Controls.lift(edit self, event: PointerEvent) -> ignorable Vec2? {
   }
 
   if not is_tap { return none }
-  lens.point_under(lens.camera(@framing, window_of(event)), place_of(event) / window_of(event))
+  point = try lens.point_under(
+    lens.camera(@framing, window_of(event)),
+    place_of(event) / window_of(event),
+  )
+  if is_near_stopcock(point) and not @is_reading() { @has_turned = not @has_turned }
+  point
 }
+
+// Returns whether this frame has to turn the stopcock.
+pub fn Controls.take_turn(edit self) -> Bool { replace(edit @has_turned, false) }
 
 pub fn Controls.leave(edit self, event: PointerEvent) {
   @catch_up(event.time_stamp)
@@ -175,9 +186,9 @@ pub fn Controls.next_frame(
   (@touch(camera, window), rubbed)
 }
 
-// The hand will turn up wherever the pointer now is, having melted nothing on its way.
+// The hand will turn up wherever the pointer now is, having melted or turned nothing on its way.
 pub fn Controls.forget_rubs(edit self) {
-  @rubbed = []
+  (@rubbed, @has_turned) = ([], false)
   @stroke += 1
   @forget_wait()
 }

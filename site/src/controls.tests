@@ -93,6 +93,7 @@ fn Sitting.wait(edit self, time: Int) {
     @now += 1
     if @now % @frame_gap != 0 or @input.is_reading() { continue }
     camera = lens.camera(@input.framing, picture.size * 8)
+    if @input.take_turn() { @house.turn_stopcock() }
     (touch, rubbed) = @input.next_frame(camera, picture.size * 8, F64(@now))
     @house.step(F32(@frame_gap) / 1000, touch, rubbed)
   }
@@ -147,7 +148,7 @@ test "any pinch leaves the house as if nobody had touched it" (
   untouched.wait(pinched.now)
   expect melted_ribs(pinched.house).count(is_melted => is_melted) == 0
   expect pinched.house.night.spots == untouched.house.night.spots
-  expect pinched.house.skin == untouched.house.skin
+  expect pinched.house.skin == untouched.house.skin and not pinched.house.is_stopcock_open
 }
 
 test "a lone finger waits for 0.15 seconds or until it lifts, and then melts all that it rubbed" (
@@ -293,6 +294,7 @@ fn expect_same_house(a: World, b: World) {
   expect a.night.spots == b.night.spots and a.night.now == b.night.now and a.phase == b.phase
   expect a.night.exchange.games == b.night.exchange.games
   expect a.skin == b.skin and a.water.runnels == b.water.runnels
+  expect a.is_stopcock_open == b.is_stopcock_open
 }
 
 // Pointer 0 is the mouse, and the others are fingers.
@@ -363,4 +365,124 @@ test "while Read is on, a mouse or one finger drags the view" {
   visit.input.press(visit.pointer(id, vec2(80, 53)))
   visit.input.move(visit.pointer(id, vec2(119, 53)))
   expect visit.input.framing.x.is_near(0.375, 0.001) and visit.input.framing.y == 0.5
+}
+
+const on_stopcock: Vec2 = vec2(124, 42)
+
+fn Sitting.click(edit self, id: u8, at: Vec2, time: Int = 0) {
+  @input.press(@pointer(id, at))
+  @wait(time)
+  @input.lift(@pointer(id, at, 0.0))
+}
+
+fn Sitting.is_open_soon(edit self) -> Bool {
+  @wait(3 * @frame_gap)
+  @house.is_stopcock_open
+}
+
+test "a short or a long click or tap turns the stopcock once, as it lifts" {
+  var visit = Sitting { house: World(3) }
+  (id, time) = (each(u8(0), 1), each(0, 100, 3000))
+  for was_open in [false, true, false] {
+    visit.input.press(visit.pointer(id, on_stopcock))
+    visit.wait(time)
+    expect visit.house.is_stopcock_open == was_open
+    visit.input.lift(visit.pointer(id, on_stopcock, 0.0))
+    if id == 1 { visit.input.leave(visit.pointer(id, on_stopcock, 0.0)) }
+    visit.wait(visit.frame_gap)
+    expect visit.house.is_stopcock_open != was_open and visit.is_open_soon() != was_open
+  }
+}
+
+test "a click turns it from four units away, and from no farther" {
+  var visit = Sitting { house: World(3) }
+  heading = each(vec2(1, 0), vec2(-1, 0), vec2(0, 1), vec2(0, -1))
+  visit.click(0, on_stopcock + heading * 4.125)
+  visit.click(0, on_stopcock + (heading + heading.perpendicular()) * 3)
+  expect not visit.is_open_soon()
+  visit.click(0, on_stopcock + heading * 4)
+  expect visit.is_open_soon()
+}
+
+test "each of several clicks between two frames counts" {
+  var visit = Sitting { house: World(3) }
+  clicks = each(2, 3)
+  for _ in 0..clicks { visit.click(0, on_stopcock) }
+  expect visit.is_open_soon() == (clicks == 3)
+}
+
+test "in a view that's zoomed in, the stopcock is turned where it now appears" {
+  var visit = Sitting { house: World(3) }
+  (x, y) = helpers.on_screen(vec2(110, 42))
+  visit.input.shift_view(Motion { x, y, scale: 2.0 }, picture.size * 8)
+  visit.click(0, on_stopcock)
+  expect not visit.is_open_soon()
+  visit.click(0, vec2(138, 42))
+  expect visit.is_open_soon()
+}
+
+test "a drag onto the stopcock, off it, or off it and back turns nothing" {
+  var visit = Sitting { house: World(3) }
+  (id, aside) = (each(u8(0), 1), vec2(119, 42))
+  stops = each(
+    [aside, aside, on_stopcock],
+    [on_stopcock, aside, aside],
+    [on_stopcock, aside, on_stopcock],
+  )
+  visit.input.press(visit.pointer(id, stops[0]))
+  for at in stops { visit.input.move(visit.pointer(id, at)) }
+  visit.input.lift(visit.pointer(id, stops[2], 0.0))
+  expect not visit.is_open_soon()
+}
+
+test "a pinch that begins on the stopcock turns nothing, however late its second finger is" {
+  var visit = Sitting { house: World(3) }
+  visit.input.press(visit.finger(1, on_stopcock))
+  visit.wait(each(0, 1000))
+  visit.input.press(visit.finger(2, vec2(126, 44)))
+  for id in each([1, 2], [2, 1]) {
+    visit.input.lift(visit.finger(id, if id == 1 { on_stopcock } else { vec2(126, 44) }))
+    expect not visit.is_open_soon()
+  }
+}
+
+type Misfire = middle_button | interrupted | no_press | reading | no_picture
+
+test "nothing but a click that the visitor can see turns it" {
+  var visit = Sitting { house: World(3) }
+  (misfire, mouse) = (each(Misfire.all), visit.mouse(on_stopcock, 0.5))
+  event = PointerEvent { ..mouse, button: if misfire == :middle_button { 1 } else { 0 } }
+  if misfire == :reading { visit.switch_reading() }
+  if misfire != :no_press { visit.input.press(event) }
+  if misfire == :interrupted { visit.input.leave(event) }
+  visit.input.lift(PointerEvent { ..event, pressure: 0.0 })
+  if misfire == :reading { visit.switch_reading() }
+  if misfire == :no_picture { visit.input.forget_rubs() }
+  expect not visit.is_open_soon()
+}
+
+test "a click just before Read is switched on isn't lost" {
+  var visit = Sitting { house: World(3) }
+  visit.click(0, on_stopcock)
+  visit.switch_reading()
+  visit.wait(1000)
+  visit.switch_reading()
+  expect visit.is_open_soon()
+}
+
+test "a tap shuts the stopcock and melts what's under it, and the rest stands until the boiler" {
+  set_time_limit(2m)
+  var visit = Sitting { house: World(3), frame_gap: 200 }
+  while visit.house.night.message < 5 { visit.wait(200) }
+  visit.click(0, on_stopcock)
+  visit.input.leave(visit.mouse(on_stopcock, 0.0))
+  while visit.house.night.message < 7 { visit.wait(200) }
+  visit.click(1, vec2(121, 42), time: 50)
+  expect not visit.is_open_soon() and visit.house.skin.patches[pipework.stopcock].rime < 0.1
+
+  left = visit.house.night.spots[9]
+  expect left.ferns.map(fern => Int(fern.ribs.size)) == [15, 15]
+  expect left.ferns.all(fern => fern.ribs.any(rib => rib.melted_at is none))
+  while visit.house.boiler_warmth() is none { visit.wait(200) }
+  expect visit.house.night.spots[9] == left
 }

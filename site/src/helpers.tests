@@ -102,6 +102,14 @@ pub fn Visit.click_at(edit self, at: Vec2) {
   @point(at)
 }
 
+// Clicks the stopcock, and takes the mouse away.
+pub fn Visit.turn_stopcock(edit self) {
+  @click_at(vec2(124, 42))
+  @twin.turn_stopcock()
+  @tab.hover("Sound")
+  @touch = none
+}
+
 // Where the last rib of one message's fern is, at one spot.
 pub fn Visit.tip_of(self, spot: Int, message: Int) -> Vec2 {
   fern = @twin.night.spots[spot].fern_of(message) else panic("there's no such fern")

@@ -83,6 +83,7 @@ pub fn Painter.paint(
     sketch.draw(edit pass, @fixtures, scene)
     pipes.draw(edit pass, house.skin, house.night.exchange, house.phase, scene)
     sketch.draw(edit pass, @couplings, scene)
+    sketch.draw(edit pass, gpu.Buffer.of(sketch_stopcock(house).shapes), scene)
     sketch.draw(edit pass, gpu.Buffer.of(people.shapes), scene)
     water.draw(edit pass, house.water, scene)
     if study is some(open) {
@@ -110,6 +111,12 @@ fn lamps(house: World, people: Sketch, warm_hand: Hand?) -> List<Lamp> {
   }
 
   lit
+}
+
+fn sketch_stopcock(house: World) -> Sketch {
+  var pen = Sketch()
+  fittings.add_stopcock(edit pen, house.is_stopcock_open)
+  pen
 }
 
 fn sketch_pointer(warm_hand: Hand?, glass: Vec2?) -> Sketch {

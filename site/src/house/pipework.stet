@@ -72,6 +72,9 @@ pub fn joint_at(x: Int, y: Int) -> Int { pipes.joint_at(Point { x, y }) }
 
 pub fn place_of(joint: Int) -> Vec2 { vec2(F32(pipes.joints[joint].x), F32(pipes.joints[joint].y)) }
 
+// Whether a click here turns the stopcock.
+pub fn is_near_stopcock(point: Vec2) -> Bool { (point - place_of(stopcock)).length() <= 4 }
+
 pub fn joint_near(point: Vec2, reach: F32) -> Int? {
   nearest = try pipes.joints.find_min_by(joint => {
     (joint == outlet, (vec2(F32(joint.x), F32(joint.y)) - point).length())

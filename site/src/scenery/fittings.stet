@@ -1,10 +1,11 @@
 // What's fixed to the pipes: radiators, stopcocks, elbows and brackets.
-import shading { vec2 }
-import ../draw/sketch { Sketch }
+import shading { Vec2, vec2 }
+import ../draw/sketch { Sketch, sides }
 import ../house/pipework { joint_at, main_joints, pipes, place_of }
 import ../house/rooms { room_at }
 
 const enamel = 0x9aa0ac
+const iron = 0x7c828e
 
 pub fn add_radiators(edit pen: Sketch) {
   for corners in pipework.feeds {
@@ -27,7 +28,7 @@ pub fn add_couplings(edit pen: Sketch) {
     (radius, metal): (F32, u32) = if main_joints.has(joint) {
       (0.8, 0xd88a50)
     } else {
-      (0.58, 0x7c828e)
+      (0.58, iron)
     }
 
     if is_bend(joint) { pen.dot(vec2(0, 0), radius, metal) }
@@ -40,11 +41,29 @@ pub fn add_couplings(edit pen: Sketch) {
   for corners in pipework.dead_ends {
     (x, y) = corners[corners.size - 1]
     pen.move_to(place_of(joint_at(x, y)))
-    pen.dot(vec2(0, 0), 1, 0xe05a48)
+    pen.dot(vec2(0, 0), 1, iron)
     pen.dot(vec2(0, 0), 0.65, 0x30242c)
-    pen.box(-0.8, -0.14, 0.8, 0.14, 0xe05a48)
-    pen.box(-0.14, -0.8, 0.14, 0.8, 0xe05a48)
+    pen.box(-0.8, -0.14, 0.8, 0.14, iron)
+    pen.box(-0.14, -0.8, 0.14, 0.8, iron)
   }
+}
+
+// The vacant flat's. Its handle stands across the pipe when it's shut, and lies along it when it's
+// open. It shines, since that flat has no lamp.
+pub fn add_stopcock(edit pen: Sketch, is_open: Bool) {
+  (tip, paint): (Vec2, u32) = if is_open {
+    (vec2(2.6, 0), 0x48d878)
+  } else {
+    (vec2(0, 2.6), 0xf04838)
+  }
+
+  pen.move_to(place_of(pipework.stopcock))
+  pen.dot(vec2(0, 0), 1.5, iron)
+  pen.shine(0.8)
+  for side in sides { pen.limb(vec2(0, 0), tip * side, 0.6, 0.9, 0x181420) }
+  for side in sides { pen.limb(vec2(0, 0), tip * side, 0.4, 0.7, paint) }
+  pen.shine(1, count: 2)
+  pen.dot(vec2(0, 0), 0.3, 0x30242c)
 }
 
 // Along a straight pipe, a joint's two links pull opposite ways and cancel out.
