@@ -493,3 +493,78 @@ test "the stopcock is red and across its pipe when it's shut, and green and alon
   expect along.all(point => greenness(visit, point) > 50)
   expect across.all(point => visit.redness(point) < 0 and greenness(visit, point) < 0)
 }
+
+const stopcock: Vec2 = vec2(124, 42)
+
+test "the caption says that the stopcock is shut until the button lifts, hurried or not" {
+  set_time_limit(12m)
+  var visit = Visit(3)
+  if each(false, true) { visit.tab.click("Hurry") }
+  for is_pressed in [false, true] {
+    visit.point(stopcock, is_pressed)
+    visit.run(1)
+    expect visit.caption() == "Vera knocks a move. The vacant flat's stopcock is shut."
+  }
+
+  visit.point(stopcock)
+  visit.run(1)
+  expect visit.caption() == "Vera knocks a move. The vacant flat's stopcock is open."
+}
+
+fn is_stopcock_open(edit visit: Visit) -> Bool {
+  visit.point(stopcock)
+  visit.run(1)
+  is_open = visit.caption().ends_with(" The vacant flat's stopcock is open.")
+  expect is_open or visit.caption().ends_with(" The vacant flat's stopcock is shut.")
+  is_open
+}
+
+test "a near miss, a drag, a pinch, a gray stopcock and the glass turn nothing, but a tap does" {
+  set_time_limit(12m)
+  var visit = Visit(3)
+  (tab, canvas) = (visit.tab, css("canvas"))
+  (x, y) = helpers.on_screen(stopcock)
+  for at in [vec2(124, 47), vec2(76, 48), vec2(76, 70), vec2(20, 92)] {
+    visit.click_at(at)
+    expect not is_stopcock_open(edit visit)
+  }
+
+  visit.point(vec2(119, 42), is_pressed: true)
+  visit.point(stopcock)
+  expect not is_stopcock_open(edit visit)
+  tab.finger_down(canvas, x - 40, y)
+  tab.finger_move(canvas, x, y)
+  tab.finger_up()
+  expect not is_stopcock_open(edit visit)
+
+  tab.finger_down(canvas, x, y)
+  tab.finger_down(canvas, x + 16, y, finger: 2)
+  tab.finger_up(finger: 2)
+  tab.finger_up()
+  expect not is_stopcock_open(edit visit)
+
+  visit.switch_reading()
+  visit.click_at(stopcock)
+  visit.switch_reading()
+  expect not is_stopcock_open(edit visit)
+
+  for is_open in [true, false] {
+    tab.finger_down(canvas, x - 24, y)
+    tab.finger_up()
+    expect is_stopcock_open(edit visit) == is_open
+  }
+}
+
+test "a hand that lets go of the side pipe leaves the stopcock open" {
+  set_time_limit(12m)
+  var visit = Visit(3)
+  visit.run_until(house => house.night.message == 5)
+  visit.click_at(stopcock)
+  visit.run(1)
+  expect visit.caption() == "Osip is thinking. The vacant flat's stopcock is open."
+  visit.point(vec2(118, 42), is_pressed: true)
+  visit.run_until(house => house.night.exchange.pending is none)
+  visit.point(vec2(118, 42))
+  visit.run(1)
+  expect visit.caption() == "Vera has heard it all: Bf8–b4+." and is_stopcock_open(edit visit)
+}

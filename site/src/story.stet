@@ -1,6 +1,6 @@
 // The words under the picture.
 import ./chess/game { Ending }
-import ./house/pipework { main_joints }
+import ./house/pipework { is_near_stopcock, main_joints }
 import ./rules/exchange { Exchange }
 import ./rules/history
 import ./rules/night { Night }
@@ -19,6 +19,11 @@ pub fn caption(house: World) -> Text {
     }
 
     return outcome(ending, talk) + boiler
+  }
+
+  if house.hand is some(warm) and is_near_stopcock(warm.touch.at) {
+    state = if house.is_stopcock_open { "open" } else { "shut" }
+    return "{progress(talk)} The vacant flat's stopcock is {state}."
   }
 
   grip = match house.hand?.grip {

@@ -75,6 +75,31 @@ test "a hand on a side pipe isn't said to muffle the game" {
     == "Vera knocks a move. You're holding a side pipe, and the game goes by the copper one."
 }
 
+test "a hand within four units of the stopcock is told how it stands, in place of the side pipe" {
+  var house = World(3)
+  is_pressed = each(false, true)
+  for state in ["shut", "open"] {
+    for at in [vec2(124, 42), vec2(120, 42), vec2(128, 42), vec2(124, 46)] {
+      house.step(0, Touch { at, is_pressed })
+      expect caption(house) == "Vera knocks a move. The vacant flat's stopcock is {state}."
+    }
+
+    house.turn_stopcock()
+  }
+
+  house.step(0, Touch { at: vec2(124, 46.1), is_pressed })
+  expect caption(house) == "Vera knocks a move."
+  house.step(0, Touch { at: vec2(119.9, 42), is_pressed: true })
+  expect caption(house)
+    == "Vera knocks a move. You're holding a side pipe, and the game goes by the copper one."
+}
+
+test "the stopcock isn't mentioned once the game is over" {
+  var house = World(1248)
+  house.step(0, Touch { at: vec2(124, 42), is_pressed: false })
+  expect caption(house) == "Checkmate, and Osip wins."
+}
+
 test "the boiler is only mentioned once it has caught" {
   var house = World(1248)
   for _ in 0..7 { house.step(1) }
