@@ -7,6 +7,7 @@ with test_tabs
 
 const stargazer = 3
 const cellist = 6
+const vacant = 9
 
 test "Earlier, Later and the score step through the game, by pointer and by keyboard" {
   set_time_limit(12m)
@@ -142,6 +143,38 @@ test "the picked message glows at 17 brackets, the other frost dims, and both bo
   for c2 in [vec2(38.15, 31.35), vec2(116.15, 75.35)] {
     expect visit.redness(c2) > 80 and visit.redness(c2 - vec2(0, 1.9)) < -40
   }
+}
+
+test "the vacant flat's fern is picked and spelled, and glows with those of 17 other brackets" {
+  set_time_limit(12m)
+  var visit = Visit(3)
+  visit.run_until(house => house.night.message == 5)
+  visit.turn_stopcock()
+  visit.run_until(house => house.night.exchange.turns().size == 7)
+  visit.switch_reading()
+  visit.click_at(visit.tip_of(vacant, 5))
+  expect visit.caption() == "3… Bf8–b4+, knocked by Osip."
+  expect visit.tab.texts(css(".groups b")) == ["f", "8", "b", "4", "queen"]
+  visit.tab.hover("Sound")
+  visit.look()
+  expect count_glowing(visit, 5, vacant) == 18
+  visit.tab.click("Earlier")
+  expect visit.caption() == "3. d2–d4, knocked by Vera."
+  expect visit.tab.texts(css(".spelling")) == ["No knock of it has reached this bracket."]
+}
+
+test "a stopcock that's opened when the game is over is still open in the next" {
+  set_time_limit(12m)
+  var visit = Visit(1248)
+  visit.run(10)
+  visit.turn_stopcock()
+  visit.run_until(house => house.night.exchange.turns().size == 1)
+  visit.switch_reading()
+  visit.click_at(visit.tip_of(vacant, 0))
+  expect visit.caption() == "1. d2–d4, knocked by Osip."
+  expect visit.tab.texts(css(".groups b")) == ["d", "2", "d", "4", "queen"]
+  visit.look()
+  expect count_glowing(visit, 0, vacant) == 18
 }
 
 test "in the thicket of a finished game, Black's castling is plain to see in every room" {

@@ -5,6 +5,7 @@ import ./house/hand { Touch }
 import ./rules/spelling { Group }
 
 const cellist = 6
+const vacant = 9
 const bathroom = 13
 
 fn Reading.spelled(self) -> Text {
@@ -161,4 +162,37 @@ test "no knock of an untouched message is said never to have come, at any tick" 
 
     house.step(1.0 / 32.0)
   }
+}
+
+test "the vacant flat keeps a try that was stopped beyond it, the question and the repeat" {
+  var house = World(3)
+  while house.night.message < 5 { house.step(0.1) }
+  house.turn_stopcock()
+  while house.night.message < 6 { house.step(0.1) }
+  while story.caption(house) != "Osip waits, and listens. Your hand muffles the pipe." {
+    house.step(0.1, Touch { at: vec2(100, 42), is_pressed: true })
+  }
+
+  while house.night.exchange.turns().size < 7 { house.step(0.1) }
+  var open = Reading(house)
+  open.click_fern(vacant, 6)
+  expect open.caption() == "Vera's move 4, not heard whole." and open.spelled() == "b 1 d 2 queen"
+  open.step_on()
+  expect open.fern()?.purpose == :question and open.fates() == List.filled(5, Fate.standing)
+  open.step_on()
+  expect open.fern()?.purpose == :repeat and open.spelled() == "b 1 d 2 queen"
+}
+
+test "a stopcock that's shut for one knock spoils that group of the vacant flat's fern" {
+  var house = World(3)
+  while house.night.exchange.turns().size < 5 {
+    is_seventh = house.night.exchange.signal.knock_at(pipework.stopcock) == 6
+    if house.is_stopcock_open == is_seventh { house.turn_stopcock() }
+    house.step(1.0 / 32.0)
+  }
+
+  var open = Reading(house)
+  open.click_fern(vacant, 4)
+  expect open.caption() == "3. d2–d4, knocked by Vera." and open.spelled() == "d ? ? 4 queen"
+  expect open.fates() == List.filled_by(15, k => if k == 6 { Fate.lost } else { :standing })
 }
