@@ -83,10 +83,15 @@ fn show(edit house: World, canvas: HTMLCanvasElement) {
 
 // This is all that moves the world on.
 claim never uses World.step except [advance]
+claim never uses World.turn_stopcock except [advance]
 
 fn advance(edit house: World, seconds: F32, camera: Camera2d, now: F64) {
   // Reading changes nothing.
   claim if old @input.is_reading() { identical(house, old house) }
+
+  // The stopcock turns just when the visitor has turned it, and once, even in a hurried night.
+  claim (house.is_stopcock_open != old house.is_stopcock_open)
+    == (old @input.has_turned and not old @input.is_reading())
 
   if @input.is_reading() { return }
   if @input.take_turn() { house.turn_stopcock() }

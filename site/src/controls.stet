@@ -91,6 +91,9 @@ pub fn Controls.move(edit self, event: PointerEvent) {
 // A mouse goes on hovering when it's let go, but a finger has gone. Returns the point of the world
 // that was clicked or tapped, unless it was a drag or a pinch.
 pub fn Controls.lift(edit self, event: PointerEvent) -> ignorable Vec2? {
+  claim (@has_turned != old @has_turned)
+    == (result is some(clicked) and is_near_stopcock(clicked) and not @is_reading())
+
   is_tap = @pointers.lift(event) and event.button == 0
   if event.touch {
     @end_wait(event.time_stamp)
@@ -109,7 +112,11 @@ pub fn Controls.lift(edit self, event: PointerEvent) -> ignorable Vec2? {
 }
 
 // Returns whether this frame has to turn the stopcock.
-pub fn Controls.take_turn(edit self) -> Bool { replace(edit @has_turned, false) }
+pub fn Controls.take_turn(edit self) -> Bool {
+  claim result == old @has_turned and not @has_turned
+
+  replace(edit @has_turned, false)
+}
 
 pub fn Controls.leave(edit self, event: PointerEvent) {
   @catch_up(event.time_stamp)

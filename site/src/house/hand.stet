@@ -50,6 +50,11 @@ fn slide_between(before: Int?, grip: Int?, swept: Warmth) -> List<Int> {
     every joint in result { joint == grip }
   }
 
+  claim before is not none or result.is_empty()
+  claim every joint in result {
+    distance_to_line(place_of(joint), swept.from, swept.to) < 4.5
+  }
+
   (some(first), some(last)) = (before, grip) else return []
   path = pipework.routes[0].path_between(first, last)
   stays_on =

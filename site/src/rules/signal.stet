@@ -142,6 +142,31 @@ pub spec fn has_died_away(message: Signal) -> Bool {
     and every joint in 0..message.ringing.size { not message.is_ringing(joint) }
 }
 
+// The two are the same message at the same tick, and differ only past the stopcock.
+spec fn agree(one: Signal, other: Signal) -> Bool {
+  identical(one.route, other.route)
+    and (one.beats == other.beats and one.clock == other.clock)
+    and (one.listener == other.listener and one.heard == other.heard)
+    and every joint in 0..one.ringing.size {
+      if one.route.always_reaches(joint) { one.ringing[joint] == other.ringing[joint] }
+    }
+}
+
+// Whatever the hand holds, the listener hears just what they would have with the stopcock shut. So
+// turning it can't spoil a move, and bring a question.
+pub proof fn ignores_stopcock(
+  turned: Signal,
+  shut: Signal,
+  next_turned: Signal,
+  next_shut: Signal,
+  held: [Int],
+  is_open: Bool,
+) {
+  require agree(turned, shut) and shut.route.always_reaches(shut.listener)
+  require moves_on(turned, next_turned, held, is_open) and moves_on(shut, next_shut, held, false)
+  claim agree(next_turned, next_shut)
+}
+
 // If no hand has touched a message, then by the time that the pipes are quiet it's all been heard.
 pub proof fn arrives_whole(message: Signal) {
   require is_intact(message) and has_died_away(message)
