@@ -36,6 +36,7 @@ It's at (124, 42), and it alone shuts the vacant flat off. The other three are i
 - **It's shut when the page opens,** and stays as it was left from one game to the next.
 - **During a game, the caption says whether it's open or shut** while the hand is within those four
   units, in place of any words about a side pipe.
+- **While *Read* is on,** a click there picks a fern, and turns nothing.
 - **Only the visitor turns it.** That never changes which moves are played, and never brings a question.
   A night in which it's never turned has the knocks and ferns that it had when the pipe was broken.
 
@@ -71,15 +72,20 @@ They stop short of the pointer's events, the picture and the card, and don't rul
   nothing in the game. With no hand and no patch that a finger has just rubbed, no rib melts until the
   game is over.
 - **Knocks travel only through connected pipe, and through all of it.** A joint rings only with a
-  knock that was struck, which comes from a linked joint and stops at the hand. Only a pressed pointer
-  holds a pipe.
+  knock that was struck, which comes from a linked joint and stops at the hand and at a shut stopcock.
+  Only a pressed pointer holds a pipe.
 - **The hand muffles only joints that it has gripped or slid along since the last tick.** A gripped joint
   is within 3.6 units of the pointer, and one that's slid along is within 4.5 of its stroke. Which of
   those it takes is only tested.
 - **A hand that keeps still muffles one joint at most.** That holds even if the view moves under it.
   After a slide, it counts from the next tick on.
-- **Nothing but the hand stops a knock.** Nobody begins a message until the last one has died away,
-  and by then one that was sent with no hand on the pipes has been heard whole.
+- **Nothing but the hand and a shut stopcock stops a knock.** Nobody begins a message until the last one
+  has died away, and by then one that was sent with no hand on the pipes has been heard whole, however
+  the stopcock was turned meanwhile.
+- **The stopcock makes no difference to what the listener hears of a message,** whatever the hand holds.
+  That the same moves are then chosen is only tested.
+- **The stopcock starts shut, and the night never turns it,** even between games. It turns just in a
+  frame for which the controls have counted a turn. Which presses count is only tested.
 - **Both boards hold the same game,** though the mover plays the move that was meant, and the
   listener the one that's decoded from the times of the knocks that arrived.
 - **That game is legal.** It starts from the opening position, each neighbor moves only their own
@@ -114,8 +120,10 @@ These are only tested.
 - That the opening position, `is_legal`, its idea of check, castling and en passant are the laws of
   chess. They match the published move counts of four positions. There are examples of what counts as
   the same position, of which pieces can't win, and of resigning by the pieces' worth.
-- That each link is one short length of pipe, that the pipes have no loops, that the vacant flat's is
-  cut off, and that a hand stops a move at every joint of the copper main and at no other.
+- That each link is one short length of pipe, that the pipes have no loops, that the stopcock shuts off
+  just the vacant flat, and that a hand stops a move at every joint of the copper main and at no other.
+- That a night whose stopcock is never turned has its old knocks and ferns. Four nights, two of them
+  with a meddling hand, are compared with a record from before the pipe was mended.
 - That the night runs at thirty ticks a second, and that a game is played to its end after any
   meddling. The boiler then melts every rib and icicle, and the next game begins.
 - That a whole game can be read back from the ribs' times, and that their spacing on the wall
@@ -142,8 +150,8 @@ These are only tested.
   to 1920 by 1200. In a short one, the title and the buttons move up into the sky. While Read is on, the
   house shrinks to make room for a panel.
 - What's drawn. site/src/app.tests looks in the picture for the shivers, ferns, rime, boards, pieces,
-  hand, beads, icicles, residents and boiler, and reads the captions. site/src/reader.tests looks for
-  the glowing ferns, the glass and the boards of ice.
+  hand, beads, icicles, stopcocks, residents and boiler, and reads the captions. site/src/reader.tests
+  looks for the glowing ferns, the glass and the boards of ice.
 - That a question's fern is as full as a move's, by the area of its vanes.
 
 A few things are checked as it runs, and would stop the world with a panic: some indexes and sums,
@@ -159,6 +167,13 @@ been run on a GPU that's drawn in software.
 - The hand needs a pointer. The keys only move the view and work the buttons. A pen counts as a mouse.
 - A tap's patch, or what a finger rubbed while it waited, is warm for a tenth of a second, which is long
   enough to clear the rime.
+- A press on the stopcock that goes nowhere is a click, however long it lasts. One that's made while
+  there's no picture, as after a lost GPU, turns nothing.
+- A knock that's already past the stopcock runs on when it's shut. The neighbors wait for those in the
+  vacant flat as for any others, so with it open, the question after a muffled move can come about a
+  third of a second later.
+- So that an unturned night keeps its knocks, the hand grips on either side of the mend at (126, 42), and
+  one that slides over the stopcock within a frame muffles only the flat's side on its way.
 - A bracket keeps all its ferns until the game is over. So for as long as a pipe is held, the
   questions' ferns pile up, without a limit.
 - A click is measured to a rib's two shafts, as warmth is. The picked fern is golden, and it and its
