@@ -61,43 +61,50 @@ passed, and the hand comes back where the pointer is.
 
 ## The rules that it keeps
 
-These are proved, whichever joints are held and when. The claims begin in chess/ and rules/, and most
-are carried up to `World.tick` and `World.step`, which is the page's only way to change the world.
-They stop short of the pointer's events, the picture and the card, and don't rule out a panic or a hang.
+The night moves in ticks, thirty to a second. A pipe is a row of joints, two units apart, and a knock
+goes one joint in a tick. A message is a move, a question or a repeated move.
+
+The rules below are proved, whichever joints are held and when. They all leave out three things, which
+are only tested: what the page makes of a mouse or a finger, how far the warmth of the hand and the
+boiler reaches, and that the screen shows the right picture and words. Nothing proves that the page
+can't panic or hang.
 
 - **The ribs match the knocks.** At each tick, a bracket gains one rib if a knock is there, and none
   otherwise. The rib records that tick and which knock it is, and goes on the tip of that message's
   fern. The older ferns stay as they were, so every knock of a game has its rib.
 - **Melting leaves the record alone.** It marks one rib as melted, once, and changes no other rib and
-  nothing in the game. With no hand and no patch that a finger has just rubbed, no rib melts until the
-  game is over.
-- **Knocks travel only through connected pipe, and through all of it.** A joint rings only with a
-  knock that was struck, which comes from a linked joint and stops at the hand and at a shut stopcock.
-  Only a pressed pointer holds a pipe.
+  nothing in the game. Until the game is over, no rib melts unless the hand is there or a finger has
+  just rubbed.
+- **Knocks travel only through connected pipe, and through all of it.** Every knock in the pipes was
+  really struck, goes from one joint to the next, and stops at a held joint and at a shut stopcock. Only
+  a pressed pointer holds a pipe.
 - **The hand muffles only joints that it has gripped or slid along since the last tick.** A gripped joint
-  is within 3.6 units of the pointer, and one that's slid along is within 4.5 of its stroke. Which of
-  those it takes is only tested.
-- **A hand that keeps still muffles one joint at most.** That holds even if the view moves under it.
-  After a slide, it counts from the next tick on.
+  is within 3.6 units of the pointer, and one that's slid along is within 4.5 of its path. That it
+  does take hold, and of which joint, is only tested.
+- **A hand that keeps still muffles one joint at most.** After a slide, that counts from the next tick
+  on. That the hand counts as still when the view moves under it is only tested.
 - **Nothing but the hand and a shut stopcock stops a knock.** Nobody begins a message until the last one
   has died away, and by then one that was sent with no hand on the pipes has been heard whole, however
   the stopcock was turned meanwhile.
-- **The stopcock makes no difference to what the listener hears of a message,** whatever the hand holds.
-  That the same moves are then chosen is only tested.
-- **The stopcock starts shut, and the night never turns it,** even between games. It turns just in a
-  frame for which the controls have counted a turn. Which presses count is only tested.
+- **The stopcock makes no difference to what the listener hears of a message,** if the hand holds the
+  same joints at the same points in that message. It can delay the next message, though, so a press at
+  the same time of night may muffle a knock that it would have missed. That the same moves are chosen
+  is only tested.
+- **The stopcock starts shut, and the night never turns it,** even between games. It turns just when
+  the page takes a press for a click on it. Telling a click from a drag or a pinch is only tested, and
+  REVIEWS.md has two cases where that goes wrong.
 - **Both boards hold the same game,** though the mover plays the move that was meant, and the
   listener the one that's decoded from the times of the knocks that arrived.
 - **That game is legal.** It starts from the opening position, each neighbor moves only their own
-  color, in turn, and each move passes `is_legal`. That never lets a player move the other's piece,
-  take their own, or end up in check. Apart from castling and taking en passant, a move changes only
-  its two squares.
+  color, in turn, and each move passes the program's test of what's legal. That never lets a player move
+  the other's piece, take their own, or end up in check. Apart from castling and taking en passant, a
+  move changes only its two squares. That the program has the laws of chess right is only tested.
 - **A piece moves exactly when the last knock of its whole message arrives.**
 - **A muffled move is asked for and repeated,** and is never dropped or changed. Any one knock of the
   question is enough, and a question that's wholly muffled is asked again.
 - **The knocking ends just when the game does,** and only a finished game is replaced. It's checkmate
-  or stalemate exactly when there's no legal move, and nobody with a pawn, a rook or a queen has too
-  little to win with. A player resigns only after the 20th move, when ten pawns behind.
+  or stalemate exactly when there's no legal move. It's never drawn for too few pieces while a pawn, a
+  rook or a queen is left. A player resigns only after the 20th move, when ten or more pawns behind.
 - **The sentence for a checkmate or a resignation names the right player.**
 - **A move is written with "#" exactly when it's checkmate,** and with "+" exactly when it's any other
   check. Which moves go on the score sheet is only tested.
@@ -107,17 +114,17 @@ They stop short of the pointer's events, the picture and the card, and don't rul
   a bead above it. Where water starts, that it runs down and that it does freeze are only tested.
 - **Warmth melts icicles.** On every third tick, each one that the hand or the boiler reaches loses a
   drop.
-- **The world doesn't change in a frame for which Read is on.** That the hand then comes back without
-  disturbing it is only tested.
-- **No fern spells a wrong sign.** A group has a sign just when all its knocks have standing ribs, and
-  then it's that of the move that was knocked. So a move's whole fern spells that move. A question
-  spells nothing. That the card is given the picked fern is only tested.
-- **The position that's read is one that this game has reached.** That it's the right one for the
+- **The world doesn't change while Read is on.** That the hand then comes back without disturbing it is
+  only tested.
+- **No fern spells a wrong sign.** A group gives its letter, digit or piece just when all its knocks have
+  standing ribs, and then it's that of the move that was knocked. So a move's whole fern spells that
+  move. A question spells nothing. That the card is given the picked fern is only tested.
+- **The position that Read shows is one that this game has reached.** That it's the right one for the
   pick, and that both boards draw it, are only tested.
 
 These are only tested.
 
-- That the opening position, `is_legal`, its idea of check, castling and en passant are the laws of
+- That the opening position, the legal moves, check, castling and en passant follow the laws of
   chess. They match the published move counts of four positions. There are examples of what counts as
   the same position, of which pieces can't win, and of resigning by the pieces' worth.
 - That each link is one short length of pipe, that the pipes have no loops, that the stopcock shuts off
