@@ -49,3 +49,55 @@ Both were seen in Chromium, in a test's tab, at `/?night=3`. Pixels count from t
 - Pictures of the open flat with its violet question and thick repeat, of the card, and of full zoom.
 
 I had no real phone, GPU or screen reader, and didn't listen to the sound.
+
+## 2027-01-08, a second look, at 4451225
+
+The code is the same as above, so those two bugs stand. This time I ran the built site in a plain
+headless Chromium, in real time, and sent it input that a test's tab can't make.
+
+### Bugs
+
+1. **On a phone, pinching the card can leave the page stuck, magnified, with no button in reach.**
+   - **Input.** Open `/?night=3` in a 390 by 800 window with Chromium's mobile and touch emulation, and
+     tap Read. Spread two fingers on the card, about pixel (195, 470), from 80 to 360 pixels apart, as
+     if to read its small print. The browser magnifies the page 2.9 times. Then flick down the screen,
+     from (200, 250) to (200, 700) in a fifth of a second, to look at the house.
+   - **Right answer.** The visitor can pinch or drag back to the panel, switch Read off, and go on with
+     the night.
+   - **What it did.** The screen shows only the middle of the house, with no panel, caption or button.
+     Pinching in at the top, middle or bottom, dragging up, down or sideways, and tapping twice all
+     leave it so. Read can't be switched off, so the night stays stopped. A reload loses the night, and
+     the page comes back just as magnified, still with no button in view.
+   - **Also.** Magnify it just 2 times, drag to the Read button and switch it off. The top floor and
+     both ends of the house are now off the screen, and no pinch or drag on the picture brings them
+     back. Here the Read button stays in view, so the visitor can get back to the panel.
+
+### For the owner to decide
+
+- **Zoomed in, the hand grips a pipe that it isn't touching.** The hand shrinks with the zoom, but its
+  reach doesn't. At 1248 by 896 and full zoom, press on a fern 115 pixels below the copper at (98, 20).
+  The fist jumps up to the pipe and muffles the move. The ribs at the pointer melt, and the rime under
+  the fist stays. README.md allows a grip from 3.6 units, but someone who zooms in to melt one fern
+  may not expect it.
+- **Without WebGPU, the mouse has no pointer** except over the buttons. The page hides the browser's,
+  and can't draw the hand.
+- **The boiler's meltwater freezes again in the next game.** Half a minute into night 3's second game,
+  there are 144 icicles that no hand made. In night 1248 there are 75, mostly in the cellar. They look
+  natural, but README.md gives the impression that a game begins with none.
+
+### Tried, with nothing found
+
+- The games of 2,000 seeds, against a chess program that I wrote separately. Every move, its notation
+  and each ending agreed, with 451 captures en passant, 353 promotions and 4 stalemates. None of them
+  ended by repetition.
+- 30 nights with the stopcock left shut and a hand that darts about the house, at three frame rates,
+  against dc2d1f0, from before the pipe was mended. Every rib had the same times and place.
+- The middle and right buttons, two buttons at once, a lost release, a drag out of the window and back,
+  a drag from a button onto the stopcock, a pen, and holding a pipe after a double click or Select All.
+- A long touch, three fingers, and a second finger on a button.
+- Clicks on the stopcock at pixel ratios of 0.5, 1.25 and 2. The layout in eleven windows, with Read on
+  and off, and with the browser's font at 16 and 24 pixels.
+- The notes that Sound starts. Two moves had their rhythms, and there were none in Read or with it off.
+- Eight minutes of Hurry, through four games' ends, with steady memory and frame rate.
+
+I had no real phone, so the bug was seen only in emulation. I had no real GPU or screen reader either.
