@@ -296,3 +296,59 @@ test "on a phone that's too short for the whole panel, Earlier stays under the f
   expect visit.tab.bounding_box("Earlier") == before
   expect is_within(before, visit.tab.bounding_box(css(".reader")))
 }
+
+fn middle_of(box: BoundingBox) -> (F64, F64) { (box.x + box.width / 2, box.y + box.height / 2) }
+
+fn flick(tab: BrowserTab, x: F64, from: F64, to: F64) {
+  tab.finger_down(css("html"), x, from)
+  tab.finger_move(css("html"), x, to)
+  tab.finger_up()
+}
+
+test "a pinch on the card or the buttons doesn't magnify the page, and Read stays in reach" {
+  set_time_limit(12m)
+  var visit = Visit(3, has_touch_screen: true)
+  tab = visit.tab
+  tab.resize(390, 800)
+  tab.tap("Read")
+  wait(200ms)
+  expect not visit.is_magnified_by_spread(195, 470, from: 80, to: 360)
+  flick(tab, 200, from: 250, to: 700)
+  tab.tap("Read")
+  expect tab.attribute("Read", "aria-pressed") == "false"
+
+  hurry = tab.bounding_box("Hurry")
+  expect not visit.is_magnified_by_spread(hurry.x + hurry.width, hurry.y + 15, from: 80, to: 300)
+
+  tab.resize(844, 390)
+  visit.switch_reading()
+  (x, y) = middle_of(tab.bounding_box(css(".spelling")))
+  expect not visit.is_magnified_by_spread(x, y, from: 80, to: 360)
+}
+
+test "while Read is on, two fingers zoom the house, and one scrolls the score and the panel" {
+  set_time_limit(12m)
+  var visit = Visit(3, has_touch_screen: true)
+  tab = visit.tab
+  visit.hurry_to_the_end()
+  tab.resize(390, 800)
+  visit.switch_reading()
+  expect tab.is_disabled("Zoom out")
+  expect not visit.is_magnified_by_spread(195, 150, from: 80, to: 360)
+  expect tab.is_enabled("Zoom out")
+
+  tab.resize(844, 390)
+  visit.switch_reading()
+  visit.switch_reading()
+  score = tab.bounding_box(css(".score"))
+  expect not is_within(tab.bounding_box("1. c2–c4"), score)
+  for _ in 0..8 { flick(tab, middle_of(score).0, from: score.y + 10, to: 385) }
+  expect is_within(tab.bounding_box("1. c2–c4"), score)
+  tab.tap("1. c2–c4")
+  expect visit.caption() == "1. c2–c4, knocked by Vera."
+
+  tab.resize(320, 520)
+  card = tab.bounding_box(css(".spelling"))
+  flick(tab, 160, from: middle_of(card).1, to: card.y - 60)
+  expect tab.bounding_box(css(".spelling")).y < card.y - 10
+}
