@@ -568,3 +568,24 @@ test "a hand that lets go of the side pipe leaves the stopcock open" {
   visit.run(1)
   expect visit.caption() == "Vera has heard it all: Bf8–b4+." and is_stopcock_open(edit visit)
 }
+
+test "no pinch or double tap magnifies the page, wherever it starts" {
+  set_time_limit(12m)
+  var visit = Visit(3, has_touch_screen: true)
+  (tab, (width, height)) = (visit.tab, each((390, 800), (844, 390), (1248, 896)))
+  tab.resize(width, height)
+  is_reading = each(false, true)
+  if is_reading { visit.switch_reading() }
+  parts = "canvas, h1, .caption, .switches button, .steps, .fern, .groups, .code, .score"
+  for part in tab.bounding_boxes(css(parts)) {
+    (x, y) = (part.x + part.width / 2, part.y + part.height / 2)
+    expect not visit.is_magnified_by_spread(x, y, from: 12, to: 300)
+    for _ in 0..2 {
+      tab.finger_down(css("html"), x, y)
+      tab.finger_up()
+    }
+
+    wait(400ms)
+    expect tab.bounding_box(css("html")).width == F64(width)
+  }
+}

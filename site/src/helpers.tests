@@ -116,15 +116,15 @@ pub fn Visit.tip_of(self, spot: Int, message: Int) -> Vec2 {
   @twin.thicket.bushes[spot].place_of(fern, fern.ribs.size - 1)
 }
 
-// Spreads two fingers sideways from a pixel of the window, and returns whether that magnified the
-// page itself. A test's tab undoes that as they lift, though a phone doesn't.
+// Spreads two fingers sideways from a pixel, as far as the window allows, and returns whether that
+// magnified the page itself. A test's tab undoes that as they lift, though a phone doesn't.
 pub fn Visit.is_magnified_by_spread(self, x: F64, y: F64, from: F64, to: F64) -> Bool {
-  (window, before) = (css("html"), @tab.bounding_box("Read"))
+  (window, before) = (css("html"), @tab.bounding_box(css("html")))
   @tab.finger_down(window, x - from / 2, y)
   @tab.finger_down(window, x + from / 2, y, finger: 2)
-  @tab.finger_move(window, x - to / 2, y)
-  @tab.finger_move(window, x + to / 2, y, finger: 2)
-  after = @tab.bounding_box("Read")
+  @tab.finger_move(window, max(x - to / 2, 1), y)
+  @tab.finger_move(window, min(x + to / 2, before.width - 1), y, finger: 2)
+  after = @tab.bounding_box(window)
   @tab.finger_up(finger: 2)
   @tab.finger_up()
   after != before
