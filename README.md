@@ -24,6 +24,9 @@ pinch. If a second finger joins it by then, neither ever does. Otherwise it beco
 what it has rubbed so far. A shorter tap melts its patch as it lifts. The finger that's left after any
 pinch only pans. A mouse has no delay.
 
+No pinch or double tap magnifies the page itself, wherever it starts, and that goes for a trackpad too.
+One finger scrolls the score and the panel. The browser's own zoom and font settings work as usual.
+
 ## The vacant flat's stopcock
 
 It's at (124, 42), and it alone shuts the vacant flat off. The other three are iron gray, and do nothing.
@@ -149,6 +152,7 @@ These are only tested.
   finger before the first frame after that time.
 - Moving the view. The middle button, a lost release and a drag beyond the window are tested only as
   functions, since the test browser can't make them.
+- That no pinch or double tap magnifies the page, in Chromium. test/trackpad.py tries a trackpad's.
 - That the mouse and the others who move about feel the hand where they are.
 - The other captions, the score sheet, and which night an address chooses.
 - That nothing a pointer does while Read is on is felt afterward. What a click, a step or a move of the

@@ -7,6 +7,10 @@
 
 html, body { margin: 0; height: 100%; overflow: hidden; background: #141827; }
 
+/* Fingers may scroll, but not magnify the page. The picture takes every touch, so once it filled
+   the screen there would be no way back to the buttons. */
+* { touch-action: pan-x pan-y; }
+
 /* The world draws its own pointer. */
 canvas { position: fixed; inset: 0; width: 100%; height: 100%; max-width: none; touch-action: none; cursor: none; }
 

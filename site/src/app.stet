@@ -24,6 +24,7 @@ const hurried_steps = 5
 
 var input = Controls()
 var is_hurried = false
+var is_ctrl_held = false
 var screen: HTMLCanvasElement? = none
 var has_gpu: Bool? = none
 var gpus_lost = 0
@@ -117,6 +118,12 @@ fn turn_wheel(event: PointerEvent) {
   @input.shift_view(gestures.wheel(event, always_zooms: true), canvas_size())
 }
 
+// A trackpad's pinch comes as the wheel with Ctrl, and would magnify the page. If that key is
+// really held, it's the browser's own zoom.
+fn refuse_pinch(event: PointerEvent) {
+  if event.ctrl and not @is_ctrl_held { event.prevent_default() }
+}
+
 // The buttons have no use for the view's keys, so those count as the page's wherever the focus is.
 fn press_key(event: KeyEvent) {
   (as_own, size) = (KeyEvent { ..event, target_is_self: true }, canvas_size())
@@ -153,7 +160,17 @@ view Switches() {
 }
 
 view Page() {
-  <main class="dark" class.reading={@input.is_reading()} on.keydown={press_key(event)}>
+  <main
+    class="dark"
+    class.reading={@input.is_reading()}
+    on.keydown={
+      @is_ctrl_held = event.ctrl
+      press_key(event)
+    }
+    on.keyup={@is_ctrl_held = event.ctrl}
+    on.pointermove={@is_ctrl_held = event.ctrl}
+    on.wheel={refuse_pinch(event)}
+  >
     <canvas
       role="img"
       aria-label="A cutaway of a freezing apartment block, where two neighbors knock chess moves along the pipes."
