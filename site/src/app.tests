@@ -555,6 +555,43 @@ test "a near miss, a drag, a pinch, a gray stopcock and the glass turn nothing, 
   }
 }
 
+test "on a phone, a finger that rubs the stopcock leaves it shut, and one that slips opens it" {
+  set_time_limit(12m)
+  var visit = Visit(3, has_touch_screen: true)
+  (tab, canvas) = (visit.tab, css("canvas"))
+  tab.resize(390, 800)
+  (x, y) = helpers.in_window(stopcock, vec2(390, 800))
+  for (offsets, state) in [([-8.75, 8.75, 0.0], "shut"), ([1.0, 2.0, 3.75], "open")] {
+    tab.finger_down(canvas, x, y)
+    for offset in offsets { tab.finger_move(canvas, x + offset, y) }
+    tab.finger_up()
+    tab.point_at(canvas, x, y)
+    wait(200ms)
+    expect visit.caption().ends_with("The vacant flat's stopcock is {state}.")
+  }
+}
+
+test "a press doesn't turn the stopcock if the view has moved meanwhile, even there and back" {
+  set_time_limit(12m)
+  var visit = Visit(3)
+  tab = visit.tab
+  tab.press("+")
+  tab.point_at(css("canvas"), 1168, 272)
+  presses: List<(List<Text>, Text)> = [
+    (["right"], "shut"),
+    ([], "open"),
+    (["left", "right"], "open"),
+  ]
+  for (keys, state) in presses {
+    tab.pointer_down()
+    for key in keys { tab.press(key) }
+    wait(200ms)
+    tab.pointer_up()
+    wait(200ms)
+    expect visit.caption().ends_with("The vacant flat's stopcock is {state}.")
+  }
+}
+
 test "a hand that lets go of the side pipe leaves the stopcock open" {
   set_time_limit(12m)
   var visit = Visit(3)

@@ -86,23 +86,29 @@ fn Controls.hand_after(edit self, before: Hand?, event: PointerEvent) -> Hand {
 }
 
 // The controls and the world, run as the page runs them. Times are in milliseconds.
-type Sitting { house: World, frame_gap: Int = 16, input: Controls = Controls(), now: Int = 0 }
+type Sitting {
+  house: World,
+  frame_gap: Int = 16,
+  window: Vec2 = picture.size * 8,
+  input: Controls = Controls(),
+  now: Int = 0,
+}
 
 fn Sitting.wait(edit self, time: Int) {
   for _ in 0..time {
     @now += 1
     if @now % @frame_gap != 0 or @input.is_reading() { continue }
-    camera = lens.camera(@input.framing, picture.size * 8)
+    camera = lens.camera(@input.framing, @window)
     if @input.take_turn() { @house.turn_stopcock() }
-    (touch, rubbed) = @input.next_frame(camera, picture.size * 8, F64(@now))
+    (touch, rubbed) = @input.next_frame(camera, @window, F64(@now))
     @house.step(F32(@frame_gap) / 1000, touch, rubbed)
   }
 }
 
 // `at` is the point of the house that's under it while the view is zoomed out.
 fn Sitting.mouse(self, at: Vec2, pressure: F64) -> PointerEvent {
-  (x, y) = helpers.on_screen(at)
-  PointerEvent { x, y, width: 1248.0, height: 896.0, pressure, time_stamp: F64(@now) }
+  (x, y) = helpers.in_window(at, @window)
+  PointerEvent { x, y, width: @window.x, height: @window.y, pressure, time_stamp: F64(@now) }
 }
 
 fn Sitting.finger(self, id: Int, at: Vec2) -> PointerEvent {
@@ -432,6 +438,33 @@ test "a drag onto the stopcock, off it, or off it and back turns nothing" {
   visit.input.press(visit.pointer(id, stops[0]))
   for at in stops { visit.input.move(visit.pointer(id, at)) }
   visit.input.lift(visit.pointer(id, stops[2], 0.0))
+  expect not visit.is_open_soon()
+}
+
+// A finger lands on the first of these places along the vacant flat's pipe, and lifts at the last.
+fn Sitting.rub(edit self, stops: [F32]) {
+  @input.press(@finger(1, vec2(stops[0], 42)))
+  for x in stops {
+    @input.move(@finger(1, vec2(x, 42)))
+    @wait(100)
+  }
+
+  @input.lift(@finger(1, vec2(stops[stops.size - 1], 42)))
+}
+
+test "on a phone, a rub or a short drag leaves the stopcock shut" {
+  var visit = Sitting { house: World(3), window: each(vec2(390, 800), vec2(320, 568)) }
+  to_and_fro = List.filled_by(18, k => if k % 2 == 0 { F32(120.5) } else { 127.5 })
+  rubs: List<List<F32>> = [[124] + to_and_fro + [124], [119, 121], [119, 123], [116.5, 120.1]]
+  visit.rub(each(rubs))
+  expect not visit.is_open_soon()
+}
+
+test "on a phone, a tap that slips a little or lasts two seconds turns the stopcock" {
+  var visit = Sitting { house: World(3), window: vec2(390, 800) }
+  visit.rub([124, 125.5])
+  expect visit.is_open_soon()
+  visit.click(1, vec2(121, 42), time: 2000)
   expect not visit.is_open_soon()
 }
 

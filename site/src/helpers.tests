@@ -75,6 +75,12 @@ pub fn on_screen(point: Vec2) -> (F64, F64) {
   (F64(point.x - 2) * pixels_per_unit, F64(point.y + 3) * pixels_per_unit)
 }
 
+// The same in a window of any size, whose middle is at (80, 53).
+pub fn in_window(point: Vec2, window: Vec2) -> (F64, F64) {
+  pixel = window / 2 + (point - vec2(80, 53)) * min(window.x / 156, window.y / 112)
+  (F64(pixel.x), F64(pixel.y))
+}
+
 // Makes room for the panel beside the whole picture, since a smaller king is too few pixels to
 // test.
 pub fn Visit.widen(edit self) {
