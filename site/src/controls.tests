@@ -479,6 +479,65 @@ test "a pinch that begins on the stopcock turns nothing, however late its second
   }
 }
 
+// What can happen during a press. A slip is measured from where that began.
+type Upset = slip(i8, i8) | frame | idle_mouse | pan(i8) | zoom(Bool) | resize(i8) | glance
+
+// No distance between these points is exactly three units or four.
+fn on_grid(x: i8, y: i8) -> Vec2 { vec2(F32(x % 13), F32(y % 7)) * 0.35 }
+
+test "a press turns the stopcock just if it's a tap that stays there, in a view that keeps still" (
+  start: (i8, i8),
+  upsets: List<Upset>,
+  last_slip: (i8, i8),
+) {
+  window = each(vec2(320, 568), vec2(390, 800), vec2(844, 390), vec2(1248, 896))
+  (scale, is_finger) = (each(1.0, 2.0), each(true, false))
+  var input = Controls(), today = Pointers(), size = window
+  (x, y) = helpers.in_window(on_stopcock, window)
+  input.shift_view(Motion { x, y, scale }, window)
+  view = lens.camera(input.framing, window)
+  from = on_stopcock + on_grid(start.0, start.1)
+  var event = placed(PointerEvent { touch: is_finger, id: 1, pressure: 0.5 }, from, view, size)
+  input.press(event)
+  today.press(event)
+
+  var places = List.filled(1, from), has_moved = false
+  for upset in upsets[..min(upsets.size, 4)] {
+    match upset {
+      :slip(dx, dy) => {
+        places.push(from + on_grid(dx, dy))
+        event = placed(event, from + on_grid(dx, dy), view, size)
+        input.move(event)
+        _ = today.move(event)
+      }
+      :idle_mouse => input.move(PointerEvent { width: size.x, height: size.y })
+      :pan(dx) => input.shift_view(Motion { x, y, dx: F64(dx) }, size)
+      :zoom(is_in) => input.shift_view(Motion { x, y, scale: if is_in { 2.0 } else { 0.5 } }, size)
+      :resize(extra) => size = window + F32(extra % 2)
+      // Read shrinks the picture, and then it grows back.
+      :glance => for _ in 0..2 { input.switch_reading(0) }
+      :frame => {}
+    }
+
+    camera = lens.camera(input.framing, size)
+    if upset is :frame | :resize(_) { _ = input.next_frame(camera, size, 0) }
+    if camera != view or size != window or upset == :glance { has_moved = true }
+  }
+
+  to = from + on_grid(last_slip.0, last_slip.1)
+  event = PointerEvent { ..placed(event, to, view, size), pressure: 0.0 }
+  is_tap = today.lift(event)
+  expect (input.lift(event) is not none) == is_tap
+  is_there = [from, to].all(end => (end - on_stopcock).length() <= 4)
+  has_strayed = (places + [to]).any(place => (place - from).length() > 3)
+  expect input.take_turn() == (is_tap and is_there and not has_strayed and not has_moved)
+}
+
+fn placed(event: PointerEvent, at: Vec2, view: Camera2d, window: Vec2) -> PointerEvent {
+  pixel = (at - view.top_left) / view.size * window
+  PointerEvent { ..event, x: pixel.x, y: pixel.y, width: window.x, height: window.y }
+}
+
 type Misfire = middle_button | interrupted | no_press | reading | no_picture
 
 test "nothing but a click that the visitor can see turns it" {
