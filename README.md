@@ -31,8 +31,11 @@ One finger scrolls the score and the panel. The browser's own zoom and font sett
 
 It's at (124, 42), and it alone shuts the vacant flat off. The other three are iron gray, and do nothing.
 
-- **A click or a tap within four units opens it, and another shuts it.** It turns as the button or the
-  finger lifts. A drag or a pinch turns nothing, and the hand melts and holds there as it does elsewhere.
+- **A click or a tap opens it, and another shuts it.** It turns as the button or the finger lifts. A drag
+  or a pinch turns nothing, and the hand melts and holds there as it does elsewhere.
+- **A press turns it only if** it begins and ends within four units of it, never strays more than three
+  units from where it began, and the view doesn't move meanwhile. Anywhere in the picture, a press that
+  goes more than a few pixels is a drag, even if that's less than three units.
 - **Open,** its handle is green and lies along the pipe. The knocks run on to the flat's radiator, and
   its bracket grows ferns like any other.
 - **Shut,** its handle is red and stands across the pipe. It keeps the knocks out, and the ferns stay.
@@ -94,8 +97,10 @@ can't panic or hang.
   the same time of night may muffle a knock that it would have missed. That the same moves are chosen
   is only tested.
 - **The stopcock starts shut, and the night never turns it,** even between games. It turns just when
-  the page takes a press for a click on it. Telling a click from a drag or a pinch is only tested, and
-  REVIEWS.md has two cases where that goes wrong.
+  the page takes a press for a click on it.
+- **Such a press begins and ends within four units of it,** strays no more than three, and has had no pan,
+  zoom or switch of Read. That a drag of a few pixels, a pinch or a resized window turns nothing, and
+  that a real click does turn it, are only tested.
 - **Both boards hold the same game,** though the mover plays the move that was meant, and the
   listener the one that's decoded from the times of the knocks that arrived.
 - **That game is legal.** It starts from the opening position, each neighbor moves only their own
@@ -180,6 +185,8 @@ been run on a GPU that's drawn in software.
   enough to clear the rime.
 - A press on the stopcock that goes nowhere is a click, however long it lasts. One that's made while
   there's no picture, as after a lost GPU, turns nothing.
+- Resizing the window or switching Read moves the view, so a press that lasts through either turns
+  nothing. A key or a wheel that can't move the view any farther doesn't spoil a click.
 - A knock that's already past the stopcock runs on when it's shut. The neighbors wait for those in the
   vacant flat as for any others, so with it open, the question after a muffled move can come about a
   third of a second later.

@@ -16,6 +16,9 @@ const pinch_wait = 150.0
 // What it rubbed meanwhile is then warm for this long, since rime and icicles take time to melt.
 const afterglow = 100.0
 
+// How far a click on the stopcock may stray from where it began, in the house's units.
+const click_slack = 3
+
 data Wait { until: F64, rubbed: List<Warmth> }
 
 // `at` is in pixels from the canvas's top left corner, which stays put when Read makes it smaller.
@@ -23,6 +26,9 @@ data Cursor { id: Int, at: Vec2, is_pressed: Bool, wait: Wait? = none }
 
 // When Read was switched on, and where the cursor was.
 data Pause { since: F64, at: Vec2? }
+
+// A press that can still turn the stopcock: where in the house it began, and the view that it had.
+data Turning { id: Int, from: Vec2, view: Camera2d, window: Vec2 }
 
 // `stroke` goes up for each new pointer, and whenever the camera has moved since the last frame.
 // `rubbed` is from the waits that have ended with no pinch, and is warm until `cools_at`.
@@ -36,8 +42,15 @@ pub type Controls {
   rubbed: List<Warmth> = [],
   cools_at: F64 = 0.0,
   pause: Pause? = none,
+  turning: Turning? = none,
   pub readonly has_turned: Bool = false,
 }
+  // A turning press began at the stopcock, and doesn't outlast a pan, a zoom or a look at Read.
+  claim if @turning is some(begun) {
+    is_near_stopcock(begun.from)
+      and begun.view == lens.camera(@framing, begun.window)
+      and @pause is none
+  }
 
 pub fn Controls.new() -> Controls { Controls {} }
 
@@ -48,6 +61,7 @@ pub fn Controls.is_reading(self) -> Bool { @pause is not none }
 pub fn Controls.switch_reading(edit self, now: F64) {
   @catch_up(now)
   @forget_wait()
+  @turning = none
   if @pause.take() is some(pause) {
     @cools_at += now - pause.since
     if @cursor?.at != pause.at { @stroke += 1 }
@@ -57,9 +71,14 @@ pub fn Controls.switch_reading(edit self, now: F64) {
 }
 
 pub fn Controls.press(edit self, event: PointerEvent) {
+  claim if @turning is some(begun) {
+    begun.id == event.id and identical(point_of(event, @framing), some(begun.from))
+  }
+
   @catch_up(event.time_stamp)
   @pointers.press(event)
   @follow(event, event.button == 0)
+  @turning = if @is_reading() { none } else { turning_begun_by(event, @framing) }
   if event.touch and edit @cursor is some(finger) {
     finger.wait = Wait { until: event.time_stamp + pinch_wait, rubbed: [] }
     finger.rub_to(event, @framing)
@@ -67,6 +86,16 @@ pub fn Controls.press(edit self, event: PointerEvent) {
 }
 
 pub fn Controls.move(edit self, event: PointerEvent) {
+  // A turning press keeps its start, and doesn't outlast a stray move of its pointer.
+  claim @turning is none or identical(@turning, old @turning)
+  claim if @turning is some(begun) and begun.id == event.id {
+    point_of(event, old @framing) is some(point) and (point - begun.from).length() <= 3
+  }
+
+  if @turning is some(begun) and begun.id == event.id and not begun.allows(event, @framing) {
+    @turning = none
+  }
+
   if @is_bystander(event) { return }
 
   // A mouse's release can be lost, but each of its moves says whether a button is down.
@@ -92,8 +121,14 @@ pub fn Controls.move(edit self, event: PointerEvent) {
 // that was clicked or tapped, unless it was a drag or a pinch.
 pub fn Controls.lift(edit self, event: PointerEvent) -> ignorable Vec2? {
   claim (@has_turned != old @has_turned)
-    == (result is some(clicked) and is_near_stopcock(clicked) and not @is_reading())
+    == (result is some(clicked)
+      and is_near_stopcock(clicked)
+      and not @is_reading()
+      and old @turning is some(begun)
+      and (clicked - begun.from).length() <= 3
+      and begun.fits(window_of(event)))
 
+  is_click = @turning.take() is some(begun) and begun.allows(event, @framing)
   is_tap = @pointers.lift(event) and event.button == 0
   if event.touch {
     @end_wait(event.time_stamp)
@@ -103,13 +138,24 @@ pub fn Controls.lift(edit self, event: PointerEvent) -> ignorable Vec2? {
   }
 
   if not is_tap { return none }
-  point = try lens.point_under(
-    lens.camera(@framing, window_of(event)),
-    place_of(event) / window_of(event),
-  )
-  if is_near_stopcock(point) and not @is_reading() { @has_turned = not @has_turned }
+  point = try point_of(event, @framing)
+  if is_click and is_near_stopcock(point) { @has_turned = not @has_turned }
   point
 }
+
+fn turning_begun_by(event: PointerEvent, framing: Zoom) -> Turning? {
+  (from, window) = (try point_of(event, framing), window_of(event))
+  if not is_near_stopcock(from) { return none }
+  Turning { id: event.id, from, view: lens.camera(framing, window), window }
+}
+
+fn Turning.allows(self, event: PointerEvent, framing: Zoom) -> Bool {
+  point = point_of(event, framing) else return false
+  (point - @from).length() <= click_slack and @fits(window_of(event))
+}
+
+// Whether the canvas is still the same size. A frame only knows that to the nearest pixel.
+fn Turning.fits(self, window: Vec2) -> Bool { (window - @window).length() < 1 }
 
 // Returns whether this frame has to turn the stopcock.
 pub fn Controls.take_turn(edit self) -> Bool {
@@ -171,13 +217,23 @@ fn hand_size(framing: Zoom) -> F32 { 1 / F32(framing.scale).sqrt() }
 
 fn place_of(event: PointerEvent) -> Vec2 { vec2(F32(event.x), F32(event.y)) }
 
+// The point of the world that an event is over.
+fn point_of(event: PointerEvent, framing: Zoom) -> Vec2? {
+  lens.point_under(lens.camera(framing, window_of(event)), place_of(event) / window_of(event))
+}
+
 // The size of the canvas.
 fn window_of(event: PointerEvent) -> Vec2 {
   vec2(F32(max(event.width, 1.0)), F32(max(event.height, 1.0)))
 }
 
 pub fn Controls.shift_view(edit self, motion: Motion, window: Vec2) {
+  claim @turning is none or identical(@turning, old @turning)
+
   lens.follow(edit @framing, motion, window)
+  if @turning is some(begun) and begun.view != lens.camera(@framing, begun.window) {
+    @turning = none
+  }
 }
 
 // Returns this frame's hand, and the patches that a finger has left warm after its wait.
@@ -188,6 +244,7 @@ pub fn Controls.next_frame(
   now: F64,
 ) -> (Touch?, List<Warmth>) {
   @catch_up(now)
+  if @turning is some(begun) and not begun.fits(window) { @turning = none }
   rubbed = @rubbed
   if now >= @cools_at { @rubbed = [] }
   (@touch(camera, window), rubbed)
