@@ -578,3 +578,50 @@ test "a tap shuts the stopcock and melts what's under it, and the rest stands un
   while visit.house.boiler_warmth() is none { visit.wait(200) }
   expect visit.house.night.spots[9] == left
 }
+
+// Zooms all the way in on a point, which stays at its pixel.
+fn Sitting.zoom_in_on(edit self, center: Vec2) {
+  (x, y) = helpers.on_screen(center)
+  @input.shift_view(Motion { x, y, scale: lens.most_zoom }, @window)
+}
+
+// The mouse, with its button down, over a point of the house in the view as it is now.
+fn Sitting.mouse_over(self, at: Vec2) -> PointerEvent {
+  placed(@mouse(at, 0.5), at, lens.camera(@input.framing, @window), @window)
+}
+
+test "at full zoom, a press on a fern below the copper melts it, and the move arrives" {
+  var visit = Sitting { house: World(3) }
+  (is_zoomed, y) = each((true, 22.4), (true, 21.5), (false, 22.4))
+  if is_zoomed { visit.zoom_in_on(beside_ferns) }
+  visit.input.press(visit.mouse_over(vec2(98, F32(y))))
+  while visit.house.night.message == 4 {
+    visit.wait(visit.frame_gap)
+    expect (visit.house.hand?.grip is none) == is_zoomed
+  }
+
+  talk = visit.house.night.exchange
+  expect melted_ribs(visit.house).has(true)
+    and talk.purpose == if is_zoomed { :move } else { :question }
+  expect talk.turns().last()?.notation() == if is_zoomed { "d2–d4" } else { "Ng8–f6" }
+}
+
+test "at full zoom, a press on the copper's edge muffles the move, and a drag off it lets go" {
+  var visit = Sitting { house: World(3) }
+  visit.zoom_in_on(beside_ferns)
+  visit.input.press(visit.mouse_over(vec2(99, 20.5)))
+  while visit.house.night.message == 4 { visit.wait(100) }
+  expect visit.house.night.exchange.purpose == :question
+  visit.input.move(visit.mouse_over(vec2(99, 22.4)))
+  visit.wait(visit.frame_gap)
+  expect visit.house.hand?.touch.is_pressed == true and visit.house.hand?.grip is none
+}
+
+test "at full zoom, a press on the mend in the vacant flat's pipe takes hold" {
+  var visit = Sitting { house: World(3) }
+  visit.zoom_in_on(on_stopcock)
+  visit.input.press(visit.mouse_over(vec2(126, 42)))
+  visit.wait(visit.frame_gap)
+  expect visit.house.hand?.grip is some(joint)
+    and (pipework.place_of(joint) - vec2(126, 42)).length() == 2
+}
