@@ -46,3 +46,70 @@ test "a hand grips on either side of the mend, and a slide over it only has the 
   expect pressed(110, 42, before: pressed(128, 42)).slide == [joint_at(128, 42), joint_at(126, 42)]
   expect pressed(110, 42, before: pressed(124, 42)).slide.size == 8
 }
+
+fn gap(joint: Int, at: Vec2) -> F32 { (place_of(joint) - at).length() }
+
+// Each length of pipe is drawn as a rectangle, which is wider if it's copper.
+fn is_drawn_at(at: Vec2) -> Bool {
+  pipework.pipes.links.any(((a, b)) => {
+    radius: F32 = if main_joints.has(a) and main_joints.has(b) { 0.56 } else { 0.36 }
+    (offset, axis) = (at - (place_of(a) + place_of(b)) / 2, (place_of(b) - place_of(a)) / 2)
+    offset.dot(axis).abs() <= 1 and offset.dot(axis.perpendicular()).abs() <= radius
+  })
+}
+
+// A hand at each of the zooms, from 1 to 6.
+const sizes: List<F32> = List.filled_by(6, k => 1 / F32(k + 1).sqrt())
+
+test "at any zoom, a hand holds a pipe that it's on or can reach, and no other" (
+  joint: u16,
+  first: (i8, i8),
+  second: (i8, i8),
+) {
+  (size, mend) = (each(sizes), joint_at(126, 42))
+  joints = List.filled_by(pipework.pipes.joints.size, k => k)
+  near = place_of(each(Int(joint) % joints.size, mend, joint_at(114, 42)))
+  var hand: Hand? = none
+  for (x, y) in [first, second] {
+    at = near + vec2(F32(x), F32(y)) * 0.0437
+    now = Hand(Touch { at, is_pressed: true, size }, hand)
+    can_take = joints.any(other => other != mend and gap(other, at) <= 2.6 * size)
+    can_keep = hand?.grip is some(held) and gap(held, at) < 3.6 * size
+    expect (now.grip is not none) == (is_drawn_at(at) or can_take or can_keep)
+    if now.grip is some(held) {
+      is_beside_mend = is_drawn_at(at) and gap(mend, at) < 1.1
+      expect gap(held, at) < 3.6 * size or (is_beside_mend and gap(held, at) < 2.1 + size)
+    }
+
+    for slid in now.slide {
+      expect slid == hand?.grip or slid == now.grip or now.warmth.covers(place_of(slid))
+    }
+
+    hand = now
+  }
+}
+
+test "a press on any part of a drawn pipe takes hold, at any zoom" {
+  size = each(sizes)
+  for (a, b) in pipework.pipes.links {
+    radius: F32 = if main_joints.has(a) and main_joints.has(b) { 0.559 } else { 0.359 }
+    axis = (place_of(b) - place_of(a)) / 2
+    for k in 0..9 {
+      at = place_of(a) + axis * F32(k / 3) + axis.perpendicular() * radius * F32(k % 3 - 1)
+      expect Hand(Touch { at, is_pressed: true, size }, none).grip is not none
+    }
+  }
+}
+
+test "at any zoom, a trembling hand keeps its joint, even halfway between two" {
+  (size, middle) = (each(sizes), each(vec2(99, 20.5), vec2(126, 42)))
+  closed = Hand(Touch { at: middle - vec2(0.1, 0), is_pressed: true, size }, none)
+  expect Hand(Touch { at: middle + vec2(0.1, 0), is_pressed: true, size }, closed).grip
+    == closed.grip
+}
+
+test "a small hand that cuts a corner between two side pipes doesn't muffle the copper" {
+  size = sizes[5]
+  closed = Hand(Touch { at: vec2(114, 46), is_pressed: true, size }, none)
+  expect Hand(Touch { at: vec2(118, 42), is_pressed: true, size }, closed).slide.is_empty()
+}
