@@ -24,6 +24,10 @@ pinch. If a second finger joins it by then, neither ever does. Otherwise it beco
 what it has rubbed so far. A shorter tap melts its patch as it lifts. The finger that's left after any
 pinch only pans. A mouse has no delay.
 
+A press takes hold of a pipe within 2.6 units of one of its joints, which are two units apart, and lets
+go at 3.6. Both reaches shrink as the hand does, by the square root of the zoom, to 1.06 and 1.47 at full
+zoom. But a press on a drawn pipe always takes hold, at any zoom.
+
 No pinch or double tap magnifies the page itself, wherever it starts, and that goes for a trackpad too.
 One finger scrolls the score and the panel. The browser's own zoom and font settings work as usual.
 
@@ -85,8 +89,9 @@ can't panic or hang.
   really struck, goes from one joint to the next, and stops at a held joint and at a shut stopcock. Only
   a pressed pointer holds a pipe.
 - **The hand muffles only joints that it has gripped or slid along since the last tick.** A gripped joint
-  is within 3.6 units of the pointer, and one that's slid along is within 4.5 of its path. That it
-  does take hold, and of which joint, is only tested.
+  is within 3.6 units of the pointer. That shrinks with the hand, unless the pointer is on a pipe. A joint
+  that's slid along, between two grips, was under the palm. That the hand does take hold, of which joint,
+  and what counts as on a pipe, are only tested.
 - **A hand that keeps still muffles one joint at most.** After a slide, that counts from the next tick
   on. That the hand counts as still when the view moves under it is only tested.
 - **Nothing but the hand and a shut stopcock stops a knock.** Nobody begins a message until the last one
@@ -171,7 +176,8 @@ These are only tested.
 - That a question's fern is as full as a move's, by the area of its vanes.
 
 A few things are checked as it runs, and would stop the world with a panic: some indexes and sums,
-that each fern has a stem, that each move has a message, and that each bracket is indoors.
+that each fern has a stem, that each move has a message, that each bracket is indoors, and that the hand
+is no larger than a whole one.
 
 Nothing checks how the knocks sound, and no real screen reader has tried the card. It has only
 been run on a GPU that's drawn in software.

@@ -290,6 +290,21 @@ test "after two fingers have zoomed in, the pipe is held where it now appears" {
   expect not is_pipe_held(edit visit)
 }
 
+test "at full zoom, the copper is held from its edge, and not from the fern below it" {
+  set_time_limit(12m)
+  var visit = Visit(3)
+
+  // These bring (98.2, 19.4) to the middle, at (80, 53), and enlarge the house six times about it.
+  for (key, times) in [("+", 3), ("right", 7), ("up", 18)] {
+    for _ in 0..times { visit.tab.press(key) }
+  }
+
+  for (at, is_held) in [(vec2(98, 22.4), false), (vec2(99, 20.5), true), (vec2(99, 22.4), false)] {
+    visit.point(vec2(80, 53) + (at - vec2(98.2, 19.4)) * 6, is_pressed: true)
+    expect is_pipe_held(edit visit) == is_held
+  }
+}
+
 test "the hand is gone once the mouse has moved off the picture" {
   set_time_limit(12m)
   var visit = Visit()

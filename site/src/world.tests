@@ -117,6 +117,17 @@ test "however a closed hand slides along the main, neither player hears a knock"
   }
 }
 
+test "no knock slips past a hand that slides along the main at full zoom" {
+  (main, stride) = (pipework.main_joints, each(1, 3))
+  var house = World(1)
+  for frame in 0..2000 {
+    along = (frame * stride % (2 * main.size - 2) - main.size + 1).abs()
+    at = pipework.place_of(main[main.size - 1 - along])
+    house.step(1.0 / 60.0, Touch { at, is_pressed: true, size: 1 / F32(6).sqrt() })
+    expect house.night.exchange.signal.heard.is_empty()
+  }
+}
+
 test "after a game the boiler melts every rib, and the players change colors" {
   set_time_limit(2m)
   var house = World(each(1, 2))

@@ -4,7 +4,7 @@ import graphics { RenderPass }
 import shading {
   Quad, Rgb, Rgba, Vec2, abs, exp, fract, mix, noise, rgb, saturate, sign, sin, smoothstep, vec2,
 }
-import ../house/pipework { main_joints, pipes, place_of }
+import ../house/pipework { is_main_link, pipes, place_of, radius_of }
 import ../house/skin { Skin }
 import ../rules/exchange { Exchange, Purpose }
 import ./stage { Stage, cell_random }
@@ -13,9 +13,6 @@ const copper: Rgb = rgb(0.62, 0.22, 0.08)
 const iron: Rgb = rgb(0.14, 0.16, 0.2)
 const rime_color: Rgb = rgb(0.42, 0.56, 0.8)
 const longest_needle = 1.7
-
-const is_main_link: List<Bool> =
-  pipes.links.map(((a, b)) => main_joints.has(a) and main_joints.has(b))
 
 pub table knock_color(purpose: Purpose) -> Rgb {
   :move     => rgb(0.55, 0.9, 1.4)
@@ -60,7 +57,7 @@ fn links(surface: Skin, phase: F32) -> List<Link> {
       to: place_of(b),
       shivers: vec2(first.shiver(phase), last.shiver(phase)),
       rime: vec2(first.rime, last.rime),
-      radius: if is_main_link[k] { 0.56 } else { 0.36 },
+      radius: radius_of(k),
       metal: if is_main_link[k] { copper } else { iron },
     }
   })

@@ -1,6 +1,7 @@
 // The house's heating pipes, and the brackets on them from which the ferns grow.
 import shading { Vec2, vec2 }
 import ../rules/plumbing { Plumbing, Point, Route }
+import ../rules/warmth { distance_to_line }
 
 // The copper main wanders from Vera's chair to Osip's.
 const main_pipe: List<(Int, Int)> = [
@@ -45,6 +46,9 @@ pub const routes: [Route; 2] = [Route(pipes, joint_at(28, 30)), Route(pipes, joi
 // The joints that a message has to pass.
 pub const main_joints: List<Int> = routes[0].path_from(routes[1].source)
 
+pub const is_main_link: List<Bool> =
+  pipes.links.map(((a, b)) => main_joints.has(a) and main_joints.has(b))
+
 pub const brackets: List<Int> = [
   (22, 20), (68, 26), (80, 20), (98, 20), (128, 20),
   (24, 42), (54, 42), (76, 44), (108, 42), (136, 42),
@@ -71,6 +75,19 @@ fn lay_pipes() -> Plumbing {
 pub fn joint_at(x: Int, y: Int) -> Int { pipes.joint_at(Point { x, y }) }
 
 pub fn place_of(joint: Int) -> Vec2 { vec2(F32(pipes.joints[joint].x), F32(pipes.joints[joint].y)) }
+
+// Half of the width at which a length of pipe is drawn.
+pub fn radius_of(link: Int) -> F32 {
+  if is_main_link[link] { 0.56 } else { 0.36 }
+}
+
+pub fn is_on_pipe(point: Vec2) -> Bool {
+  for link, (a, b) in pipes.links {
+    if distance_to_line(point, place_of(a), place_of(b)) <= radius_of(link) { return true }
+  }
+
+  false
+}
 
 // Whether a click here turns the stopcock.
 pub fn is_near_stopcock(point: Vec2) -> Bool { (point - place_of(stopcock)).length() <= 4 }
