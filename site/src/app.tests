@@ -191,6 +191,24 @@ test "the night can be hurried with the sound on, and outlasts a lost GPU" {
   expect visit.median_brightness(visit.ribs_of(3)) > 160
 }
 
+const lost_words = "The picture is lost for now. The night will wait."
+
+test "while the GPU is away for ten seconds, the caption says that the night will wait" {
+  set_time_limit(12m)
+  var visit = Visit(3)
+  visit.run(1)
+  sheet = visit.tab.texts(css(".score"))
+  visit.tab.lose_gpu(missing_for: 10s)
+  for time in [1s, 4s] {
+    wait(time)
+    expect visit.caption() == lost_words
+  }
+
+  expect becomes_true(8s, () => visit.caption() != lost_words)
+  expect visit.caption() == "Vera knocks a move." and visit.tab.texts(css(".score")) == sheet
+  expect sheet == ["1. c2–c4 e7–e6 2. Ng1–f3 Ng8–f6"]
+}
+
 test "each kind of piece has its own outline" {
   set_time_limit(12m)
   var visit = Visit()
