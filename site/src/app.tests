@@ -9,7 +9,11 @@ import ./scenery/fittings { is_bend }
 with test_tabs
 
 test "a browser with no GPU is told what's missing" {
-  expect open_tab("/").is_visible("This page needs WebGPU.")
+  tab = open_tab("/")
+  expect tab.is_visible("This page needs WebGPU.")
+  tab.click("Read")
+  wait(10s)
+  expect tab.is_visible("This page needs WebGPU.")
 }
 
 test "the house stands under the moon" {
@@ -207,6 +211,30 @@ test "while the GPU is away for ten seconds, the caption says that the night wil
   expect becomes_true(8s, () => visit.caption() != lost_words)
   expect visit.caption() == "Vera knocks a move." and visit.tab.texts(css(".score")) == sheet
   expect sheet == ["1. c2–c4 e7–e6 2. Ng1–f3 Ng8–f6"]
+}
+
+// A hidden tab has no frames, so its picture stays lost even once there's a GPU.
+test "the caption says that the picture is lost from each loss until the next frame, and only then" {
+  set_time_limit(12m)
+  var visit = Visit(3)
+  tab = visit.tab
+  (was_reading, is_reading) = (each(false, true), each(false, true))
+  visit.run(1)
+  for (missing_for, is_hidden) in [(0s, true), (3s, false), (5s, true)] {
+    if visit.is_reading != was_reading { visit.switch_reading() }
+    tab.lose_gpu(missing_for)
+    if visit.is_reading != is_reading { visit.switch_reading() }
+    if is_hidden { tab.hide() }
+    for _ in 0..missing_for.ms() / 500 + if is_hidden { 6 } else { 0 } {
+      wait(500ms)
+      expect visit.caption() == lost_words
+    }
+
+    if is_hidden { tab.show() }
+    expect becomes_true(3s, () => visit.caption() != lost_words)
+    expect visit.caption()
+      == if is_reading { "2… Ng8–f6, knocked by Osip." } else { "Vera knocks a move." }
+  }
 }
 
 test "each kind of piece has its own outline" {
