@@ -31,6 +31,10 @@ zoom. But a press on a drawn pipe always takes hold, at any zoom.
 No pinch or double tap magnifies the page itself, wherever it starts, and that goes for a trackpad too.
 One finger scrolls the score and the panel. The browser's own zoom and font settings work as usual.
 
+If the browser takes the GPU away, the night stands still, and until the picture returns the caption is
+"The picture is lost for now. The night will wait." Only a page that has never had WebGPU says that it
+needs it.
+
 ## The vacant flat's stopcock
 
 It's at (124, 42), and it alone shuts the vacant flat off. The other three are iron gray, and do nothing.

@@ -28,6 +28,7 @@ var is_ctrl_held = false
 var screen: HTMLCanvasElement? = none
 var has_gpu: Bool? = none
 var gpus_lost = 0
+var is_picture_lost = false
 var caption = ""
 var score = ""
 
@@ -39,6 +40,7 @@ task find_gpu {
       await gpu.lost()
       @has_gpu = none
       @gpus_lost += 1
+      @is_picture_lost = true
     }
 
     await sleep(2s)
@@ -78,6 +80,7 @@ fn show(edit house: World, canvas: HTMLCanvasElement) {
     camera = lens.camera(@input.framing, vec2(F32(canvas.width), F32(canvas.height)))
     advance(edit house, seconds, camera, now)
     artist.paint(canvas, camera, house, study_of(house, camera))
+    @is_picture_lost = false
     (@caption, @score) = (story.caption(house), story.score(house.night.exchange))
   }
 }
@@ -194,7 +197,9 @@ view Page() {
       </hgroup>
       <div class="story">
         <p class="caption" role="status">
-          if @has_gpu == false {
+          if @is_picture_lost {
+            "The picture is lost for now. The night will wait."
+          } else if @has_gpu == false {
             "This page needs WebGPU."
           } else if reader.opened is some(shown) {
             {shown.caption()}
