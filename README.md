@@ -108,8 +108,8 @@ can't panic or hang.
 - **The stopcock starts shut, and the night never turns it,** even between games. It turns just when
   the page takes a press for a click on it.
 - **Such a press begins and ends within four units of it,** strays no more than three, and has had no pan,
-  zoom or switch of Read. That a drag of a few pixels, a pinch or a resized window turns nothing, and
-  that a real click does turn it, are only tested.
+  zoom or switch of Read. Which point of the house is under a pixel is only tested. So is that a shorter
+  drag, a pinch or a resized window turns nothing, and that a real click does turn it.
 - **Both boards hold the same game,** though the mover plays the move that was meant, and the
   listener the one that's decoded from the times of the knocks that arrived.
 - **That game is legal.** It starts from the opening position, each neighbor moves only their own
@@ -184,7 +184,7 @@ that each fern has a stem, that each move has a message, that each bracket is in
 is no larger than a whole one.
 
 Nothing checks how the knocks sound, and no real screen reader has tried the card. It has only
-been run on a GPU that's drawn in software.
+been run on a GPU that's drawn in software, and on no real phone.
 
 ## Choices that the brief left open
 
@@ -202,6 +202,7 @@ been run on a GPU that's drawn in software.
   third of a second later.
 - So that an unturned night keeps its knocks, the hand grips on either side of the mend at (126, 42), and
   one that slides over the stopcock within a frame muffles only the flat's side on its way.
+- The boiler's last meltwater may freeze into icicles in the next game.
 - A bracket keeps all its ferns until the game is over. So for as long as a pipe is held, the
   questions' ferns pile up, without a limit.
 - A click is measured to a rib's two shafts, as warmth is. The picked fern is golden, and it and its
