@@ -48,9 +48,12 @@ pub type Controls {
   // A turning press began at the stopcock, and doesn't outlast a pan, a zoom or a look at Read.
   claim if @turning is some(begun) {
     is_near_stopcock(begun.from)
-      and begun.view == lens.camera(@framing, begun.window)
+      and is_same(begun.view, lens.camera(@framing, begun.window))
       and @pause is none
   }
+
+// With `identical`, a proof needn't show that a camera has no NaN.
+spec fn is_same(a: Camera2d, b: Camera2d) -> Bool { identical(a, b) or a == b }
 
 pub fn Controls.new() -> Controls { Controls {} }
 
