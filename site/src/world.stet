@@ -138,6 +138,7 @@ pub fn World.step(edit self, seconds: F32, touch: Touch? = none, rubbed: [Warmth
   @phase += seconds * ticks_per_second
   while @phase >= 1 {
     invariant if is_still { is_just_grip(@held, @hand) }
+    invariant is_touched(@held, old @held, @hand)
 
     @phase -= 1
     @tick()
