@@ -5,6 +5,7 @@ import ./helpers { Visit }
 import ./house/pipework { main_joints, place_of }
 import ./house/rooms { indoors }
 import ./scenery/fittings { is_bend }
+import ./landmarks { fools_night, on_main_pipe, on_stopcock }
 
 with test_tabs
 
@@ -110,7 +111,7 @@ test "a held pipe brings a puzzled question, and then a thicker fern" {
   set_time_limit(12m)
   var visit = Visit()
   (veras_coat, osips_coat, question_mark) = (vec2(21.4, 32.6), vec2(138.6, 76.6), vec2(134.5, 68.9))
-  visit.point(vec2(56, 42), is_pressed: true)
+  visit.point(on_main_pipe, is_pressed: true)
   visit.run_until(house => house.night.exchange.purpose == :question)
   expect visit.caption() == "Osip waits, and listens. Your hand muffles the pipe."
   visit.point(vec2(6, 10))
@@ -150,9 +151,6 @@ test "the residents are at home, in warmer colors than the walls" {
   (lantern, cold_firebox) = (vec2(51.4, 96), vec2(66.5, 94))
   expect visit.brightness(lantern) > 180 and visit.brightness(cold_firebox) < 30
 }
-
-// On this night the game is a fool's mate, which is over just as the visitor comes in.
-const fools_night = 1248
 
 test "the boiler burns when a game is over, and clears the walls" {
   set_time_limit(12m)
@@ -256,8 +254,6 @@ fn is_pipe_held(edit visit: Visit) -> Bool {
   visit.run(1)
   visit.caption().ends_with("Your hand muffles the pipe.")
 }
-
-const on_main_pipe: Vec2 = vec2(56, 42)
 
 test "a mouse holds the pipe only while its button is down" {
   set_time_limit(12m)
@@ -555,25 +551,23 @@ test "the stopcock is red and across its pipe when it's shut, and green and alon
   expect across.all(point => visit.redness(point) < 0 and greenness(visit, point) < 0)
 }
 
-const stopcock: Vec2 = vec2(124, 42)
-
 test "the caption says that the stopcock is shut until the button lifts, hurried or not" {
   set_time_limit(12m)
   var visit = Visit(3)
   if each(false, true) { visit.tab.click("Hurry") }
   for is_pressed in [false, true] {
-    visit.point(stopcock, is_pressed)
+    visit.point(on_stopcock, is_pressed)
     visit.run(1)
     expect visit.caption() == "Vera knocks a move. The vacant flat's stopcock is shut."
   }
 
-  visit.point(stopcock)
+  visit.point(on_stopcock)
   visit.run(1)
   expect visit.caption() == "Vera knocks a move. The vacant flat's stopcock is open."
 }
 
 fn is_stopcock_open(edit visit: Visit) -> Bool {
-  visit.point(stopcock)
+  visit.point(on_stopcock)
   visit.run(1)
   is_open = visit.caption().ends_with(" The vacant flat's stopcock is open.")
   expect is_open or visit.caption().ends_with(" The vacant flat's stopcock is shut.")
@@ -584,14 +578,14 @@ test "a near miss, a drag, a pinch, a gray stopcock and the glass turn nothing, 
   set_time_limit(12m)
   var visit = Visit(3)
   (tab, canvas) = (visit.tab, css("canvas"))
-  (x, y) = helpers.on_screen(stopcock)
+  (x, y) = helpers.on_screen(on_stopcock)
   for at in [vec2(124, 47), vec2(76, 48), vec2(76, 70), vec2(20, 92)] {
     visit.click_at(at)
     expect not is_stopcock_open(edit visit)
   }
 
   visit.point(vec2(119, 42), is_pressed: true)
-  visit.point(stopcock)
+  visit.point(on_stopcock)
   expect not is_stopcock_open(edit visit)
   tab.finger_down(canvas, x - 40, y)
   tab.finger_move(canvas, x, y)
@@ -605,7 +599,7 @@ test "a near miss, a drag, a pinch, a gray stopcock and the glass turn nothing, 
   expect not is_stopcock_open(edit visit)
 
   visit.switch_reading()
-  visit.click_at(stopcock)
+  visit.click_at(on_stopcock)
   visit.switch_reading()
   expect not is_stopcock_open(edit visit)
 
@@ -621,7 +615,7 @@ test "on a phone, a finger that rubs the stopcock leaves it shut, and one that s
   var visit = Visit(3, has_touch_screen: true)
   (tab, canvas) = (visit.tab, css("canvas"))
   tab.resize(390, 800)
-  (x, y) = helpers.in_window(stopcock, vec2(390, 800))
+  (x, y) = helpers.in_window(on_stopcock, vec2(390, 800))
   for (offsets, state) in [([-8.75, 8.75, 0.0], "shut"), ([1.0, 2.0, 3.75], "open")] {
     tab.finger_down(canvas, x, y)
     for offset in offsets { tab.finger_move(canvas, x + offset, y) }
@@ -657,7 +651,7 @@ test "a hand that lets go of the side pipe leaves the stopcock open" {
   set_time_limit(12m)
   var visit = Visit(3)
   visit.run_until(house => house.night.message == 5)
-  visit.click_at(stopcock)
+  visit.click_at(on_stopcock)
   visit.run(1)
   expect visit.caption() == "Osip is thinking. The vacant flat's stopcock is open."
   visit.point(vec2(118, 42), is_pressed: true)

@@ -1,12 +1,8 @@
-import shading { vec2 }
 import test_tabs { css }
 import ./helpers { Visit }
-import ./house/pipework
+import ./landmarks { bathroom, beside_ferns, cellist, joint_under, stargazer }
 
 with test_tabs
-
-const cellist = 6
-const bathroom = 13
 
 fn signs(visit: Visit) -> Text { visit.tab.texts(css(".groups b")).join(" ") }
 
@@ -44,15 +40,15 @@ test "the card spells g8 to f6, marks its gaps, and tells a screen reader" {
 fn after_stopping(first: Int, last: Int) -> Visit {
   var visit = Visit(3)
   signal = visit.twin.night.exchange.signal
-  approach = signal.route.approaches[pipework.joint_at(100, 20)] else panic("it's cut off")
+  approach = signal.route.approaches[joint_under(beside_ferns)] else panic("it's cut off")
   (from, to) =
     (signal.beats[first - 1] + approach.distance, signal.beats[last - 1] + approach.distance)
 
   // A frame is six ticks, and so is a short pause.
   visit.run_until(house => house.night.exchange.signal.clock + 6 >= from)
-  visit.point(vec2(100, 20), is_pressed: true)
+  visit.point(beside_ferns, is_pressed: true)
   visit.run_until(house => house.night.exchange.signal.clock >= to or house.night.message > 4)
-  visit.point(vec2(100, 20))
+  visit.point(beside_ferns)
   visit.run_until(house => house.night.exchange.turns().size == 5)
   visit.switch_reading()
   visit
@@ -88,9 +84,9 @@ test "a try that was wholly stopped glows on the near side, and has no fern on t
 test "the card counts the ribs that have melted, and draws a drop for each" {
   set_time_limit(12m)
   var visit = Visit(3)
-  visit.point(visit.tip_of(3, 3))
+  visit.point(visit.tip_of(stargazer, 3))
   visit.run(1)
-  fern = visit.twin.night.spots[3].ferns[3]
+  fern = visit.twin.night.spots[stargazer].ferns[3]
   melted = fern.ribs.count(rib => rib.melted_at is not none)
   visit.switch_reading()
   expect 0 < melted < 12 and drawn(visit) == [15 - melted, melted, 0]

@@ -3,6 +3,7 @@ import ./helpers
 import ./house/hand { Hand }
 import ./house/pipework
 import ./world { World }
+import ./landmarks { beside_ferns, indoors, joint_under, on_mend, on_stopcock, vacant }
 
 // A rub moves whichever pointer is there, a tap brings a new finger, and a mouse can go out of the
 // window and come back in. The others happen under a pointer that keeps still.
@@ -115,8 +116,6 @@ fn Sitting.finger(self, id: Int, at: Vec2) -> PointerEvent {
   PointerEvent { ..@mouse(at, 0.0), touch: true, id }
 }
 
-fn indoors(x: u8, y: u8) -> Vec2 { vec2(12 + F32(x % 136), 16 + F32(y % 82)) }
-
 // Whether each rib that was there on arrival has melted.
 fn melted_ribs(house: World) -> List<Bool> {
   ferns = house.night.spots.flat_map(spot => spot.ferns.filter(fern => fern.message < 4))
@@ -185,11 +184,9 @@ test "a lone finger waits for 0.15 seconds or until it lifts, and then melts all
   expect (visit.house.hand is none) == does_lift
 }
 
-const beside_ferns: Vec2 = vec2(100, 20)
-
 test "a tap melts its ribs and rime at any frame rate, holds nothing, and leaves the wall cold" {
   var visit = Sitting { house: World(3), frame_gap: each(4, 16, 200) }
-  joint = pipework.joint_at(100, 20)
+  joint = joint_under(beside_ferns)
   visit.input.press(visit.finger(1, beside_ferns))
   visit.wait(50)
   visit.input.lift(visit.finger(1, beside_ferns))
@@ -229,7 +226,7 @@ test "a mouse holds the pipe from the next frame" {
   var visit = Sitting { house: World(3) }
   visit.input.press(visit.mouse(beside_ferns, 0.5))
   visit.wait(visit.frame_gap)
-  expect visit.house.hand?.grip == pipework.joint_at(100, 20)
+  expect visit.house.hand?.grip == joint_under(beside_ferns)
 }
 
 test "what a finger rubbed while there was no picture can be forgotten" {
@@ -283,7 +280,7 @@ test "a moving mouse only closes the hand or drags the view while that button is
 
 test "a mouse that keeps still lets go of its joint as soon as the view has moved that away" {
   var visit = Sitting { house: World(3) }
-  (before, under) = (pipework.joint_at(98, 20), pipework.joint_at(100, 20))
+  (before, under) = (pipework.joint_at(98, 20), joint_under(beside_ferns))
   visit.input.press(visit.mouse(beside_ferns, 0.5))
   while not visit.house.night.exchange.signal.is_ringing(before) { visit.wait(1) }
   tick = visit.house.night.now
@@ -348,7 +345,7 @@ test "a mouse that keeps still through a reading keeps the very joint that it he
   reader.wait(5000)
   reader.switch_reading()
   reader.wait(20)
-  expect reader.house.hand?.grip == pipework.joint_at(100, 20)
+  expect reader.house.hand?.grip == joint_under(beside_ferns)
 }
 
 test "after a reading the hand comes back where the pointer is, and has melted nothing on its way" {
@@ -372,8 +369,6 @@ test "while Read is on, a mouse or one finger drags the view" {
   visit.input.move(visit.pointer(id, vec2(119, 53)))
   expect visit.input.framing.x.is_near(0.375, 0.001) and visit.input.framing.y == 0.5
 }
-
-const on_stopcock: Vec2 = vec2(124, 42)
 
 fn Sitting.click(edit self, id: u8, at: Vec2, time: Int = 0) {
   @input.press(@pointer(id, at))
@@ -572,11 +567,11 @@ test "a tap shuts the stopcock and melts what's under it, and the rest stands un
   visit.click(1, vec2(121, 42), time: 50)
   expect not visit.is_open_soon() and visit.house.skin.patches[pipework.stopcock].rime < 0.1
 
-  left = visit.house.night.spots[9]
+  left = visit.house.night.spots[vacant]
   expect left.ferns.map(fern => Int(fern.ribs.size)) == [15, 15]
   expect left.ferns.all(fern => fern.ribs.any(rib => rib.melted_at is none))
   while visit.house.boiler_warmth() is none { visit.wait(200) }
-  expect visit.house.night.spots[9] == left
+  expect visit.house.night.spots[vacant] == left
 }
 
 // Zooms all the way in on a point, which stays at its pixel.
@@ -620,8 +615,8 @@ test "at full zoom, a press on the copper's edge muffles the move, and a drag of
 test "at full zoom, a press on the mend in the vacant flat's pipe takes hold" {
   var visit = Sitting { house: World(3) }
   visit.zoom_in_on(on_stopcock)
-  visit.input.press(visit.mouse_over(vec2(126, 42)))
+  visit.input.press(visit.mouse_over(on_mend))
   visit.wait(visit.frame_gap)
   expect visit.house.hand?.grip is some(joint)
-    and (pipework.place_of(joint) - vec2(126, 42)).length() == 2
+    and (pipework.place_of(joint) - on_mend).length() == 2
 }

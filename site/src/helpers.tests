@@ -5,6 +5,7 @@ import test_tabs { BrowserTab, TestColor, css, open_blank_tab, wait }
 import ./chess/board { Board, Side, squares }
 import ./house/hand { Touch }
 import ./world { World }
+import ./landmarks { a1_squares, on_stopcock }
 
 // The window is just the size of the picture, whose top left corner is at (2, -3).
 const pixels_per_unit = 8
@@ -110,7 +111,7 @@ pub fn Visit.click_at(edit self, at: Vec2) {
 
 // Clicks the stopcock, and takes the mouse away.
 pub fn Visit.turn_stopcock(edit self) {
-  @click_at(vec2(124, 42))
+  @click_at(on_stopcock)
   @twin.turn_stopcock()
   @tab.hover("Sound")
   @touch = none
@@ -183,7 +184,7 @@ fn Visit.sides_shown(self, a1: Vec2) -> List<Side?> {
 }
 
 pub fn Visit.expect_boards_to_show(self, position: Board) {
-  for a1 in [vec2(34.35, 33.25), vec2(112.35, 77.25)] {
+  for a1 in a1_squares {
     expect @sides_shown(a1) == squares.map(square => position.at(square)?.side)
   }
 }

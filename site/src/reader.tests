@@ -2,12 +2,9 @@ import shading { vec2 }
 import test_tabs { BoundingBox, BrowserTab, css, wait }
 import ./chess/board { Board }
 import ./helpers { Visit }
+import ./landmarks { beside_ferns, cellist, fools_night, stargazer, vacant }
 
 with test_tabs
-
-const stargazer = 3
-const cellist = 6
-const vacant = 9
 
 test "Earlier, Later and the score step through the game, by pointer and by keyboard" {
   set_time_limit(12m)
@@ -63,9 +60,9 @@ test "a hurried move arrives with no question, though the pipe was pressed while
   visit.tab.click("Hurry")
   wait(400ms)
   visit.switch_reading()
-  visit.point(vec2(100, 20), is_pressed: true)
+  visit.point(beside_ferns, is_pressed: true)
   wait(1m)
-  visit.point(vec2(100, 20))
+  visit.point(beside_ferns)
   visit.tab.hover("Sound")
   visit.switch_reading()
   wait(200ms)
@@ -165,7 +162,7 @@ test "the vacant flat's fern is picked and spelled, and glows with those of 17 o
 
 test "a stopcock that's opened when the game is over is still open in the next" {
   set_time_limit(12m)
-  var visit = Visit(1248)
+  var visit = Visit(fools_night)
   visit.run(10)
   visit.turn_stopcock()
   visit.run_until(house => house.night.exchange.turns().size == 1)
@@ -194,7 +191,7 @@ test "in the thicket of a finished game, Black's castling is plain to see in eve
 
 test "before the next game's first knock, reading shows the opening position and no pick" {
   set_time_limit(12m)
-  var visit = Visit(1248)
+  var visit = Visit(fools_night)
   old_rib = visit.tip_of(cellist, 0)
   visit.run_until(house => house.night.exchange.ending is none)
   visit.run(1)
@@ -277,7 +274,7 @@ test "each of night 8's seventy moves can be chosen, on a phone held either way"
 
 test "the panel leaves every room in view, in a window of any shape" {
   set_time_limit(12m)
-  var visit = Visit(1248, has_touch_screen: each(false, true))
+  var visit = Visit(fools_night, has_touch_screen: each(false, true))
   visit.switch_reading()
   for width in [320, 390, 568, 667, 844, 1199, 1200, 1920] {
     for height in [280, 390, 520, 650, 815, 816, 1200] {

@@ -3,10 +3,7 @@ import ./chess/board { Board }
 import ./chess/helpers { move_of }
 import ./house/hand { Touch }
 import ./rules/spelling { Group }
-
-const cellist = 6
-const vacant = 9
-const bathroom = 13
+import ./landmarks { bathroom, beside_ferns, cellist, fools_night, vacant }
 
 fn Reading.spelled(self) -> Text {
   fern = @fern() else return "no fern"
@@ -49,7 +46,7 @@ fn repeated_after_stopping(knocks: [Int]) -> World {
   while house.night.exchange.turns().size < 5 {
     coming = house.night.exchange.signal.knock_at(pipework.joint_at(98, 20))
     is_stopped = house.night.message == 4 and coming is some(knock) and knocks.has(knock + 1)
-    hand: Touch? = if is_stopped { Touch { at: vec2(100, 20), is_pressed: true } } else { none }
+    hand: Touch? = if is_stopped { Touch { at: beside_ferns, is_pressed: true } } else { none }
     house.step(1.0 / 32.0, hand)
   }
 
@@ -122,7 +119,7 @@ test "a fern that has all melted can't be clicked, but can be stepped to" {
 }
 
 test "the next game begins with nothing picked, and nothing of the old one to pick" {
-  var house = World(1248)
+  var house = World(fools_night)
   old_rib = house.thicket.bushes[cellist].place_of(house.night.spots[cellist].ferns[0], 7)
   while house.night.exchange.ending is not none { house.step(0.1) }
   var open = Reading(house)

@@ -2,6 +2,7 @@ import shading { vec2 }
 import ./house/hand { Touch }
 import ./rules/exchange { Neighbor }
 import ./rules/helpers { short_routes }
+import ./landmarks { fools_night, on_main_pipe, on_stopcock }
 
 fn played(white: Neighbor, seed: Int, turns: Int = 999) -> Exchange {
   var talk = Exchange(short_routes(), white, seed)
@@ -45,7 +46,7 @@ test "the captions follow a move that's muffled, asked for and repeated" {
   var house = World(1), told = List<Text>()
   while house.night.message < 8 {
     grip: Touch? = if house.night.message == 4 {
-      Touch { at: vec2(56, 42), is_pressed: true }
+      Touch { at: on_main_pipe, is_pressed: true }
     } else {
       none
     }
@@ -79,7 +80,7 @@ test "a hand within four units of the stopcock is told how it stands, in place o
   var house = World(3)
   is_pressed = each(false, true)
   for state in ["shut", "open"] {
-    for at in [vec2(124, 42), vec2(120, 42), vec2(128, 42), vec2(124, 46)] {
+    for at in [on_stopcock, vec2(120, 42), vec2(128, 42), vec2(124, 46)] {
       house.step(0, Touch { at, is_pressed })
       expect caption(house) == "Vera knocks a move. The vacant flat's stopcock is {state}."
     }
@@ -95,13 +96,13 @@ test "a hand within four units of the stopcock is told how it stands, in place o
 }
 
 test "the stopcock isn't mentioned once the game is over" {
-  var house = World(1248)
-  house.step(0, Touch { at: vec2(124, 42), is_pressed: false })
+  var house = World(fools_night)
+  house.step(0, Touch { at: on_stopcock, is_pressed: false })
   expect caption(house) == "Checkmate, and Osip wins."
 }
 
 test "the boiler is only mentioned once it has caught" {
-  var house = World(1248)
+  var house = World(fools_night)
   for _ in 0..7 { house.step(1) }
   expect caption(house) == "Checkmate, and Osip wins."
   for _ in 0..2 { house.step(1) }

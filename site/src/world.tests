@@ -1,5 +1,9 @@
 import random
 import shading { vec2 }
+import ./landmarks {
+  beside_ferns, fools_night, joint_under, near_osip, near_vera, on_main_pipe, on_stopcock,
+  stargazer, vacant,
+}
 
 fn World.run(edit self, seconds: Int, touch: Touch? = none) {
   for _ in 0..seconds * 10 { @step(0.1, touch) }
@@ -95,7 +99,7 @@ test "no knock slips past a hand that slides toward the knocker" {
   }
 
   house.run(3, Touch { at: vec2(72, 20), is_pressed: true })
-  expect house.night.spots[17].knocks == 4 * 15
+  expect house.night.spots[near_osip].knocks == 4 * 15
 }
 
 // Each slide is up to four joints a frame, either way, for twenty frames.
@@ -168,8 +172,8 @@ test "the game goes on after the pipe has been held for a quarter of an hour" {
   set_time_limit(2m)
   var house = World(1)
   for _ in 0..900 { house.step(1, Touch { at: vec2(112, 86), is_pressed: true }) }
-  (near_osip, bush) = (house.night.spots[17], house.thicket.bushes[17])
-  expect bush.stems.size > 128 and bush.stems.keys() == near_osip.ferns.map(fern => fern.message)
+  (spot, bush) = (house.night.spots[near_osip], house.thicket.bushes[near_osip])
+  expect bush.stems.size > 128 and bush.stems.keys() == spot.ferns.map(fern => fern.message)
   expect house.night.exchange.turns().size == 4
   house.run(30)
   expect house.night.exchange.turns()[4].move == World(1).night.exchange.pending
@@ -193,7 +197,7 @@ test "a visitor comes in after four moves, and each knock of the fifth is one st
 test "a pipe shivers just where a knock is, and never beyond the hand" {
   var house = World(1)
   for _ in 0..250 {
-    house.step(1.0 / 32.0, Touch { at: vec2(56, 42), is_pressed: true })
+    house.step(1.0 / 32.0, Touch { at: on_main_pipe, is_pressed: true })
     for joint, patch in house.skin.patches {
       expect (patch.quiet_ticks == 0) == house.night.exchange.signal.is_ringing(joint)
     }
@@ -204,8 +208,8 @@ test "a pipe shivers just where a knock is, and never beyond the hand" {
 
 test "a hand wipes the rime off a pipe, and the cold brings it back" {
   var house = World(1)
-  (under, aside) = (pipework.joint_at(56, 42), pipework.joint_at(62, 42))
-  house.run(1, Touch { at: vec2(56, 42), is_pressed: false })
+  (under, aside) = (joint_under(on_main_pipe), pipework.joint_at(62, 42))
+  house.run(1, Touch { at: on_main_pipe, is_pressed: false })
   expect house.skin.patches[under].rime < 0.1 and house.skin.patches[aside].rime == 1
   house.run(40)
   expect house.skin.patches[under].rime == 1
@@ -214,23 +218,23 @@ test "a hand wipes the rime off a pipe, and the cold brings it back" {
 test "the opening move is still on the wall after every move has been muffled once" {
   set_time_limit(2m)
   var house = World(5)
-  opening = house.night.spots[0].ferns[0]
+  opening = house.night.spots[near_vera].ferns[0]
   while house.night.exchange.turns().size < 60 {
     is_pressed = house.night.exchange.purpose == :move
     house.step(1, Touch { at: vec2(104, 75), is_pressed })
   }
 
-  expect house.night.spots[0].ferns[0] == opening
+  expect house.night.spots[near_vera].ferns[0] == opening
 }
 
 test "a hand wipes off as much rime on a slow screen as on a fast one" {
   left = [10, 120].map(frames => {
     var house = World(1)
     for _ in 0..frames / 10 {
-      house.step(1 / F32(frames), Touch { at: vec2(56, 42), is_pressed: false })
+      house.step(1 / F32(frames), Touch { at: on_main_pipe, is_pressed: false })
     }
 
-    house.skin.patches[pipework.joint_at(56, 42)].rime
+    house.skin.patches[joint_under(on_main_pipe)].rime
   })
 
   expect (left[0] - left[1]).abs() < 0.01
@@ -240,7 +244,7 @@ test "a resting hand leaves the same rime at any frame rate" (frames: u8, quarte
   left = [15, 1 + Int(frames % 36)].map(per_quarter => {
     var house = World(1)
     for _ in 0..per_quarter * Int(quarters % 4) {
-      house.step(0.25 / F32(per_quarter), Touch { at: vec2(56, 42), is_pressed: true })
+      house.step(0.25 / F32(per_quarter), Touch { at: on_main_pipe, is_pressed: true })
     }
 
     house.skin.patches.map(patch => patch.rime)
@@ -251,8 +255,8 @@ test "a resting hand leaves the same rime at any frame rate" (frames: u8, quarte
 
 test "a hand that keeps still lets every knock reach the joint before it" {
   var house = World(1)
-  house.run(12, Touch { at: vec2(100, 20), is_pressed: true })
-  spot = house.night.spots[3]
+  house.run(12, Touch { at: beside_ferns, is_pressed: true })
+  spot = house.night.spots[stargazer]
   expect spot.joint == pipework.joint_at(98, 20) and spot.knocks == 75
   expect house.night.exchange.turns().size == 4
 }
@@ -290,11 +294,9 @@ fn fingerprint(seed: Int, is_meddled_with: Bool) -> Int {
 // The numbers were recorded while the vacant flat's pipe was still broken.
 test "a night whose stopcock is never turned has the knocks and ferns that it always had" {
   set_time_limit(2m)
-  expect [fingerprint(3, false), fingerprint(1248, false)] == [872969152, 391789145]
+  expect [fingerprint(3, false), fingerprint(fools_night, false)] == [872969152, 391789145]
   expect [fingerprint(1, true), fingerprint(3, true)] == [552103086, 677921840]
 }
-
-const vacant = 9
 
 // Night 3, with the stopcock opened while Osip is thinking about his third move, which is
 // message 5.
@@ -371,7 +373,7 @@ test "however the stopcock is turned, the flat gains just the knocks that it let
     house.turn_stopcock()
     for _ in 0..Int(wait) {
       (tick, is_waiting) =
-        (house.night.now, house.night.exchange.signal.is_ringing(pipework.joint_at(124, 42)))
+        (house.night.now, house.night.exchange.signal.is_ringing(joint_under(on_stopcock)))
       house.tick()
       untouched.tick()
       if is_waiting and house.is_stopcock_open { due.push(tick + 6) }

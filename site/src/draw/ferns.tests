@@ -1,5 +1,6 @@
 import ../house/hand { Touch }
 import ../world { World }
+import ../landmarks { near_vera, sleeper }
 
 test "there's a feather for each knock that reached a spot, and a repeat's are twice as thick" {
   var house = World(1)
@@ -10,7 +11,7 @@ test "there's a feather for each knock that reached a spot, and a repeat's are t
   while house.night.message < 7 { house.step(0.1) }
 
   // Vera's room is on the near side of the hand, and the sleeper's is on the far side.
-  for (k, room, plain_ribs) in [(0, "vera", 5 * 15 + 5), (4, "sleeper", 4 * 15 + 5)] {
+  for (k, room, plain_ribs) in [(near_vera, "vera", 5 * 15 + 5), (sleeper, "sleeper", 4 * 15 + 5)] {
     feathers = feathers_of(house.thicket.bushes[k], house.night.spots[k], house.night.now)
     expect house.thicket.bushes[k].room.name == room and feathers.size == plain_ribs + 15
     expect feathers[..plain_ribs].all(feather => feather.thickness == 1)

@@ -1,5 +1,6 @@
 import shading { vec2 }
 import ./pipework { joint_at }
+import ../landmarks { joint_under, on_mend, on_stopcock }
 
 fn pressed(x: F32, y: F32, before: Hand? = none) -> Hand {
   Hand(Touch { at: vec2(x, y), is_pressed: true }, before)
@@ -42,9 +43,11 @@ test "a hand that's pressed on the copper holds it, wherever it was before" (x: 
 }
 
 test "a hand grips on either side of the mend, and a slide over it only has the vacant flat's side" {
-  expect pressed(125.5, 42).grip == joint_at(124, 42) and pressed(126, 42).grip == joint_at(128, 42)
-  expect pressed(110, 42, before: pressed(128, 42)).slide == [joint_at(128, 42), joint_at(126, 42)]
-  expect pressed(110, 42, before: pressed(124, 42)).slide.size == 8
+  expect pressed(125.5, 42).grip == joint_under(on_stopcock)
+    and pressed(126, 42).grip == joint_at(128, 42)
+  expect pressed(110, 42, before: pressed(128, 42)).slide
+    == [joint_at(128, 42), joint_under(on_mend)]
+  expect pressed(110, 42, before: pressed(on_stopcock.x, on_stopcock.y)).slide.size == 8
 }
 
 fn gap(joint: Int, at: Vec2) -> F32 { (place_of(joint) - at).length() }
@@ -66,7 +69,7 @@ test "at any zoom, a hand holds a pipe that it's on or can reach, and no other" 
   first: (i8, i8),
   second: (i8, i8),
 ) {
-  (size, mend) = (each(sizes), joint_at(126, 42))
+  (size, mend) = (each(sizes), joint_under(on_mend))
   joints = List.filled_by(pipework.pipes.joints.size, k => k)
   near = place_of(each(Int(joint) % joints.size, mend, joint_at(114, 42)))
   var hand: Hand? = none
@@ -102,7 +105,7 @@ test "a press on any part of a drawn pipe takes hold, at any zoom" {
 }
 
 test "at any zoom, a trembling hand keeps its joint, even halfway between two" {
-  (size, middle) = (each(sizes), each(vec2(99, 20.5), vec2(126, 42)))
+  (size, middle) = (each(sizes), each(vec2(99, 20.5), on_mend))
   closed = Hand(Touch { at: middle - vec2(0.1, 0), is_pressed: true, size }, none)
   expect Hand(Touch { at: middle + vec2(0.1, 0), is_pressed: true, size }, closed).grip
     == closed.grip

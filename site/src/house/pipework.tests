@@ -1,5 +1,6 @@
 import ../rules/signal { Signal }
 import ./rooms { Room, room_at }
+import ../landmarks { on_stopcock }
 
 test "the pipes are one piece with no loops, so a knock can't get round a hand" {
   expect pipes.links.size == pipes.joints.size - 1
@@ -12,7 +13,7 @@ test "every link is one short, straight length of pipe" {
 test "both neighbors' knocks reach every joint, and the stopcock shuts off just the vacant flat" {
   route = routes[each(0, 1)]
   for joint, point in pipes.joints {
-    is_shut_off = point.x > 124 and room_at(place_of(joint)) == :vacant
+    is_shut_off = F32(point.x) > on_stopcock.x and room_at(place_of(joint)) == :vacant
     expect route.approaches[joint]?.is_past_stopcock == is_shut_off
   }
 }

@@ -1,5 +1,6 @@
 import shading { vec2 }
 import ../rules/exchange { Exchange }
+import ../landmarks { indoors, stargazer }
 
 fn grown_for(ticks: Int, seed: Int, is_open: Bool = false) -> (Night, Thicket) {
   var tonight = Night(Exchange(pipework.routes, :upstairs, seed), pipework.brackets)
@@ -28,14 +29,14 @@ test "every rib lies on its own room's wall, and none behind a chessboard" {
 
 test "the gaps between ribs are in proportion to the pauses between knocks" {
   (tonight, growth) = grown_for(400, 1)
-  (fern, bush) = (tonight.spots[3].ferns[0], growth.bushes[3])
+  (fern, bush) = (tonight.spots[stargazer].ferns[0], growth.bushes[stargazer])
   paces = List.filled_by(14, k => {
     gap = (bush.place_of(fern, k + 1) - bush.place_of(fern, k)).length()
     gap / F32(fern.ribs[k + 1].grown_at - fern.ribs[k].grown_at)
   })
 
   expect paces[0] > 0.05 and paces.all(pace => pace.is_near(paces[0], 0.001))
-  expect bush.stems[0].root == place_of(tonight.spots[3].joint)
+  expect bush.stems[0].root == place_of(tonight.spots[stargazer].joint)
 }
 
 test "a warm circle melts just the ribs that it reaches, and each one's water starts at its stem" (
@@ -44,7 +45,7 @@ test "a warm circle melts just the ribs that it reaches, and each one's water st
 ) {
   var (tonight, growth) = grown_for(600, 1)
   var water = Meltwater()
-  center = vec2(12 + F32(x % 136), 16 + F32(y % 82))
+  center = indoors(x, y)
   growth.melt(Warmth { from: center, to: center, radius: 6 }, edit tonight, edit water)
 
   beads = water.runnels.flat_map(strip => strip.beads.map(bead => vec2(strip.x, bead.y)))
@@ -122,13 +123,13 @@ test "each stem stays in its bracket's room, out to the tips of its ribs" (
 
 test "of two ferns that lie on each other, the newer is picked, until its ribs have melted" {
   var (tonight, growth) = grown_for(700, 1)
-  spot = tonight.spots[3]
-  shoot = growth.bushes[3].stems[0]
+  spot = tonight.spots[stargazer]
+  shoot = growth.bushes[stargazer].stems[0]
 
   // Its first rib grows at the same place on a stem, whatever the move.
-  growth.bushes[3].stems[1] = shoot
-  at = growth.bushes[3].place_of(spot.ferns[0], 0)
-  expect growth.fern_near(at, tonight, 0) == some((3, 1))
-  _ = tonight.melt(3, 1, 0)
-  expect growth.fern_near(at, tonight, 0) == some((3, 0))
+  growth.bushes[stargazer].stems[1] = shoot
+  at = growth.bushes[stargazer].place_of(spot.ferns[0], 0)
+  expect growth.fern_near(at, tonight, 0) == some((stargazer, 1))
+  _ = tonight.melt(stargazer, 1, 0)
+  expect growth.fern_near(at, tonight, 0) == some((stargazer, 0))
 }

@@ -1,5 +1,6 @@
 import ../chess/board { Board }
 import ../rules/helpers { short_routes }
+import ../landmarks { a1_squares }
 
 // Whether the men are just the position's pieces, each in the middle of its square.
 fn shows(men: [Chessman], a1: Vec2, position: Board) -> Bool {
@@ -12,7 +13,7 @@ fn shows(men: [Chessman], a1: Vec2, position: Board) -> Bool {
 
 // Plays a whole game, and expects each move to slide from one position to the next.
 fn watch_game(owner: Neighbor, seed: Int) -> List<Turn> {
-  a1 = if owner == :upstairs { vec2(34.35, 33.25) } else { vec2(112.35, 77.25) }
+  a1 = a1_squares[if owner == :upstairs { 0 } else { 1 }]
   var talk = Exchange(short_routes(), :upstairs, seed)
   while talk.ending is none {
     before = talk.game_of(owner).board
