@@ -1,7 +1,7 @@
 import test_tabs { BoundingBox, BrowserTab, becomes_true, css, open_tab, wait }
 import ./chess/board
 import ./draw/chessmen { outline }
-import ./helpers { Visit }
+import ./helpers { Visit, pixel_of }
 import ./house/pipework { main_joints, place_of }
 import ./house/rooms { indoors }
 import ./scenery/fittings { is_bend }
@@ -279,7 +279,7 @@ test "however a press ends, the hand lets go, and stays open as it moves on" {
   ending = each("pointerup", "pointercancel", "pointerleave", "mouseup", "contextmenu")
   visit.tab.fire_event(css("canvas"), ending)
   expect not is_pipe_held(edit visit)
-  (x, y) = helpers.on_screen(vec2(60, 42))
+  (x, y) = pixel_of(vec2(60, 42))
   visit.tab.point_at(css("canvas"), x, y)
   expect not is_pipe_held(edit visit)
 }
@@ -298,7 +298,7 @@ test "a pointer that leaves the page lets go of the pipe, and the move gets thro
 test "a finger holds the pipe until it's lifted, interrupted or joined by another" {
   set_time_limit(12m)
   var visit = Visit()
-  (x, y) = helpers.on_screen(on_main_pipe)
+  (x, y) = pixel_of(on_main_pipe)
   visit.tab.finger_down(css("canvas"), x, y)
   expect is_pipe_held(edit visit)
   visit.tab.finger_up()
@@ -320,7 +320,7 @@ test "after two fingers have zoomed in, the pipe is held where it now appears" {
   var visit = Visit()
 
   // This doubles the picture about its middle, so the pipe at y = 42 appears at y = 31.
-  (x, y) = helpers.on_screen(vec2(80, 53))
+  (x, y) = pixel_of(vec2(80, 53))
   visit.tab.finger_down(css("canvas"), x, y)
   visit.tab.finger_down(css("canvas"), x + 100, y, finger: 2)
   visit.tab.finger_move(css("canvas"), x + 200, y, finger: 2)
@@ -363,7 +363,7 @@ test "a hand that turns up across the house hasn't melted the frost in between" 
   set_time_limit(12m)
   var visit = Visit()
   between = visit.ribs_of(3).filter(rib => (rib.y - 50).abs() < 1)
-  (x, y) = helpers.on_screen(vec2(154, 50))
+  (x, y) = pixel_of(vec2(154, 50))
   visit.point(vec2(6, 50))
   visit.run(1)
   is_by_finger = each(true, false)
@@ -411,7 +411,7 @@ test "a pinch zooms in, and the move that's being knocked still arrives" {
   if each(false, true) { tab.click("Hurry") }
   tab.set_frame_rate(30)
   wait(200ms)
-  (x, y) = helpers.on_screen(vec2(102, 20))
+  (x, y) = pixel_of(vec2(102, 20))
   tab.finger_down(css("canvas"), x, y)
   wait(100ms)
   expect tab.texts(css(".caption")) == ["Vera knocks a move."]
@@ -434,7 +434,7 @@ test "a tap between two frames clears the ribs under it" {
   tapped = visit.ribs_of(3).filter(rib => (rib - middle).length() < 3)
   visit.look()
   expect visit.median_brightness(tapped) > 160
-  (x, y) = helpers.on_screen(middle)
+  (x, y) = pixel_of(middle)
   visit.tab.finger_down(css("canvas"), x, y)
   wait(50ms)
   visit.tab.finger_up()
@@ -578,7 +578,7 @@ test "a near miss, a drag, a pinch, a gray stopcock and the glass turn nothing, 
   set_time_limit(12m)
   var visit = Visit(3)
   (tab, canvas) = (visit.tab, css("canvas"))
-  (x, y) = helpers.on_screen(on_stopcock)
+  (x, y) = pixel_of(on_stopcock)
   for at in [vec2(124, 47), vec2(76, 48), vec2(76, 70), vec2(20, 92)] {
     visit.click_at(at)
     expect not is_stopcock_open(edit visit)
@@ -615,7 +615,7 @@ test "on a phone, a finger that rubs the stopcock leaves it shut, and one that s
   var visit = Visit(3, has_touch_screen: true)
   (tab, canvas) = (visit.tab, css("canvas"))
   tab.resize(390, 800)
-  (x, y) = helpers.in_window(on_stopcock, vec2(390, 800))
+  (x, y) = pixel_of(on_stopcock, vec2(390, 800))
   for (offsets, state) in [([-8.75, 8.75, 0.0], "shut"), ([1.0, 2.0, 3.75], "open")] {
     tab.finger_down(canvas, x, y)
     for offset in offsets { tab.finger_move(canvas, x + offset, y) }

@@ -1,5 +1,4 @@
-import ./draw/stage { picture }
-import ./helpers
+import ./helpers { pixel_of, usual_window }
 import ./house/hand { Hand }
 import ./house/pipework
 import ./world { World }
@@ -90,7 +89,7 @@ fn Controls.hand_after(edit self, before: Hand?, event: PointerEvent) -> Hand {
 type Sitting {
   house: World,
   frame_gap: Int = 16,
-  window: Vec2 = picture.size * 8,
+  window: Vec2 = usual_window,
   input: Controls = Controls(),
   now: Int = 0,
 }
@@ -108,8 +107,13 @@ fn Sitting.wait(edit self, time: Int) {
 
 // `at` is the point of the house that's under it while the view is zoomed out.
 fn Sitting.mouse(self, at: Vec2, pressure: F64) -> PointerEvent {
-  (x, y) = helpers.in_window(at, @window)
-  PointerEvent { x, y, width: @window.x, height: @window.y, pressure, time_stamp: F64(@now) }
+  moved(PointerEvent { pressure, time_stamp: F64(@now) }, at, @window, Zoom())
+}
+
+// The same pointer, over a point of the house.
+fn moved(event: PointerEvent, at: Vec2, window: Vec2, framing: Zoom) -> PointerEvent {
+  (x, y) = pixel_of(at, window, framing)
+  PointerEvent { ..event, x, y, width: window.x, height: window.y }
 }
 
 fn Sitting.finger(self, id: Int, at: Vec2) -> PointerEvent {
@@ -284,8 +288,8 @@ test "a mouse that keeps still lets go of its joint as soon as the view has move
   visit.input.press(visit.mouse(beside_ferns, 0.5))
   while not visit.house.night.exchange.signal.is_ringing(before) { visit.wait(1) }
   tick = visit.house.night.now
-  (x, y) = helpers.on_screen(vec2(120, 20))
-  visit.input.shift_view(Motion { x, y, scale: 2.0 }, picture.size * 8)
+  (x, y) = pixel_of(vec2(120, 20))
+  visit.input.shift_view(Motion { x, y, scale: 2.0 }, usual_window)
   while visit.house.night.now == tick { visit.wait(1) }
   expect visit.house.hand?.grip == pipework.joint_at(110, 20)
   expect visit.house.night.exchange.signal.is_ringing(under)
@@ -363,7 +367,7 @@ test "after a reading the hand comes back where the pointer is, and has melted n
 test "while Read is on, a mouse or one finger drags the view" {
   var visit = Sitting { house: World(3) }
   id = each(u8(0), 1)
-  visit.input.shift_view(Motion { x: 624.0, y: 448.0, scale: 2.0 }, picture.size * 8)
+  visit.input.shift_view(Motion { x: 624.0, y: 448.0, scale: 2.0 }, usual_window)
   visit.switch_reading()
   visit.input.press(visit.pointer(id, vec2(80, 53)))
   visit.input.move(visit.pointer(id, vec2(119, 53)))
@@ -414,8 +418,8 @@ test "each of several clicks between two frames counts" {
 
 test "in a view that's zoomed in, the stopcock is turned where it now appears" {
   var visit = Sitting { house: World(3) }
-  (x, y) = helpers.on_screen(vec2(110, 42))
-  visit.input.shift_view(Motion { x, y, scale: 2.0 }, picture.size * 8)
+  (x, y) = pixel_of(vec2(110, 42))
+  visit.input.shift_view(Motion { x, y, scale: 2.0 }, usual_window)
   visit.click(0, on_stopcock)
   expect not visit.is_open_soon()
   visit.click(0, vec2(138, 42))
@@ -488,11 +492,12 @@ test "a press turns the stopcock just if it's a tap that stays there, in a view 
   window = each(vec2(320, 568), vec2(390, 800), vec2(844, 390), vec2(1248, 896))
   (scale, is_finger) = (each(1.0, 2.0), each(true, false))
   var input = Controls(), today = Pointers(), size = window
-  (x, y) = helpers.in_window(on_stopcock, window)
+  (x, y) = pixel_of(on_stopcock, window)
   input.shift_view(Motion { x, y, scale }, window)
-  view = lens.camera(input.framing, window)
+  framing = input.framing
+  view = lens.camera(framing, window)
   from = on_stopcock + on_grid(start.0, start.1)
-  var event = placed(PointerEvent { touch: is_finger, id: 1, pressure: 0.5 }, from, view, size)
+  var event = moved(PointerEvent { touch: is_finger, id: 1, pressure: 0.5 }, from, size, framing)
   input.press(event)
   today.press(event)
 
@@ -501,7 +506,7 @@ test "a press turns the stopcock just if it's a tap that stays there, in a view 
     match upset {
       :slip(dx, dy) => {
         places.push(from + on_grid(dx, dy))
-        event = placed(event, from + on_grid(dx, dy), view, size)
+        event = moved(event, from + on_grid(dx, dy), size, framing)
         input.move(event)
         _ = today.move(event)
       }
@@ -520,17 +525,12 @@ test "a press turns the stopcock just if it's a tap that stays there, in a view 
   }
 
   to = from + on_grid(last_slip.0, last_slip.1)
-  event = PointerEvent { ..placed(event, to, view, size), pressure: 0.0 }
+  event = PointerEvent { ..moved(event, to, size, framing), pressure: 0.0 }
   is_tap = today.lift(event)
   expect (input.lift(event) is not none) == is_tap
   is_there = [from, to].all(end => (end - on_stopcock).length() <= 4)
   has_strayed = (places + [to]).any(place => (place - from).length() > 3)
   expect input.take_turn() == (is_tap and is_there and not has_strayed and not has_moved)
-}
-
-fn placed(event: PointerEvent, at: Vec2, view: Camera2d, window: Vec2) -> PointerEvent {
-  pixel = (at - view.top_left) / view.size * window
-  PointerEvent { ..event, x: pixel.x, y: pixel.y, width: window.x, height: window.y }
 }
 
 type Misfire = middle_button | interrupted | no_press | reading | no_picture
@@ -576,13 +576,13 @@ test "a tap shuts the stopcock and melts what's under it, and the rest stands un
 
 // Zooms all the way in on a point, which stays at its pixel.
 fn Sitting.zoom_in_on(edit self, center: Vec2) {
-  (x, y) = helpers.on_screen(center)
+  (x, y) = pixel_of(center)
   @input.shift_view(Motion { x, y, scale: lens.most_zoom }, @window)
 }
 
 // The mouse, with its button down, over a point of the house in the view as it is now.
 fn Sitting.mouse_over(self, at: Vec2) -> PointerEvent {
-  placed(@mouse(at, 0.5), at, lens.camera(@input.framing, @window), @window)
+  moved(@mouse(at, 0.5), at, @window, @input.framing)
 }
 
 test "at full zoom, a press on a fern below the copper melts it, and the move arrives" {

@@ -2,13 +2,25 @@
 // for the frames that are looked at.
 import shading { Vec2, vec2 }
 import test_tabs { BrowserTab, TestColor, css, open_blank_tab, wait }
+import extra/zoomable/zoom { Zoom }
 import ./chess/board { Board, Side, squares }
 import ./house/hand { Touch }
 import ./world { World }
 import ./landmarks { a1_squares, on_stopcock }
 
-// The window is just the size of the picture, whose top left corner is at (2, -3).
-const pixels_per_unit = 8
+// The picture fills this exactly, at eight pixels to a unit.
+pub const usual_window: Vec2 = vec2(1248, 896)
+
+// Where a point of the house appears. The picture is 156 by 112 units, and its top left corner is
+// at (2, -3). This doesn't ask lens.stet, so that the tests check that too.
+pub fn pixel_of(point: Vec2, canvas: Vec2 = usual_window, framing: Zoom = Zoom()) -> (F64, F64) {
+  (width, height) = (F64(canvas.x), F64(canvas.y))
+  per_unit = min(width / 156, height / 112) * framing.scale
+  (
+    width / 2 + (F64(point.x) - 2 - 156 * framing.x) * per_unit,
+    height / 2 + (F64(point.y) + 3 - 112 * framing.y) * per_unit,
+  )
+}
 
 // `twin` is a second world that's kept in step with the page's, and tells a test where to look.
 pub data Visit {
@@ -23,7 +35,7 @@ pub fn Visit.new(seed: Int = 1, has_touch_screen: Bool = false) -> Visit {
   tab = open_blank_tab()
   tab.add_gpu()
   if has_touch_screen { tab.add_touch_screen() }
-  tab.resize(156 * pixels_per_unit, 112 * pixels_per_unit)
+  tab.resize(usual_window.x.to_int_clamped(), usual_window.y.to_int_clamped())
   tab.set_frame_rate(5)
   tab.set_gpu_drawing(false)
   tab.visit("/?night={seed}")
@@ -72,16 +84,6 @@ pub fn Visit.look(edit self) {
   @tab.set_gpu_drawing(false)
 }
 
-pub fn on_screen(point: Vec2) -> (F64, F64) {
-  (F64(point.x - 2) * pixels_per_unit, F64(point.y + 3) * pixels_per_unit)
-}
-
-// The same in a window of any size, whose middle is at (80, 53).
-pub fn in_window(point: Vec2, window: Vec2) -> (F64, F64) {
-  pixel = window / 2 + (point - vec2(80, 53)) * min(window.x / 156, window.y / 112)
-  (F64(pixel.x), F64(pixel.y))
-}
-
 // Makes room for the panel beside the whole picture, since a smaller king is too few pixels to
 // test.
 pub fn Visit.widen(edit self) {
@@ -90,13 +92,12 @@ pub fn Visit.widen(edit self) {
 }
 
 // While Read is on, the picture is fitted into the 864 pixels that are left of the panel.
-pub fn Visit.on_canvas(self, point: Vec2) -> (F64, F64) {
-  (x, y) = on_screen(point)
-  if @is_reading and not @is_wide { (x * 864 / 1248, 448 + (y - 448) * 864 / 1248) } else { (x, y) }
+pub fn Visit.canvas_size(self) -> Vec2 {
+  if @is_reading and not @is_wide { vec2(864, 896) } else { usual_window }
 }
 
 pub fn Visit.point(edit self, at: Vec2, is_pressed: Bool = false) {
-  (x, y) = @on_canvas(at)
+  (x, y) = pixel_of(at, @canvas_size())
   was_pressed = @touch?.is_pressed == true
   @tab.point_at(css("canvas"), x, y)
   if is_pressed and not was_pressed { @tab.pointer_down() }
@@ -140,7 +141,7 @@ pub fn Visit.is_magnified_by_spread(self, x: F64, y: F64, from: F64, to: F64) ->
 pub fn Visit.caption(self) -> Text { @tab.texts(css(".caption")).join("") }
 
 pub fn Visit.color(self, point: Vec2) -> TestColor {
-  (x, y) = @on_canvas(point)
+  (x, y) = pixel_of(point, @canvas_size())
   @tab.color_at(css("canvas"), x, y)
 }
 

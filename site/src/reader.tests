@@ -1,7 +1,7 @@
 import shading { vec2 }
 import test_tabs { BoundingBox, BrowserTab, css, wait }
 import ./chess/board { Board }
-import ./helpers { Visit }
+import ./helpers { Visit, pixel_of }
 import ./landmarks { beside_ferns, cellist, fools_night, stargazer, vacant }
 
 with test_tabs
@@ -35,7 +35,7 @@ test "a click or a tap picks a fern, and a drag or a pinch doesn't" {
   var visit = Visit(3)
   visit.switch_reading()
   (tab, canvas, tip) = (visit.tab, css("canvas"), visit.tip_of(cellist, 0))
-  (x, y) = visit.on_canvas(tip)
+  (x, y) = pixel_of(tip, visit.canvas_size())
   visit.point(tip - vec2(9, 0), is_pressed: true)
   visit.point(tip)
   tab.finger_down(canvas, x - 50, y)
@@ -85,7 +85,7 @@ test "when Read is switched off by keyboard, the hand is at the mouse and has me
     .flat_map(message => visit.ribs_of(message))
     .filter(rib => 44 < rib.y < 49 and (rib - hand).length() > 7 and visit.brightness(rib) > 170)
   visit.switch_reading()
-  (x, y) = helpers.on_screen(hand)
+  (x, y) = pixel_of(hand)
   visit.tab.point_at(css("html"), x, y)
   visit.run(1)
   visit.switch_reading()

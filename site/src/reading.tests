@@ -2,12 +2,11 @@ import shading { vec2 }
 import ./chess/board { Board }
 import ./chess/helpers { move_of }
 import ./house/hand { Touch }
-import ./rules/spelling { Group }
+import ./rules/spelling { spelled }
 import ./landmarks { bathroom, beside_ferns, cellist, fools_night, vacant }
 
-fn Reading.spelled(self) -> Text {
-  fern = @fern() else return "no fern"
-  Group.all.map(group => Text(spelling.sign_of(fern, group) else "?")).join(" ")
+fn Reading.signs(self) -> Text {
+  if @fern() is some(fern) { spelled(fern) } else { "no fern" }
 }
 
 fn Reading.click_fern(edit self, spot: Int, message: Int) {
@@ -28,7 +27,7 @@ test "reading opens on the last move that arrived, and steps back to the first" 
   house.step(2)
   var open = Reading(house)
   expect pipework.place_of(house.night.spots[open.spot].joint) == vec2(98, 20)
-  expect open.caption() == "2… Ng8–f6, knocked by Osip." and open.spelled() == "g 8 f 6 queen"
+  expect open.caption() == "2… Ng8–f6, knocked by Osip." and open.signs() == "g 8 f 6 queen"
   for _ in 0..3 { open.step_back() }
   expect open.caption() == "1. c2–c4, knocked by Vera." and open.earlier() is none
   expect open.game().board == after("c2c4")
@@ -64,9 +63,9 @@ test "a repeat, its question and the try that lost its seventh knock are each re
   open.step_back()
   expect open.caption() == "Vera's move 3, not heard whole." and open.game().board == before
   open.click_fern(cellist, 4)
-  expect open.spelled() == "d 2 d 4 queen"
+  expect open.signs() == "d 2 d 4 queen"
   open.click_fern(bathroom, 4)
-  expect open.spelled() == "d ? ? 4 queen"
+  expect open.signs() == "d ? ? 4 queen"
   expect open.fates() == List.filled_by(15, k => if k == 6 { Fate.lost } else { :standing })
   open.choose_move(4)
   expect open.caption() == "3. d2–d4, repeated by Vera." and open.spot == bathroom
@@ -77,7 +76,7 @@ test "a try that lost its first knock, or all of them, is read at the bathroom's
   var open = Reading(repeated_after_stopping(List.filled_by(count, k => k + 1)))
   open.click_fern(bathroom, 3)
   open.step_on()
-  expect open.caption() == "Vera's move 3, not heard whole." and open.spelled() == signs
+  expect open.caption() == "Vera's move 3, not heard whole." and open.signs() == signs
 }
 
 // Night 3, with these ribs of the cellist's first fern melted by the finest of fingertips.
@@ -95,10 +94,10 @@ test "a melted rib spoils its own fern's spelling, and no other's" {
   (rib, signs) = each((5, "c ? c 4 queen"), (10, "c 2 ? ? queen"))
   var open = Reading(with_melted([rib]))
   open.click_fern(cellist, 0)
-  expect open.spelled() == signs
+  expect open.signs() == signs
   expect open.fates() == List.filled_by(15, k => if k + 1 == rib { Fate.melted } else { :standing })
   open.click_fern(bathroom, 0)
-  expect open.spelled() == "c 2 c 4 queen"
+  expect open.signs() == "c 2 c 4 queen"
 }
 
 test "a fern that has all melted can't be clicked, but can be stepped to" {
@@ -111,7 +110,7 @@ test "a fern that has all melted can't be clicked, but can be stepped to" {
 
   open.click_fern(cellist, 1)
   open.step_back()
-  expect open.caption() == "1. c2–c4, knocked by Vera." and open.spelled() == "? ? ? ? ?"
+  expect open.caption() == "1. c2–c4, knocked by Vera." and open.signs() == "? ? ? ? ?"
 
   // With no rib in reach, the pick stays.
   open.pick_at(vec2(136, 50))
@@ -144,7 +143,7 @@ test "castling is spelled as the king's move, and a promotion by its piece" {
   while house.night.exchange.ending is none { house.step(1) }
   var open = Reading(house)
   open.choose_move(turn)
-  expect open.caption() == words and open.spelled() == signs and open.chosen_move() == turn
+  expect open.caption() == words and open.signs() == signs and open.chosen_move() == turn
 }
 
 test "no knock of an untouched message is said never to have come, at any tick" {
@@ -173,11 +172,11 @@ test "the vacant flat keeps a try that was stopped beyond it, the question and t
   while house.night.exchange.turns().size < 7 { house.step(0.1) }
   var open = Reading(house)
   open.click_fern(vacant, 6)
-  expect open.caption() == "Vera's move 4, not heard whole." and open.spelled() == "b 1 d 2 queen"
+  expect open.caption() == "Vera's move 4, not heard whole." and open.signs() == "b 1 d 2 queen"
   open.step_on()
   expect open.fern()?.purpose == :question and open.fates() == List.filled(5, Fate.standing)
   open.step_on()
-  expect open.fern()?.purpose == :repeat and open.spelled() == "b 1 d 2 queen"
+  expect open.fern()?.purpose == :repeat and open.signs() == "b 1 d 2 queen"
 }
 
 test "a stopcock that's shut for one knock spoils that group of the vacant flat's fern" {
@@ -190,6 +189,6 @@ test "a stopcock that's shut for one knock spoils that group of the vacant flat'
 
   var open = Reading(house)
   open.click_fern(vacant, 4)
-  expect open.caption() == "3. d2–d4, knocked by Vera." and open.spelled() == "d ? ? 4 queen"
+  expect open.caption() == "3. d2–d4, knocked by Vera." and open.signs() == "d ? ? 4 queen"
   expect open.fates() == List.filled_by(15, k => if k == 6 { Fate.lost } else { :standing })
 }

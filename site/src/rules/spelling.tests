@@ -15,7 +15,8 @@ fn fern_of(move: Move, fates: [Fate]) -> Fern {
   fern
 }
 
-fn spelled(fern: Fern) -> Text {
+// A fern's five signs, such as "c ? c 4 queen".
+pub fn spelled(fern: Fern) -> Text {
   Group.all.map(group => Text(sign_of(fern, group) else "?")).join(" ")
 }
 
