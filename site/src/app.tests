@@ -4,8 +4,8 @@ import ./draw/chessmen { outline }
 import ./helpers { Visit, pixel_of }
 import ./house/pipework { main_joints, place_of }
 import ./house/rooms { indoors }
-import ./scenery/fittings { is_bend }
 import ./landmarks { fools_night, on_main_pipe, on_stopcock }
+import ./scenery/fittings { is_bend }
 
 with test_tabs
 

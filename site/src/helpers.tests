@@ -5,8 +5,8 @@ import test_tabs { BrowserTab, TestColor, css, open_blank_tab, wait }
 import extra/zoomable/zoom { Zoom }
 import ./chess/board { Board, Side, squares }
 import ./house/hand { Touch }
-import ./world { World }
 import ./landmarks { a1_squares, on_stopcock }
+import ./world { World }
 
 // The picture fills this exactly, at eight pixels to a unit.
 pub const usual_window: Vec2 = vec2(1248, 896)

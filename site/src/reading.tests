@@ -2,8 +2,8 @@ import shading { vec2 }
 import ./chess/board { Board }
 import ./chess/helpers { move_of }
 import ./house/hand { Touch }
-import ./rules/spelling { spelled }
 import ./landmarks { bathroom, beside_ferns, cellist, fools_night, vacant }
+import ./rules/spelling { spelled }
 
 fn Reading.signs(self) -> Text {
   if @fern() is some(fern) { spelled(fern) } else { "no fern" }

@@ -1,8 +1,8 @@
 import shading { vec2 }
 import ./house/hand { Touch }
+import ./landmarks { fools_night, on_main_pipe, on_stopcock }
 import ./rules/exchange { Neighbor }
 import ./rules/helpers { short_routes }
-import ./landmarks { fools_night, on_main_pipe, on_stopcock }
 
 fn played(white: Neighbor, seed: Int, turns: Int = 999) -> Exchange {
   var talk = Exchange(short_routes(), white, seed)

@@ -1,6 +1,6 @@
 import ../house/hand { Touch }
-import ../world { World }
 import ../landmarks { near_vera, sleeper }
+import ../world { World }
 
 test "there's a feather for each knock that reached a spot, and a repeat's are twice as thick" {
   var house = World(1)

@@ -1,6 +1,6 @@
 import shading { vec2 }
-import ./pipework { joint_at }
 import ../landmarks { joint_under, on_mend, on_stopcock }
+import ./pipework { joint_at }
 
 fn pressed(x: F32, y: F32, before: Hand? = none) -> Hand {
   Hand(Touch { at: vec2(x, y), is_pressed: true }, before)

@@ -1,6 +1,6 @@
+import ../landmarks { on_stopcock }
 import ../rules/signal { Signal }
 import ./rooms { Room, room_at }
-import ../landmarks { on_stopcock }
 
 test "the pipes are one piece with no loops, so a knock can't get round a hand" {
   expect pipes.links.size == pipes.joints.size - 1

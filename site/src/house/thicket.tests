@@ -1,6 +1,6 @@
 import shading { vec2 }
-import ../rules/exchange { Exchange }
 import ../landmarks { indoors, stargazer }
+import ../rules/exchange { Exchange }
 
 fn grown_for(ticks: Int, seed: Int, is_open: Bool = false) -> (Night, Thicket) {
   var tonight = Night(Exchange(pipework.routes, :upstairs, seed), pipework.brackets)

@@ -1,6 +1,6 @@
 import ../chess/board { Board }
-import ../rules/helpers { short_routes }
 import ../landmarks { a1_squares }
+import ../rules/helpers { short_routes }
 
 // Whether the men are just the position's pieces, each in the middle of its square.
 fn shows(men: [Chessman], a1: Vec2, position: Board) -> Bool {
