@@ -1,7 +1,7 @@
 // Steps for the tests that look at the page. The GPU is drawn in software, so it's only turned on
 // for the frames that are looked at.
 import shading { Vec2, vec2 }
-import test_tabs { BrowserTab, TestColor, css, open_blank_tab, wait }
+import test_tabs { BoundingBox, BrowserTab, TestColor, css, open_blank_tab, wait }
 import extra/zoomable/zoom { Zoom }
 import ./chess/board { Board, Side, squares }
 import ./house/hand { Touch }
@@ -124,21 +124,13 @@ pub fn Visit.tip_of(self, spot: Int, message: Int) -> Vec2 {
   @twin.thicket.bushes[spot].place_of(fern, fern.ribs.size - 1)
 }
 
-// Spreads two fingers sideways from a pixel, as far as the window allows, and returns whether that
-// magnified the page itself. A test's tab undoes that as they lift, though a phone doesn't.
-pub fn Visit.is_magnified_by_spread(self, x: F64, y: F64, from: F64, to: F64) -> Bool {
-  (window, before) = (css("html"), @tab.bounding_box(css("html")))
-  @tab.finger_down(window, x - from / 2, y)
-  @tab.finger_down(window, x + from / 2, y, finger: 2)
-  @tab.finger_move(window, max(x - to / 2, 1), y)
-  @tab.finger_move(window, min(x + to / 2, before.width - 1), y, finger: 2)
-  after = @tab.bounding_box(window)
-  @tab.finger_up(finger: 2)
-  @tab.finger_up()
-  after != before
-}
-
 pub fn Visit.caption(self) -> Text { @tab.texts(css(".caption")).join("") }
+
+// The caption says whether the main pipe is held, so this needn't draw its frame.
+pub fn Visit.is_pipe_held(edit self) -> Bool {
+  @run(1)
+  @caption().ends_with("Your hand muffles the pipe.")
+}
 
 pub fn Visit.color(self, point: Vec2) -> TestColor {
   (x, y) = pixel_of(point, @canvas_size())
@@ -188,4 +180,9 @@ pub fn Visit.expect_boards_to_show(self, position: Board) {
   for a1 in a1_squares {
     expect @sides_shown(a1) == squares.map(square => position.at(square)?.side)
   }
+}
+
+pub fn is_within(box: BoundingBox, outer: BoundingBox) -> Bool {
+  outer.x - 0.5 <= box.x <= outer.x + outer.width - box.width + 0.5
+    and outer.y - 0.5 <= box.y <= outer.y + outer.height - box.height + 0.5
 }

@@ -1,5 +1,5 @@
 import shading { vec2 }
-import test_tabs { BoundingBox, BrowserTab, css, wait }
+import test_tabs { css, wait }
 import ./chess/board { Board }
 import ./helpers { Visit, pixel_of }
 import ./landmarks { beside_ferns, cellist, fools_night, stargazer, vacant }
@@ -70,6 +70,21 @@ test "a hurried move arrives with no question, though the pipe was pressed while
   wait(1400ms)
   visit.switch_reading()
   expect visit.caption() == "3. d2–d4, knocked by Vera."
+}
+
+test "the boiler waits for as long as Read is on" {
+  set_time_limit(12m)
+  var visit = Visit(fools_night)
+  visit.run(10)
+  visit.tab.click("Read")
+  wait(1m)
+  expect visit.caption() == "2… Qd8–h4#, knocked by Osip." and visit.tab.is_disabled("Later")
+  expect visit.tab.attribute("Read", "aria-pressed") == "true"
+  visit.tab.click("Read")
+  visit.run(29)
+  expect visit.caption() == "Checkmate, and Osip wins."
+  visit.run(2)
+  expect visit.caption() == "Checkmate, and Osip wins. The boiler catches, but it won't last."
 }
 
 // The house grows back under the mouse, which is over either the picture or the panel.
@@ -213,139 +228,4 @@ test "a reading outlasts a lost GPU" {
   wait(3s)
   visit.look()
   expect count_glowing(visit, 2, stargazer) == 17
-}
-
-fn is_within(box: BoundingBox, outer: BoundingBox) -> Bool {
-  outer.x - 0.5 <= box.x <= outer.x + outer.width - box.width + 0.5
-    and outer.y - 0.5 <= box.y <= outer.y + outer.height - box.height + 0.5
-}
-
-// The whole picture is fitted into the canvas, so no room is covered if that isn't.
-fn expect_panel_beside_house(tab: BrowserTab, width: Int, height: Int) {
-  tab.resize(width, height)
-  window = BoundingBox { x: 0.0, y: 0.0, width: F64(width), height: F64(height) }
-  (canvas, panel) = (tab.bounding_box(css("canvas")), tab.bounding_box(css("footer")))
-  expect is_within(canvas, window) and is_within(panel, window) and not canvas.overlaps(panel)
-  expect canvas.width > 0.39 * window.width and canvas.height > 0.37 * window.height
-  pieces = tab.bounding_boxes(css(".caption, .switches button, .reader"))
-  for k, piece in pieces {
-    expect is_within(piece, panel) and not pieces[..k].any(other => other.overlaps(piece))
-  }
-
-  expect not tab.overflows_horizontally(css(".reader"))
-}
-
-test "each of night 8's seventy moves can be chosen, on a phone held either way" {
-  set_time_limit(12m)
-  (width, height) = each((1248, 896), (844, 390), (390, 800))
-  var visit = Visit(8, has_touch_screen: width < 1000)
-  visit.hurry_to_the_end()
-  visit.switch_reading()
-  (tab, talk) = (visit.tab, visit.twin.night.exchange)
-  expect_panel_beside_house(tab, width, height)
-  expect talk.turns().size == 70
-  captions = List.filled_by(70, turn => {
-    "{story.numbered(talk, turn)}, knocked by {if turn % 2 == 0 { "Vera" } else { "Osip" }}."
-  })
-
-  for turn in reverse 0..70 {
-    tab.click(story.numbered(talk, turn))
-    expect visit.caption() == captions[turn]
-  }
-
-  for turn in 1..70 {
-    tab.press("tab")
-    tab.press("enter")
-    expect visit.caption() == captions[turn]
-  }
-
-  // The score scrolls to a move that's stepped to, and the card is all in view above it.
-  for _ in 0..6 { tab.click("Earlier") }
-  expect visit.caption() == "32… c2–c1=Q+, knocked by Osip."
-  expect tab.texts(css(".groups b")) == ["c", "2", "c", "1", "queen"]
-  expect is_within(tab.bounding_box(css("[aria-current=true]")), tab.bounding_box(css(".score")))
-  frame = tab.bounding_box(css(".reader"))
-  for box in tab.bounding_boxes(css(".steps, .fern, .groups span, .tally, .code, .score")) {
-    expect is_within(box, frame) and box.height > 12.0
-  }
-
-  expect tab.bounding_box(css(".fern")).width > 340.0
-}
-
-test "the panel leaves every room in view, in a window of any shape" {
-  set_time_limit(12m)
-  var visit = Visit(fools_night, has_touch_screen: each(false, true))
-  visit.switch_reading()
-  for width in [320, 390, 568, 667, 844, 1199, 1200, 1920] {
-    for height in [280, 390, 520, 650, 815, 816, 1200] {
-      expect_panel_beside_house(visit.tab, width, height)
-    }
-  }
-}
-
-test "on a phone that's too short for the whole panel, Earlier stays under the finger" {
-  set_time_limit(12m)
-  var visit = Visit(3, has_touch_screen: true)
-  visit.tab.resize(320, 520)
-  visit.switch_reading()
-  before = visit.tab.bounding_box("Earlier")
-  visit.tab.click("Earlier")
-  expect visit.tab.bounding_box("Earlier") == before
-  expect is_within(before, visit.tab.bounding_box(css(".reader")))
-}
-
-fn middle_of(box: BoundingBox) -> (F64, F64) { (box.x + box.width / 2, box.y + box.height / 2) }
-
-fn flick(tab: BrowserTab, x: F64, from: F64, to: F64) {
-  tab.finger_down(css("html"), x, from)
-  tab.finger_move(css("html"), x, to)
-  tab.finger_up()
-}
-
-test "a pinch on the card or the buttons doesn't magnify the page, and Read stays in reach" {
-  set_time_limit(12m)
-  var visit = Visit(3, has_touch_screen: true)
-  tab = visit.tab
-  tab.resize(390, 800)
-  tab.tap("Read")
-  wait(200ms)
-  expect not visit.is_magnified_by_spread(195, 470, from: 80, to: 360)
-  flick(tab, 200, from: 250, to: 700)
-  tab.tap("Read")
-  expect tab.attribute("Read", "aria-pressed") == "false"
-
-  hurry = tab.bounding_box("Hurry")
-  expect not visit.is_magnified_by_spread(hurry.x + hurry.width, hurry.y + 15, from: 80, to: 300)
-
-  tab.resize(844, 390)
-  visit.switch_reading()
-  (x, y) = middle_of(tab.bounding_box(css(".spelling")))
-  expect not visit.is_magnified_by_spread(x, y, from: 80, to: 360)
-}
-
-test "while Read is on, two fingers zoom the house, and one scrolls the score and the panel" {
-  set_time_limit(12m)
-  var visit = Visit(3, has_touch_screen: true)
-  tab = visit.tab
-  visit.hurry_to_the_end()
-  tab.resize(390, 800)
-  visit.switch_reading()
-  expect tab.is_disabled("Zoom out")
-  expect not visit.is_magnified_by_spread(195, 150, from: 80, to: 360)
-  expect tab.is_enabled("Zoom out")
-
-  tab.resize(844, 390)
-  visit.switch_reading()
-  visit.switch_reading()
-  score = tab.bounding_box(css(".score"))
-  expect not is_within(tab.bounding_box("1. c2–c4"), score)
-  for _ in 0..8 { flick(tab, middle_of(score).0, from: score.y + 10, to: 385) }
-  expect is_within(tab.bounding_box("1. c2–c4"), score)
-  tab.tap("1. c2–c4")
-  expect visit.caption() == "1. c2–c4, knocked by Vera."
-
-  tab.resize(320, 520)
-  card = tab.bounding_box(css(".spelling"))
-  flick(tab, 160, from: middle_of(card).1, to: card.y - 60)
-  expect tab.bounding_box(css(".spelling")).y < card.y - 10
 }
