@@ -93,3 +93,13 @@ test "the card counts the ribs that have melted, and draws a drop for each" {
   expect counts(visit) == "{15 - melted} ribs standing, {melted} melted, 0 knocks never came"
   expect signs(visit).starts_with("g ") and signs(visit).ends_with(" ?")
 }
+
+test "the card spells as much of a move as has come, and counts the rest as not due yet" {
+  set_time_limit(12m)
+  var visit = Visit(3)
+  visit.run_until(house => house.night.spots[stargazer].fern_of(4)?.ribs.size == 7)
+  visit.switch_reading()
+  visit.tab.click("Later")
+  expect visit.caption() == "Vera's move 3, not heard whole." and signs(visit) == "d 2 ? ? ?"
+  expect counts(visit) == "7 ribs standing, 0 melted, 0 knocks never came, 8 not due yet"
+}

@@ -219,6 +219,23 @@ test "before the next game's first knock, reading shows the opening position and
   visit.expect_boards_to_show(Board())
 }
 
+test "a first move that's muffled at once leaves nothing picked, and Later finds no fern of it" {
+  set_time_limit(12m)
+  var visit = Visit(fools_night)
+  visit.point(vec2(104, 75), is_pressed: true)
+  visit.run(1)
+  expect visit.caption() == "Checkmate, and Osip wins."
+  visit.run_until(house => house.night.exchange.purpose == :question)
+  visit.run(1)
+  expect visit.caption() == "Vera waits, and listens. Your hand muffles the pipe."
+  visit.switch_reading()
+  expect visit.caption() == "No move has arrived yet."
+  expect visit.tab.texts(css(".spelling")) == ["Nothing is picked."]
+  visit.tab.press_in("Later", "enter")
+  expect visit.caption() == "Osip's move 1, not heard whole."
+  expect visit.tab.texts(css(".spelling")) == ["No knock of it has reached this bracket."]
+}
+
 test "a reading outlasts a lost GPU" {
   set_time_limit(12m)
   var visit = Visit(3)

@@ -146,6 +146,16 @@ test "after a game the boiler melts every rib, and the players change colors" {
   expect house.night.exchange.turns().size > 0 and house.count_ribs(false) > 0
 }
 
+test "the boiler's last meltwater hangs in icicles in the next game, whose ribs all stand" {
+  set_time_limit(2m)
+  frames = each(5, 32)
+  var house = World(fools_night)
+  while house.night.exchange.ending is not none { house.step(1 / F32(frames)) }
+  for _ in 0..30 * frames { house.step(1 / F32(frames)) }
+  expect house.water.runnels.sum(strip => strip.icicles.count(icicle => icicle.drops > 0)) > 50
+  expect house.count_ribs(true) == 0 and house.count_ribs(false) > 0
+}
+
 test "however the hand wanders, each melted rib is water and each standing one has a stem" (
   stops: [(u8, u8, Bool); 12],
   seed: u8,
@@ -345,6 +355,15 @@ test "a hand on the side pipe shields the vacant flat, though its stopcock is op
   house.strike_out(Touch { at: vec2(118, 42), is_pressed: true })
   expect house.night.exchange.turns().size == 6 and house.night.exchange.purpose == :move
   expect house.night.spots[vacant].knocks == 0 and house.is_stopcock_open
+}
+
+test "a hand on either side of the mend shields the vacant flat, and one past its bracket doesn't" {
+  (x, gripped, ribs) = each((125.9, 124, 0), (126.1, 128, 0), (140.0, 140, 15))
+  var house = opened_for_osip()
+  house.strike_out(Touch { at: vec2(F32(x), 42), is_pressed: true })
+  expect house.hand?.grip == pipework.joint_at(gripped, 42)
+  expect house.night.spots[vacant].knocks == ribs
+  expect house.night.exchange.turns().size == 6 and house.night.exchange.purpose == :move
 }
 
 test "the vacant flat's ferns stay when it's shut off, until the boiler thaws them" {

@@ -1,6 +1,7 @@
 // A browser that has no GPU, or takes it away for a while.
 import test_tabs { becomes_true, css, open_tab, wait }
 import ../helpers { Visit }
+import ../landmarks { on_stopcock }
 
 with test_tabs
 
@@ -70,4 +71,30 @@ test "the caption says that the picture is lost from each loss until the next fr
     expect visit.caption()
       == if is_reading { "2… Ng8–f6, knocked by Osip." } else { "Vera knocks a move." }
   }
+}
+
+test "a click while the picture is lost turns nothing, and one after it's back does" {
+  set_time_limit(12m)
+  var visit = Visit(3)
+  visit.tab.lose_gpu(missing_for: 10s)
+  wait(2s)
+  visit.click_at(on_stopcock)
+  expect becomes_true(12s, () => visit.caption() != lost_words)
+  expect visit.caption() == "Vera knocks a move. The vacant flat's stopcock is shut."
+  visit.click_at(on_stopcock)
+  visit.run(1)
+  expect visit.caption() == "Vera knocks a move. The vacant flat's stopcock is open."
+}
+
+test "if Read is switched on while the picture is lost, its panel waits for the picture" {
+  set_time_limit(12m)
+  var visit = Visit(3)
+  tab = visit.tab
+  visit.run(1)
+  tab.lose_gpu(missing_for: 3s)
+  visit.switch_reading()
+  expect tab.attribute("Read", "aria-pressed") == "true" and tab.count(css(".reader")) == 0
+  expect tab.texts(css(".score")) == ["1. c2–c4 e7–e6 2. Ng1–f3 Ng8–f6"]
+  expect becomes_true(6s, () => visit.caption() != lost_words)
+  expect tab.count(css(".reader")) == 1 and tab.count(css("p.score")) == 0
 }

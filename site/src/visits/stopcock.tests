@@ -2,7 +2,7 @@
 import shading { Vec2, vec2 }
 import test_tabs { css, wait }
 import ../helpers { Visit, pixel_of }
-import ../landmarks { on_stopcock }
+import ../landmarks { fools_night, on_stopcock }
 
 with test_tabs
 
@@ -123,6 +123,28 @@ test "a press doesn't turn the stopcock if the view has moved meanwhile, even th
     wait(200ms)
     expect visit.caption().ends_with("The vacant flat's stopcock is {state}.")
   }
+}
+
+test "keys that can't move the view don't spoil a click" {
+  set_time_limit(12m)
+  var visit = Visit(3)
+  visit.point(on_stopcock, is_pressed: true)
+  for key in ["-", "left", "up"] { visit.tab.press(key) }
+  visit.point(on_stopcock)
+  visit.run(1)
+  expect visit.caption() == "Vera knocks a move. The vacant flat's stopcock is open."
+}
+
+test "a press that lasts into the next game is still a click" {
+  set_time_limit(12m)
+  var visit = Visit(fools_night)
+  visit.point(on_stopcock, is_pressed: true)
+  visit.run(1)
+  expect visit.caption() == "Checkmate, and Osip wins."
+  visit.run_until(house => house.night.exchange.ending is none)
+  visit.run_until(house => house.night.exchange.signal.clock > 6)
+  expect visit.caption() == "Osip knocks a move. The vacant flat's stopcock is shut."
+  expect is_stopcock_open(edit visit)
 }
 
 test "a hand that lets go of the side pipe leaves the stopcock open" {

@@ -80,6 +80,26 @@ test "after two fingers have zoomed in, the pipe is held where it now appears" {
   expect not visit.is_pipe_held()
 }
 
+test "at twice the size, the copper is gripped from 1.75 units away, and kept to 2.5" {
+  set_time_limit(12m)
+  var visit = Visit(3)
+  visit.tab.press("+")
+  steps: List<(F32, Bool, Text)> = [
+    (43.875, true, ""),
+    (43.75, false, ""),
+    (43.75, true, " Your hand muffles the pipe."),
+    (44.5, true, " Your hand muffles the pipe."),
+    (44.625, true, ""),
+  ]
+
+  // The house is enlarged about its middle, at (80, 53).
+  for (y, is_pressed, words) in steps {
+    visit.point(vec2(80, 53) + (vec2(56, y) - vec2(80, 53)) * 2, is_pressed)
+    visit.run(1)
+    expect visit.caption() == "Vera knocks a move." + words
+  }
+}
+
 test "at full zoom, the copper is held from its edge, and not from the fern below it" {
   set_time_limit(12m)
   var visit = Visit(3)
