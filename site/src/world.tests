@@ -21,56 +21,73 @@ fn World.drops_in_icicles(self, above: F32 = 999) -> Int {
   )
 }
 
-test "a quick rub melts all that it passes, and the water freezes again below" {
+// The passing of the night.
+
+test "a visitor comes in after four moves, and each knock of the fifth is one strike" {
+  var house = World(each(1, -1, Int.max_value()))
+  expect house.night.exchange.turns().size == 4 and house.strikes == 4 * 15 + 1
+  while house.night.exchange.pending is not none { house.step(0.1) }
+  expect house.strikes == 5 * 15 and house.seconds_since_move() < 0.11
+}
+
+test "the night runs at thirty ticks a second, whatever the frame rate" {
+  frames = each(4, 32, 128)
   var house = World(1)
-  house.step(0.02, Touch { at: vec2(5, 49), is_pressed: true })
-  house.step(0.02, Touch { at: vec2(155, 49), is_pressed: true })
-  melted = house.count_ribs(true)
-  expect 40 < melted < house.count_ribs(false)
-  expect house.water.runnels.sum(strip => strip.poured) == melted
-
-  house.run(30)
-  expect house.water.runnels.all(strip => strip.beads.is_empty())
-  expect house.drops_in_icicles() > melted / 2 and house.drops_in_icicles(above: 44) == 0
+  start = house.night.now
+  for _ in 0..2 * frames { house.step(1 / F32(frames)) }
+  expect house.night.now == start + 60
 }
 
-// The frost of the middle floor has been rubbed away, and has had time to freeze again.
-fn hung_with_icicles(seed: Int) -> World {
-  var house = World(seed)
-  house.step(0.02, Touch { at: vec2(5, 49), is_pressed: true })
-  house.step(0.02, Touch { at: vec2(155, 49), is_pressed: true })
-  house.run(30)
-  house
+test "a pipe shivers just where a knock is, and never beyond the hand" {
+  var house = World(1)
+  for _ in 0..250 {
+    house.step(1.0 / 32.0, Touch { at: on_main_pipe, is_pressed: true })
+    for joint, patch in house.skin.patches {
+      expect (patch.quiet_ticks == 0) == house.night.exchange.signal.is_ringing(joint)
+    }
+
+    expect house.night.message > 4 or house.skin.patches[pipework.joint_at(58, 42)].quiet_ticks > 0
+  }
 }
 
-test "a hand melts the icicles that it's on, and no others" {
-  var house = hung_with_icicles(1)
-  before = house.water.runnels
-  at = vec2(25, 62)
-  house.run(3, Touch { at, is_pressed: true })
+// Mixes where every knock is at each frame, and the times and the place of every rib. A meddling
+// hand darts about between the kitchen's copper and the vacant flat's pipe.
+fn fingerprint(seed: Int, is_meddled_with: Bool) -> Int {
+  var house = World(seed), rng = random.new(seed), numbers = List<Int>()
+  for _ in 0..3000 {
+    at = vec2(F32(rng.between(208, 270)), F32(rng.between(80, 88))) / 2
+    house.step(0.05, if is_meddled_with { Touch { at, is_pressed: rng.chance(0.9) } } else { none })
+    var ringing = 0
+    for joint, point in pipework.pipes.joints {
+      if house.night.exchange.signal.is_ringing(joint) { ringing += point.x * 100 + point.y }
+    }
 
-  var melted = 0
-  for k, strip in house.water.runnels {
-    for ledge, icicle in strip.icicles {
-      had = before[k].icicles[ledge].drops
-      distance = (vec2(strip.x, icicle.y) - at).length()
-      if distance < 4 { melted += had }
-      expect distance >= 4 or icicle.drops == 0
-      expect distance < 12 or icicle.drops >= had
+    numbers.push(ringing)
+  }
+
+  for k, spot in house.night.spots {
+    for fern in spot.ferns {
+      for index, rib in fern.ribs {
+        place = house.thicket.bushes[k].place_of(fern, index) * 8
+        numbers += [fern.message, rib.knock, rib.grown_at, rib.melted_at else -1]
+        numbers += [place.x.to_int_clamped(), place.y.to_int_clamped()]
+      }
     }
   }
 
-  expect melted > 0
+  var mixed = 0
+  for number in numbers { mixed = (mixed * 31 + number) % 1_000_000_007 }
+  mixed
 }
 
-test "the boiler melts every icicle" {
+// The numbers were recorded while the vacant flat's pipe was still broken.
+test "a night whose stopcock is never turned has the knocks and ferns that it always had" {
   set_time_limit(2m)
-  var house = hung_with_icicles(1)
-  while house.night.exchange.ending is none { house.step(1) }
-  expect house.drops_in_icicles() > 20
-  house.run(30)
-  expect house.drops_in_icicles() == 0
+  expect [fingerprint(3, false), fingerprint(fools_night, false)] == [872969152, 391789145]
+  expect [fingerprint(1, true), fingerprint(3, true)] == [552103086, 677921840]
 }
+
+// A hand that holds a pipe.
 
 test "only a hand that's closed on the main pipe stops the game" {
   (at, is_pressed, stops) =
@@ -81,6 +98,14 @@ test "only a hand that's closed on the main pipe stops the game" {
   expect (house.night.exchange.turns().size == turns) == stops
   house.run(45)
   expect house.night.exchange.turns().size > turns
+}
+
+test "a hand that keeps still lets every knock reach the joint before it" {
+  var house = World(1)
+  house.run(12, Touch { at: beside_ferns, is_pressed: true })
+  spot = house.night.spots[stargazer]
+  expect spot.joint == pipework.joint_at(98, 20) and spot.knocks == 75
+  expect house.night.exchange.turns().size == 4
 }
 
 test "no knock slips past a trembling hand" {
@@ -132,28 +157,42 @@ test "no knock slips past a hand that slides along the main at full zoom" {
   }
 }
 
-test "after a game the boiler melts every rib, and the players change colors" {
+test "the game goes on after the pipe has been held for a quarter of an hour" {
   set_time_limit(2m)
-  var house = World(each(1, 2))
-  while house.night.exchange.ending is none { house.step(1) }
-  expect house.blaze() == 0 and house.count_ribs(true) == 0
+  var house = World(1)
+  for _ in 0..900 { house.step(1, Touch { at: vec2(112, 86), is_pressed: true }) }
+  (spot, bush) = (house.night.spots[near_osip], house.thicket.bushes[near_osip])
+  expect bush.stems.size > 128 and bush.stems.keys() == spot.ferns.map(fern => fern.message)
+  expect house.night.exchange.turns().size == 4
   house.run(30)
-  ribs = house.night.spots.sum(spot => spot.knocks)
-  expect house.count_ribs(false) == 0 and house.water.runnels.sum(strip => strip.poured) == ribs
-
-  house.run(30)
-  expect house.blaze() == 0 and house.night.exchange.white == :downstairs
-  expect house.night.exchange.turns().size > 0 and house.count_ribs(false) > 0
+  expect house.night.exchange.turns()[4].move == World(1).night.exchange.pending
 }
 
-test "the boiler's last meltwater hangs in icicles in the next game, whose ribs all stand" {
+test "the opening move is still on the wall after every move has been muffled once" {
   set_time_limit(2m)
-  frames = each(5, 32)
-  var house = World(fools_night)
-  while house.night.exchange.ending is not none { house.step(1 / F32(frames)) }
-  for _ in 0..30 * frames { house.step(1 / F32(frames)) }
-  expect house.water.runnels.sum(strip => strip.icicles.count(icicle => icicle.drops > 0)) > 50
-  expect house.count_ribs(true) == 0 and house.count_ribs(false) > 0
+  var house = World(5)
+  opening = house.night.spots[near_vera].ferns[0]
+  while house.night.exchange.turns().size < 60 {
+    is_pressed = house.night.exchange.purpose == :move
+    house.step(1, Touch { at: vec2(104, 75), is_pressed })
+  }
+
+  expect house.night.spots[near_vera].ferns[0] == opening
+}
+
+// A hand that melts the frost, the icicles and the rime.
+
+test "a quick rub melts all that it passes, and the water freezes again below" {
+  var house = World(1)
+  house.step(0.02, Touch { at: vec2(5, 49), is_pressed: true })
+  house.step(0.02, Touch { at: vec2(155, 49), is_pressed: true })
+  melted = house.count_ribs(true)
+  expect 40 < melted < house.count_ribs(false)
+  expect house.water.runnels.sum(strip => strip.poured) == melted
+
+  house.run(30)
+  expect house.water.runnels.all(strip => strip.beads.is_empty())
+  expect house.drops_in_icicles() > melted / 2 and house.drops_in_icicles(above: 44) == 0
 }
 
 test "however the hand wanders, each melted rib is water and each standing one has a stem" (
@@ -178,42 +217,33 @@ test "however the hand wanders, each melted rib is water and each standing one h
   expect house.water.runnels.sum(strip => strip.poured) == drops
 }
 
-test "the game goes on after the pipe has been held for a quarter of an hour" {
-  set_time_limit(2m)
-  var house = World(1)
-  for _ in 0..900 { house.step(1, Touch { at: vec2(112, 86), is_pressed: true }) }
-  (spot, bush) = (house.night.spots[near_osip], house.thicket.bushes[near_osip])
-  expect bush.stems.size > 128 and bush.stems.keys() == spot.ferns.map(fern => fern.message)
-  expect house.night.exchange.turns().size == 4
+// The frost of the middle floor has been rubbed away, and has had time to freeze again.
+fn hung_with_icicles(seed: Int) -> World {
+  var house = World(seed)
+  house.step(0.02, Touch { at: vec2(5, 49), is_pressed: true })
+  house.step(0.02, Touch { at: vec2(155, 49), is_pressed: true })
   house.run(30)
-  expect house.night.exchange.turns()[4].move == World(1).night.exchange.pending
+  house
 }
 
-test "the night runs at thirty ticks a second, whatever the frame rate" {
-  frames = each(4, 32, 128)
-  var house = World(1)
-  start = house.night.now
-  for _ in 0..2 * frames { house.step(1 / F32(frames)) }
-  expect house.night.now == start + 60
-}
+test "a hand melts the icicles that it's on, and no others" {
+  var house = hung_with_icicles(1)
+  before = house.water.runnels
+  at = vec2(25, 62)
+  house.run(3, Touch { at, is_pressed: true })
 
-test "a visitor comes in after four moves, and each knock of the fifth is one strike" {
-  var house = World(each(1, -1, Int.max_value()))
-  expect house.night.exchange.turns().size == 4 and house.strikes == 4 * 15 + 1
-  while house.night.exchange.pending is not none { house.step(0.1) }
-  expect house.strikes == 5 * 15 and house.seconds_since_move() < 0.11
-}
-
-test "a pipe shivers just where a knock is, and never beyond the hand" {
-  var house = World(1)
-  for _ in 0..250 {
-    house.step(1.0 / 32.0, Touch { at: on_main_pipe, is_pressed: true })
-    for joint, patch in house.skin.patches {
-      expect (patch.quiet_ticks == 0) == house.night.exchange.signal.is_ringing(joint)
+  var melted = 0
+  for k, strip in house.water.runnels {
+    for ledge, icicle in strip.icicles {
+      had = before[k].icicles[ledge].drops
+      distance = (vec2(strip.x, icicle.y) - at).length()
+      if distance < 4 { melted += had }
+      expect distance >= 4 or icicle.drops == 0
+      expect distance < 12 or icicle.drops >= had
     }
-
-    expect house.night.message > 4 or house.skin.patches[pipework.joint_at(58, 42)].quiet_ticks > 0
   }
+
+  expect melted > 0
 }
 
 test "a hand wipes the rime off a pipe, and the cold brings it back" {
@@ -223,18 +253,6 @@ test "a hand wipes the rime off a pipe, and the cold brings it back" {
   expect house.skin.patches[under].rime < 0.1 and house.skin.patches[aside].rime == 1
   house.run(40)
   expect house.skin.patches[under].rime == 1
-}
-
-test "the opening move is still on the wall after every move has been muffled once" {
-  set_time_limit(2m)
-  var house = World(5)
-  opening = house.night.spots[near_vera].ferns[0]
-  while house.night.exchange.turns().size < 60 {
-    is_pressed = house.night.exchange.purpose == :move
-    house.step(1, Touch { at: vec2(104, 75), is_pressed })
-  }
-
-  expect house.night.spots[near_vera].ferns[0] == opening
 }
 
 test "a hand wipes off as much rime on a slow screen as on a fast one" {
@@ -263,50 +281,42 @@ test "a resting hand leaves the same rime at any frame rate" (frames: u8, quarte
   for joint, rime in left[0] { expect (rime - left[1][joint]).abs() < 0.01 }
 }
 
-test "a hand that keeps still lets every knock reach the joint before it" {
-  var house = World(1)
-  house.run(12, Touch { at: beside_ferns, is_pressed: true })
-  spot = house.night.spots[stargazer]
-  expect spot.joint == pipework.joint_at(98, 20) and spot.knocks == 75
-  expect house.night.exchange.turns().size == 4
-}
+// The boiler.
 
-// Mixes where every knock is at each frame, and the times and the place of every rib. A meddling
-// hand darts about between the kitchen's copper and the vacant flat's pipe.
-fn fingerprint(seed: Int, is_meddled_with: Bool) -> Int {
-  var house = World(seed), rng = random.new(seed), numbers = List<Int>()
-  for _ in 0..3000 {
-    at = vec2(F32(rng.between(208, 270)), F32(rng.between(80, 88))) / 2
-    house.step(0.05, if is_meddled_with { Touch { at, is_pressed: rng.chance(0.9) } } else { none })
-    var ringing = 0
-    for joint, point in pipework.pipes.joints {
-      if house.night.exchange.signal.is_ringing(joint) { ringing += point.x * 100 + point.y }
-    }
-
-    numbers.push(ringing)
-  }
-
-  for k, spot in house.night.spots {
-    for fern in spot.ferns {
-      for index, rib in fern.ribs {
-        place = house.thicket.bushes[k].place_of(fern, index) * 8
-        numbers += [fern.message, rib.knock, rib.grown_at, rib.melted_at else -1]
-        numbers += [place.x.to_int_clamped(), place.y.to_int_clamped()]
-      }
-    }
-  }
-
-  var mixed = 0
-  for number in numbers { mixed = (mixed * 31 + number) % 1_000_000_007 }
-  mixed
-}
-
-// The numbers were recorded while the vacant flat's pipe was still broken.
-test "a night whose stopcock is never turned has the knocks and ferns that it always had" {
+test "after a game the boiler melts every rib, and the players change colors" {
   set_time_limit(2m)
-  expect [fingerprint(3, false), fingerprint(fools_night, false)] == [872969152, 391789145]
-  expect [fingerprint(1, true), fingerprint(3, true)] == [552103086, 677921840]
+  var house = World(each(1, 2))
+  while house.night.exchange.ending is none { house.step(1) }
+  expect house.blaze() == 0 and house.count_ribs(true) == 0
+  house.run(30)
+  ribs = house.night.spots.sum(spot => spot.knocks)
+  expect house.count_ribs(false) == 0 and house.water.runnels.sum(strip => strip.poured) == ribs
+
+  house.run(30)
+  expect house.blaze() == 0 and house.night.exchange.white == :downstairs
+  expect house.night.exchange.turns().size > 0 and house.count_ribs(false) > 0
 }
+
+test "the boiler melts every icicle" {
+  set_time_limit(2m)
+  var house = hung_with_icicles(1)
+  while house.night.exchange.ending is none { house.step(1) }
+  expect house.drops_in_icicles() > 20
+  house.run(30)
+  expect house.drops_in_icicles() == 0
+}
+
+test "the boiler's last meltwater hangs in icicles in the next game, whose ribs all stand" {
+  set_time_limit(2m)
+  frames = each(5, 32)
+  var house = World(fools_night)
+  while house.night.exchange.ending is not none { house.step(1 / F32(frames)) }
+  for _ in 0..30 * frames { house.step(1 / F32(frames)) }
+  expect house.water.runnels.sum(strip => strip.icicles.count(icicle => icicle.drops > 0)) > 50
+  expect house.count_ribs(true) == 0 and house.count_ribs(false) > 0
+}
+
+// The stopcock and the vacant flat.
 
 // Night 3, with the stopcock opened while Osip is thinking about his third move, which is
 // message 5.
