@@ -66,7 +66,7 @@ fn show(edit house: World, canvas: HTMLCanvasElement) {
   lost_before = @gpus_lost
 
   // The pointer may have gone anywhere since the last GPU's frames.
-  @input.forget_rubs()
+  @input.forget_unseen()
   loop {
     now = await Window.next_frame()
 
@@ -95,7 +95,7 @@ fn advance(edit house: World, seconds: F32, camera: Camera2d, now: F64) {
 
   // The stopcock turns just when the visitor has turned it, and once, even in a hurried night.
   claim (house.is_stopcock_open != old house.is_stopcock_open)
-    == (old @input.has_turned and not old @input.is_reading())
+    == (old @input.stopcock.has_turned and not old @input.is_reading())
 
   if @input.is_reading() { return }
   if @input.take_turn() { house.turn_stopcock() }

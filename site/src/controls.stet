@@ -1,11 +1,12 @@
 // What the visitor is doing. One pointer is the warm hand, and two fingers, the wheel, the middle
 // button or the keys move the view. While Read is on, the pointer is a cold glass, and drags the
 // view.
-import shading { Camera2d, Vec2, vec2 }
+import shading { Camera2d, Vec2 }
 import extra/gestures { Motion, Pointers }
 import extra/zoomable/zoom { Zoom }
+import ./controls/click { StopcockClick }
+import ./controls/events { place_of, point_of, window_of }
 import ./house/hand { Touch, palm_radius }
-import ./house/pipework { is_near_stopcock }
 import ./lens
 import ./rules/warmth { Warmth }
 
@@ -16,9 +17,6 @@ const pinch_wait = 150.0
 // What it rubbed meanwhile is then warm for this long, since rime and icicles take time to melt.
 const afterglow = 100.0
 
-// How far a click on the stopcock may stray from where it began, in the house's units.
-const click_slack = 3
-
 data Wait { until: F64, rubbed: List<Warmth> }
 
 // `at` is in pixels from the canvas's top left corner, which stays put when Read makes it smaller.
@@ -27,12 +25,8 @@ data Cursor { id: Int, at: Vec2, is_pressed: Bool, wait: Wait? = none }
 // When Read was switched on, and where the cursor was.
 data Pause { since: F64, at: Vec2? }
 
-// A press that can still turn the stopcock: where in the house it began, and the view that it had.
-data Turning { id: Int, from: Vec2, view: Camera2d, window: Vec2 }
-
 // `stroke` goes up for each new pointer, and whenever the camera has moved since the last frame.
 // `rubbed` is from the waits that have ended with no pinch, and is warm until `cools_at`.
-// `has_turned` is whether the clicks since the last frame have left the stopcock the other way.
 pub type Controls {
   pub readonly framing: Zoom = Zoom(),
   cursor: Cursor? = none,
@@ -42,18 +36,9 @@ pub type Controls {
   rubbed: List<Warmth> = [],
   cools_at: F64 = 0.0,
   pause: Pause? = none,
-  turning: Turning? = none,
-  pub readonly has_turned: Bool = false,
+  pub readonly stopcock: StopcockClick = StopcockClick(),
 }
-  // A turning press began at the stopcock, and doesn't outlast a pan, a zoom or a look at Read.
-  claim if @turning is some(begun) {
-    is_near_stopcock(begun.from)
-      and is_same(begun.view, lens.camera(@framing, begun.window))
-      and @pause is none
-  }
-
-// With `identical`, a proof needn't show that a camera has no NaN.
-spec fn is_same(a: Camera2d, b: Camera2d) -> Bool { identical(a, b) or a == b }
+  claim click.has_kept_view(@stopcock, @framing, @pause is not none)
 
 pub fn Controls.new() -> Controls { Controls {} }
 
@@ -64,7 +49,7 @@ pub fn Controls.is_reading(self) -> Bool { @pause is not none }
 pub fn Controls.switch_reading(edit self, now: F64) {
   @catch_up(now)
   @forget_wait()
-  @turning = none
+  @stopcock.cancel()
   if @pause.take() is some(pause) {
     @cools_at += now - pause.since
     if @cursor?.at != pause.at { @stroke += 1 }
@@ -74,14 +59,12 @@ pub fn Controls.switch_reading(edit self, now: F64) {
 }
 
 pub fn Controls.press(edit self, event: PointerEvent) {
-  claim if @turning is some(begun) {
-    begun.id == event.id and identical(point_of(event, @framing), some(begun.from))
-  }
+  claim click.starts_at(@stopcock, event, @framing)
 
   @catch_up(event.time_stamp)
   @pointers.press(event)
   @follow(event, event.button == 0)
-  @turning = if @is_reading() { none } else { turning_begun_by(event, @framing) }
+  if not @is_reading() { @stopcock.press(event, @framing) }
   if event.touch and edit @cursor is some(finger) {
     finger.wait = Wait { until: event.time_stamp + pinch_wait, rubbed: [] }
     finger.rub_to(event, @framing)
@@ -89,16 +72,10 @@ pub fn Controls.press(edit self, event: PointerEvent) {
 }
 
 pub fn Controls.move(edit self, event: PointerEvent) {
-  // A turning press keeps its start, and doesn't outlast a stray move of its pointer.
-  claim @turning is none or identical(@turning, old @turning)
-  claim if @turning is some(begun) and begun.id == event.id {
-    point_of(event, old @framing) is some(point) and (point - begun.from).length() <= 3
-  }
+  claim click.keeps_start(old @stopcock, @stopcock)
+  claim click.stays_close(@stopcock, event, old @framing)
 
-  if @turning is some(begun) and begun.id == event.id and not begun.allows(event, @framing) {
-    @turning = none
-  }
-
+  @stopcock.move(event, @framing)
   if @is_bystander(event) { return }
 
   // A mouse's release can be lost, but each of its moves says whether a button is down.
@@ -123,16 +100,10 @@ pub fn Controls.move(edit self, event: PointerEvent) {
 // A mouse goes on hovering when it's let go, but a finger has gone. Returns the point of the world
 // that was clicked or tapped, unless it was a drag or a pinch.
 pub fn Controls.lift(edit self, event: PointerEvent) -> ignorable Vec2? {
-  claim (@has_turned != old @has_turned)
-    == (result is some(clicked)
-      and is_near_stopcock(clicked)
-      and not @is_reading()
-      and old @turning is some(begun)
-      and (clicked - begun.from).length() <= 3
-      and begun.fits(window_of(event)))
+  claim (@stopcock.has_turned != old @stopcock.has_turned)
+    == (click.is_completed_at(old @stopcock, result, window_of(event)) and not @is_reading())
 
-  is_click = @turning.take() is some(begun) and begun.allows(event, @framing)
-  is_tap = @pointers.lift(event) and event.button == 0
+  went_nowhere = @pointers.lift(event)
   if event.touch {
     @end_wait(event.time_stamp)
     @cursor = none
@@ -140,31 +111,16 @@ pub fn Controls.lift(edit self, event: PointerEvent) -> ignorable Vec2? {
     @follow(event, false)
   }
 
-  if not is_tap { return none }
-  point = try point_of(event, @framing)
-  if is_click and is_near_stopcock(point) { @has_turned = not @has_turned }
-  point
+  clicked = if went_nowhere and event.button == 0 { point_of(event, @framing) } else { none }
+  @stopcock.lift(clicked, window_of(event))
+  clicked
 }
-
-fn turning_begun_by(event: PointerEvent, framing: Zoom) -> Turning? {
-  (from, window) = (try point_of(event, framing), window_of(event))
-  if not is_near_stopcock(from) { return none }
-  Turning { id: event.id, from, view: lens.camera(framing, window), window }
-}
-
-fn Turning.allows(self, event: PointerEvent, framing: Zoom) -> Bool {
-  point = point_of(event, framing) else return false
-  (point - @from).length() <= click_slack and @fits(window_of(event))
-}
-
-// Whether the canvas is still the same size. A frame only knows that to the nearest pixel.
-fn Turning.fits(self, window: Vec2) -> Bool { (window - @window).length() < 1 }
 
 // Returns whether this frame has to turn the stopcock.
 pub fn Controls.take_turn(edit self) -> Bool {
-  claim result == old @has_turned and not @has_turned
+  claim result == old @stopcock.has_turned and not @stopcock.has_turned
 
-  replace(edit @has_turned, false)
+  @stopcock.take_turn()
 }
 
 pub fn Controls.leave(edit self, event: PointerEvent) {
@@ -218,25 +174,11 @@ fn Controls.end_wait(edit self, now: F64) {
 
 fn hand_size(framing: Zoom) -> F32 { 1 / F32(framing.scale).sqrt() }
 
-fn place_of(event: PointerEvent) -> Vec2 { vec2(F32(event.x), F32(event.y)) }
-
-// The point of the world that an event is over.
-fn point_of(event: PointerEvent, framing: Zoom) -> Vec2? {
-  lens.point_under(lens.camera(framing, window_of(event)), place_of(event) / window_of(event))
-}
-
-// The size of the canvas.
-fn window_of(event: PointerEvent) -> Vec2 {
-  vec2(F32(max(event.width, 1.0)), F32(max(event.height, 1.0)))
-}
-
 pub fn Controls.shift_view(edit self, motion: Motion, window: Vec2) {
-  claim @turning is none or identical(@turning, old @turning)
+  claim click.keeps_start(old @stopcock, @stopcock)
 
   lens.follow(edit @framing, motion, window)
-  if @turning is some(begun) and begun.view != lens.camera(@framing, begun.window) {
-    @turning = none
-  }
+  @stopcock.cancel_if_reframed(@framing)
 }
 
 // Returns this frame's hand, and the patches that a finger has left warm after its wait.
@@ -247,15 +189,17 @@ pub fn Controls.next_frame(
   now: F64,
 ) -> (Touch?, List<Warmth>) {
   @catch_up(now)
-  if @turning is some(begun) and not begun.fits(window) { @turning = none }
+  @stopcock.cancel_if_resized(window)
   rubbed = @rubbed
   if now >= @cools_at { @rubbed = [] }
   (@touch(camera, window), rubbed)
 }
 
-// The hand will turn up wherever the pointer now is, having melted or turned nothing on its way.
-pub fn Controls.forget_rubs(edit self) {
-  (@rubbed, @has_turned) = ([], false)
+// Forgets what was done while there was no picture. The hand will turn up wherever the pointer now
+// is, having melted or turned nothing on its way.
+pub fn Controls.forget_unseen(edit self) {
+  @stopcock.forget_turn()
+  @rubbed = []
   @stroke += 1
   @forget_wait()
 }

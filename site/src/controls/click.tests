@@ -149,7 +149,7 @@ test "nothing but a click that the visitor can see turns it" {
   if misfire == :interrupted { visit.input.leave(event) }
   visit.input.lift(PointerEvent { ..event, pressure: 0.0 })
   if misfire == :reading { visit.switch_reading() }
-  if misfire == :no_picture { visit.input.forget_rubs() }
+  if misfire == :no_picture { visit.input.forget_unseen() }
   expect not visit.is_open_soon()
 }
 

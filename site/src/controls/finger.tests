@@ -109,7 +109,7 @@ test "what a finger rubbed while there was no picture can be forgotten" {
   visit.input.press(visit.finger(1, beside_ferns))
   visit.input.move(visit.finger(1, vec2(100, 2)))
   if each(true, false) { visit.input.lift(visit.finger(1, vec2(100, 2))) }
-  visit.input.forget_rubs()
+  visit.input.forget_unseen()
   visit.wait(400)
   expect not melted_ribs(visit.house).has(true)
 }
