@@ -6,35 +6,25 @@ import extra/gestures { Motion, Pointers }
 import extra/zoomable/zoom { Zoom }
 import ./controls/click { StopcockClick }
 import ./controls/events { place_of, point_of, window_of }
-import ./house/hand { Touch, palm_radius }
+import ./controls/finger { Finger }
+import ./house/hand { Touch }
 import ./lens
 import ./rules/warmth { Warmth }
 
-// A new finger may be the first of a pinch, so it waits this long before it becomes the hand. Times
-// are in milliseconds of real time.
-const pinch_wait = 150.0
-
-// What it rubbed meanwhile is then warm for this long, since rime and icicles take time to melt.
-const afterglow = 100.0
-
-data Wait { until: F64, rubbed: List<Warmth> }
-
 // `at` is in pixels from the canvas's top left corner, which stays put when Read makes it smaller.
-data Cursor { id: Int, at: Vec2, is_pressed: Bool, wait: Wait? = none }
+data Cursor { id: Int, at: Vec2, is_pressed: Bool }
 
 // When Read was switched on, and where the cursor was.
 data Pause { since: F64, at: Vec2? }
 
 // `stroke` goes up for each new pointer, and whenever the camera has moved since the last frame.
-// `rubbed` is from the waits that have ended with no pinch, and is warm until `cools_at`.
 pub type Controls {
   pub readonly framing: Zoom = Zoom(),
   cursor: Cursor? = none,
   pointers: Pointers = Pointers(),
   stroke: Int = 0,
   last_camera: Camera2d? = none,
-  rubbed: List<Warmth> = [],
-  cools_at: F64 = 0.0,
+  finger: Finger = Finger(),
   pause: Pause? = none,
   pub readonly stopcock: StopcockClick = StopcockClick(),
 }
@@ -47,11 +37,11 @@ pub fn Controls.is_reading(self) -> Bool { @pause is not none }
 // A finger that's still waiting is interrupted, and what's already warm keeps the time that it had
 // left.
 pub fn Controls.switch_reading(edit self, now: F64) {
-  @catch_up(now)
-  @forget_wait()
+  @finger.catch_up(now, @is_reading())
+  @finger.forget_rubs()
   @stopcock.cancel()
   if @pause.take() is some(pause) {
-    @cools_at += now - pause.since
+    @finger.prolong_afterglow(now - pause.since)
     if @cursor?.at != pause.at { @stroke += 1 }
   } else {
     @pause = Pause { since: now, at: @cursor?.at }
@@ -61,14 +51,11 @@ pub fn Controls.switch_reading(edit self, now: F64) {
 pub fn Controls.press(edit self, event: PointerEvent) {
   claim click.starts_at(@stopcock, event, @framing)
 
-  @catch_up(event.time_stamp)
+  @finger.catch_up(event.time_stamp, @is_reading())
   @pointers.press(event)
   @follow(event, event.button == 0)
   if not @is_reading() { @stopcock.press(event, @framing) }
-  if event.touch and edit @cursor is some(finger) {
-    finger.wait = Wait { until: event.time_stamp + pinch_wait, rubbed: [] }
-    finger.rub_to(event, @framing)
-  }
+  if event.touch and @cursor is not none { @finger.land(event, @framing) }
 }
 
 pub fn Controls.move(edit self, event: PointerEvent) {
@@ -92,8 +79,9 @@ pub fn Controls.move(edit self, event: PointerEvent) {
   // A finger that has been in a pinch has no cursor, and doesn't get it back.
   if not event.touch {
     @follow(event, is_pressed)
-  } else if edit @cursor is some(finger) and finger.id == event.id {
-    finger.rub_to(event, @framing)
+  } else if edit @cursor is some(seen) and seen.id == event.id {
+    seen.at = place_of(event)
+    @finger.rub_to(event, @framing)
   }
 }
 
@@ -105,7 +93,7 @@ pub fn Controls.lift(edit self, event: PointerEvent) -> ignorable Vec2? {
 
   went_nowhere = @pointers.lift(event)
   if event.touch {
-    @end_wait(event.time_stamp)
+    @finger.end_wait(event.time_stamp, @is_reading())
     @cursor = none
   } else {
     @follow(event, false)
@@ -124,9 +112,11 @@ pub fn Controls.take_turn(edit self) -> Bool {
 }
 
 pub fn Controls.leave(edit self, event: PointerEvent) {
-  @catch_up(event.time_stamp)
+  @finger.catch_up(event.time_stamp, @is_reading())
   @pointers.cancel(event)
-  if not @is_bystander(event) { @cursor = none }
+  if @is_bystander(event) { return }
+  @cursor = none
+  @finger.give_up()
 }
 
 // A mouse isn't lifted until its last button comes up, but the hand opens with the main one.
@@ -137,7 +127,9 @@ pub fn Controls.release_button(edit self, event: PointerEvent) {
 // The browser's menu swallows the end of the click that opened it. A finger that's held still asks
 // for the menu too, and keeps its hold.
 pub fn Controls.open_menu(edit self, event: PointerEvent) {
-  if not event.touch { (@cursor, @pointers) = (none, Pointers()) }
+  if event.touch { return }
+  (@cursor, @pointers) = (none, Pointers())
+  @finger.give_up()
 }
 
 // Whether some other pointer is pressing the hand down.
@@ -146,33 +138,11 @@ fn Controls.is_bystander(self, event: PointerEvent) -> Bool {
 }
 
 fn Controls.follow(edit self, event: PointerEvent, is_pressed: Bool) {
+  @finger.give_up()
   at = place_of(event)
   if @cursor?.id != event.id { @stroke += 1 }
   @cursor = if @pointers.count() > 1 { none } else { Cursor { id: event.id, at, is_pressed } }
 }
-
-fn Cursor.rub_to(edit self, event: PointerEvent, framing: Zoom) {
-  window = window_of(event)
-  camera = lens.camera(framing, window)
-  from = lens.point_under(camera, @at / window)
-  @at = place_of(event)
-  if lens.point_under(camera, @at / window) is some(to) and edit @wait is some(wait) {
-    wait.rubbed.push(Warmth { from: from else to, to, radius: palm_radius * hand_size(framing) })
-  }
-}
-
-fn Controls.catch_up(edit self, now: F64) {
-  if @cursor?.wait is some(wait) and now > wait.until { @end_wait(now) }
-}
-
-fn Controls.end_wait(edit self, now: F64) {
-  if edit @cursor is some(finger) and finger.wait.take() is some(wait) and @pause is none {
-    @rubbed += wait.rubbed
-    @cools_at = now + afterglow
-  }
-}
-
-fn hand_size(framing: Zoom) -> F32 { 1 / F32(framing.scale).sqrt() }
 
 pub fn Controls.shift_view(edit self, motion: Motion, window: Vec2) {
   claim click.keeps_start(old @stopcock, @stopcock)
@@ -188,24 +158,18 @@ pub fn Controls.next_frame(
   window: Vec2,
   now: F64,
 ) -> (Touch?, List<Warmth>) {
-  @catch_up(now)
+  @finger.catch_up(now, @is_reading())
   @stopcock.cancel_if_resized(window)
-  rubbed = @rubbed
-  if now >= @cools_at { @rubbed = [] }
-  (@touch(camera, window), rubbed)
+  (@touch(camera, window), @finger.next_afterglow(now))
 }
 
 // Forgets what was done while there was no picture. The hand will turn up wherever the pointer now
 // is, having melted or turned nothing on its way.
 pub fn Controls.forget_unseen(edit self) {
   @stopcock.forget_turn()
-  @rubbed = []
+  @finger.forget_afterglow()
   @stroke += 1
-  @forget_wait()
-}
-
-fn Controls.forget_wait(edit self) {
-  if edit @cursor is some(finger) and edit finger.wait is some(wait) { wait.rubbed = [] }
+  @finger.forget_rubs()
 }
 
 // The point of the world that's under the pointer.
@@ -217,7 +181,7 @@ fn Controls.touch(edit self, camera: Camera2d, window: Vec2) -> Touch? {
   if @last_camera != camera { @stroke += 1 }
   @last_camera = camera
   seen = try @cursor
-  if seen.wait is not none { return none }
+  if @finger.is_waiting() { return none }
   at = try @point(camera, window)
-  Touch { at, is_pressed: seen.is_pressed, size: hand_size(@framing), stroke: @stroke }
+  Touch { at, is_pressed: seen.is_pressed, size: lens.hand_size(@framing), stroke: @stroke }
 }

@@ -24,6 +24,9 @@ pub fn follow(edit framing: Zoom, motion: Motion, window: Vec2) {
   framing.follow(motion, Extent(window.x, fitted.x), Extent(window.y, fitted.y), most_zoom)
 }
 
+// The hand shrinks against the house as the view zooms in. It's 1 for a whole hand.
+pub fn hand_size(framing: Zoom) -> F32 { 1 / F32(framing.scale).sqrt() }
+
 fn pixels_per_unit(window: Vec2) -> F32 {
   min(window.x / picture.size.x, window.y / picture.size.y)
 }
