@@ -108,7 +108,7 @@ fn advance(edit house: World, seconds: F32, camera: Camera2d, now: F64) {
 
 fn study_of(house: World, camera: Camera2d) -> Study? {
   if not @input.is_reading() { return none }
-  Study { shown: reader.open(house), glass: @input.point(camera, canvas_size()) }
+  Study { shown: reader.open(house), glass: @input.cursor.point(camera, canvas_size()) }
 }
 
 fn switch_reading(event: PointerEvent) {

@@ -5,9 +5,8 @@ import ../house/hand { Hand }
 import ../landmarks { beside_ferns, joint_under }
 import ../lens
 import ../world { World }
+import ./events { window_of }
 import ./sitting { Sitting }
-
-fn window_of(event: PointerEvent) -> Vec2 { vec2(F32(event.width), F32(event.height)) }
 
 // The hand of the next frame, which comes a second after the event.
 fn Controls.hand_after(edit self, before: Hand?, event: PointerEvent) -> Hand {
