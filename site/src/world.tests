@@ -80,7 +80,7 @@ fn fingerprint(seed: Int, is_meddled_with: Bool) -> Int {
   mixed
 }
 
-// The numbers were recorded while the vacant flat's pipe was still broken.
+// The numbers were recorded while the mend was still a gap. house/mend.stet says how they're kept.
 test "a night whose stopcock is never turned has the knocks and ferns that it always had" {
   set_time_limit(2m)
   expect [fingerprint(3, false), fingerprint(fools_night, false)] == [872969152, 391789145]

@@ -1,7 +1,8 @@
 // The visitor's warm hand.
 import shading { Vec2 }
 import ../rules/warmth { Warmth, distance_to_line }
-import ./pipework { is_on_pipe, joint_near, main_joints, place_of }
+import ./mend { grippable_near }
+import ./pipework { is_on_pipe, main_joints, place_of }
 
 const fingertip_radius = 2.2
 pub const palm_radius = 4.5
@@ -51,8 +52,7 @@ pub fn Hand.new(touch: Touch, last: Hand?) -> Hand {
   Hand { touch, warmth: swept, grip, slide: slide_between(before?.grip, grip, swept) }
 }
 
-// It's empty if the hand left the pipe on its way from one grip to the other. A slide past the
-// stopcock only has the vacant flat's side, so that a rub along that pipe doesn't muffle the game.
+// It's empty if the hand left the pipe on its way from one grip to the other.
 fn slide_between(before: Int?, grip: Int?, swept: Warmth) -> List<Int> {
   claim if before == grip {
     every joint in result { joint == grip }
@@ -73,9 +73,7 @@ fn slide_between(before: Int?, grip: Int?, swept: Warmth) -> List<Int> {
       or distance_to_line(place_of(joint), swept.from, swept.to) < swept.radius
   })
 
-  if not stays_on { return [] }
-  in_flat = path.filter(joint => not pipework.routes[0].always_reaches(joint))
-  if in_flat.is_empty() { path } else { in_flat }
+  if stays_on { mend.muffled_part(path) } else { [] }
 }
 
 // A grip outlasts a little trembling, so that the fist doesn't flicker between two joints. But a
@@ -86,7 +84,7 @@ fn grip_at(touch: Touch, before: Int?) -> Int? {
   }
 
   reach = reach_of(touch)
-  nearest = joint_near(touch.at, reach)
+  nearest = grippable_near(touch.at, reach)
   joint = before else return nearest
   has_reached_main = nearest is some(next) and main_joints.has(next) and not main_joints.has(joint)
   is_trembling = (place_of(joint) - touch.at).length() < reach + touch.size
@@ -99,6 +97,6 @@ fn reach_of(touch: Touch) -> F32 {
 
   reach = grasping_reach * touch.size
   if not is_on_pipe(touch.at) { return reach }
-  nearest = joint_near(touch.at, grasping_reach) else return reach
+  nearest = grippable_near(touch.at, grasping_reach) else return reach
   max(reach, (place_of(nearest) - touch.at).length())
 }

@@ -1,8 +1,8 @@
 import shading { vec2 }
-import ../landmarks { joint_under, on_mend, on_stopcock }
+import ../landmarks { joint_under, on_mend }
 import ./pipework { joint_at }
 
-fn pressed(x: F32, y: F32, before: Hand? = none) -> Hand {
+pub fn pressed(x: F32, y: F32, before: Hand? = none) -> Hand {
   Hand(Touch { at: vec2(x, y), is_pressed: true }, before)
 }
 
@@ -42,14 +42,6 @@ test "a hand that's pressed on the copper holds it, wherever it was before" (x: 
   }
 }
 
-test "a hand grips on either side of the mend, and a slide over it only has the vacant flat's side" {
-  expect pressed(125.5, 42).grip == joint_under(on_stopcock)
-    and pressed(126, 42).grip == joint_at(128, 42)
-  expect pressed(110, 42, before: pressed(128, 42)).slide
-    == [joint_at(128, 42), joint_under(on_mend)]
-  expect pressed(110, 42, before: pressed(on_stopcock.x, on_stopcock.y)).slide.size == 8
-}
-
 fn gap(joint: Int, at: Vec2) -> F32 { (place_of(joint) - at).length() }
 
 // Each length of pipe is drawn as a rectangle, which is wider if it's copper.
@@ -69,18 +61,18 @@ test "at any zoom, a hand holds a pipe that it's on or can reach, and no other" 
   first: (i8, i8),
   second: (i8, i8),
 ) {
-  (size, mend) = (each(sizes), joint_under(on_mend))
+  (size, mend_joint) = (each(sizes), joint_under(on_mend))
   joints = List.filled_by(pipework.pipes.joints.size, k => k)
-  near = place_of(each(Int(joint) % joints.size, mend, joint_at(114, 42)))
+  near = place_of(each(Int(joint) % joints.size, mend_joint, joint_at(114, 42)))
   var hand: Hand? = none
   for (x, y) in [first, second] {
     at = near + vec2(F32(x), F32(y)) * 0.0437
     now = Hand(Touch { at, is_pressed: true, size }, hand)
-    can_take = joints.any(other => other != mend and gap(other, at) <= 2.6 * size)
+    can_take = joints.any(other => other != mend_joint and gap(other, at) <= 2.6 * size)
     can_keep = hand?.grip is some(held) and gap(held, at) < 3.6 * size
     expect (now.grip is not none) == (is_drawn_at(at) or can_take or can_keep)
     if now.grip is some(held) {
-      is_beside_mend = is_drawn_at(at) and gap(mend, at) < 1.1
+      is_beside_mend = is_drawn_at(at) and gap(mend_joint, at) < 1.1
       expect gap(held, at) < 3.6 * size or (is_beside_mend and gap(held, at) < 2.1 + size)
     }
 

@@ -37,9 +37,6 @@ pub const pipes: Plumbing = lay_pipes()
 
 pub const stopcock: Int = pipes.stopcock else panic("there's no stopcock")
 
-// A hand holds the stopcock itself or the vacant flat's feed, and never this joint between them.
-const outlet = Point { x: 126, y: 42 }
-
 // How sound spreads from each Neighbor's chair.
 pub const routes: [Route; 2] = [Route(pipes, joint_at(28, 30)), Route(pipes, joint_at(132, 74))]
 
@@ -91,11 +88,3 @@ pub fn is_on_pipe(point: Vec2) -> Bool {
 
 // Whether a click here turns the stopcock.
 pub fn is_near_stopcock(point: Vec2) -> Bool { (point - place_of(stopcock)).length() <= 4 }
-
-pub fn joint_near(point: Vec2, reach: F32) -> Int? {
-  nearest = try pipes.joints.find_min_by(joint => {
-    (joint == outlet, (vec2(F32(joint.x), F32(joint.y)) - point).length())
-  })
-
-  if (place_of(nearest) - point).length() <= reach { nearest } else { none }
-}

@@ -22,11 +22,6 @@ test "every room has a bracket" {
   expect Room.all.all(room => brackets.any(joint => room_at(place_of(joint)) == room))
 }
 
-test "a hand finds the nearest joint, if it's in reach" {
-  expect joint_near(vec2(50.6, 43), 2) == joint_at(50, 42)
-  expect joint_near(vec2(56, 50), 2) is none
-}
-
 test "holding any joint of the copper main stops a knock, and holding any other doesn't" {
   set_time_limit(2m)
   (route, far_end) = each((routes[0], routes[1].source), (routes[1], routes[0].source))
