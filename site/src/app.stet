@@ -8,7 +8,7 @@ import shading { Camera2d, Vec2, vec2 }
 import extra/gestures { Motion }
 import extra/zoomable/buttons { Buttons }
 import ./controls { Controls }
-import ./house/hand { Touch }
+import ./gpu_state { GpuState }
 import ./lens
 import ./painter { Painter, Study }
 import ./reader { Reader }
@@ -26,21 +26,23 @@ var input = Controls()
 var is_hurried = false
 var is_ctrl_held = false
 var screen: HTMLCanvasElement? = none
-var has_gpu: Bool? = none
-var gpus_lost = 0
-var is_picture_lost = false
-var caption = ""
+var gpu_state = GpuState.sought
+
+// These are about the night, as of the last frame.
+var news = ""
 var score = ""
 
 // A browser may take its GPU away, as after a long sleep, and then have none for a while.
 task find_gpu {
+  var found = 0
   loop {
-    @has_gpu = await gpu.start()
-    if @has_gpu == true {
+    if await gpu.start() {
+      found += 1
+      @gpu_state = if found == 1 { :working(found) } else { :replaced(found) }
       await gpu.lost()
-      @has_gpu = none
-      @gpus_lost += 1
-      @is_picture_lost = true
+      @gpu_state = :lost
+    } else if found == 0 {
+      @gpu_state = :missing
     }
 
     await sleep(2s)
@@ -53,7 +55,7 @@ task play {
   var house = World(chosen_seed())
   loop {
     _ = await Window.next_frame()
-    if @has_gpu == true { await show(edit house, canvas) }
+    if @gpu_state.number() is some(number) { await show(edit house, canvas, number) }
   }
 }
 
@@ -61,9 +63,8 @@ task play {
 fn chosen_seed() -> Int { router.query("night")?.to_int() else Random.below(1_000_000) }
 
 // Runs the world for as long as this GPU lasts.
-fn show(edit house: World, canvas: HTMLCanvasElement) {
+fn show(edit house: World, canvas: HTMLCanvasElement, gpu_number: Int) {
   var artist = Painter(), last_frame: F64? = none
-  lost_before = @gpus_lost
 
   // The pointer may have gone anywhere since the last GPU's frames.
   @input.forget_unseen()
@@ -72,7 +73,7 @@ fn show(edit house: World, canvas: HTMLCanvasElement) {
 
     // Read changes the canvas's size, which has to be known before the hand is placed.
     await next_draw()
-    if @gpus_lost != lost_before { return }
+    if @gpu_state.number() != gpu_number { return }
     seconds = F32(min(now - (last_frame else now), longest_frame) / 1000.0)
     last_frame = now
 
@@ -80,8 +81,8 @@ fn show(edit house: World, canvas: HTMLCanvasElement) {
     camera = lens.camera(@input.framing, vec2(F32(canvas.width), F32(canvas.height)))
     advance(edit house, seconds, camera, now)
     artist.paint(canvas, camera, house, study_of(house, camera))
-    @is_picture_lost = false
-    (@caption, @score) = (story.caption(house), story.score(house.night.exchange))
+    if @gpu_state is :replaced(_) { @gpu_state = :working(gpu_number) }
+    (@news, @score) = (story.caption(house), story.score(house.night.exchange))
   }
 }
 
@@ -163,6 +164,8 @@ view Switches() {
 }
 
 view Page() {
+  live caption = story.choose_caption(@gpu_state, reader.opened, @news)
+
   <main
     class="dark"
     class.reading={@input.is_reading()}
@@ -196,17 +199,7 @@ view Page() {
         </p>
       </hgroup>
       <div class="story">
-        <p class="caption" role="status">
-          if @is_picture_lost {
-            "The picture is lost for now. The night will wait."
-          } else if @has_gpu == false {
-            "This page needs WebGPU."
-          } else if reader.opened is some(shown) {
-            {shown.caption()}
-          } else {
-            "{@caption}"
-          }
-        </p>
+        <p class="caption" role="status">{@caption}</p>
         if reader.opened is none { <p class="score">{@score}</p> }
       </div>
       <Switches/>

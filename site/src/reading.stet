@@ -6,7 +6,6 @@ import ./house/pipework
 import ./rules/code
 import ./rules/frost { Fern }
 import ./rules/history
-import ./story
 import ./world { World }
 
 const stargazers_spot: Int =
@@ -92,9 +91,4 @@ pub fn Reading.chosen_move(self) -> Int? {
   } else {
     none
   }
-}
-
-pub fn Reading.caption(self) -> Text {
-  message = @message else return "No move has arrived yet."
-  story.describe(@house.night, message)
 }

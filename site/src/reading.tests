@@ -4,6 +4,9 @@ import ./chess/helpers { move_of }
 import ./house/hand { Touch }
 import ./landmarks { bathroom, beside_ferns, cellist, fools_night, vacant }
 import ./rules/spelling { spelled }
+import ./story
+
+fn Reading.caption(self) -> Text { story.caption_of_pick(self) }
 
 fn Reading.signs(self) -> Text {
   if @fern() is some(fern) { spelled(fern) } else { "no fern" }

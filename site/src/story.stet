@@ -1,12 +1,23 @@
 // The words under the picture.
 import ./chess/game { Ending }
+import ./gpu_state { GpuState }
 import ./house/pipework { is_near_stopcock, main_joints }
+import ./reading { Reading }
 import ./rules/exchange { Exchange }
 import ./rules/history
 import ./rules/night { Night }
 import ./world { World }
 
 const moves_shown = 3
+
+// The caption that the page shows. `news` is the last frame's caption of the night.
+pub fn choose_caption(state: GpuState, opened: Reading?, news: Str) -> Text {
+  match state {
+    :lost | :replaced(_) => "The picture is lost for now. The night will wait."
+    :missing => "This page needs WebGPU."
+    :sought | :working(_) => if opened is some(shown) { caption_of_pick(shown) } else { news }
+  }
+}
 
 // What's going on, in a sentence or two.
 pub fn caption(house: World) -> Text {
@@ -88,8 +99,13 @@ pub fn numbered(talk: Exchange, turn: Int) -> Text {
   "{turn / 2 + 1}{if turn % 2 == 0 { "." } else { "…" }} {talk.turns()[turn].notation()}"
 }
 
+pub fn caption_of_pick(shown: Reading) -> Text {
+  message = shown.message else return "No move has arrived yet."
+  describe(shown.house.night, message)
+}
+
 // What one of the night's messages was. A move is only named by the message that delivered it.
-pub fn describe(tonight: Night, message: Int) -> Text {
+fn describe(tonight: Night, message: Int) -> Text {
   sent = tonight.messages[message]
   (knocker, number) = (sent.knocker.first_name, sent.turn / 2 + 1)
   if sent.purpose == :question { return "{knocker}'s question about move {number}." }

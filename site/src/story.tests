@@ -128,3 +128,12 @@ test "each message is described by what became of it, whichever player has White
     "{second}'s move 2, not heard whole.",
   ]
 }
+
+test "trouble with the GPU comes before the pick in the caption, and the pick before the news" {
+  (opened, lost) = (some(Reading(World(3))), "The picture is lost for now. The night will wait.")
+  expect choose_caption(:sought, none, "") == ""
+  expect choose_caption(:missing, none, "") == "This page needs WebGPU."
+  expect choose_caption(:working(1), none, "Vera is thinking.") == "Vera is thinking."
+  expect choose_caption(:working(2), opened, "Vera is thinking.") == "2… Ng8–f6, knocked by Osip."
+  expect choose_caption(each(GpuState.lost, :replaced(2)), each(opened, none), "News.") == lost
+}
