@@ -12,6 +12,7 @@ import ./gpu_state { GpuState }
 import ./lens
 import ./painter { Painter, Study }
 import ./reader { Reader }
+import ./reading { Reading }
 import ./sound
 import ./story
 import ./world { World }
@@ -31,6 +32,8 @@ var gpu_state = GpuState.sought
 // These are about the night, as of the last frame.
 var news = ""
 var score = ""
+
+live opened = @input.reading()
 
 // A browser may take its GPU away, as after a long sleep, and then have none for a while.
 task find_gpu {
@@ -80,7 +83,8 @@ fn show(edit house: World, canvas: HTMLCanvasElement, gpu_number: Int) {
     graphics.resize_to_display(canvas)
     camera = lens.camera(@input.framing, vec2(F32(canvas.width), F32(canvas.height)))
     advance(edit house, seconds, camera, now)
-    artist.paint(canvas, camera, house, study_of(house, camera))
+    open_reader_if_due(house)
+    artist.paint(canvas, camera, house, study(camera))
     if @gpu_state is :replaced(_) { @gpu_state = :working(gpu_number) }
     (@news, @score) = (story.caption(house), story.score(house.night.exchange))
   }
@@ -107,14 +111,19 @@ fn advance(edit house: World, seconds: F32, camera: Camera2d, now: F64) {
   if house.strikes > strikes_before { sound.knock(house.night.exchange) }
 }
 
-fn study_of(house: World, camera: Camera2d) -> Study? {
-  if not @input.is_reading() { return none }
-  Study { shown: reader.open(house), glass: @input.cursor.point(camera, canvas_size()) }
+// The panel opens with Read's first frame, so if there's no picture, it waits for one.
+fn open_reader_if_due(house: World) {
+  if @input.is_reading() and @opened is none { @input.begin_reading(Reading(house)) }
 }
 
-fn switch_reading(event: PointerEvent) {
-  @input.switch_reading(event.time_stamp)
-  reader.close()
+fn study(camera: Camera2d) -> Study? {
+  Study { shown: try @opened, glass: @input.cursor.point(camera, canvas_size()) }
+}
+
+fn lift(event: PointerEvent) {
+  if @input.lift(event) is some(point) and edit @input.reading() is some(shown) {
+    shown.pick_at(point)
+  }
 }
 
 fn turn_wheel(event: PointerEvent) {
@@ -152,7 +161,11 @@ view Switches() {
     <button class="ghost small" aria-pressed={@is_hurried} on.click={@is_hurried = not @is_hurried}>
       <Icon name={icons.fast_forward}/>"Hurry"
     </button>
-    <button class="ghost small" aria-pressed={@input.is_reading()} on.click={switch_reading(event)}>
+    <button
+      class="ghost small"
+      aria-pressed={@input.is_reading()}
+      on.click={@input.switch_reading(event.time_stamp)}
+    >
       <Icon name={icons.search}/>"Read"
     </button>
     <Buttons
@@ -164,7 +177,7 @@ view Switches() {
 }
 
 view Page() {
-  live caption = story.choose_caption(@gpu_state, reader.opened, @news)
+  live caption = story.choose_caption(@gpu_state, @opened, @news)
 
   <main
     class="dark"
@@ -184,7 +197,7 @@ view Page() {
       on.pointerdown={@input.press(event)}
       on.pointerenter={@input.move(event)}
       on.pointermove={@input.move(event)}
-      on.pointerup={if @input.lift(event) is some(point) { reader.pick_at(point) }}
+      on.pointerup={lift(event)}
       on.pointercancel={@input.leave(event)}
       on.pointerleave={@input.leave(event)}
       on.mouseup={@input.release_button(event)}
@@ -200,10 +213,17 @@ view Page() {
       </hgroup>
       <div class="story">
         <p class="caption" role="status">{@caption}</p>
-        if reader.opened is none { <p class="score">{@score}</p> }
+        if @opened is none { <p class="score">{@score}</p> }
       </div>
       <Switches/>
-      <Reader/>
+      if @opened is some(shown) {
+        <Reader
+          shown={shown}
+          on.step_back={if edit @input.reading() is some(now) { now.step_back() }}
+          on.step_on={if edit @input.reading() is some(now) { now.step_on() }}
+          on.choose_move={if edit @input.reading() is some(now) { now.choose_move(value) }}
+        />
+      }
     </footer>
   </main>
 }

@@ -10,10 +10,12 @@ import ./controls/events { point_of, window_of }
 import ./controls/finger { Finger }
 import ./house/hand { Touch }
 import ./lens
+import ./reading { Reading }
 import ./rules/warmth { Warmth }
 
-// When Read was switched on, and where the cursor was.
-data Pause { since: F64, at: Vec2? }
+// Read is on for just as long as there's a pause. It has the time when that began and where the
+// cursor was, and from its first frame on, it has what's being read.
+data Pause { since: F64, at: Vec2?, reading: Reading? = none }
 
 pub type Controls {
   pub readonly framing: Zoom = Zoom(),
@@ -29,6 +31,12 @@ pub type Controls {
 pub fn Controls.new() -> Controls { Controls {} }
 
 pub fn Controls.is_reading(self) -> Bool { @pause is not none }
+
+pub fn Controls.reading(self) -> edit Reading? { (try @pause).reading }
+
+pub fn Controls.begin_reading(edit self, take opened: Reading) {
+  if edit @pause is some(pause) { pause.reading = opened }
+}
 
 // A finger that's still waiting is interrupted, and what's already warm keeps the time that it had
 // left.

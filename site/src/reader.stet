@@ -1,46 +1,19 @@
 // The panel that's open while Read is on.
 import icons { Icon }
 import page
-import shading { Vec2 }
 import ./card { Card }
 import ./reading { Reading }
 import ./rules/exchange { Exchange }
 import ./story
-import ./world { World }
 
-pub var opened: Reading? = none
-
-// Returns the reading that's open, after opening one if need be.
-pub fn open(house: World) -> Reading {
-  shown = @opened else Reading(house)
-  if @opened is none { @opened = shown }
-  shown
-}
-
-pub fn close() { @opened = none }
-
-pub fn pick_at(point: Vec2) {
-  if edit @opened is some(shown) { shown.pick_at(point) }
-}
-
-pub view Reader() {
-  shown = @opened else return
-
+pub view Reader(shown: Reading, on.step_back, on.step_on, on.choose_move: Int) {
   <section class="reader" aria-label="Reading the frost">
     <div class="steps">
-      <button
-        class="small"
-        disabled={shown.earlier() is none}
-        on.click={if edit @opened is some(now) { now.step_back() }}
-      >
+      <button class="small" disabled={shown.earlier() is none} on.click={on.step_back()}>
         <Icon name={icons.chevron_left}/>"Earlier"
       </button>
       <p>"Pick any fern, or a move."</p>
-      <button
-        class="small"
-        disabled={shown.later() is none}
-        on.click={if edit @opened is some(now) { now.step_on() }}
-      >
+      <button class="small" disabled={shown.later() is none} on.click={on.step_on()}>
         "Later"<Icon name={icons.chevron_right}/>
       </button>
     </div>
@@ -49,7 +22,7 @@ pub view Reader() {
       talk={shown.house.night.exchange}
       chosen={shown.chosen_move()}
       last_made={shown.game().turns.size - 1}
-      on.choose={if edit @opened is some(now) { now.choose_move(value) }}
+      on.choose={on.choose_move(value)}
     />
   </section>
 }
