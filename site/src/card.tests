@@ -47,7 +47,7 @@ fn after_stopping(first: Int, last: Int) -> Visit {
   // A frame is six ticks, and so is a short pause.
   visit.run_until(house => house.night.exchange.signal.clock + 6 >= from)
   visit.point(beside_ferns, is_pressed: true)
-  visit.run_until(house => house.night.exchange.signal.clock >= to or house.night.message > 4)
+  visit.run_until(house => house.night.exchange.signal.clock >= to or house.night.message() > 4)
   visit.point(beside_ferns)
   visit.run_until(house => house.night.exchange.turns().size == 5)
   visit.switch_reading()

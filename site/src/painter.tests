@@ -57,13 +57,13 @@ test "the main pipe shines where there's a knock, and is plain copper ahead of t
 test "a message's ribs appear where the wall was bare" {
   set_time_limit(12m)
   var visit = Visit()
-  message = visit.twin.night.message + 1
+  message = visit.twin.night.message() + 1
   var foreseen = copy visit
-  while foreseen.twin.night.message <= message { foreseen.twin.step(0.2) }
+  while foreseen.twin.night.message() <= message { foreseen.twin.step(0.2) }
   ribs = foreseen.ribs_of(message)
   visit.look()
   expect visit.median_brightness(ribs) < 90
-  visit.run_until(house => house.night.message > message)
+  visit.run_until(house => house.night.message() > message)
   visit.look()
   expect visit.median_brightness(ribs) > 170
 }
@@ -84,16 +84,16 @@ test "a held pipe brings a puzzled question, and then a thicker fern" {
 
   visit.run(15)
   expect visit.caption() == "Osip knocks a puzzled question."
-  visit.run_until(house => house.night.message == 6)
+  visit.run_until(house => house.night.message() == 6)
   expect visit.caption() == "Vera knocks the move again, twice as hard."
   visit.run_until(house => house.night.exchange.pending is none)
   expect visit.caption() == "Osip has heard it all: d4×e5."
 
   // Each fern is measured at the same age, and beside its stem, where only a thick one is bright.
-  visit.run_until(house => house.night.message == 7)
+  visit.run_until(house => house.night.message() == 7)
   visit.look()
   repeated = visit.median_brightness(visit.ribs_of(6).map(rib => rib + 0.25))
-  visit.run_until(house => house.night.message == 9)
+  visit.run_until(house => house.night.message() == 9)
   visit.look()
   expect repeated > visit.median_brightness(visit.ribs_of(8).map(rib => rib + 0.25)) + 20
   expect not visit.is_bright_violet(question_mark)

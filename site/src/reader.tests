@@ -160,7 +160,7 @@ test "the picked message glows at 17 brackets, the other frost dims, and both bo
 test "the vacant flat's fern is picked and spelled, and glows with those of 17 other brackets" {
   set_time_limit(12m)
   var visit = Visit(3)
-  visit.run_until(house => house.night.message == 5)
+  visit.run_until(house => house.night.message() == 5)
   visit.turn_stopcock()
   visit.run_until(house => house.night.exchange.turns().size == 7)
   visit.switch_reading()

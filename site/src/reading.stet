@@ -68,7 +68,7 @@ pub fn Reading.fates(self) -> List<Fate> {
 
 fn Reading.is_awaited(self, knock: Int) -> Bool {
   signal = @house.night.exchange.signal
-  @message == @house.night.message
+  @message == @house.night.message()
     and signal.route.approaches[@house.night.spots[@spot].joint] is some(approach)
     and signal.clock < signal.beats[knock] + approach.distance
 }

@@ -47,7 +47,7 @@ fn repeated_after_stopping(knocks: [Int]) -> World {
   var house = World(3)
   while house.night.exchange.turns().size < 5 {
     coming = house.night.exchange.signal.knock_at(pipework.joint_at(98, 20))
-    is_stopped = house.night.message == 4 and coming is some(knock) and knocks.has(knock + 1)
+    is_stopped = house.night.message() == 4 and coming is some(knock) and knocks.has(knock + 1)
     hand: Touch? = if is_stopped { Touch { at: beside_ferns, is_pressed: true } } else { none }
     house.step(1.0 / 32.0, hand)
   }
@@ -151,7 +151,7 @@ test "castling is spelled as the king's move, and a promotion by its piece" {
 
 test "no knock of an untouched message is said never to have come, at any tick" {
   var house = World(3)
-  while house.night.message == 4 {
+  while house.night.message() == 4 {
     var open = Reading(house)
     open.step_on()
     if open.message == 4 and open.fern() is some(fern) {
@@ -165,9 +165,9 @@ test "no knock of an untouched message is said never to have come, at any tick" 
 
 test "the vacant flat keeps a try that was stopped beyond it, the question and the repeat" {
   var house = World(3)
-  while house.night.message < 5 { house.step(0.1) }
+  while house.night.message() < 5 { house.step(0.1) }
   house.turn_stopcock()
-  while house.night.message < 6 { house.step(0.1) }
+  while house.night.message() < 6 { house.step(0.1) }
   while story.caption(house) != "Osip waits, and listens. Your hand muffles the pipe." {
     house.step(0.1, Touch { at: vec2(100, 42), is_pressed: true })
   }

@@ -44,8 +44,8 @@ test "the score sheet keeps the last three moves, with their numbers" {
 
 test "the captions follow a move that's muffled, asked for and repeated" {
   var house = World(1), told = List<Text>()
-  while house.night.message < 8 {
-    grip: Touch? = if house.night.message == 4 {
+  while house.night.message() < 8 {
+    grip: Touch? = if house.night.message() == 4 {
       Touch { at: on_main_pipe, is_pressed: true }
     } else {
       none
@@ -113,8 +113,8 @@ test "each message is described by what became of it, whichever player has White
   (white, first, second) =
     each((Neighbor.upstairs, "Vera", "Osip"), (Neighbor.downstairs, "Osip", "Vera"))
   var tonight = Night(Exchange(short_routes(), white, 1), [])
-  while tonight.message < 7 {
-    tonight.tick(if tonight.message is 1 | 3 { [5] } else { [] })
+  while tonight.message() < 7 {
+    tonight.tick(if tonight.message() is 1 | 3 { [5] } else { [] })
   }
 
   expect List.filled_by(8, message => describe(tonight, message)) == [

@@ -54,7 +54,7 @@ pub fn World.new(seed: Int) -> World {
     seed,
   }
 
-  while house.night.message < head_start or house.night.exchange.signal.clock < 0 {
+  while house.night.message() < head_start or house.night.exchange.signal.clock < 0 {
     if house.night.exchange.ending is not none { break }
     house.tick()
   }

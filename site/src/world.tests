@@ -46,7 +46,8 @@ test "a pipe shivers just where a knock is, and never beyond the hand" {
       expect (patch.quiet_ticks == 0) == house.night.exchange.signal.is_ringing(joint)
     }
 
-    expect house.night.message > 4 or house.skin.patches[pipework.joint_at(58, 42)].quiet_ticks > 0
+    expect house.night.message() > 4
+      or house.skin.patches[pipework.joint_at(58, 42)].quiet_ticks > 0
   }
 }
 
@@ -322,16 +323,16 @@ test "the boiler's last meltwater hangs in icicles in the next game, whose ribs 
 // message 5.
 fn opened_for_osip() -> World {
   var house = World(3)
-  while house.night.message < 5 { house.step(0.1) }
+  while house.night.message() < 5 { house.step(0.1) }
   house.turn_stopcock()
   house
 }
 
 // Steps a tick at a time to the end of a message, and returns the ticks at which it was struck.
 fn World.strike_out(edit self, touch: Touch? = none) -> ignorable List<Int> {
-  message = @night.message
+  message = @night.message()
   var struck = List<Int>()
-  while @night.message == message {
+  while @night.message() == message {
     strikes = @strikes
     @step(1.0 / 32.0, touch)
     if @strikes > strikes { struck.push(@night.now) }

@@ -72,10 +72,10 @@ test "in a view that's zoomed in, the stopcock is turned where it now appears" {
 test "a tap shuts the stopcock and melts what's under it, and the rest stands until the boiler" {
   set_time_limit(2m)
   var visit = Sitting { house: World(3), frame_gap: 200 }
-  while visit.house.night.message < 5 { visit.wait(200) }
+  while visit.house.night.message() < 5 { visit.wait(200) }
   visit.click(0, on_stopcock)
   visit.input.leave(visit.mouse(on_stopcock, 0.0))
-  while visit.house.night.message < 7 { visit.wait(200) }
+  while visit.house.night.message() < 7 { visit.wait(200) }
   visit.click(1, vec2(121, 42), time: 50)
   expect not visit.is_open_soon() and visit.house.skin.patches[pipework.stopcock].rime < 0.1
 

@@ -100,7 +100,7 @@ test "a finger that's joined or interrupted has only melted if its wait was over
 test "a finger that rests on the copper through a move brings a question" {
   var visit = Sitting { house: World(3) }
   visit.input.press(visit.finger(1, beside_ferns))
-  while visit.house.night.message == 4 { visit.wait(100) }
+  while visit.house.night.message() == 4 { visit.wait(100) }
   expect visit.house.night.exchange.purpose == :question
 }
 

@@ -25,7 +25,7 @@ test "at full zoom, a press on a fern below the copper melts it, and the move ar
   (is_zoomed, y) = each((true, 22.4), (true, 21.5), (false, 22.4))
   if is_zoomed { visit.zoom_in_on(beside_ferns) }
   visit.input.press(visit.mouse_over(vec2(98, F32(y))))
-  while visit.house.night.message == 4 {
+  while visit.house.night.message() == 4 {
     visit.wait(visit.frame_gap)
     expect (visit.house.hand?.grip is none) == is_zoomed
   }
@@ -40,7 +40,7 @@ test "at full zoom, a press on the copper's edge muffles the move, and a drag of
   var visit = Sitting { house: World(3) }
   visit.zoom_in_on(beside_ferns)
   visit.input.press(visit.mouse_over(vec2(99, 20.5)))
-  while visit.house.night.message == 4 { visit.wait(100) }
+  while visit.house.night.message() == 4 { visit.wait(100) }
   expect visit.house.night.exchange.purpose == :question
   visit.input.move(visit.mouse_over(vec2(99, 22.4)))
   visit.wait(visit.frame_gap)

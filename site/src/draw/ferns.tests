@@ -8,7 +8,7 @@ test "there's a feather for each knock that reached a spot, and a repeat's are t
     house.step(0.1, Touch { at: vec2(68, 35), is_pressed: true, size: 0 })
   }
 
-  while house.night.message < 7 { house.step(0.1) }
+  while house.night.message() < 7 { house.step(0.1) }
 
   // Vera's room is on the near side of the hand, and the sleeper's is on the far side.
   for (k, room, plain_ribs) in [(near_vera, "vera", 5 * 15 + 5), (sleeper, "sleeper", 4 * 15 + 5)] {
@@ -84,7 +84,7 @@ test "a question's five violet ribs cover as much wall as a move's fifteen" {
     house.step(0.1, Touch { at: vec2(68, 35), is_pressed: true, size: 0 })
   }
 
-  while house.night.message < 6 { house.step(0.1) }
+  while house.night.message() < 6 { house.step(0.1) }
   questions = standing_feathers(house).filter(feather => feather.color == tint(:question))
   moves = standing_feathers(house).filter(feather => feather.color == tint(:move))
   expect questions.size == 17 * 5

@@ -38,7 +38,7 @@ pub fn Thicket.grow(edit self, tonight: Night) {
   for k, spot in tonight.spots {
     if not tonight.exchange.signal.is_ringing(spot.joint) { continue }
     @bushes[k].revision += 1
-    if not @bushes[k].stems.has(tonight.message) { @plant(k, tonight) }
+    if not @bushes[k].stems.has(tonight.message()) { @plant(k, tonight) }
   }
 }
 
@@ -136,7 +136,7 @@ fn Thicket.plant(edit self, k: Int, tonight: Night) {
     best = best_try(@bushes[k], spot, taken, tonight, edit spare)
   }
 
-  @bushes[k].stems[tonight.message] = best else panic("no stem fits")
+  @bushes[k].stems[tonight.message()] = best else panic("no stem fits")
 }
 
 fn best_try(bush: Bush, spot: Spot, taken: [Vec2], tonight: Night, edit rng: Rng) -> Stem? {

@@ -18,8 +18,8 @@ test "looking back agrees with what was seen at the time, however the pipe was h
       turns = tonight.exchange.turns().size
       tonight.tick(held)
       board = tonight.exchange.game_of(:downstairs).board
-      if tonight.message == seen.size { seen.push(Watched { board }) }
-      edit latest = seen[tonight.message]
+      if tonight.message() == seen.size { seen.push(Watched { board }) }
+      edit latest = seen[tonight.message()]
       latest.board = board
       if [2, 8].any(joint => tonight.exchange.signal.is_ringing(joint)) { latest.has_grown = true }
       if tonight.exchange.turns().size > turns { latest.delivered = turns }
@@ -38,8 +38,8 @@ test "looking back agrees with what was seen at the time, however the pipe was h
 
 test "a try that was stopped at the knocker's own joint is stepped over" {
   var tonight = Night(Exchange(short_routes(), :upstairs, 3), [2, 8, 11])
-  while tonight.message < 4 {
-    tonight.tick(if tonight.message == 1 { [10] } else { [] })
+  while tonight.message() < 4 {
+    tonight.tick(if tonight.message() == 1 { [10] } else { [] })
   }
 
   expect later(tonight, 0) == 2 and earlier(tonight, 2) == 0

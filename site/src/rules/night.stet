@@ -9,24 +9,28 @@ import ./signal
 // about.
 pub data Message { knocker: Neighbor, purpose: Purpose, turn: Int }
 
-// `message` is the position of the latest of the `messages`, and `now` counts the ticks.
+// A message is known by its position in `messages`, and `now` counts the ticks.
 pub type Night {
   pub readonly exchange: Exchange,
   pub readonly spots: List<Spot>,
   pub readonly messages: List<Message>,
-  pub readonly message: Int = 0,
   pub readonly now: Int = 0,
 }
   // No fern is of a message that's yet to come, so each new message begins its own.
   claim every spot in @spots {
-    every fern in spot.ferns { 0 <= fern.message <= @message }
+    every fern in spot.ferns { 0 <= fern.message <= latest(@messages) }
   }
   // The latest message is the one in the pipes, and each is about a move that's made or pending.
-  claim @message >= 0 and @messages.size == @message + 1
-  claim is_in_the_pipes(@messages[@message], @exchange)
-  claim every sent in @messages { 0 <= sent.turn <= @messages[@message].turn }
+  claim not @messages.is_empty()
+  claim is_in_the_pipes(@messages[latest(@messages)], @exchange)
+  claim every sent in @messages { 0 <= sent.turn <= @messages[latest(@messages)].turn }
   // Each fern of a move has the rhythm of that move, whichever of its knocks were stopped.
   claim every spot in @spots { is_true_record(spot, @messages, @exchange, @now) }
+
+// The message that's in the pipes.
+pub fn Night.message(self) -> Int { latest(@messages) }
+
+fn latest(messages: [Message]) -> Int { messages.size - 1 }
 
 // The move that a message is about.
 pub spec fn move_of(sent: Message, talk: Exchange) -> Move? {
@@ -46,7 +50,7 @@ spec fn is_true_record(spot: Spot, messages: [Message], talk: Exchange, now: Int
       and fern.purpose == sent.purpose
       and (sent.purpose == :question
         or (move_of(sent, talk) is some(move) and frost.keeps_rhythm(fern, move)))
-      and (fern.message < messages.size - 1 or is_on_time(fern, spot.joint, talk.signal, now))
+      and (fern.message < latest(messages) or is_on_time(fern, spot.joint, talk.signal, now))
   }
 }
 
@@ -79,9 +83,9 @@ fn message_of(talk: Exchange) -> Message {
 pub spec fn follows(was: Night, next: Night, held: [Int], is_open: Bool) -> Bool {
   talk = next.exchange
   does_talk_follow = if signal.has_died_away(was.exchange.signal) and was.exchange.ending is none {
-    next.message == was.message + 1 and exchange.answers(was.exchange, talk)
+    next.message() == was.message() + 1 and exchange.answers(was.exchange, talk)
   } else {
-    next.message == was.message and exchange.carries_on(was.exchange, talk, held, is_open)
+    next.message() == was.message() and exchange.carries_on(was.exchange, talk, held, is_open)
   }
 
   next.now == was.now + 1
@@ -89,7 +93,7 @@ pub spec fn follows(was: Night, next: Night, held: [Int], is_open: Bool) -> Bool
     and next.spots.size == was.spots.size
     and every k, spot in next.spots {
       if talk.signal.knock_at(spot.joint) is some(knock) {
-        frost.gains_rib(was.spots[k], spot, next.message, talk.purpose, knock, next.now)
+        frost.gains_rib(was.spots[k], spot, next.message(), talk.purpose, knock, next.now)
       } else {
         identical(spot, was.spots[k])
       }
@@ -116,11 +120,7 @@ pub fn Night.tick(edit self, held: [Int], is_open: Bool = false) {
     }
   }
 
-  if @exchange.reply() {
-    @message += 1
-    @messages.push(message_of(@exchange))
-  }
-
+  if @exchange.reply() { @messages.push(message_of(@exchange)) }
   @carry_knocks(held, is_open)
   for edit spot in @spots { record_knock(edit spot, @messages, @exchange, @now) }
 }
@@ -138,20 +138,19 @@ fn record_knock(edit spot: Spot, messages: [Message], talk: Exchange, now: Int) 
   proved require is_true_record(spot, messages, talk, now)
   claim is_true_record(spot, messages, talk, now)
   claim if talk.signal.knock_at(old spot.joint) is some(knock) {
-    frost.gains_rib(old spot, spot, messages.size - 1, talk.purpose, knock, now)
+    frost.gains_rib(old spot, spot, latest(messages), talk.purpose, knock, now)
   } else {
     identical(spot, old spot)
   }
 
   knock = talk.signal.knock_at(spot.joint) else return
-  spot.hear(messages.size - 1, talk.purpose, knock, now)
+  spot.hear(latest(messages), talk.purpose, knock, now)
 }
 
 // The two have the same game and the same record of knocks, whichever of their ribs have melted.
 pub spec fn has_same_record(was: Night, next: Night) -> Bool {
   identical(next.exchange, was.exchange)
     and next.messages == was.messages
-    and next.message == was.message
     and next.now == was.now
     and next.spots.size == was.spots.size
     and every k, spot in next.spots { frost.has_same_knocks(was.spots[k], spot) }

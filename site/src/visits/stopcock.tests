@@ -150,7 +150,7 @@ test "a press that lasts into the next game is still a click" {
 test "a hand that lets go of the side pipe leaves the stopcock open" {
   set_time_limit(12m)
   var visit = Visit(3)
-  visit.run_until(house => house.night.message == 5)
+  visit.run_until(house => house.night.message() == 5)
   visit.click_at(on_stopcock)
   visit.run(1)
   expect visit.caption() == "Osip is thinking. The vacant flat's stopcock is open."
