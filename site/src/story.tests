@@ -8,7 +8,7 @@ fn played(white: Neighbor, seed: Int, turns: Int = 999) -> Exchange {
   var talk = Exchange(short_routes(), white, seed)
   while talk.ending is none and talk.turns().size < turns {
     _ = talk.reply()
-    talk.advance([])
+    talk.advance([], is_stopcock_open: false)
   }
 
   talk
@@ -114,7 +114,7 @@ test "each message is described by what became of it, whichever player has White
     each((Neighbor.upstairs, "Vera", "Osip"), (Neighbor.downstairs, "Osip", "Vera"))
   var tonight = Night(Exchange(short_routes(), white, 1), [])
   while tonight.message() < 7 {
-    tonight.tick(if tonight.message() is 1 | 3 { [5] } else { [] })
+    tonight.tick(if tonight.message() is 1 | 3 { [5] } else { [] }, is_stopcock_open: false)
   }
 
   expect List.filled_by(8, message => describe(tonight, message)) == [

@@ -49,7 +49,7 @@ pub fn Thicket.melt(
   patch: Warmth,
   edit tonight: Night,
   edit water: Meltwater,
-  phase: F32 = 0,
+  phase: F32,
 ) {
   claim night.has_same_record(old tonight, tonight)
   claim water.poured() - old water.poured() == tonight.drops() - old tonight.drops()

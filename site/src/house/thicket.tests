@@ -46,7 +46,7 @@ test "a warm circle melts just the ribs that it reaches, and each one's water st
   var (tonight, growth) = grown_for(600, 1)
   var water = Meltwater()
   center = indoors(x, y)
-  growth.melt(Warmth { from: center, to: center, radius: 6 }, edit tonight, edit water)
+  growth.melt(Warmth { from: center, to: center, radius: 6 }, edit tonight, edit water, phase: 0)
 
   beads = water.runnels.flat_map(strip => strip.beads.map(bead => vec2(strip.x, bead.y)))
   for k, spot in tonight.spots {
@@ -71,10 +71,10 @@ test "a bush's revision goes up just when it has to be drawn again" {
   var water = Meltwater()
   for tick in 0..400 {
     (spots, bushes) = (tonight.spots, growth.bushes)
-    tonight.tick([])
+    tonight.tick([], is_stopcock_open: false)
     growth.grow(tonight)
     center = vec2(F32(tick % 160), 45)
-    growth.melt(Warmth { from: center, to: center, radius: 6 }, edit tonight, edit water)
+    growth.melt(Warmth { from: center, to: center, radius: 6 }, edit tonight, edit water, phase: 0)
     for k, bush in growth.bushes {
       expect (bush.revision > bushes[k].revision) == (tonight.spots[k] != spots[k])
     }

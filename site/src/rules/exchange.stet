@@ -96,7 +96,7 @@ fn knocker_of(mover: Neighbor, purpose: Purpose) -> Neighbor {
 
 // The same message goes on for a tick. A piece moves when the last knock of its whole message
 // arrives, and at no other time.
-pub spec fn carries_on(was: Exchange, talk: Exchange, held: [Int], is_open: Bool) -> Bool {
+pub spec fn carries_on(was: Exchange, talk: Exchange, held: [Int], is_stopcock_open: Bool) -> Bool {
   do_boards_follow = if was.pending is some(move)
       and talk.purpose != :question
       and talk.signal.is_heard_whole() {
@@ -106,7 +106,7 @@ pub spec fn carries_on(was: Exchange, talk: Exchange, held: [Int], is_open: Bool
     identical(talk.games, was.games) and talk.pending == was.pending
   }
 
-  signal.moves_on(was.signal, talk.signal, held, is_open)
+  signal.moves_on(was.signal, talk.signal, held, is_stopcock_open)
     and do_boards_follow
     and talk.mover == was.mover
     and talk.purpose == was.purpose
@@ -117,12 +117,11 @@ spec fn keeps_seats(was: Exchange, talk: Exchange) -> Bool {
   identical(talk.routes, was.routes) and talk.white == was.white
 }
 
-// Carries the knocks on by one tick, while a hand is closed around the joints `held`. `is_open` is
-// said of the stopcock.
-pub fn Exchange.advance(edit self, held: [Int], is_open: Bool = false) {
-  claim carries_on(old self, self, held, is_open)
+// Carries the knocks on by one tick, while a hand is closed around the joints `held`.
+pub fn Exchange.advance(edit self, held: [Int], is_stopcock_open: Bool) {
+  claim carries_on(old self, self, held, is_stopcock_open)
 
-  @signal.advance(held, is_open)
+  @signal.advance(held, is_stopcock_open)
   meant = @pending else return
   if @purpose == :question { return }
   understood = code.decode(@signal.heard) else return

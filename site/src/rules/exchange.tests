@@ -3,7 +3,7 @@ import ./helpers { short_routes }
 // Runs one message, with the pipe held until the tick `release`, and begins the next.
 fn Exchange.finish_message(edit self, release: Int = -999) {
   while not @signal.is_over() {
-    @advance(if @signal.clock < release { [5] } else { [] })
+    @advance(if @signal.clock < release { [5] } else { [] }, is_stopcock_open: false)
   }
 
   _ = @reply()
@@ -44,7 +44,7 @@ test "one knock of a question is enough to bring the move again" {
   var talk = Exchange(short_routes(), :upstairs, 1)
   talk.finish_message(release: 999)
   while not talk.signal.is_over() {
-    talk.advance(if talk.signal.clock < 47 { [5] } else { [] })
+    talk.advance(if talk.signal.clock < 47 { [5] } else { [] }, is_stopcock_open: false)
   }
 
   expect talk.purpose == :question and talk.signal.heard.size == 1

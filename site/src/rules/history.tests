@@ -16,7 +16,7 @@ test "looking back agrees with what was seen at the time, however the pipe was h
     held: List<Int> = if place % 6 < 3 { [Int(place % 6) * 5] } else { [] }
     for _ in 0..ticks {
       turns = tonight.exchange.turns().size
-      tonight.tick(held)
+      tonight.tick(held, is_stopcock_open: false)
       board = tonight.exchange.game_of(:downstairs).board
       if tonight.message() == seen.size { seen.push(Watched { board }) }
       edit latest = seen[tonight.message()]
@@ -39,7 +39,7 @@ test "looking back agrees with what was seen at the time, however the pipe was h
 test "a try that was stopped at the knocker's own joint is stepped over" {
   var tonight = Night(Exchange(short_routes(), :upstairs, 3), [2, 8, 11])
   while tonight.message() < 4 {
-    tonight.tick(if tonight.message() == 1 { [10] } else { [] })
+    tonight.tick(if tonight.message() == 1 { [10] } else { [] }, is_stopcock_open: false)
   }
 
   expect later(tonight, 0) == 2 and earlier(tonight, 2) == 0

@@ -80,12 +80,13 @@ fn message_of(talk: Exchange) -> Message {
 
 // `next` is the same night a tick later. The message goes on, or is answered if it's over. Each
 // knock that's at a spot leaves a rib with this tick and this message, and no other frost changes.
-pub spec fn follows(was: Night, next: Night, held: [Int], is_open: Bool) -> Bool {
+pub spec fn follows(was: Night, next: Night, held: [Int], is_stopcock_open: Bool) -> Bool {
   talk = next.exchange
   does_talk_follow = if signal.has_died_away(was.exchange.signal) and was.exchange.ending is none {
     next.message() == was.message() + 1 and exchange.answers(was.exchange, talk)
   } else {
-    next.message() == was.message() and exchange.carries_on(was.exchange, talk, held, is_open)
+    next.message() == was.message()
+      and exchange.carries_on(was.exchange, talk, held, is_stopcock_open)
   }
 
   next.now == was.now + 1
@@ -100,10 +101,9 @@ pub spec fn follows(was: Night, next: Night, held: [Int], is_open: Bool) -> Bool
     }
 }
 
-// Moves on by one tick, while a hand is closed around the joints `held`. `is_open` is said of the
-// stopcock.
-pub fn Night.tick(edit self, held: [Int], is_open: Bool = false) {
-  claim follows(old self, self, held, is_open)
+// Moves on by one tick, while a hand is closed around the joints `held`.
+pub fn Night.tick(edit self, held: [Int], is_stopcock_open: Bool) {
+  claim follows(old self, self, held, is_stopcock_open)
 
   // A spot gains one rib if a knock is there, and none otherwise.
   claim @spots.size == old @spots.size
@@ -121,16 +121,16 @@ pub fn Night.tick(edit self, held: [Int], is_open: Bool = false) {
   }
 
   if @exchange.reply() { @messages.push(message_of(@exchange)) }
-  @carry_knocks(held, is_open)
+  @carry_knocks(held, is_stopcock_open)
   for edit spot in @spots { record_knock(edit spot, @messages, @exchange, @now) }
 }
 
-fn Night.carry_knocks(edit self, held: [Int], is_open: Bool) {
-  claim exchange.carries_on(old @exchange, @exchange, held, is_open)
+fn Night.carry_knocks(edit self, held: [Int], is_stopcock_open: Bool) {
+  claim exchange.carries_on(old @exchange, @exchange, held, is_stopcock_open)
   claim identical(self, Night { ..old self, exchange: @exchange, now: old @now + 1 })
 
   @now += 1
-  @exchange.advance(held, is_open)
+  @exchange.advance(held, is_stopcock_open)
 }
 
 fn record_knock(edit spot: Spot, messages: [Message], talk: Exchange, now: Int) {

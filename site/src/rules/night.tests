@@ -5,8 +5,8 @@ import ./helpers { short_routes }
 fn short_night() -> Night { Night(Exchange(short_routes(), :upstairs, 3), [2, 8, 11]) }
 
 fn Night.run_message(edit self, held: [Int] = []) {
-  @tick(held)
-  while not @exchange.signal.is_over() { @tick(held) }
+  @tick(held, is_stopcock_open: false)
+  while not @exchange.signal.is_over() { @tick(held, is_stopcock_open: false) }
 }
 
 fn shapes(spot: Spot) -> List<(exchange.Purpose, Int)> {
@@ -52,8 +52,8 @@ test "a rib melts only once" {
 
 test "each rib knows its knock, though the first never came" {
   var night = short_night()
-  while night.spots[0].knocks == 0 { night.tick([]) }
-  for _ in 0..3 { night.tick([5]) }
+  while night.spots[0].knocks == 0 { night.tick([], is_stopcock_open: false) }
+  for _ in 0..3 { night.tick([5], is_stopcock_open: false) }
   night.run_message()
   expect night.spots[0].ferns[0].ribs.map(rib => rib.knock) == List.filled_by(15, k => k)
   expect night.spots[1].ferns[0].ribs.map(rib => rib.knock) == List.filled_by(14, k => k + 1)

@@ -61,7 +61,7 @@ pub fn Signal.new(route: Route, beats: Beats, listener: Int, wait: Size) -> Sign
 
 // `next` is the same message a tick later. Each knock has gone on by one joint, and nothing but the
 // hand and a shut stopcock has stopped any.
-pub spec fn moves_on(was: Signal, next: Signal, held: [Int], is_open: Bool) -> Bool {
+pub spec fn moves_on(was: Signal, next: Signal, held: [Int], is_stopcock_open: Bool) -> Bool {
   is_same_message =
     identical(next.route, was.route) and next.beats == was.beats and next.listener == was.listener
   have_knocks_moved = every joint, way_in in next.route.approaches {
@@ -70,7 +70,7 @@ pub spec fn moves_on(was: Signal, next: Signal, held: [Int], is_open: Bool) -> B
     } else if joint == next.route.source {
       next.is_ringing(joint) == next.beats.has(next.clock)
     } else if way_in is some(approach) {
-      if approach.from == next.route.plumbing.stopcock and not is_open {
+      if approach.from == next.route.plumbing.stopcock and not is_stopcock_open {
         not next.is_ringing(joint)
       } else {
         was.ringing.get(approach.from) == some(next.ringing[joint])
@@ -85,10 +85,9 @@ pub spec fn moves_on(was: Signal, next: Signal, held: [Int], is_open: Bool) -> B
     and if held.is_empty() and is_intact(was) { is_intact(next) }
 }
 
-// Moves on by one tick, while a hand is closed around the joints `held`. `is_open` is said of the
-// stopcock.
-pub fn Signal.advance(edit self, held: [Int], is_open: Bool = false) {
-  claim moves_on(old self, self, held, is_open)
+// Moves on by one tick, while a hand is closed around the joints `held`.
+pub fn Signal.advance(edit self, held: [Int], is_stopcock_open: Bool) {
+  claim moves_on(old self, self, held, is_stopcock_open)
 
   // A knock never jumps. It comes from a joint next door, and it stops at the hand and at a shut
   // stopcock.
@@ -98,7 +97,7 @@ pub fn Signal.advance(edit self, held: [Int], is_open: Bool = false) {
         and (joint == @route.source or any other in 0..@ringing.size {
           @route.plumbing.are_linked(other, joint)
             and (old @ringing)[other] == knock
-            and (is_open or other != @route.plumbing.stopcock)
+            and (is_stopcock_open or other != @route.plumbing.stopcock)
         })
     }
   }
@@ -106,7 +105,7 @@ pub fn Signal.advance(edit self, held: [Int], is_open: Bool = false) {
   ringing = List.filled_by(@ringing.size, joint => if held.has(joint) {
     none
   } else {
-    @next_at(joint, is_open)
+    @next_at(joint, is_stopcock_open)
   })
 
   @clock += 1
@@ -114,10 +113,10 @@ pub fn Signal.advance(edit self, held: [Int], is_open: Bool = false) {
   @ringing = ringing
 }
 
-fn Signal.next_at(self, joint: Int, is_open: Bool) -> Int? {
+fn Signal.next_at(self, joint: Int, is_stopcock_open: Bool) -> Int? {
   if joint == @route.source { return @beats.find(@clock + 1) }
   approach = try @route.approaches[joint]
-  if approach.from == @route.plumbing.stopcock and not is_open { return none }
+  if approach.from == @route.plumbing.stopcock and not is_stopcock_open { return none }
   @ringing[approach.from]
 }
 
@@ -160,10 +159,11 @@ pub proof fn ignores_stopcock(
   next_turned: Signal,
   next_shut: Signal,
   held: [Int],
-  is_open: Bool,
+  is_stopcock_open: Bool,
 ) {
   require agree(turned, shut) and shut.route.always_reaches(shut.listener)
-  require moves_on(turned, next_turned, held, is_open) and moves_on(shut, next_shut, held, false)
+  require moves_on(turned, next_turned, held, is_stopcock_open)
+    and moves_on(shut, next_shut, held, false)
   claim agree(next_turned, next_shut)
 }
 

@@ -16,7 +16,8 @@ fn heard_at(ear: Point, hand: Point? = none, release: Int = 999) -> List<Int> {
   var signal = Signal(route, [0, 6, 20], pipes.joint_at(ear), 3)
   while not signal.is_over() {
     signal.advance(
-      if signal.clock < release and hand is some(at) { [pipes.joint_at(at)] } else { [] }
+      if signal.clock < release and hand is some(at) { [pipes.joint_at(at)] } else { [] },
+      is_stopcock_open: false,
     )
   }
 

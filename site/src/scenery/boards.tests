@@ -17,9 +17,9 @@ fn watch_game(owner: Neighbor, seed: Int) -> List<Turn> {
   var talk = Exchange(short_routes(), :upstairs, seed)
   while talk.ending is none {
     before = talk.game_of(owner).board
-    while not talk.reply() and talk.pending is none { talk.advance([]) }
+    while not talk.reply() and talk.pending is none { talk.advance([], is_stopcock_open: false) }
     expect shows(men_on(talk, owner, 1), a1, before)
-    while talk.pending is not none { talk.advance([]) }
+    while talk.pending is not none { talk.advance([], is_stopcock_open: false) }
     expect shows(men_on(talk, owner, 0), a1, before)
     expect shows(men_on(talk, owner, 1), a1, talk.game_of(owner).board)
   }
