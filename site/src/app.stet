@@ -9,10 +9,12 @@ import extra/gestures { Motion }
 import extra/zoomable/buttons { Buttons }
 import ./controls { Controls }
 import ./gpu_state { GpuState }
+import ./house/meltwater { Meltwater }
 import ./lens
 import ./painter { Painter, Study }
 import ./reader { Reader }
 import ./reading { Reading }
+import ./rules/night { Night }
 import ./sound
 import ./story
 import ./world { World }
@@ -89,6 +91,14 @@ fn show(edit house: World, canvas: HTMLCanvasElement, gpu_number: Int) {
     (@news, @score) = (story.caption(house), story.score(house.night.exchange))
   }
 }
+
+// Nothing goes around the functions in world.stet that have the claims on ticks, melting and new
+// games.
+claim never uses Night.tick except [World.tick]
+claim never uses Night.melt except [World.melt]
+claim never uses Meltwater.pour except [World.melt]
+claim never uses Night.new except [World.new, World.start_next_game]
+claim never uses Meltwater.new except [World.new]
 
 // This is all that moves the world on.
 claim never uses World.step except [advance]

@@ -76,33 +76,16 @@ pub fn World.turn_stopcock(edit self) {
 
 // `rubbed` is where a finger went while it wasn't yet the hand. That's warm too, but holds nothing.
 pub fn World.step(edit self, seconds: F32, touch: Touch? = none, rubbed: [Warmth] = []) {
-  // There's a hand just while there's a pointer, and only a pressed one holds a pipe.
+  // The hand follows the pointer. `may_muffle` is the rule for the joints that each tick is given,
+  // and for those that are kept for the next. Once there has been a tick, that's just the grip.
   claim identical(@hand?.touch, touch)
-  claim before Night.tick(_, held, _) { held.is_empty() or touch?.is_pressed == true }
-  claim every Night.tick(_, held, _) returned _ {
-    if @hand?.grip is some(joint) { held.has(joint) } else { held.is_empty() }
-  }
-
-  // It muffles only joints that it has gripped or slid along since the last tick. Those are all
-  // that it keeps for the next, and a tick leaves it just its grip.
-  claim every Night.tick(_, held, _) returned _ { is_touched(held, old @held, @hand) }
-  claim is_touched(@held, old @held, @hand)
+  claim every Night.tick(_, held, _) returned _ { may_muffle(held, @hand, old @held, old @hand) }
+  claim may_muffle(@held, @hand, old @held, old @hand)
   claim before World.tick(house) {
     World.tick never called or is_just_grip(house.held, house.hand)
   }
 
   claim if World.tick called { is_just_grip(@held, @hand) }
-
-  // A hand muffles one joint at most if it has kept still since it closed, since the view moved
-  // under it, or since the last tick.
-  spec is_still = old @hand?.grip is none
-    or touch?.stroke != old @hand?.touch.stroke
-    or (is_just_grip(old @held, old @hand) and identical(touch, old @hand?.touch))
-  claim every Night.tick(_, held, _) returned _ {
-    if is_still { is_just_grip(held, @hand) }
-  }
-
-  claim if is_still { is_just_grip(@held, @hand) }
 
   // Nothing melts in the cold, and between ticks nothing but melting happens to the night.
   claim if touch is none and rubbed.is_empty() and @night.exchange.ending is none {
@@ -111,40 +94,62 @@ pub fn World.step(edit self, seconds: F32, touch: Touch? = none, rubbed: [Warmth
 
   claim if World.tick never called { night.has_same_record(old @night, @night) }
 
-  // Nothing goes around the functions that have the other claims.
-  claim never uses Night.melt except [World.melt]
-  claim never uses Night.tick except [World.tick]
-  claim never uses Night.new except [World.start_next_game]
-  claim never uses Meltwater.pour except [World.melt]
-  claim never uses Meltwater.new
-
-  // The stopcock stays as it was left, even from one game to the next.
+  // The stopcock stays as it was left, no move is taken back until the next game, and the world
+  // never starts afresh.
   claim @is_stopcock_open == old @is_stopcock_open
-
-  // No move is taken back until the next game.
   claim if World.start_next_game never called { continues(old @night, @night) }
+  claim never uses World.new
 
-  // A hand that has jumped lets go of what it held before.
-  if touch?.stroke != @hand?.touch.stroke { @held = [] }
+  @move_hand(touch)
   @rubbed = rubbed
-  @hand = touch.map(now => Hand(now, @hand))
-  @held = if @hand is some(closed) and closed.grip is some(joint) {
-    @held + closed.slide + [joint]
-  } else {
-    []
-  }
-
   @seconds += seconds
   @phase += seconds * ticks_per_second
   while @phase >= 1 {
-    invariant if is_still { is_just_grip(@held, @hand) }
-    invariant is_touched(@held, old @held, @hand)
+    invariant may_muffle(@held, @hand, old @held, old @hand)
+    invariant if World.tick called { is_just_grip(@held, @hand) }
 
     @phase -= 1
     @tick()
   }
 
   @melt(seconds)
+}
+
+fn World.move_hand(edit self, touch: Touch?) {
+  claim identical(@hand?.touch, touch) and may_muffle(@held, @hand, old @held, old @hand)
+  claim identical(self, World { ..old self, hand: @hand, held: @held })
+
+  // A hand that has jumped lets go of what it held before.
+  if touch?.stroke != @hand?.touch.stroke { @held = [] }
+  @hand = touch.map(now => Hand(now, @hand))
+  @held = if @hand is some(closed) and closed.grip is some(joint) {
+    @held + closed.slide + [joint]
+  } else {
+    []
+  }
+}
+
+// Whether the hand may muffle the joints `held`, if a frame ago it was `was` and held `earlier`.
+spec fn may_muffle(held: [Int], now: Hand?, earlier: [Int], was: Hand?) -> Bool {
+  // Only a pressed hand with a grip muffles anything, and it does muffle that joint.
+  (some(closed), some(gripped)) = (now, now?.grip) else return held.is_empty()
+  is_holding = closed.touch.is_pressed and held.has(gripped)
+
+  // It muffles only joints that it has gripped or slid along since the last tick.
+  has_touched_all = every joint in held {
+    joint == gripped or closed.slide.has(joint) or earlier.has(joint)
+  }
+
+  // It muffles just its grip if it has kept still since it closed, since the view moved under it,
+  // or since the last tick.
+  is_still = was?.grip is none
+    or closed.touch.stroke != was?.touch.stroke
+    or (is_just_grip(earlier, was) and identical(some(closed.touch), was?.touch))
+  is_holding and has_touched_all and if is_still { is_just_grip(held, now) }
+}
+
+spec fn is_just_grip(held: [Int], now: Hand?) -> Bool {
+  every joint in held { joint == now?.grip }
 }
 
 // Melts whatever is warm, and lets the water run.
@@ -165,17 +170,6 @@ fn World.melt(edit self, seconds: F32) {
   }
 
   @water.flow(seconds, patches)
-}
-
-spec fn is_touched(held: [Int], earlier: [Int], now: Hand?) -> Bool {
-  every joint in held {
-    earlier.has(joint)
-      or (now is some(closed) and (closed.grip == joint or closed.slide.has(joint)))
-  }
-}
-
-spec fn is_just_grip(held: [Int], now: Hand?) -> Bool {
-  every joint in held { joint == now?.grip }
 }
 
 spec fn continues(was: Night, next: Night) -> Bool {

@@ -137,7 +137,8 @@ pub fn Exchange.advance(edit self, held: [Int], is_stopcock_open: Bool) {
 }
 
 // A move that arrived is answered by the other player's, and one that didn't by a question. Any one
-// knock of a question brings the move again, and a question that's wholly lost is asked again.
+// knock of a question brings the move again, and a question that's wholly lost is asked again. A
+// muffled move is never dropped or swapped for another, and neither board changes.
 pub spec fn answers(was: Exchange, talk: Exchange) -> Bool {
   is_asked = was.purpose == :question and was.signal.heard.size >= 1
   is_right_message = if was.pending is none {
@@ -158,11 +159,6 @@ pub spec fn answers(was: Exchange, talk: Exchange) -> Bool {
 
 // Nobody knocks until the pipes are quiet. Returns whether a new message has begun.
 pub fn Exchange.reply(edit self) -> Bool {
-  claim identical(@games, old @games)
-
-  // A muffled move is never dropped, or swapped for another.
-  claim old @pending is none or @pending == old @pending
-
   // A message is left alone while its knocks are on their way, and is answered as soon as they're
   // gone, unless the game is over.
   claim result == (signal.has_died_away(old @signal) and old @ending is none)

@@ -79,7 +79,8 @@ fn message_of(talk: Exchange) -> Message {
 }
 
 // `next` is the same night a tick later. The message goes on, or is answered if it's over. Each
-// knock that's at a spot leaves a rib with this tick and this message, and no other frost changes.
+// knock that's at a spot leaves one rib with this tick and this message, and no other frost
+// changes.
 pub spec fn follows(was: Night, next: Night, held: [Int], is_stopcock_open: Bool) -> Bool {
   talk = next.exchange
   does_talk_follow = if signal.has_died_away(was.exchange.signal) and was.exchange.ending is none {
@@ -104,14 +105,6 @@ pub spec fn follows(was: Night, next: Night, held: [Int], is_stopcock_open: Bool
 // Moves on by one tick, while a hand is closed around the joints `held`.
 pub fn Night.tick(edit self, held: [Int], is_stopcock_open: Bool) {
   claim follows(old self, self, held, is_stopcock_open)
-
-  // A spot gains one rib if a knock is there, and none otherwise.
-  claim @spots.size == old @spots.size
-  claim every k, spot in @spots {
-    spot.joint == (old @spots)[k].joint
-      and spot.knocks
-        == (old @spots)[k].knocks + (if @exchange.signal.is_ringing(spot.joint) { 1 } else { 0 })
-  }
 
   // No rib grows under the hand, or on a pipe that's cut off from the knocker.
   claim every k, spot in @spots {
