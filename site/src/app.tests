@@ -1,5 +1,6 @@
 import test_tabs { BrowserTab, css, wait }
 import ./helpers { Visit }
+import ./landmarks { beside_bathtub }
 
 with test_tabs
 
@@ -20,4 +21,23 @@ test "the first parameter that's named night chooses it, wherever that stands" {
     opening = opening_at(tab, "/?{query}")
     expect opening.starts_with("1. ") and opening != seventh
   }
+}
+
+test "the example in README.md runs as shown, for a quick visitor or a slow one" {
+  set_time_limit(12m)
+  var visit = Visit(3)
+  visit.run(each(1, 25))
+  expect visit.caption() == "Vera knocks a move."
+  visit.point(beside_bathtub, is_pressed: true)
+  visit.run_until(house => house.night.exchange.purpose == :question)
+  visit.run(1)
+  expect visit.caption() == "Osip waits, and listens. Your hand muffles the pipe."
+  visit.point(beside_bathtub)
+  visit.run_until(house => house.night.exchange.pending is none)
+  visit.run(1)
+  expect visit.caption() == "Osip has heard it all: d2–d4."
+  visit.tab.click("Read")
+  wait(200ms)
+  expect visit.caption() == "3. d2–d4, repeated by Vera."
+  expect visit.tab.texts(css(".groups b")) == ["d", "2", "d", "4", "queen"]
 }

@@ -15,9 +15,10 @@ pub const near_osip = 17
 pub const on_stopcock: Vec2 = vec2(124, 42)
 pub const on_mend: Vec2 = vec2(126, 42)
 
-// Both of these are on the copper, and the second is just past the stargazer's bracket.
+// These are on the copper. The second is just past the stargazer's bracket.
 pub const on_main_pipe: Vec2 = vec2(56, 42)
 pub const beside_ferns: Vec2 = vec2(100, 20)
+pub const beside_bathtub: Vec2 = vec2(104, 75)
 
 // The middle of the square a1, on Vera's board and on Osip's.
 pub const a1_squares: [Vec2; 2] = [vec2(34.35, 33.25), vec2(112.35, 77.25)]

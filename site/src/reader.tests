@@ -2,7 +2,7 @@ import shading { vec2 }
 import test_tabs { css, wait }
 import ./chess/board { Board }
 import ./helpers { Visit, pixel_of }
-import ./landmarks { beside_ferns, cellist, fools_night, stargazer, vacant }
+import ./landmarks { beside_bathtub, beside_ferns, cellist, fools_night, stargazer, vacant }
 
 with test_tabs
 
@@ -222,7 +222,7 @@ test "before the next game's first knock, reading shows the opening position and
 test "a first move that's muffled at once leaves nothing picked, and Later finds no fern of it" {
   set_time_limit(12m)
   var visit = Visit(fools_night)
-  visit.point(vec2(104, 75), is_pressed: true)
+  visit.point(beside_bathtub, is_pressed: true)
   visit.run(1)
   expect visit.caption() == "Checkmate, and Osip wins."
   visit.run_until(house => house.night.exchange.purpose == :question)

@@ -1,8 +1,8 @@
 import random
 import shading { vec2 }
 import ./landmarks {
-  beside_ferns, fools_night, joint_under, near_osip, near_vera, on_main_pipe, on_stopcock,
-  stargazer, vacant,
+  beside_bathtub, beside_ferns, fools_night, joint_under, near_osip, near_vera, on_main_pipe,
+  on_stopcock, stargazer, vacant,
 }
 
 fn World.run(edit self, seconds: Int, touch: Touch? = none) {
@@ -92,7 +92,7 @@ test "a night whose stopcock is never turned has the knocks and ferns that it al
 
 test "only a hand that's closed on the main pipe stops the game" {
   (at, is_pressed, stops) =
-    each((vec2(104, 75), true, true), (vec2(104, 75), false, false), (vec2(144, 28), true, false))
+    each((beside_bathtub, true, true), (beside_bathtub, false, false), (vec2(144, 28), true, false))
   var house = World(1)
   turns = house.night.exchange.turns().size
   house.run(40, Touch { at, is_pressed })
@@ -175,7 +175,7 @@ test "the opening move is still on the wall after every move has been muffled on
   opening = house.night.spots[near_vera].ferns[0]
   while house.night.exchange.turns().size < 60 {
     is_pressed = house.night.exchange.purpose == :move
-    house.step(1, Touch { at: vec2(104, 75), is_pressed })
+    house.step(1, Touch { at: beside_bathtub, is_pressed })
   }
 
   expect house.night.spots[near_vera].ferns[0] == opening

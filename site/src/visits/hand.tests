@@ -2,7 +2,7 @@
 import shading { vec2 }
 import test_tabs { css, wait }
 import ../helpers { Visit, pixel_of }
-import ../landmarks { on_main_pipe }
+import ../landmarks { beside_bathtub, on_main_pipe }
 
 with test_tabs
 
@@ -38,7 +38,7 @@ test "however a press ends, the hand lets go, and stays open as it moves on" {
 test "a pointer that leaves the page lets go of the pipe, and the move gets through" {
   set_time_limit(12m)
   var visit = Visit()
-  visit.point(vec2(104, 75), is_pressed: true)
+  visit.point(beside_bathtub, is_pressed: true)
   expect visit.is_pipe_held()
   visit.tab.fire_event(css("canvas"), "pointerleave")
   expect not visit.is_pipe_held()
