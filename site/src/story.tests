@@ -80,17 +80,17 @@ test "a hand within four units of the stopcock is told how it stands, in place o
   var house = World(3)
   is_pressed = each(false, true)
   for state in ["shut", "open"] {
-    for at in [on_stopcock, vec2(120, 42), vec2(128, 42), vec2(124, 46)] {
-      house.step(0, Touch { at, is_pressed })
+    for offset in [vec2(0, 0), vec2(-4, 0), vec2(4, 0), vec2(0, 4)] {
+      house.step(0, Touch { at: on_stopcock + offset, is_pressed })
       expect caption(house) == "Vera knocks a move. The vacant flat's stopcock is {state}."
     }
 
     house.turn_stopcock()
   }
 
-  house.step(0, Touch { at: vec2(124, 46.1), is_pressed })
+  house.step(0, Touch { at: on_stopcock + vec2(0, 4.1), is_pressed })
   expect caption(house) == "Vera knocks a move."
-  house.step(0, Touch { at: vec2(119.9, 42), is_pressed: true })
+  house.step(0, Touch { at: on_stopcock - vec2(4.1, 0), is_pressed: true })
   expect caption(house)
     == "Vera knocks a move. You're holding a side pipe, and the game goes by the copper one."
 }

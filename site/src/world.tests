@@ -2,7 +2,7 @@ import random
 import shading { vec2 }
 import ./landmarks {
   beside_bathtub, beside_ferns, fools_night, joint_under, near_osip, near_vera, on_main_pipe,
-  on_stopcock, stargazer, vacant,
+  on_mend, on_stopcock, stargazer, vacant,
 }
 
 fn World.run(edit self, seconds: Int, touch: Touch? = none) {
@@ -369,10 +369,11 @@ test "a hand on the side pipe shields the vacant flat, though its stopcock is op
 }
 
 test "a hand on either side of the mend shields the vacant flat, and one past its bracket doesn't" {
-  (x, gripped, ribs) = each((125.9, 124, 0), (126.1, 128, 0), (140.0, 140, 15))
+  // The hand and its grip are measured along the pipe from the mend.
+  (offset, gripped, ribs) = each((-0.1, -2.0, 0), (0.1, 2.0, 0), (14.0, 14.0, 15))
   var house = opened_for_osip()
-  house.strike_out(Touch { at: vec2(F32(x), 42), is_pressed: true })
-  expect house.hand?.grip == pipework.joint_at(gripped, 42)
+  house.strike_out(Touch { at: on_mend + vec2(F32(offset), 0), is_pressed: true })
+  expect house.hand?.grip == joint_under(on_mend + vec2(F32(gripped), 0))
   expect house.night.spots[vacant].knocks == ribs
   expect house.night.exchange.turns().size == 6 and house.night.exchange.purpose == :move
 }

@@ -114,14 +114,15 @@ fn Sitting.rub(edit self, stops: [F32]) {
 test "on a phone, a rub or a short drag leaves the stopcock shut" {
   var visit = Sitting { house: World(3), window: each(vec2(390, 800), vec2(320, 568)) }
   to_and_fro = List.filled_by(18, k => if k % 2 == 0 { F32(120.5) } else { 127.5 })
-  rubs: List<List<F32>> = [[124] + to_and_fro + [124], [119, 121], [119, 123], [116.5, 120.1]]
+  middle: List<F32> = [on_stopcock.x]
+  rubs: List<List<F32>> = [middle + to_and_fro + middle, [119, 121], [119, 123], [116.5, 120.1]]
   visit.rub(each(rubs))
   expect not visit.is_open_soon()
 }
 
 test "on a phone, a tap that slips a little or lasts two seconds turns the stopcock" {
   var visit = Sitting { house: World(3), window: vec2(390, 800) }
-  visit.rub([124, 125.5])
+  visit.rub([on_stopcock.x, 125.5])
   expect visit.is_open_soon()
   visit.click(1, vec2(121, 42), time: 2000)
   expect not visit.is_open_soon()

@@ -14,12 +14,13 @@ fn greenness(visit: Visit, point: Vec2) -> Int {
 test "the stopcock is red and across its pipe when it's shut, and green and along it when it's open" {
   set_time_limit(12m)
   var visit = Visit(3)
-  (across, along) = ([vec2(124, 39.6), vec2(124, 44.4)], [vec2(121.6, 42), vec2(126.4, 42)])
+  across = [on_stopcock - vec2(0, 2.4), on_stopcock + vec2(0, 2.4)]
+  along = [on_stopcock - vec2(2.4, 0), on_stopcock + vec2(2.4, 0)]
   visit.look()
   expect across.all(point => visit.redness(point) > 100)
   expect along.all(point => visit.redness(point) < 0 and greenness(visit, point) < 0)
 
-  // The break is mended, and the other three are no redder than the iron of their pipes.
+  // The mend is drawn as pipe, and the other three are no redder than the iron of their pipes.
   expect visit.brightness(vec2(126.4, 42)) > visit.brightness(vec2(126.4, 45)) + 20
   for wheel in [vec2(76, 48), vec2(76, 70), vec2(20, 92)] { expect visit.redness(wheel) < 0 }
 
@@ -57,7 +58,7 @@ test "a near miss, a drag, a pinch, a gray stopcock and the glass turn nothing, 
   var visit = Visit(3)
   (tab, canvas) = (visit.tab, css("canvas"))
   (x, y) = pixel_of(on_stopcock)
-  for at in [vec2(124, 47), vec2(76, 48), vec2(76, 70), vec2(20, 92)] {
+  for at in [on_stopcock + vec2(0, 5), vec2(76, 48), vec2(76, 70), vec2(20, 92)] {
     visit.click_at(at)
     expect not is_stopcock_open(edit visit)
   }
